@@ -1,0 +1,3 @@
+# Reclaim What-If Service
+
+An HTTP service for trying memory-reclaim watermarks on recorded page accesses. See SPEC.md.
