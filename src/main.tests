@@ -1,4 +1,5 @@
 // These tests run the real server on a simulated network, disk and clock.
+import tasks
 import server/access_test { Customer }
 import server/request_search
 import server/scenarios { TestClient, anonymous, as_user, day, kill, start, wait }
@@ -9,20 +10,92 @@ fn sign_up(name: Str) -> TestClient {
   as_user(name).with_login(anonymous().post("/join", "name={name}&password={name}+password", :form))
 }
 
-fn log_in(name: Str) -> TestClient {
-  as_user(name)
-    .with_login(anonymous().post("/login", "name={name}&password={name}+password", :form))
+// Signs up an engineer, who is in a new team.
+fn founder(name: Str) -> TestClient {
+  client = sign_up(name)
+  expect client.post("/teams", "").status() == 201
+  client
+}
+
+// Has the newcomer ask to join the member's team, and returns the path of their membership.
+fn ask_to_join(newcomer: TestClient, member: TestClient) -> Text {
+  team = member.get("/team").text_at("id")
+  expect newcomer.post("/teams/{team}/requests", "").status() == 204
+  roster = member.get("/team")
+  for i in 0..roster.int_at("members.size") {
+    if roster.text_at("members.{i}.name") == newcomer.name {
+      return "/team/members/{roster.text_at("members.{i}.id")}"
+    }
+  }
+
+  panic("a request to join is on the roster")
+}
+
+// Signs up an engineer who is in the member's team, and returns the path of their membership too.
+fn teammate(name: Str, member: TestClient) -> (TestClient, Text) {
+  client = sign_up(name)
+  membership = ask_to_join(client, member)
+  expect member.put(membership, "").status() == 204
+  (client, membership)
 }
 
 // ## Accounts and teams
 
 test "an engineer has one team at most, and it survives a crash" with scenarios {
   with_server(() => {
-    ann = sign_up("ann")
-    expect ann.post("/teams", "").status() == 201
+    ann = founder("ann")
     kill()
     start([])
     expect ann.post("/teams", "").text_at("error") == "has_team"
+  })
+}
+
+test "an engineer is in a team from being admitted until being removed" with scenarios {
+  with_server(() => {
+    (ann, bo, cy) = (founder("ann"), sign_up("bo"), founder("cy"))
+    membership = ask_to_join(bo, ann)
+    expect bo.get("/team").text_at("error") == "no_team"
+    expect bo.put(membership, "").status() == 403
+    expect cy.put(membership, "").status() == 404
+
+    expect ann.put(membership, "").status() == 204
+    expect bo.get("/team").body == ann.get("/team").body
+
+    expect cy.delete(membership).status() == 404
+    expect ann.delete(membership).status() == 204
+    expect bo.get("/team").text_at("error") == "no_team"
+    expect ann.put(membership, "").status() == 404
+    _ = ask_to_join(bo, ann)
+    expect bo.get("/team").text_at("error") == "no_team"
+  })
+}
+
+test "a team ends with its last member, which frees those who were waiting" with scenarios {
+  with_server(() => {
+    (ann, wu) = (founder("ann"), sign_up("wu"))
+    (bo, _) = teammate("bo", ann)
+    team = ann.get("/team").text_at("id")
+    _ = ask_to_join(wu, ann)
+
+    expect ann.delete("/me/team").status() == 204
+    expect bo.get("/team").int_at("members.size") == 2
+    expect bo.delete(each("/me/team", "/me")).status() == 204
+    wait(1m)
+    expect wu.post("/teams/{team}/requests", "").status() == 404
+    expect wu.post("/teams", "").status() == 201
+  })
+}
+
+test "when two members remove each other at once, one of them stays" with scenarios {
+  with_server(() => {
+    ann = founder("ann")
+    ((bo, of_bo), (cy, of_cy)) = (teammate("bo", ann), teammate("cy", ann))
+    statuses = simulate(only: [], () => {
+      tasks.all(() => bo.delete(of_cy).status(), () => cy.delete(of_bo).status())
+    })
+
+    expect statuses == (204, 403) or statuses == (403, 204)
+    expect ann.get("/team").int_at("members.size") == 2
   })
 }
 
@@ -39,14 +112,16 @@ test "an old session needs the password to delete the account" with scenarios {
 // These tests find each route by themselves. If one can't make a request work, send it one here.
 
 fn set_up_team(name: Str) -> Customer {
-  founder = sign_up(name)
-  expect founder.post("/teams", "").status() == 201
-  Customer { people: [founder, log_in(name)] }
+  first = founder(name)
+  (spare, membership) = teammate("{name}-spare", first)
+  Customer { people: [first], leavers: [(spare, first.new_request("DELETE", membership, ""))] }
 }
 
 test "each route keeps teams apart" with scenarios {
   set_time_limit(5m)
-  access_test.run(with_server, set_up_team)
+
+  // Someone who was removed may ask to join again, which gives them nothing until they're admitted.
+  access_test.run(with_server, set_up_team, [:outlives_removal("POST /teams/:id/requests")])
 }
 
 test "no sequence of requests breaks a rule" (seed: request_search.Seed) with scenarios {

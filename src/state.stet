@@ -2,24 +2,57 @@
 import server/saved_state { Tx }
 import server/store
 
-// A team is just the memberships that have its id.
-pub data Membership { team: Text }
+// This counts those who are waiting to be admitted too.
+const max_team_size = 1_000
+
+// A team is just the memberships that have its id. One that isn't admitted is a request to join.
+pub data Membership { team: Text, is_admitted: Bool }
+
+pub data MembershipIndexes { team: store.Index<Text> }
+
+pub MembershipIndexes is store.Indexes<Text, Membership> {
+  fn add_keys(edit self, _account_id: Text, membership: Membership) { @team.add(membership.team) }
+}
 
 pub type State {
-  pub memberships: store.Table<Text, Membership> = store.Table(),  // by account id
+  // By account id.
+  pub memberships: store.Table<Text, Membership, store.InMemory, MembershipIndexes> = store.Table(),
 }
 
 pub State is store.Tables
 
 pub const database = saved_state.Database<State>.new()
 
+// Returns the team that has admitted this account.
+pub fn State.team_of(self, account_id: Str) -> Text? {
+  membership = try @memberships.get(account_id)
+  if membership.is_admitted { membership.team } else { none }
+}
+
+// How many are in this team or waiting to join it.
+pub fn State.team_size(self, team: Str) -> Int { @memberships.count_by(it => it.team, team) }
+
 pub State is saved_state.Stored {
   keeps_members = true
 
   fn rules(before: State, after: State, edit tx: Tx) {
     State { memberships } = after  // A new table won't compile until it's listed here.
+    own_team = before.team_of(tx.user_id)
 
-    only_own = memberships.all_changes(before.memberships, (id, _, _) => id == tx.user_id)
-    tx.guard_rule("an engineer can change only their own membership", only_own)
+    by_team_or_self = memberships.all_changes(before.memberships, (id, was, now) => {
+      (was is not some(left) or own_team == some(left.team) or id == tx.user_id)
+        and (now is not some(joined)
+          or (own_team == some(joined.team) and was?.team == own_team)
+          or (id == tx.user_id and (not joined.is_admitted or before.team_size(joined.team) == 0)))
+    })
+
+    tx.guard_rule("joining a team takes both a request and a member's consent", by_team_or_self)
+
+    has_room = memberships.all_new_values(
+      before.memberships,
+      membership => membership.team,
+      team => after.team_size(team) <= max_team_size,
+    )
+    tx.guard_rule("a team has a limited size", has_room, message: "That team is full.")
   }
 }

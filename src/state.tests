@@ -1,17 +1,47 @@
 // These tests break each rule in `State.rules` on purpose. The routes never do, so nothing else
 // would notice if a rule were weakened or removed.
 
-// Returns whether the rules let `user_id` make this edit, when Ann is in the red team.
+// Ann is in the red team, which Wu has asked to join, and Bo is in the blue team.
+fn sample_state() -> State {
+  var state = State {}
+  enroll(edit state, "ann", "red", true)
+  enroll(edit state, "wu", "red", false)
+  enroll(edit state, "bo", "blue", true)
+  state
+}
+
+// Returns whether the rules let `user_id` make this edit to the sample.
 fn is_allowed(user_id: Str, make_edit: fn(edit State)) -> Bool {
-  var before = State {}
-  before.memberships.put("ann", Membership { team: "red" })
-  var after = copy before, tx = saved_state.fake_tx(user_id, Moment.epoch())
+  var after = sample_state(), tx = saved_state.fake_tx(user_id, Moment.epoch())
   make_edit(edit after)
-  saved_state.run_rules(before, after, edit tx)
+  saved_state.run_rules(sample_state(), after, edit tx)
   tx.broken_rule is none
 }
 
-test "an engineer can change only their own membership" {
-  expect is_allowed("ann", state => state.memberships.remove("ann"))
-  expect not is_allowed("bo", state => state.memberships.remove("ann"))
+fn enroll(edit state: State, id: Str, team: Str, is_admitted: Bool) {
+  state.memberships.put(id, Membership { team, is_admitted })
+}
+
+test "joining a team takes both a request and a member's consent" {
+  expect is_allowed("cy", state => enroll(edit state, "cy", "green", true))
+  expect is_allowed("cy", state => enroll(edit state, "cy", "red", false))
+  expect is_allowed("ann", state => enroll(edit state, "wu", "red", true))
+  expect not is_allowed("cy", state => enroll(edit state, "cy", "red", true))
+  expect not is_allowed(each("wu", "bo", ""), state => enroll(edit state, "wu", "red", true))
+  expect not is_allowed("ann", state => enroll(edit state, each("cy", "bo"), "red", true))
+}
+
+test "only an engineer or their team can end their membership" {
+  expect is_allowed(each("ann", "wu"), state => state.memberships.remove("wu"))
+  expect not is_allowed(each("bo", "wu", ""), state => state.memberships.remove("ann"))
+}
+
+test "a team has at most 1,000 members and requests" {
+  var before = sample_state()
+  size = each(1_000, 1_001)
+  for i in 3..size { enroll(edit before, "{i}", "red", false) }
+  var after = copy before, tx = saved_state.fake_tx("cy", Moment.epoch())
+  enroll(edit after, "cy", "red", false)
+  saved_state.run_rules(before, after, edit tx)
+  expect (tx.broken_rule is none) == (size == 1_000)
 }

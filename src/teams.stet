@@ -1,28 +1,111 @@
-// The routes for forming teams.
+// The routes for forming teams. An engineer asks to join one, and any of its members admits them.
 import error
 import json { Json }
 import server/http { Created, Reply, Request, Response, SignedIn }
 import server/saved_state { Tx }
 import server/verbs { Verbs }
+import ./access
 import ./state { database, Membership, State }
 
-pub fn add_routes(edit router: http.Router<Text>) { router.write("POST /teams", create) }
+pub fn add_routes(edit router: http.Router<Text>) {
+  router.write("POST /teams", create)
+  router.write("POST /teams/:id/requests", ask_to_join)
+  router.read("GET /team", show)
+  router.write("PUT /team/members/:id", admit)
+  router.write("DELETE /team/members/:id", dismiss)
+  router.write("DELETE /me/team", leave)
+}
 
 data NewTeam is Json { id: Text }
 
 fn create(caller: SignedIn<Text>, request: Request) -> Response {
   database.write(request, caller, (state, tx) => {
-    if state.memberships.has(tx.user_id) {
-      fail error.conflict("you already have a team", code: "has_team")
-    }
-
     id = tx.new_id()
-    state.memberships.insert(tx.user_id, Membership { team: id })
+    if state.team_size(id) != 0 { panic("a new id isn't in use") }
+    enroll(edit state, tx, Membership { team: id, is_admitted: true })
     Created(NewTeam { id }).respond()
+  })
+}
+
+fn ask_to_join(caller: SignedIn<Text>, request: Request, id: Str) -> Response {
+  database.write(request, caller, (state, tx) => {
+    if state.team_size(id) == 0 { fail error.not_found() }
+    enroll(edit state, tx, Membership { team: id, is_admitted: false })
+    http.empty(204)
+  })
+}
+
+fn enroll(edit state: State, tx: Tx, take membership: Membership) {
+  if state.memberships.has(tx.user_id) {
+    fail error.conflict("you're in a team already, or waiting to join one", code: "has_team")
+  }
+
+  state.memberships.insert(tx.user_id, membership)
+}
+
+data Person is Json { id: Text, name: Text, admitted: Bool }
+data TeamResponse is Json { id: Text, members: List<Person> }
+
+fn show(caller: SignedIn<Text>, request: Request) -> TeamResponse {
+  accounts = database.members()
+  database.read(request, state => {
+    viewer = access.viewer_for(state, caller)
+    roster = state.memberships.all_with_key(it => it.team, viewer.team()).to_list()
+
+    // A deleted account keeps its membership until `remove_account` has run.
+    members = roster.filter_map(((id, membership)) => {
+      account = try accounts.get(id)
+      Person { id, name: account.name, admitted: membership.is_admitted }
+    })
+
+    TeamResponse { id: viewer.team(), members }
+  })
+}
+
+fn admit(caller: SignedIn<Text>, request: Request, id: Str) -> Response {
+  database.write(request, caller, (state, tx) => {
+    viewer = access.writer_for(state, tx)
+    access.check_on_roster(state, viewer, id)
+    state.memberships.put(id, Membership { team: viewer.team(), is_admitted: true })
+    http.empty(204)
+  })
+}
+
+fn dismiss(caller: SignedIn<Text>, request: Request, id: Str) -> Response {
+  database.write(request, caller, (state, tx) => {
+    access.check_on_roster(state, access.writer_for(state, tx), id)
+    remove_membership(edit state, id)
+    http.empty(204)
+  })
+}
+
+// This also withdraws a request to join.
+fn leave(caller: SignedIn<Text>, request: Request) -> Response {
+  database.write(request, caller, (state, tx) => {
+    if not state.memberships.has(tx.user_id) { fail error.not_found() }
+    remove_membership(edit state, tx.user_id)
+    http.empty(204)
   })
 }
 
 // Cleans up after a deleted account. The library calls it as that account.
 pub fn remove_account(edit state: State, edit tx: Tx, _account_id: Str) {
-  state.memberships.remove(tx.user_id)
+  remove_membership(edit state, tx.user_id)
+}
+
+// A team ends with its last member, since nobody could admit those who are waiting.
+fn remove_membership(edit state: State, account_id: Str) {
+  if team_that_ends_with(state, account_id) is some(team) {
+    for id in state.memberships.all_with_key(it => it.team, team).keys() {
+      state.memberships.remove(id)
+    }
+  } else {
+    state.memberships.remove(account_id)
+  }
+}
+
+fn team_that_ends_with(state: State, account_id: Str) -> Text? {
+  team = try state.team_of(account_id)
+  roster = state.memberships.all_with_key(it => it.team, team).values()
+  if roster.count(membership => membership.is_admitted) == 1 { team } else { none }
 }

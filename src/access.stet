@@ -1,0 +1,37 @@
+// Who may do what. A team's admitted members may do anything with its rows, and nobody else may.
+import error
+import server/http
+import server/private_rows { Reader }
+import server/saved_state { Tx }
+import ./state { State }
+
+// A current member of a team. Each read or change makes its own, so it can't outlast a membership.
+pub check Viewer { reader: Reader }
+
+pub fn viewer_for(state: State, caller: http.SignedIn<Text>) -> Viewer {
+  claim if succeeds { is_admitted(state, caller.id, result.reader.owner) }
+
+  Viewer { reader: private_rows.read_as(state.team_of(caller.id) else fail no_team()) }
+}
+
+// Use this inside a change, since a proof of the rules only knows the caller as `tx.user_id`.
+pub fn writer_for(state: State, tx: Tx) -> Viewer {
+  claim if succeeds { is_admitted(state, tx.user_id, result.reader.owner) }
+
+  Viewer { reader: private_rows.read_as(state.team_of(tx.user_id) else fail no_team()) }
+}
+
+spec fn is_admitted(state: State, account_id: Str, team: Str) -> Bool {
+  state.memberships.row(account_id) is some(row) and row.is_admitted and row.team == team
+}
+
+fn no_team() -> error.Error {
+  error.forbidden("create a team, or be admitted to one, first", code: "no_team")
+}
+
+pub fn Viewer.team(self) -> Str { @reader.owner }
+
+// Fails with 404 unless this account is in the viewer's team, or has asked to be.
+pub fn check_on_roster(state: State, viewer: Viewer, account_id: Str) {
+  if state.memberships.get(account_id)?.team != some(viewer.team()) { fail error.not_found() }
+}
