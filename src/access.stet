@@ -3,7 +3,7 @@ import error
 import server/http
 import server/private_rows { Reader }
 import server/saved_state { Tx }
-import ./state { State }
+import ./state { State, Trace }
 
 // A current member of a team. Each read or change makes its own, so it can't outlast a membership.
 pub check Viewer { reader: Reader }
@@ -21,6 +21,16 @@ pub fn writer_for(state: State, tx: Tx) -> Viewer {
   Viewer { reader: private_rows.read_as(state.team_of(tx.user_id) else fail no_team()) }
 }
 
+// For a change that ends work which began while the caller was in `team`.
+pub fn writer_in(state: State, tx: Tx, team: Str) -> Viewer {
+  viewer = writer_for(state, tx)
+  if viewer.team() != team {
+    fail error.forbidden("you've changed teams", code: "changed_team")
+  }
+
+  viewer
+}
+
 spec fn is_admitted(state: State, account_id: Str, team: Str) -> Bool {
   state.memberships.row(account_id) is some(row) and row.is_admitted and row.team == team
 }
@@ -34,4 +44,14 @@ pub fn Viewer.team(self) -> Str { @reader.owner }
 // Fails with 404 unless this account is in the viewer's team, or has asked to be.
 pub fn check_on_roster(state: State, viewer: Viewer, account_id: Str) {
   if state.memberships.get(account_id)?.team != some(viewer.team()) { fail error.not_found() }
+}
+
+// Another team's trace gets 404, as if it didn't exist.
+pub fn trace(state: State, viewer: Viewer, id: Str) -> Trace {
+  claim if succeeds {
+    state.traces.row((viewer.reader.owner, id))?.owner == viewer.reader.owner
+  }
+
+  stored = error.found(state.traces.get((viewer.team(), id)))
+  stored.read(viewer.reader) else panic("a trace is stored under the team that owns it")
 }

@@ -16,7 +16,9 @@ pub fn add_routes(edit router: http.Router<Text>) {
     group.write("DELETE /me", leave)
   })
 
-  members.on_removed(edit router, database, teams.remove_account)
+  database.background(edit router, operator => {
+    members.clean_up_removed(operator, database, teams.clean_up_account)
+  })
 }
 
 // server/members limits these two itself.

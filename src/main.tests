@@ -2,7 +2,9 @@
 import tasks
 import server/access_test { Customer }
 import server/request_search
-import server/scenarios { TestClient, anonymous, as_user, day, kill, start, wait }
+import server/scenarios {
+  TestClient, anonymous, as_user, day, kill, power_loss, start, stored_rows, wait,
+}
 
 fn with_server(scene: fn()) { scenarios.run(main, scene) }
 
@@ -37,6 +39,13 @@ fn teammate(name: Str, member: TestClient) -> (TestClient, Text) {
   membership = ask_to_join(client, member)
   expect member.put(membership, "").status() == 204
   (client, membership)
+}
+
+// Returns the path of the new trace.
+fn upload(client: TestClient, name: Str, contents: Str) -> Text {
+  reply = client.post("/traces?name={name}", contents, :text)
+  expect reply.status() == 201
+  "/traces/{reply.text_at("id")}"
 }
 
 // ## Accounts and teams
@@ -108,12 +117,87 @@ test "an old session needs the password to delete the account" with scenarios {
   })
 }
 
+// ## Traces
+
+test "a trace outlasts a power failure, and is shared with the team until it's deleted"
+    with scenarios {
+  with_server(() => {
+    ann = founder("ann")
+    (bo, _) = teammate("bo", ann)
+    contents = "# first capture\nr 1\nw 2\n"
+    trace = upload(ann, "boot", contents)
+    power_loss()
+    start([])
+
+    shown = bo.get(trace)
+    expect shown.text_at("name") == "boot" and shown.int_at("version") == 1
+    expect shown.int_at("accesses") == 2 and shown.int_at("bytes") == contents.size
+    expect bo.get("/traces").json_at("traces.0") == shown.body
+    expect bo.get("{trace}/file").body == contents
+
+    expect bo.delete(trace).status() == 204
+    expect ann.get(trace).status() == 404 and ann.get("/traces").int_at("traces.size") == 0
+  })
+}
+
+test "an upload that isn't a trace is refused, and says where" with scenarios {
+  with_server(() => {
+    ann = founder("ann")
+    refused = ann.post("/traces?name=boot", "r 1\nx 2\n", :text)
+    expect refused.status() == 400 and refused.text_at("message").starts_with("line 2 ")
+    expect ann.post("/traces?name=boot", "# nothing\n", :text).text_at("error") == "bad_trace"
+    expect ann.post("/traces", "r 1", :text).status() == 400
+    expect sign_up("bo").post("/traces?name=boot", "r 1", :text).text_at("error") == "no_team"
+    expect ann.get("/traces").int_at("traces.size") == 0
+  })
+}
+
+test "a name belongs to one trace in each team" with scenarios {
+  with_server(() => {
+    ann = founder("ann")
+    _ = upload(ann, "boot", "r 1")
+    _ = upload(founder("bo"), "boot", "r 2")
+    expect ann.post("/traces?name=boot", "r 1", :text).status() == 200
+    expect ann.post("/traces?name=boot", "r 2", :text).text_at("error") == "name_taken"
+  })
+}
+
+test "whatever fails, an acknowledged upload is kept and a retry doesn't save it twice"
+    with scenarios {
+  with_server(() => {
+    ann = founder("ann")
+    first = simulate(() => ann.post("/traces?name=boot", "r 1", :text))
+    retry = ann.post("/traces?name=boot", "r 1", :text)
+    if first.end is :status(201) { expect retry.status() == 200 and retry.body == first.body }
+    expect ann.get("/traces").int_at("traces.size") == 1
+    expect ann.get("/traces/{retry.text_at("id")}/file").body == "r 1"
+  })
+}
+
+test "a team's traces go with its last account, but not with its last member's leaving"
+    with scenarios {
+  with_server(() => {
+    ann = founder("ann")
+    (bo, _) = teammate("bo", ann)
+    for name in ["boot", "build"] { _ = upload(ann, name, "r 1") }
+    expect ann.delete("/me").status() == 204
+    wait(1m)
+    expect stored_rows("traces").size == 2
+
+    expect bo.delete("/me/team").text_at("error") == "has_traces"
+    expect bo.delete("/me").status() == 204
+    wait(1m)
+    expect stored_rows("traces").is_empty() and stored_rows("memberships").is_empty()
+  })
+}
+
 // ## Every route
 // These tests find each route by themselves. If one can't make a request work, send it one here.
 
 fn set_up_team(name: Str) -> Customer {
   first = founder(name)
   (spare, membership) = teammate("{name}-spare", first)
+  _ = upload(first, "{name}-boot", "# {name}\nr 1\nw 2\nr 3\nr 1\n")
   Customer { people: [first], leavers: [(spare, first.new_request("DELETE", membership, ""))] }
 }
 

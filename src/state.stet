@@ -1,9 +1,12 @@
 // The stored data, and the rules that every change to it has to follow.
+import server/attachments
+import server/private_rows { Private }
 import server/saved_state { Tx }
 import server/store
 
 // This counts those who are waiting to be admitted too.
 const max_team_size = 1_000
+const max_traces_per_team = 1_000
 
 // A team is just the memberships that have its id. One that isn't admitted is a request to join.
 pub data Membership { team: Text, is_admitted: Bool }
@@ -14,9 +17,32 @@ pub MembershipIndexes is store.Indexes<Text, Membership> {
   fn add_keys(edit self, _account_id: Text, membership: Membership) { @team.add(membership.team) }
 }
 
+pub type TraceName = Text
+  where not it.is_blank() and it.size <= 200, "can't be blank, or longer than 200 bytes"
+
+pub data Trace {
+  name: TraceName,
+  version: Int,
+  file: attachments.File,
+  accesses: Int,
+  uploaded_at: Moment,
+}
+
+pub data TraceIndexes { name: store.Index<(Text, Text)> }
+
+pub TraceIndexes is store.Indexes<(Text, Text), Private<Trace>> {
+  fn add_keys(edit self, _key: (Text, Text), stored: Private<Trace>) {
+    @name.add_unique((stored.owner, stored.read_for_index(@name).name))
+  }
+}
+
 pub type State {
   // By account id.
   pub memberships: store.Table<Text, Membership, store.InMemory, MembershipIndexes> = store.Table(),
+
+  // By team and id.
+  pub traces: store.Table<(Text, Text), Private<Trace>, store.InMemory, TraceIndexes> =
+    store.Table(),
 }
 
 pub State is store.Tables
@@ -32,11 +58,14 @@ pub fn State.team_of(self, account_id: Str) -> Text? {
 // How many are in this team or waiting to join it.
 pub fn State.team_size(self, team: Str) -> Int { @memberships.count_by(it => it.team, team) }
 
+pub fn State.remove_trace(edit self, team: Str, id: Str) { @traces.remove((team, id)) }
+
 pub State is saved_state.Stored {
   keeps_members = true
+  keeps_files = true
 
   fn rules(before: State, after: State, edit tx: Tx) {
-    State { memberships } = after  // A new table won't compile until it's listed here.
+    State { memberships, traces } = after  // A new table won't compile until it's listed here.
     own_team = before.team_of(tx.user_id)
 
     by_team_or_self = memberships.all_changes(before.memberships, (id, was, now) => {
@@ -54,5 +83,21 @@ pub State is saved_state.Stored {
       team => after.team_size(team) <= max_team_size,
     )
     tx.guard_rule("a team has a limited size", has_room, message: "That team is full.")
+
+    own_traces = traces.all_changes(before.traces, ((team, _), _, now) => {
+      own_team == some(team) and (now is not some(stored) or stored.owner == team)
+    })
+
+    tx.guard_rule("only its team can change a trace", own_traces)
+
+    few_traces = traces.all_changes(before.traces, ((team, _), _, _) => {
+      traces.count_under(team) <= max_traces_per_team
+    })
+
+    tx.guard_rule(
+      "a team has a limited number of traces",
+      few_traces,
+      message: "Your team has too many traces.",
+    )
   }
 }

@@ -1,12 +1,14 @@
 // These tests break each rule in `State.rules` on purpose. The routes never do, so nothing else
 // would notice if a rule were weakened or removed.
 
-// Ann is in the red team, which Wu has asked to join, and Bo is in the blue team.
+// Ann is in the red team, which Wu has asked to join, and Bo is in the blue team. The red team has
+// a trace called boot.
 fn sample_state() -> State {
   var state = State {}
   enroll(edit state, "ann", "red", true)
   enroll(edit state, "wu", "red", false)
   enroll(edit state, "bo", "blue", true)
+  put_trace(edit state, "boot")
   state
 }
 
@@ -20,6 +22,15 @@ fn is_allowed(user_id: Str, make_edit: fn(edit State)) -> Bool {
 
 fn enroll(edit state: State, id: Str, team: Str, is_admitted: Bool) {
   state.memberships.put(id, Membership { team, is_admitted })
+}
+
+fn sample_trace(name: Str) -> Trace {
+  file = attachments.fake_file("r 1")
+  Trace { name, version: 1, file, accesses: 1, uploaded_at: Moment.epoch() }
+}
+
+fn put_trace(edit state: State, id: Str) {
+  state.traces.put(("red", id), Private("red", sample_trace(id)))
 }
 
 test "joining a team takes both a request and a member's consent" {
@@ -44,4 +55,18 @@ test "a team has at most 1,000 members and requests" {
   enroll(edit after, "cy", "red", false)
   saved_state.run_rules(before, after, edit tx)
   expect (tx.broken_rule is none) == (size == 1_000)
+}
+
+test "only its team can change a trace" {
+  user = each("ann", "wu", "bo", "")
+  expect is_allowed(user, state => put_trace(edit state, "build")) == (user == "ann")
+  expect is_allowed(user, state => state.remove_trace("red", "boot")) == (user == "ann")
+
+  given_away = Private("blue", sample_trace("build"))
+  expect not is_allowed(user, state => state.traces.put(("red", "build"), given_away))
+}
+
+test "a team has at most 1,000 traces" {
+  expect is_allowed("ann", state => for i in 1..1_000 { put_trace(edit state, "{i}") })
+  expect not is_allowed("ann", state => for i in 1..1_001 { put_trace(edit state, "{i}") })
 }

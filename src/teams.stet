@@ -52,7 +52,7 @@ fn show(caller: SignedIn<Text>, request: Request) -> TeamResponse {
     viewer = access.viewer_for(state, caller)
     roster = state.memberships.all_with_key(it => it.team, viewer.team()).to_list()
 
-    // A deleted account keeps its membership until `remove_account` has run.
+    // A deleted account keeps its membership until `clean_up_account` has run.
     members = roster.filter_map(((id, membership)) => {
       account = try accounts.get(id)
       Person { id, name: account.name, admitted: membership.is_admitted }
@@ -74,7 +74,7 @@ fn admit(caller: SignedIn<Text>, request: Request, id: Str) -> Response {
 fn dismiss(caller: SignedIn<Text>, request: Request, id: Str) -> Response {
   database.write(request, caller, (state, tx) => {
     access.check_on_roster(state, access.writer_for(state, tx), id)
-    remove_membership(edit state, id)
+    depart(edit state, id)
     http.empty(204)
   })
 }
@@ -83,14 +83,34 @@ fn dismiss(caller: SignedIn<Text>, request: Request, id: Str) -> Response {
 fn leave(caller: SignedIn<Text>, request: Request) -> Response {
   database.write(request, caller, (state, tx) => {
     if not state.memberships.has(tx.user_id) { fail error.not_found() }
-    remove_membership(edit state, tx.user_id)
+    depart(edit state, tx.user_id)
     http.empty(204)
   })
 }
 
-// Cleans up after a deleted account. The library calls it as that account.
-pub fn remove_account(edit state: State, edit tx: Tx, _account_id: Str) {
+fn depart(edit state: State, account_id: Str) {
+  if team_that_ends_with(state, account_id) is some(team) and state.traces.count_under(team) > 0 {
+    fail error.conflict(
+      "delete the team's traces before its last member leaves",
+      code: "has_traces",
+    )
+  }
+
+  remove_membership(edit state, account_id)
+}
+
+// The library calls this as a deleted account until it returns false. If that was the last member
+// of a team, each call removes one trace, so that other writers never wait long.
+pub fn clean_up_account(edit state: State, edit tx: Tx, _account_id: Str) -> Bool {
+  if team_that_ends_with(state, tx.user_id) is some(team) {
+    if state.traces.all().under(team).limit(1).keys() is [(_, id)] {
+      state.remove_trace(team, id)
+      return true
+    }
+  }
+
   remove_membership(edit state, tx.user_id)
+  false
 }
 
 // A team ends with its last member, since nobody could admit those who are waiting.

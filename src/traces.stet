@@ -1,0 +1,139 @@
+// The routes for a team's traces.
+import error
+import json { Json }
+import server/attachments
+import server/http { Request, Response, SignedIn }
+import server/private_rows { Private }
+import server/rules
+import server/saved_state { Tx }
+import server/verbs { Verbs }
+import ./access
+import ./state { database, State, Trace, TraceName }
+import ./trace_format
+
+const max_trace_bytes = 64 << 20
+
+pub fn add_routes(edit router: http.Router<Text>) {
+  router.read("GET /traces", list)
+  router.read("GET /traces/:id", show)
+  router.stream("GET /traces/:id/file", download)
+  router.write("DELETE /traces/:id", delete)
+  router.with(http.Options { max_body: max_trace_bytes, time_limit: 5m }, group => {
+    group.write("POST /traces", create)
+  })
+}
+
+data TraceResponse is Json {
+  id: Text,
+  name: Text,
+  version: Int,
+  accesses: Int,
+  bytes: Int,
+  sha256: Text,
+  uploaded_at: Moment,
+}
+
+fn describe(id: Str, trace: Trace) -> TraceResponse {
+  Trace { name, version, file, accesses, uploaded_at } = trace
+  bytes = file.blob.size
+  TraceResponse { id, name, version, accesses, bytes, sha256: file.sha256, uploaded_at }
+}
+
+data TraceList is Json { traces: List<TraceResponse> }
+
+fn list(caller: SignedIn<Text>, request: Request) -> TraceList {
+  database.read(request, state => {
+    viewer = access.viewer_for(state, caller)
+    ids = state.traces.all().under(viewer.team()).keys().map(((_, id)) => id)
+    TraceList { traces: ids.map(id => describe(id, access.trace(state, viewer, id))) }
+  })
+}
+
+fn show(caller: SignedIn<Text>, request: Request, id: Str) -> TraceResponse {
+  describe(id, look_up(caller, request, id))
+}
+
+fn download(caller: SignedIn<Text>, edit out: http.Stream, request: Request, id: Str) {
+  trace = look_up(caller, request, id)
+  folder = database.upload_folder()
+  attachments.send(request, folder, trace.file, "text/plain", trace.name, edit out)
+}
+
+fn look_up(caller: SignedIn<Text>, request: Request, id: Str) -> Trace {
+  database.read(request, state => access.trace(state, access.viewer_for(state, caller), id))
+}
+
+fn delete(caller: SignedIn<Text>, request: Request, id: Str) -> Response {
+  database.write(request, caller, (state, tx) => {
+    viewer = access.writer_for(state, tx)
+    _ = access.trace(state, viewer, id)
+    state.remove_trace(viewer.team(), id)
+    http.empty(204)
+  })
+}
+
+// ## Uploads
+// These don't use idempotency keys. An upload that's sent again is recognized by its contents.
+
+data Upload { file: attachments.File, accesses: Int }
+
+data NewTrace is http.Query { name: TraceName }
+
+fn create(caller: SignedIn<Text>, request: Request, new: NewTrace, body: http.Body) -> Response {
+  (team, accesses) = check_upload(caller, request, body)
+  folder = database.upload_folder()
+  attachments.create_many(
+    rules.caller(caller),
+    team,
+    folder,
+    [body.bytes],
+    database,
+    (state, tx, files) => {
+      add_trace(edit state, edit tx, team, new.name, Upload { file: files[0], accesses })
+    },
+  )
+}
+
+// Returns the team that the file will count against, and how many accesses it has.
+fn check_upload(caller: SignedIn<Text>, request: Request, body: http.Body) -> (Text, Int) {
+  team = database.read(request, state => Text(access.viewer_for(state, caller).team()))
+  accesses = request.compute(() => trace_format.count_accesses(body.bytes) catch bad {
+    fail error.bad_request("line {bad.number} isn't `r PAGE` or `w PAGE`", code: "bad_trace")
+  })
+
+  if accesses == 0 {
+    fail error.bad_request("the trace has no accesses", code: "bad_trace")
+  }
+
+  (team, accesses)
+}
+
+fn add_trace(
+  edit state: State,
+  edit tx: Tx,
+  team: Str,
+  name: TraceName,
+  upload: Upload,
+) -> Response {
+  viewer = access.writer_in(state, tx, team)
+  if state.traces.find(it => it.name, (team, name)) is some(((_, id), _)) {
+    existing = access.trace(state, viewer, id)
+    if existing.file.sha256 == upload.file.sha256 {
+      return http.json_of(200, describe(id, existing))
+    }
+
+    fail error.conflict("your team has another trace with that name", code: "name_taken")
+  }
+
+  id = tx.new_id()
+  trace = Trace {
+    name,
+    version: 1,
+    file: upload.file,
+    accesses: upload.accesses,
+    uploaded_at: tx.now,
+  }
+
+  state.traces.insert((team, id), Private(team, trace))
+  http.json_of(201, describe(id, trace))
+}
