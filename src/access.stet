@@ -3,7 +3,8 @@ import error
 import server/http
 import server/private_rows { Reader }
 import server/saved_state { Tx }
-import ./state { State, Trace }
+import ./reclaimer { Setting }
+import ./state { Result, State, Trace }
 
 // A current member of a team. Each read or change makes its own, so it can't outlast a membership.
 pub check Viewer { reader: Reader }
@@ -54,4 +55,10 @@ pub fn trace(state: State, viewer: Viewer, id: Str) -> Trace {
 
   stored = error.found(state.traces.get((viewer.team(), id)))
   stored.read(viewer.reader) else panic("a trace is stored under the team that owns it")
+}
+
+// Returns the result that's kept for this setting. All that are served come from here.
+pub fn result_for(state: State, viewer: Viewer, id: Str, setting: Setting) -> Result? {
+  stored = try state.results.get((viewer.team(), id, setting))
+  stored.read(viewer.reader) else panic("a result is stored under the team that owns it")
 }

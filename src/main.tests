@@ -3,7 +3,7 @@ import tasks
 import server/access_test { Customer }
 import server/request_search
 import server/scenarios {
-  TestClient, anonymous, as_user, day, kill, power_loss, start, stored_rows, wait,
+  Reply, TestClient, anonymous, as_user, day, kill, power_loss, start, stored_rows, wait,
 }
 
 fn with_server(scene: fn()) { scenarios.run(main, scene) }
@@ -46,6 +46,12 @@ fn upload(client: TestClient, name: Str, contents: Str) -> Text {
   reply = client.post("/traces?name={name}", contents, :text)
   expect reply.status() == 201
   "/traces/{reply.text_at("id")}"
+}
+
+// Asks for a trace's results at these memory sizes, with all three watermarks at 0.
+fn try_sizes(client: TestClient, trace: Str, sizes: [Int]) -> Reply {
+  settings = sizes.map(memory => "\{\"memory\":{memory},\"min\":0,\"low\":0,\"high\":0}")
+  client.post("{trace}/replays", "\{\"settings\":[{settings.join(",")}]}")
 }
 
 // ## Accounts and teams
@@ -191,21 +197,102 @@ test "a team's traces go with its last account, but not with its last member's l
   })
 }
 
+// ## Results
+
+// It faults 6 times in a memory of 1 or 2 pages, and 3 times in a larger one.
+const three_pages_twice = "r 1\nr 2\nr 3\nr 1\nr 2\nr 3\n"
+
+test "a replay reports its counts" with scenarios {
+  with_server(() => {
+    ann = founder("ann")
+    trace = upload(ann, "boot", "r 1\nr 2\nr 3\nr 4\nr 5\nr 6\nr 1\n")
+    reply = ann.post("{trace}/replays", `{"settings":[{"memory":5,"min":1,"low":2,"high":4}]}`)
+    expect reply.json_at("results.0.setting") == `{"memory":5,"min":1,"low":2,"high":4}`
+    expect reply.json_at("results.0.counts")
+      == `{"accesses":7,"faults":7,"refaults":1,"stalls":1,"sweeps":1,"peak_resident":4}`
+  })
+}
+
+test "each result is worked out once, and kept for the team through a power failure"
+    with scenarios {
+  with_server(() => {
+    ann = founder("ann")
+    (bo, _) = teammate("bo", ann)
+    trace = upload(ann, "boot", three_pages_twice)
+    first = try_sizes(ann, trace, [3, 2, 3])
+    expect first.int_at("replayed") == 2
+    expect [0, 1, 2].map(i => first.int_at("results.{i}.counts.faults")) == [3, 6, 3]
+    power_loss()
+    start([])
+
+    second = try_sizes(bo, trace, [2, 10])
+    expect second.int_at("replayed") == 1
+    expect second.json_at("results.0") == first.json_at("results.1")
+
+    page = bo.get("{trace}/results?limit=2")
+    expect [0, 1].map(i => page.int_at("results.{i}.setting.memory")) == [2, 3]
+    last_page = bo.get("{trace}/results?from={page.text_at("next")}")
+    expect last_page.int_at("results.size") == 1 and last_page.json_at("next") == "null"
+
+    expect ann.delete(trace).status() == 204
+    expect stored_rows("results").is_empty()
+  })
+}
+
+test "one bad setting refuses the whole grid" with scenarios {
+  with_server(() => {
+    ann = founder("ann")
+    trace = upload(ann, "boot", three_pages_twice)
+    good = `{"memory":4,"min":4,"low":4,"high":4}`
+    for bad in [
+      `{"memory":4,"min":2,"low":1,"high":3}`,
+      `{"memory":4,"min":1,"low":3,"high":2}`,
+      `{"memory":4,"min":1,"low":2,"high":5}`,
+      `{"memory":0,"min":0,"low":0,"high":0}`,
+      `{"memory":4,"min":-1,"low":2,"high":3}`,
+      `{"memory":4}`,
+    ] {
+      expect ann.post("{trace}/replays", "\{\"settings\":[{good},{bad}]}").status() == 400
+    }
+
+    expect try_sizes(ann, trace, []).status() == 400
+    expect ann.get("{trace}/results").int_at("results.size") == 0
+  })
+}
+
+test "whatever fails, an acknowledged result is kept and a retry finishes the grid" with scenarios {
+  with_server(() => {
+    ann = founder("ann")
+    trace = upload(ann, "boot", three_pages_twice)
+    first = simulate(() => try_sizes(ann, trace, [2, 3]))
+    retry = try_sizes(ann, trace, [2, 3])
+    if first.end is :status(200) { expect retry.int_at("replayed") == 0 }
+    expect [0, 1].map(i => retry.int_at("results.{i}.counts.faults")) == [6, 3]
+  })
+}
+
 // ## Every route
 // These tests find each route by themselves. If one can't make a request work, send it one here.
 
 fn set_up_team(name: Str) -> Customer {
   first = founder(name)
   (spare, membership) = teammate("{name}-spare", first)
-  _ = upload(first, "{name}-boot", "# {name}\nr 1\nw 2\nr 3\nr 1\n")
-  Customer { people: [first], leavers: [(spare, first.new_request("DELETE", membership, ""))] }
+  trace = upload(first, "{name}-boot", "# {name}\nr 1\nw 2\nr 3\nr 1\n")
+  expect try_sizes(first, trace, [2]).status() == 200
+  Customer {
+    people: [first, sign_up("{name}-teamless")],
+    leavers: [(spare, first.new_request("DELETE", membership, ""))],
+  }
 }
 
 test "each route keeps teams apart" with scenarios {
   set_time_limit(5m)
 
-  // Someone who was removed may ask to join again, which gives them nothing until they're admitted.
-  access_test.run(with_server, set_up_team, [:outlives_removal("POST /teams/:id/requests")])
+  // Anyone who has a team's id may ask to join, which gives them nothing until they're admitted.
+  access_test.run(with_server, set_up_team, [
+    :shared_input("POST /teams/:id/requests", "id"),
+    :outlives_removal("POST /teams/:id/requests"),
+  ])
 }
 
 test "no sequence of requests breaks a rule" (seed: request_search.Seed) with scenarios {

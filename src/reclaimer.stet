@@ -1,12 +1,13 @@
 // The simulated reclaimer. README.md describes it for users.
 import json { Json }
+import server/store
 
 // All four are numbers of pages. The watermarks are compared with how many pages are free.
 pub data Setting { memory: Size, min: Size, low: Size, high: Size }
   where 1 <= memory and min <= low <= high <= memory,
     "needs min <= low <= high <= memory, and a memory of at least 1"
 
-pub Setting is Json
+pub Setting is Json, Ordered
 
 pub data Access { page: u64, is_write: Bool }
 
@@ -21,7 +22,7 @@ pub type Counts {
   claim 0 <= @refaults <= @faults <= @accesses
   claim 0 <= @stalls <= @faults and 0 <= @sweeps <= @faults
 
-pub Counts is Json
+pub Counts is Json, store.Row
 
 // The sweep is slower than a run of faults, or no setting would ever stall.
 const accesses_per_sweep_step = 2

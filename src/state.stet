@@ -3,10 +3,15 @@ import server/attachments
 import server/private_rows { Private }
 import server/saved_state { Tx }
 import server/store
+import ./reclaimer { Counts, Setting }
 
 // This counts those who are waiting to be admitted too.
 const max_team_size = 1_000
 const max_traces_per_team = 1_000
+pub const max_results_per_team = 100_000
+
+// A trace's results are removed in one change, which other writers wait for.
+pub const max_results_per_trace = 10_000
 
 // A team is just the memberships that have its id. One that isn't admitted is a request to join.
 pub data Membership { team: Text, is_admitted: Bool }
@@ -36,6 +41,9 @@ pub TraceIndexes is store.Indexes<(Text, Text), Private<Trace>> {
   }
 }
 
+// `version` is that of the trace which was replayed.
+pub data Result { version: Int, counts: Counts }
+
 pub type State {
   // By account id.
   pub memberships: store.Table<Text, Membership, store.InMemory, MembershipIndexes> = store.Table(),
@@ -43,6 +51,9 @@ pub type State {
   // By team and id.
   pub traces: store.Table<(Text, Text), Private<Trace>, store.InMemory, TraceIndexes> =
     store.Table(),
+
+  // By team, trace id and setting.
+  pub results: store.Table<(Text, Text, Setting), Private<Result>> = store.Table(),
 }
 
 pub State is store.Tables
@@ -58,14 +69,18 @@ pub fn State.team_of(self, account_id: Str) -> Text? {
 // How many are in this team or waiting to join it.
 pub fn State.team_size(self, team: Str) -> Int { @memberships.count_by(it => it.team, team) }
 
-pub fn State.remove_trace(edit self, team: Str, id: Str) { @traces.remove((team, id)) }
+pub fn State.remove_trace(edit self, team: Str, id: Str) {
+  @traces.remove((team, id))
+  _ = @results.remove_range(:under((team, id)))
+}
 
 pub State is saved_state.Stored {
   keeps_members = true
   keeps_files = true
 
   fn rules(before: State, after: State, edit tx: Tx) {
-    State { memberships, traces } = after  // A new table won't compile until it's listed here.
+    // A new table won't compile until it's listed here.
+    State { memberships, traces, results } = after
     own_team = before.team_of(tx.user_id)
 
     by_team_or_self = memberships.all_changes(before.memberships, (id, was, now) => {
@@ -98,6 +113,24 @@ pub State is saved_state.Stored {
       "a team has a limited number of traces",
       few_traces,
       message: "Your team has too many traces.",
+    )
+
+    own_results = results.all_changes(before.results, ((team, _, _), _, now) => {
+      own_team == some(team) and (now is not some(stored) or stored.owner == team)
+    })
+
+    tx.guard_rule("only its team can change a result", own_results)
+
+    few_results = results.all_changes(before.results, ((team, id, _), _, now) => {
+      now is none
+        or (results.count_under((team, id)) <= max_results_per_trace
+          and results.count_under(team) <= max_results_per_team)
+    })
+
+    tx.guard_rule(
+      "a team has a limited number of results",
+      few_results,
+      message: "There's no room for more results.",
     )
   }
 }

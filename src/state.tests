@@ -1,14 +1,16 @@
 // These tests break each rule in `State.rules` on purpose. The routes never do, so nothing else
 // would notice if a rule were weakened or removed.
+import ./reclaimer { Reclaimer }
 
 // Ann is in the red team, which Wu has asked to join, and Bo is in the blue team. The red team has
-// a trace called boot.
+// a trace called boot, with one result.
 fn sample_state() -> State {
   var state = State {}
   enroll(edit state, "ann", "red", true)
   enroll(edit state, "wu", "red", false)
   enroll(edit state, "bo", "blue", true)
   put_trace(edit state, "boot")
+  put_result(edit state, "boot", 1)
   state
 }
 
@@ -31,6 +33,18 @@ fn sample_trace(name: Str) -> Trace {
 
 fn put_trace(edit state: State, id: Str) {
   state.traces.put(("red", id), Private("red", sample_trace(id)))
+}
+
+fn result_key(id: Str, memory: Size) -> (Text, Text, Setting) {
+  ("red", id, Setting { memory, min: 0, low: 0, high: 0 })
+}
+
+fn sample_result(version: Int) -> Result {
+  Result { version, counts: Reclaimer(result_key("", 1).2).counts }
+}
+
+fn put_result(edit state: State, id: Str, memory: Size, version: Int = 1) {
+  state.results.put(result_key(id, memory), Private("red", sample_result(version)))
 }
 
 test "joining a team takes both a request and a member's consent" {
@@ -69,4 +83,26 @@ test "only its team can change a trace" {
 test "a team has at most 1,000 traces" {
   expect is_allowed("ann", state => for i in 1..1_000 { put_trace(edit state, "{i}") })
   expect not is_allowed("ann", state => for i in 1..1_001 { put_trace(edit state, "{i}") })
+}
+
+test "only its team can change a result" {
+  user = each("ann", "wu", "bo", "")
+  expect is_allowed(user, state => put_result(edit state, "boot", 2)) == (user == "ann")
+
+  given_away = Private("blue", sample_result(1))
+  expect not is_allowed(user, state => state.results.put(result_key("boot", 2), given_away))
+}
+
+test "a trace has at most 10,000 results, and a team 100,000" {
+  set_time_limit(120s)
+  (others, on_boot, fits) =
+    each((0, 9_999, true), (0, 10_000, false), (99_998, 1, true), (99_999, 1, false))
+  var before = sample_state()
+  for memory in 1..=others { put_result(edit before, "other-{memory % 20}", memory) }
+  for memory in 1..=on_boot { put_result(edit before, "boot", memory) }
+
+  var after = copy before, tx = saved_state.fake_tx("ann", Moment.epoch())
+  put_result(edit after, "boot", on_boot + 1)
+  saved_state.run_rules(before, after, edit tx)
+  expect (tx.broken_rule is none) == fits
 }

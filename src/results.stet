@@ -1,0 +1,100 @@
+// The routes that try settings on a trace, and list what's been worked out for it.
+import error
+import json { Json }
+import server/http { Request, SignedIn }
+import server/private_rows { Private }
+import server/rules
+import server/saved_state { Tx }
+import server/verbs { Verbs }
+import ./access { Viewer }
+import ./reclaimer { Counts, Setting }
+import ./replays
+import ./state { database, max_results_per_team, max_results_per_trace, Result, State, Trace }
+
+pub fn add_routes(edit router: http.Router<Text>) {
+  router.read("GET /traces/:id/results", list)
+  router.with(http.Options { max_body: 1 << 20, time_limit: 2h }, group => {
+    // allow(mass-assignment): the sender chooses all of a Setting.
+    group.write("POST /traces/:id/replays", try_grid)
+  })
+}
+
+data ResultResponse is Json { setting: Setting, counts: Counts }
+
+data ResultPage { name: Text, version: Int, results: List<ResultResponse>, next: Text? }
+ResultPage is Json { writes_null = true }
+
+type PageSize = Int where 1 <= it <= 1_000
+data Wanted is http.Query { from: Text = "", limit: PageSize = 100 }
+
+fn list(caller: SignedIn<Text>, request: Request, id: Str, wanted: Wanted) -> ResultPage {
+  database.read(request, state => {
+    viewer = access.viewer_for(state, caller)
+    Trace { name, version, .. } = access.trace(state, viewer, id)
+    rows = state.results.all().under((viewer.team(), id))
+    page = rows.page(wanted.from, wanted.limit, ((_, _, setting), _) => {
+      some(kept_result(state, viewer, id, setting))
+    })
+
+    ResultPage { name, version, results: page.items, next: page.next }
+  })
+}
+
+fn kept_result(state: State, viewer: Viewer, id: Str, setting: Setting) -> ResultResponse {
+  kept = access.result_for(state, viewer, id, setting)
+    else panic("results last as long as their version")
+  ResultResponse { setting, counts: kept.counts }
+}
+
+// ## Trying a grid
+
+type Settings = List<Setting> where 1 <= it.size <= 1_000, "has to list 1 to 1,000 settings"
+data Grid is Json { settings: Settings }
+
+// `replayed` is how many different settings had no result when the request arrived.
+data GridResponse is Json { name: Text, version: Int, replayed: Int, results: List<ResultResponse> }
+
+// The version of a trace that a request began with, and the settings that it had no results for.
+data Plan { team: Text, id: Text, trace: Trace, missing: List<Setting> }
+
+// This doesn't use `database.write`, which would store the response for an idempotency key, and
+// send it again after an amendment. Each result is saved as it's ready, so a retry carries on.
+fn try_grid(caller: SignedIn<Text>, request: Request, id: Str, grid: Grid) -> GridResponse {
+  plan =
+    database.read(request, state => make_plan(state, access.viewer_for(state, caller), id, grid))
+  for setting in plan.missing {
+    outcome = replays.run(plan.trace, setting)
+    database.change(
+      rules.caller(caller),
+      (state, tx) => keep(edit state, tx, plan, setting, outcome),
+    )
+  }
+
+  database.read(request, state => {
+    viewer = access.viewer_for(state, caller)
+    Trace { name, version, .. } = access.trace(state, viewer, id)
+    results = grid.settings.map(setting => kept_result(state, viewer, id, setting))
+    GridResponse { name, version, replayed: plan.missing.size, results }
+  })
+}
+
+fn make_plan(state: State, viewer: Viewer, id: Str, grid: Grid) -> Plan {
+  trace = access.trace(state, viewer, id)
+  team = viewer.team()
+  missing =
+    Set.of(grid.settings).keys().filter(setting => not state.results.has((team, id, setting)))
+
+  // `State.rules` enforces these limits. Testing them here refuses a grid before any of its work.
+  if state.results.count_under((team, id)) + missing.size > max_results_per_trace
+      or state.results.count_under(team) + missing.size > max_results_per_team {
+    fail error.conflict("there's no room for that many more results", code: "too_many_results")
+  }
+
+  Plan { team, id, trace, missing }
+}
+
+fn keep(edit state: State, tx: Tx, plan: Plan, setting: Setting, outcome: Result) {
+  viewer = access.writer_in(state, tx, plan.team)
+  _ = access.trace(state, viewer, plan.id)
+  state.results.put((plan.team, plan.id, setting), Private(plan.team, outcome))
+}
