@@ -16,9 +16,13 @@ import ./state { database }
 import ./teams
 import ./traces
 
-// A team's rows can only be read for one of its members. That takes this claim and those in
-// access.stet. It trusts sign-in, and doesn't hide keys or what's in an index.
-claim never uses private_rows.read_as except [access.viewer_for, access.writer_for]
+// A team's rows can only be read for one of its members, or by the rules. That takes this claim and
+// those in access.stet. It trusts sign-in, and doesn't hide keys or what's in an index.
+claim never uses private_rows.read_as except [
+  access.viewer_for,
+  access.writer_for,
+  state.State.rules,
+]
 
 fn add_routes(edit router: http.Router<Text>) {
   accounts.add_routes(edit router)

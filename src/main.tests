@@ -271,6 +271,98 @@ test "whatever fails, an acknowledged result is kept and a retry finishes the gr
   })
 }
 
+// ## Amendments
+
+// It faults once in any memory, so its results can be told from those of `three_pages_twice`.
+const one_page = "r 1\nr 1\n"
+
+// Fails if any of the reply's results came from another version than the one that it names.
+fn expect_results_match_version(reply: Reply) {
+  for i in 0..reply.int_at("results.size") {
+    expect (reply.int_at("results.{i}.counts.faults") == 1) == (reply.int_at("version") == 2)
+  }
+}
+
+test "an amendment forgets that trace's results, and no other's" with scenarios {
+  with_server(() => {
+    ann = founder("ann")
+    (boot, build) =
+      (upload(ann, "boot", three_pages_twice), upload(ann, "build", three_pages_twice))
+    repeater = ann.with_header("idempotency-key", "k")
+    expect try_sizes(repeater, boot, [2, 3]).int_at("results.0.counts.faults") == 6
+    expect try_sizes(ann, build, [2]).status() == 200
+
+    amended = ann.put("{boot}/file", one_page, :text)
+    expect amended.int_at("version") == 2 and amended.int_at("accesses") == 2
+    expect ann.get("{boot}/file").body == one_page
+    expect stored_rows("results").size == 1
+    expect ann.get("{boot}/results").int_at("results.size") == 0
+    expect try_sizes(ann, build, [2]).int_at("replayed") == 0
+
+    again = try_sizes(repeater, boot, [2, 3])
+    expect again.int_at("version") == 2 and again.int_at("replayed") == 2
+    expect_results_match_version(again)
+  })
+}
+
+test "a file that's bad, or the same as before, amends nothing" with scenarios {
+  with_server(() => {
+    ann = founder("ann")
+    trace = upload(ann, "boot", three_pages_twice)
+    expect try_sizes(ann, trace, [2]).status() == 200
+    before = ann.get(trace).body
+    expect ann.put("{trace}/file", "r 1\noops", :text).text_at("error") == "bad_trace"
+    expect ann.put("{trace}/file", three_pages_twice, :text).body == before
+    expect ann.get("{trace}/file").body == three_pages_twice
+    expect try_sizes(ann, trace, [2]).int_at("replayed") == 0
+  })
+}
+
+test "a replay that races with an amendment leaves nothing stale behind" with scenarios {
+  with_server(() => {
+    ann = founder("ann")
+    trace = upload(ann, "boot", three_pages_twice)
+    expect try_sizes(ann, trace, [1]).status() == 200
+    (racer, listed) = simulate(
+      only: [],
+      () => tasks.all(
+        () => try_sizes(ann, trace, [1, 2, 3, 4]),
+        () => {
+          expect ann.put("{trace}/file", one_page, :text).status() == 200
+          ann.get("{trace}/results")
+        },
+      ),
+    )
+
+    if racer.status() == 200 {
+      expect_results_match_version(racer)
+    } else {
+      expect racer.status() == 409 and racer.text_at("error") == "amended"
+    }
+
+    for later in [listed, ann.get("{trace}/results"), try_sizes(ann, trace, [1, 2, 3, 4])] {
+      expect later.int_at("version") == 2
+      expect_results_match_version(later)
+    }
+  })
+}
+
+test "whatever fails, the file and the results change together" with scenarios {
+  with_server(() => {
+    ann = founder("ann")
+    trace = upload(ann, "boot", three_pages_twice)
+    expect try_sizes(ann, trace, [2]).status() == 200
+    amendment = simulate(() => ann.put("{trace}/file", one_page, :text))
+
+    listed = ann.get("{trace}/results")
+    is_amended = listed.int_at("version") == 2
+    if amendment.end is :status(200) { expect is_amended }
+    expect listed.int_at("results.size") == if is_amended { 0 } else { 1 }
+    expect ann.get("{trace}/file").body == if is_amended { one_page } else { three_pages_twice }
+    expect ann.put("{trace}/file", one_page, :text).int_at("version") == 2
+  })
+}
+
 // ## Every route
 // These tests find each route by themselves. If one can't make a request work, send it one here.
 
@@ -278,6 +370,7 @@ fn set_up_team(name: Str) -> Customer {
   first = founder(name)
   (spare, membership) = teammate("{name}-spare", first)
   trace = upload(first, "{name}-boot", "# {name}\nr 1\nw 2\nr 3\nr 1\n")
+  expect first.put("{trace}/file", "# {name}\nr 1\nw 2\n", :text).status() == 200
   expect try_sizes(first, trace, [2]).status() == 200
   Customer {
     people: [first, sign_up("{name}-teamless")],

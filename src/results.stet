@@ -63,7 +63,15 @@ fn try_grid(caller: SignedIn<Text>, request: Request, id: Str, grid: Grid) -> Gr
   plan =
     database.read(request, state => make_plan(state, access.viewer_for(state, caller), id, grid))
   for setting in plan.missing {
-    outcome = replays.run(plan.trace, setting)
+    outcome = replays.run(plan.trace, setting) catch failure {
+      // An amendment or a deletion takes the file away, and the caller should hear which it was.
+      database.read(
+        request,
+        state => check_still_current(state, access.viewer_for(state, caller), plan),
+      )
+      fail failure
+    }
+
     database.change(
       rules.caller(caller),
       (state, tx) => keep(edit state, tx, plan, setting, outcome),
@@ -72,7 +80,8 @@ fn try_grid(caller: SignedIn<Text>, request: Request, id: Str, grid: Grid) -> Gr
 
   database.read(request, state => {
     viewer = access.viewer_for(state, caller)
-    Trace { name, version, .. } = access.trace(state, viewer, id)
+    check_still_current(state, viewer, plan)
+    Trace { name, version, .. } = plan.trace
     results = grid.settings.map(setting => kept_result(state, viewer, id, setting))
     GridResponse { name, version, replayed: plan.missing.size, results }
   })
@@ -93,8 +102,13 @@ fn make_plan(state: State, viewer: Viewer, id: Str, grid: Grid) -> Plan {
   Plan { team, id, trace, missing }
 }
 
+fn check_still_current(state: State, viewer: Viewer, plan: Plan) {
+  if access.trace(state, viewer, plan.id).version != plan.trace.version {
+    fail error.conflict("the trace was amended meanwhile, so ask again", code: "amended")
+  }
+}
+
 fn keep(edit state: State, tx: Tx, plan: Plan, setting: Setting, outcome: Result) {
-  viewer = access.writer_in(state, tx, plan.team)
-  _ = access.trace(state, viewer, plan.id)
+  check_still_current(state, access.writer_in(state, tx, plan.team), plan)
   state.results.put((plan.team, plan.id, setting), Private(plan.team, outcome))
 }

@@ -71,6 +71,10 @@ pub fn State.team_size(self, team: Str) -> Int { @memberships.count_by(it => it.
 
 pub fn State.remove_trace(edit self, team: Str, id: Str) {
   @traces.remove((team, id))
+  @forget_results(team, id)
+}
+
+pub fn State.forget_results(edit self, team: Str, id: Str) {
   _ = @results.remove_range(:under((team, id)))
 }
 
@@ -121,6 +125,25 @@ pub State is saved_state.Stored {
 
     tx.guard_rule("only its team can change a result", own_results)
 
+    // The next three rules keep every stored result at its trace's current version.
+    saved_for_current = results.all_changes(before.results, ((team, id, _), _, now) => {
+      now is not some(stored)
+        or (traces.get((team, id)) is some(trace) and open(stored).version == open(trace).version)
+    })
+
+    tx.guard_rule("a result is saved only for its trace's current version", saved_for_current)
+
+    forgets = traces.all_changes(before.traces, (key, _, _) => results.count_under(key) == 0)
+    tx.guard_rule("amending or deleting a trace forgets its results", forgets)
+
+    counts_up = traces.all_changes(before.traces, (_, was, now) => {
+      was is not some(earlier)
+        or now is not some(later)
+        or open(later).version > open(earlier).version
+    })
+
+    tx.guard_rule("each amendment has a later version", counts_up)
+
     few_results = results.all_changes(before.results, ((team, id, _), _, now) => {
       now is none
         or (results.count_under((team, id)) <= max_results_per_trace
@@ -133,4 +156,9 @@ pub State is saved_state.Stored {
       message: "There's no room for more results.",
     )
   }
+}
+
+// This reads any team's row, so only `State.rules` may call it. A claim in main.stet sees to that.
+fn open<T: Copy>(stored: Private<T>) -> T {
+  stored.read(private_rows.read_as(stored.owner)) else panic("a row's owner can read it")
 }

@@ -93,6 +93,32 @@ test "only its team can change a result" {
   expect not is_allowed(user, state => state.results.put(result_key("boot", 2), given_away))
 }
 
+test "a result is saved only for its trace's current version" {
+  version = each(0, 1, 2)
+  expect is_allowed("ann", state => put_result(edit state, "boot", 2, version)) == (version == 1)
+  expect not is_allowed("ann", state => put_result(edit state, "missing", 2, version))
+}
+
+fn amend_boot(edit state: State, version: Int) {
+  amended = Trace { ..sample_trace("boot"), version, file: attachments.fake_file("w 2") }
+  state.traces.put(("red", "boot"), Private("red", amended))
+}
+
+test "amending or deleting a trace forgets its results" {
+  expect not is_allowed("ann", state => amend_boot(edit state, 2))
+  expect not is_allowed("ann", state => state.traces.remove(("red", "boot")))
+}
+
+test "each amendment has a later version" {
+  version = each(0, 1, 2)
+  allowed = is_allowed("ann", state => {
+    amend_boot(edit state, version)
+    state.forget_results("red", "boot")
+  })
+
+  expect allowed == (version == 2)
+}
+
 test "a trace has at most 10,000 results, and a team 100,000" {
   set_time_limit(120s)
   (others, on_boot, fits) =

@@ -20,6 +20,7 @@ pub fn add_routes(edit router: http.Router<Text>) {
   router.write("DELETE /traces/:id", delete)
   router.with(http.Options { max_body: max_trace_bytes, time_limit: 5m }, group => {
     group.write("POST /traces", create)
+    group.write("PUT /traces/:id/file", amend)
   })
 }
 
@@ -94,6 +95,21 @@ fn create(caller: SignedIn<Text>, request: Request, new: NewTrace, body: http.Bo
   )
 }
 
+fn amend(caller: SignedIn<Text>, request: Request, id: Str, body: http.Body) -> TraceResponse {
+  (team, accesses) = check_upload(caller, request, body)
+  folder = database.upload_folder()
+  attachments.create_many(
+    rules.caller(caller),
+    team,
+    folder,
+    [body.bytes],
+    database,
+    (state, tx, files) => {
+      describe(id, amend_trace(edit state, tx, team, id, Upload { file: files[0], accesses }))
+    },
+  )
+}
+
 // Returns the team that the file will count against, and how many accesses it has.
 fn check_upload(caller: SignedIn<Text>, request: Request, body: http.Body) -> (Text, Int) {
   team = database.read(request, state => Text(access.viewer_for(state, caller).team()))
@@ -136,4 +152,22 @@ fn add_trace(
 
   state.traces.insert((team, id), Private(team, trace))
   http.json_of(201, describe(id, trace))
+}
+
+// The old results go in the same change as the old file, so there's no time when one outlives it.
+fn amend_trace(edit state: State, tx: Tx, team: Str, id: Str, upload: Upload) -> Trace {
+  current = access.trace(state, access.writer_in(state, tx, team), id)
+  if current.file.sha256 == upload.file.sha256 { return current }
+
+  amended = Trace {
+    name: current.name,
+    version: current.version + 1,
+    file: upload.file,
+    accesses: upload.accesses,
+    uploaded_at: tx.now,
+  }
+
+  state.traces.put((team, id), Private(team, amended))
+  state.forget_results(team, id)
+  amended
 }
