@@ -9,8 +9,10 @@ import server/http
 import server/members
 import server/private_rows
 import server/saved_state
+import server/work_queue
 import ./access
 import ./accounts
+import ./replays
 import ./results
 import ./state { database }
 import ./teams
@@ -29,22 +31,25 @@ fn add_routes(edit router: http.Router<Text>) {
   teams.add_routes(edit router)
   traces.add_routes(edit router)
   results.add_routes(edit router)
+  replays.add_workers(edit router)
   router.health("/healthz", () => true)
 }
 
+// A team gets one share of the server and of the workers, however many members it has.
 fn sign_in(request: http.SignInRequest) -> auth.SignIn<Text> {
   members.identify_caller(request, database.members())
+    .limit_by_tenant(account_id => database.state().team_of(account_id) else "")
 }
 
 fn main() {
   system.private_file_modes()  // so that this machine's other users can't read what it saves
   host = settings.host("HOST") else "127.0.0.1"
   port = settings.port("PORT") else 8080
-  http_config = http.Config { max_body: 65_536, logged_params: ["id"] }
+  http_config = http.Config { max_body: 65_536, logged_params: ["id"], calls_per_tenant: 200 }
 
   // Check the settings first, since opening the data may upgrade it, and that can't be undone.
   http_config.validate(host)
-  with saved_state.Store = database.open() {
+  with saved_state.Store = database.open(), replays.Queue = work_queue.new(10_000) {
     cores.each(config.core_count(port), _ => {
       http.serve(
         host,

@@ -3,7 +3,8 @@ import tasks
 import server/access_test { Customer }
 import server/request_search
 import server/scenarios {
-  Reply, TestClient, anonymous, as_user, day, kill, power_loss, start, stored_rows, wait,
+  Reply, TestClient, anonymous, as_user, becomes_true, day, kill, power_loss, set_disk_fault, start,
+  stored_rows, wait,
 }
 
 fn with_server(scene: fn()) { scenarios.run(main, scene) }
@@ -268,6 +269,61 @@ test "whatever fails, an acknowledged result is kept and a retry finishes the gr
     retry = try_sizes(ann, trace, [2, 3])
     if first.end is :status(200) { expect retry.int_at("replayed") == 0 }
     expect [0, 1].map(i => retry.int_at("results.{i}.counts.faults")) == [6, 3]
+  })
+}
+
+test "teammates who try overlapping grids at once all get the right counts" with scenarios {
+  with_server(() => {
+    ann = founder("ann")
+    clients = [ann, teammate("bo", ann).0, teammate("cy", ann).0]
+    trace = upload(ann, "boot", three_pages_twice)
+    replies = simulate(only: [], () => {
+      tasks.map_index(3, i => try_sizes(clients[i], trace, [i + 1, i + 2, i + 3]))
+    })
+
+    peaks =
+      replies.map(reply => [0, 1, 2].map(i => reply.int_at("results.{i}.counts.peak_resident")))
+    expect peaks == [[1, 2, 3], [2, 3, 3], [3, 3, 3]]
+    expect stored_rows("results").size == 5
+  })
+}
+
+test "a grid is carried through after its client hangs up" with scenarios {
+  with_server(() => {
+    ann = founder("ann")
+    trace = upload(ann, "boot", three_pages_twice)
+    set_disk_fault(:slow(1s))
+    expect try_sizes(ann.with_timeout(1s), trace, List.filled_by(20, i => i + 1)).end is :gave_up
+    expect becomes_true(1m, () => ann.get("{trace}/results").int_at("results.size") == 20)
+  })
+}
+
+test "a grid stops when its trace is amended or deleted, or its caller is removed" with scenarios {
+  with_server(() => {
+    ann = founder("ann")
+    (bo, membership) = teammate("bo", ann)
+    trace = upload(ann, "boot", three_pages_twice)
+    (interruption, code) = each(
+      (ann.new_request("PUT", "{trace}/file", "r 1", :text), "amended"),
+      (ann.new_request("DELETE", trace, ""), "not_found"),
+      (ann.new_request("DELETE", membership, ""), "no_team"),
+    )
+
+    set_disk_fault(:slow(1s))
+    (reply, _) = tasks.all(
+      () => try_sizes(bo, trace, List.filled_by(100, i => i + 1)),
+      () => {
+        wait(3s)
+        expect interruption.send().status() < 300
+      },
+    )
+
+    expect reply.text_at("error") == code
+    expect if code == "no_team" {
+      stored_rows("results").size < 100
+    } else {
+      stored_rows("results").is_empty()
+    }
   })
 }
 

@@ -1,6 +1,7 @@
 // The routes that try settings on a trace, and list what's been worked out for it.
 import error
 import json { Json }
+import tasks
 import server/http { Request, SignedIn }
 import server/private_rows { Private }
 import server/rules
@@ -62,21 +63,9 @@ data Plan { team: Text, id: Text, trace: Trace, missing: List<Setting> }
 fn try_grid(caller: SignedIn<Text>, request: Request, id: Str, grid: Grid) -> GridResponse {
   plan =
     database.read(request, state => make_plan(state, access.viewer_for(state, caller), id, grid))
-  for setting in plan.missing {
-    outcome = replays.run(plan.trace, setting) catch failure {
-      // An amendment or a deletion takes the file away, and the caller should hear which it was.
-      database.read(
-        request,
-        state => check_still_current(state, access.viewer_for(state, caller), plan),
-      )
-      fail failure
-    }
-
-    database.change(
-      rules.caller(caller),
-      (state, tx) => keep(edit state, tx, plan, setting, outcome),
-    )
-  }
+  tasks.each_index(plan.missing.size, replays.worker_count, at => {
+    work_out(caller, request, plan, plan.missing[at])
+  })
 
   database.read(request, state => {
     viewer = access.viewer_for(state, caller)
@@ -100,6 +89,27 @@ fn make_plan(state: State, viewer: Viewer, id: Str, grid: Grid) -> Plan {
   }
 
   Plan { team, id, trace, missing }
+}
+
+// Sees to it that this setting has a result. A long grid may be overtaken by a teammate's, by an
+// amendment or by its caller's removal, so this looks at the state again each time.
+fn work_out(caller: SignedIn<Text>, request: Request, plan: Plan, setting: Setting) {
+  if is_done(caller, request, plan, setting) { return }
+  outcome = replays.run(plan.id, plan.trace, setting) catch failure {
+    // An amendment or a deletion takes the file away, and the caller should hear which it was.
+    if is_done(caller, request, plan, setting) { return }
+    fail failure
+  }
+
+  database.change(rules.caller(caller), (state, tx) => keep(edit state, tx, plan, setting, outcome))
+}
+
+// Fails if the plan can no longer be carried out.
+fn is_done(caller: SignedIn<Text>, request: Request, plan: Plan, setting: Setting) -> Bool {
+  database.read(request, state => {
+    check_still_current(state, access.viewer_for(state, caller), plan)
+    state.results.has((plan.team, plan.id, setting))
+  })
 }
 
 fn check_still_current(state: State, viewer: Viewer, plan: Plan) {
