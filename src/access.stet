@@ -59,6 +59,11 @@ pub fn trace(state: State, viewer: Viewer, id: Str) -> Trace {
 
 // Returns the result that's kept for this setting. All that are served come from here.
 pub fn result_for(state: State, viewer: Viewer, id: Str, setting: Setting) -> Result? {
+  claim if state.has_only_current_results() and result is some(served) {
+    state.traces.row((viewer.reader.owner, id)) is some(stored)
+      and (stored.read(viewer.reader) is not some(current) or served.version == current.version)
+  }
+
   stored = try state.results.get((viewer.team(), id, setting))
   stored.read(viewer.reader) else panic("a result is stored under the team that owns it")
 }

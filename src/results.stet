@@ -69,7 +69,7 @@ fn try_grid(caller: SignedIn<Text>, request: Request, id: Str, grid: Grid) -> Gr
 
   database.read(request, state => {
     viewer = access.viewer_for(state, caller)
-    check_still_current(state, viewer, plan)
+    check_version(state, viewer, id, plan.trace.version)
     Trace { name, version, .. } = plan.trace
     results = grid.settings.map(setting => kept_result(state, viewer, id, setting))
     GridResponse { name, version, replayed: plan.missing.size, results }
@@ -107,18 +107,18 @@ fn work_out(caller: SignedIn<Text>, request: Request, plan: Plan, setting: Setti
 // Fails if the plan can no longer be carried out.
 fn is_done(caller: SignedIn<Text>, request: Request, plan: Plan, setting: Setting) -> Bool {
   database.read(request, state => {
-    check_still_current(state, access.viewer_for(state, caller), plan)
+    check_version(state, access.viewer_for(state, caller), plan.id, plan.trace.version)
     state.results.has((plan.team, plan.id, setting))
   })
 }
 
-fn check_still_current(state: State, viewer: Viewer, plan: Plan) {
-  if access.trace(state, viewer, plan.id).version != plan.trace.version {
+fn check_version(state: State, viewer: Viewer, id: Str, version: Int) {
+  if access.trace(state, viewer, id).version != version {
     fail error.conflict("the trace was amended meanwhile, so ask again", code: "amended")
   }
 }
 
 fn keep(edit state: State, tx: Tx, plan: Plan, setting: Setting, outcome: Result) {
-  check_still_current(state, access.writer_in(state, tx, plan.team), plan)
+  check_version(state, access.writer_in(state, tx, plan.team), plan.id, outcome.version)
   state.results.put((plan.team, plan.id, setting), Private(plan.team, outcome))
 }

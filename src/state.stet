@@ -78,6 +78,18 @@ pub fn State.forget_results(edit self, team: Str, id: Str) {
   _ = @results.remove_range(:under((team, id)))
 }
 
+// No stored result comes from an earlier version of its trace, or from one that's been deleted. A
+// new store starts out like this, and `State.rules` requires every change to keep it so.
+pub spec fn State.has_only_current_results(self) -> Bool {
+  every team: Text, id: Text, setting: Setting {
+    if @results.row((team, id, setting)) is some(stored) {
+      @traces.row((team, id)) is some(trace) and open(stored).version == open(trace).version
+    }
+  }
+}
+
+pub proof fn new_state_has_only_current_results() { claim State {}.has_only_current_results() }
+
 pub State is saved_state.Stored {
   keeps_members = true
   keeps_files = true
@@ -94,7 +106,9 @@ pub State is saved_state.Stored {
           or (id == tx.user_id and (not joined.is_admitted or before.team_size(joined.team) == 0)))
     })
 
-    tx.guard_rule("joining a team takes both a request and a member's consent", by_team_or_self)
+    kept_by_team_or_self =
+      tx.keeps_rule("joining a team takes both a request and a member's consent", by_team_or_self)
+    proved require kept_by_team_or_self
 
     has_room = memberships.all_new_values(
       before.memberships,
@@ -107,7 +121,8 @@ pub State is saved_state.Stored {
       own_team == some(team) and (now is not some(stored) or stored.owner == team)
     })
 
-    tx.guard_rule("only its team can change a trace", own_traces)
+    kept_own_traces = tx.keeps_rule("only its team can change a trace", own_traces)
+    proved require kept_own_traces
 
     few_traces = traces.all_changes(before.traces, ((team, _), _, _) => {
       traces.count_under(team) <= max_traces_per_team
@@ -123,7 +138,8 @@ pub State is saved_state.Stored {
       own_team == some(team) and (now is not some(stored) or stored.owner == team)
     })
 
-    tx.guard_rule("only its team can change a result", own_results)
+    kept_own_results = tx.keeps_rule("only its team can change a result", own_results)
+    proved require kept_own_results
 
     // The next three rules keep every stored result at its trace's current version.
     saved_for_current = results.all_changes(before.results, ((team, id, _), _, now) => {
@@ -131,10 +147,16 @@ pub State is saved_state.Stored {
         or (traces.get((team, id)) is some(trace) and open(stored).version == open(trace).version)
     })
 
-    tx.guard_rule("a result is saved only for its trace's current version", saved_for_current)
+    kept_saved_for_current =
+      tx.keeps_rule("a result is saved only for its trace's current version", saved_for_current)
+    proved require kept_saved_for_current
 
-    forgets = traces.all_changes(before.traces, (key, _, _) => results.count_under(key) == 0)
-    tx.guard_rule("amending or deleting a trace forgets its results", forgets)
+    forgets = traces.all_changes(before.traces, (key, was, _) => {
+      was is none or results.count_under(key) == 0
+    })
+
+    kept_forgets = tx.keeps_rule("amending or deleting a trace forgets its results", forgets)
+    proved require kept_forgets
 
     counts_up = traces.all_changes(before.traces, (_, was, now) => {
       was is not some(earlier)
@@ -142,7 +164,8 @@ pub State is saved_state.Stored {
         or open(later).version > open(earlier).version
     })
 
-    tx.guard_rule("each amendment has a later version", counts_up)
+    kept_counts_up = tx.keeps_rule("each amendment has a later version", counts_up)
+    proved require kept_counts_up
 
     few_results = results.all_changes(before.results, ((team, id, _), _, now) => {
       now is none
@@ -155,6 +178,10 @@ pub State is saved_state.Stored {
       few_results,
       message: "There's no room for more results.",
     )
+
+    if not tx.skips_proof {
+      proved require if before.has_only_current_results() { after.has_only_current_results() }
+    }
   }
 }
 
