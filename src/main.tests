@@ -1,4 +1,5 @@
 // These tests run the real server on a simulated network, disk and clock.
+import json
 import tasks
 import server/access_test { Customer }
 import server/request_search
@@ -6,6 +7,7 @@ import server/scenarios {
   Reply, TestClient, anonymous, as_user, becomes_true, day, kill, power_loss, set_disk_fault, start,
   stored_rows, wait,
 }
+import ./reclaimer { Access, Reclaimer, Setting }
 
 fn with_server(scene: fn()) { scenarios.run(main, scene) }
 
@@ -416,6 +418,78 @@ test "whatever fails, the file and the results change together" with scenarios {
     expect listed.int_at("results.size") == if is_amended { 0 } else { 1 }
     expect ann.get("{trace}/file").body == if is_amended { one_page } else { three_pages_twice }
     expect ann.put("{trace}/file", one_page, :text).int_at("version") == 2
+  })
+}
+
+// ## The server against a plain model
+// The model keeps no results. It holds the trace's current contents, and replays them every time.
+
+type Page = Int where 0 <= it <= 9
+type Lines = List<(Page, Bool)> where 1 <= it.size <= 40
+type Action = amend(Lines) | ask(Bool) | crash
+type Actions = List<Action> where it.size <= 10
+
+// These differ from one another in a single field, so a result that's filed wrongly shows.
+fn near_settings() -> List<Setting> {
+  base = Setting { memory: 5, min: 0, low: 2, high: 3 }
+  [
+    base,
+    Setting { ..base, memory: 4 },
+    Setting { ..base, min: 2 },
+    Setting { ..base, low: 0 },
+    Setting { ..base, high: 5 },
+  ]
+}
+
+fn trace_text(lines: [(Page, Bool)]) -> Text {
+  lines.map(((page, is_write)) => if is_write { "w {page}" } else { "r {page}" }).join("\n")
+}
+
+fn fresh_counts(lines: [(Page, Bool)], setting: Setting) -> Text {
+  var model = Reclaimer(setting)
+  for (page, is_write) in lines { model.replay(Access { page: u64(page), is_write }) }
+  json.encode(model.counts)
+}
+
+test "what's served is always a fresh replay of the current version" (actions: Actions)
+    with scenarios {
+  with_server(() => {
+    var lines: List<(Page, Bool)> = List.filled_by(30, i => (i * i % 10, i % 3 == 0))
+    var version = 1, asked = Set<Setting>()
+    ann = founder("ann")
+    trace = upload(ann, "boot", trace_text(lines))
+    for action in actions {
+      match action {
+        :amend(new_lines) => {
+          if new_lines != lines {
+            version += 1
+            asked = Set()
+          }
+
+          lines = new_lines
+          expect ann.put("{trace}/file", trace_text(lines), :text).int_at("version") == version
+        }
+        :ask(wants_all) => {
+          settings = near_settings().first_items(if wants_all { 5 } else { 2 }).map(it => it)
+          reply = ann.post("{trace}/replays", json.object().put("settings", settings).finish())
+          expect reply.int_at("replayed") == settings.count(setting => not asked.has(setting))
+          for i, setting in settings {
+            expect reply.json_at("results.{i}.counts") == fresh_counts(lines, setting)
+            asked.add(setting)
+          }
+        }
+        :crash => {
+          power_loss()
+          start([])
+        }
+      }
+
+      listed = ann.get("{trace}/results")
+      expect listed.int_at("version") == version and listed.int_at("results.size") == asked.size
+      for i, setting in asked.keys().sorted() {
+        expect listed.json_at("results.{i}.counts") == fresh_counts(lines, setting)
+      }
+    }
   })
 }
 
