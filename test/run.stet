@@ -1,11 +1,21 @@
-// Checks the built server, for what a simulation can't show: real sockets, files and sizes.
+// Checks the built server, for what a simulation can't show: the largest inputs, and real turns at
+// the workers.
 import exec
 import json { Json }
 import settings
+import tasks
 import web
 
 data Login is Json { name: Text, password: Text }
-data Joined is Json { token: Text }
+data Account is Json { id: Text, token: Text }
+data Created is Json { id: Text }
+data Setting is Json { memory: Int, min: Int = 1, low: Int = 2, high: Int = 3 }
+data Grid is Json { settings: List<Setting> }
+data Counts is Json { accesses: Int, faults: Int, peak_resident: Int }
+data Result is Json { counts: Counts }
+data Results is Json { results: List<Result>, replayed: Int = 0 }
+
+const max_trace_bytes = 64 << 20
 
 // Starts the server, and waits until it says that it's ready.
 fn start() -> exec.Child {
@@ -16,13 +26,111 @@ fn start() -> exec.Child {
   server
 }
 
-fn main() {
+// Returns a client for a new account, and the account's id.
+fn sign_up(name: Str) -> (web.Client, Text) {
   url = settings.url("URL") else panic("URL isn't set")
-  var api = web.Client { site: web.site(url) }, server = start()
-  login = Login { name: "ann", password: "a long password" }
-  token = api.post_json<Joined>("/join", json.encode(login)).token
-  api.auth = web.bearer_from_secret(copy token, url)
-  _ = api.post("/teams", :empty)
+  var api = web.Client { site: web.site(url), timeout: 5m }
+  account =
+    api.post_json<Account>("/join", json.encode(Login { name, password: "a long password" }))
+  api.auth = web.bearer_from_secret(copy account.token, url)
+  (api, account.id)
+}
 
+fn new_team(names: [Str]) -> List<web.Client> {
+  accounts = names.map(name => sign_up(name))
+  founder = accounts[0].0
+  team = founder.post_json<Created>("/teams", "\{}").id
+  for (api, id) in accounts[1..] {
+    _ = api.post("/teams/{team}/requests", :empty)
+    _ = founder.request("/team/members/{id}", web.Request { method: "PUT" })
+  }
+
+  accounts.map(((api, _)) => api)
+}
+
+// Each line takes 10 bytes, and has a page of its own, which is what costs a replay most.
+fn distinct_pages(count: Int) -> Text {
+  var contents = ""
+  for page in 0..count { contents.add("w {page.zero_pad(7)}\n") }
+  contents
+}
+
+fn upload(api: web.Client, name: Str, contents: Str) -> Text {
+  api.post("/traces?name={name}", :bytes("text/plain", contents.bytes)).parse_json<Created>().id
+}
+
+// Tries `count` memory sizes, starting at `first`.
+fn try_sizes(api: web.Client, trace: Str, first: Int, count: Int) -> Results {
+  grid = Grid { settings: List.filled_by(count, i => Setting { memory: first + i }) }
+  api.post_json<Results>("/traces/{trace}/replays", json.encode(grid))
+}
+
+fn kept_results(api: web.Client, trace: Str) -> Int {
+  api.get_json<Results>("/traces/{trace}/results?limit=1000").results.size
+}
+
+// Returns the id of the largest trace, which has a result at a memory of 1,000.
+fn check_largest_trace(api: web.Client) -> Text {
+  pages = max_trace_bytes / 10
+  contents = distinct_pages(pages).pad_end(max_trace_bytes)
+  trace = upload(api, "largest", contents)
+  for (memory, peak_resident) in [(1_000, 999), (1 << 40, pages)] {
+    counts = try_sizes(api, trace, memory, 1).results[0].counts
+    if counts != Counts { accesses: pages, faults: pages, peak_resident } { panic("wrong counts") }
+  }
+
+  download = api.request("/traces/{trace}/file", web.Request { max_body: max_trace_bytes })
+  if download.text() != contents { panic("the download differs") }
+  trace
+}
+
+fn check_most_results(api: web.Client) {
+  trace = upload(api, "small", "r 1\n")
+  for grid in 0..10 { _ = try_sizes(api, trace, 10 + grid * 1_000, 1_000) }
+
+  one_more = json.encode(Grid { settings: [Setting { memory: 9 }] })
+  refused =
+    api.send("/traces/{trace}/replays", web.Request { method: "POST", body: :json(one_more) })
+  if refused.status() != some(409) { panic("a trace took more than 10,000 results") }
+
+  amendment = web.Request { method: "PUT", body: :bytes("text/plain", "r 2\n".bytes) }
+  _ = api.request("/traces/{trace}/file", amendment)
+  if kept_results(api, trace) != 0 { panic("an amendment left results behind") }
+}
+
+// Eight members of one team keep the workers busy, while the only member of another asks for 20
+// replays of the same size. With turns between teams, the first gets about 20 done meanwhile. With
+// turns between accounts, or none, it would get about 160.
+fn check_turns(alone: web.Client) {
+  crowd = new_team(["c0", "c1", "c2", "c3", "c4", "c5", "c6", "c7"])
+  contents = distinct_pages(300_000)
+  (crowds_trace, own_trace) =
+    (upload(crowd[0], "turns", contents), upload(alone, "turns", contents))
+  (_, done_meanwhile) = tasks.all(
+    () => tasks.each_index(crowd.size, i => {
+      _ = try_sizes(crowd[i], crowds_trace, 100 * (i + 1), 25)
+    }),
+    () => {
+      while kept_results(crowd[0], crowds_trace) < 8 { _ = tasks.sleep(10ms) }
+      before = kept_results(crowd[0], crowds_trace)
+      _ = try_sizes(alone, own_trace, 100, 20)
+      kept_results(crowd[0], crowds_trace) - before
+    },
+  )
+
+  Console.print("the crowd finished {done_meanwhile} replays while the other team finished 20")
+  if done_meanwhile > 60 { panic("the teams didn't get equal turns") }
+}
+
+fn main() {
+  var server = start()
+  ann = new_team(["ann"])[0]
+  largest = check_largest_trace(ann)
+  check_most_results(ann)
+  check_turns(ann)
+
+  _ = exec.stop(server, :kill, 0s)
+  server = start()
+  if try_sizes(ann, largest, 1_000, 1).replayed != 0 { panic("a result was lost") }
   if exec.stop(server, :term, 10s) is not :exited(0) { panic("the server didn't stop cleanly") }
 }
