@@ -405,6 +405,22 @@ test "a replay that races with an amendment leaves nothing stale behind" with sc
   })
 }
 
+test "a download that races with an amendment gets one version, whole" with scenarios {
+  with_server(() => {
+    ann = founder("ann")
+    trace = upload(ann, "boot", three_pages_twice)
+    (downloads, _) = simulate(
+      only: [],
+      () => tasks.all(
+        () => tasks.map_index(4, _ => ann.get("{trace}/file").body),
+        () => ann.put("{trace}/file", one_page, :text),
+      ),
+    )
+
+    expect downloads.all(body => body == three_pages_twice or body == one_page)
+  })
+}
+
 test "whatever fails, the file and the results change together" with scenarios {
   with_server(() => {
     ann = founder("ann")

@@ -55,9 +55,25 @@ fn show(caller: SignedIn<Text>, request: Request, id: Str) -> TraceResponse {
 }
 
 fn download(caller: SignedIn<Text>, edit out: http.Stream, request: Request, id: Str) {
-  trace = look_up(caller, request, id)
   folder = database.upload_folder()
-  attachments.send(request, folder, trace.file, "text/plain", trace.name, edit out)
+  loop {
+    trace = look_up(caller, request, id)
+    attachments.send(
+      request,
+      folder,
+      trace.file,
+      "text/plain",
+      trace.name,
+      edit out,
+    ) catch failure {
+      // An amendment may free the file before it's opened. If nothing's been sent, send the new
+      // one.
+      if out.status() == 0 and look_up(caller, request, id).version != trace.version { continue }
+      fail failure
+    }
+
+    return
+  }
 }
 
 fn look_up(caller: SignedIn<Text>, request: Request, id: Str) -> Trace {
