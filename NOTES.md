@@ -17,3 +17,19 @@
 5. A result that I was given is kept until its trace is amended or deleted, even through a crash.
 6. Nobody outside my team can see or change our traces and results.
 7. Another team's backlog doesn't keep my replays from getting their turn.
+
+## Other rules
+- A reply shows the trace as it was at one moment. One that was put together before an amendment
+  committed may still be on its way to the client, and its `version` says which it shows.
+- A grid whose trace is amended while it runs gets 409 `amended`. It also stops if the trace is
+  deleted, or its caller leaves the team.
+- A grid gets two hours. What it had finished by then is kept.
+- A grid that would go over a limit on results gets 409 before any of it is replayed. Amending or
+  deleting a trace makes room.
+- An amendment with exactly the current bytes changes nothing, so the version and the results stay.
+- A trace's name is unique in its team, and has at most 200 bytes. Uploading the same name and bytes
+  again returns the existing trace with 200, and other bytes get 409.
+- Uploads, amendments and grids ignore an `idempotency-key`, since they're safe to repeat without one.
+- Anyone who has a team's id may ask to join it, even after being removed.
+- A team's last member can't leave while it has traces. If they delete their account, the traces and
+  results go with it.

@@ -1,3 +1,105 @@
 # Reclaim What-If Service
 
-An HTTP service for trying memory-reclaim watermarks on recorded page accesses. See SPEC.md.
+An HTTP service for trying memory-reclaim watermarks before you ship them. A team uploads traces of
+page accesses, and asks for grids of settings. The service replays each setting through a simulated
+reclaimer, and keeps the counts until the trace is amended.
+
+## Running it
+
+    stet build
+    tmp/main
+
+It listens on `HOST` (127.0.0.1) and `PORT` (8080), and keeps everything in the folder `DATA`
+(./data). Four replays run at once, and teams take turns at them. A trace of the largest size takes
+1 to 5 seconds for each setting, and up to about 400 MB, so give the server 2 GB.
+
+    url=127.0.0.1:8080
+    token=$(curl -s $url/join --json '{"name":"ann","password":"a long password"}' | jq -r .token)
+    api() { curl -s -H "Authorization: Bearer $token" "$@"; }
+    api -X POST $url/teams
+
+    printf 'r %s\n' 1 2 3 4 5 6 1 > boot.trace
+    id=$(api "$url/traces?name=boot" --data-binary @boot.trace | jq -r .id)
+    api $url/traces/$id/replays --json '{"settings":[{"memory":5,"min":1,"low":2,"high":4}]}'
+
+That last call answers:
+
+    {"name":"boot","version":1,"replayed":1,"results":[{
+      "setting":{"memory":5,"min":1,"low":2,"high":4},
+      "counts":{"accesses":7,"faults":7,"refaults":1,"stalls":1,"sweeps":1,"peak_resident":4}}]}
+
+Ask again, and `replayed` is 0, since the result was kept. An amendment forgets it:
+
+    echo 'w 0x1f' >> boot.trace
+    api -X PUT $url/traces/$id/file --data-binary @boot.trace
+    api $url/traces/$id/results
+
+## Routes
+
+| Route | What it does |
+|-|-|
+| `POST /join`, `POST /login` | Take a `name` and a `password`, and return a `token` |
+| `POST /logout`, `DELETE /me` | End the session, or delete the account |
+| `POST /teams` | Creates a team with you in it |
+| `POST /teams/:id/requests` | Asks to join a team |
+| `GET /team` | Your team's id, its members, and those who have asked to join |
+| `PUT`, `DELETE /team/members/:id` | Admits or removes one of them |
+| `DELETE /me/team` | Leaves your team, or withdraws your request |
+| `POST /traces?name=NAME` | Uploads the body as a trace |
+| `GET /traces`, `GET /traces/:id` | Describes your team's traces |
+| `GET`, `PUT /traces/:id/file` | Downloads a trace, or amends it with a whole new file |
+| `DELETE /traces/:id` | Deletes a trace and its results |
+| `POST /traces/:id/replays` | Waits for the results of up to 1,000 `settings`, and returns them in order |
+| `GET /traces/:id/results` | The kept results, `limit` at a time. Pass a page's `next` as `from` |
+| `GET /healthz` | Says whether the server is ready |
+
+A refusal looks like `{"error":"bad_trace","message":"line 2 isn't …"}`. A long grid carries on if
+you hang up, and its results are listed as they're ready. If the server restarts, send the grid
+again, and only the missing settings are replayed.
+
+A trace may have 64 MiB and 10,000 results. A team may have 1,000 traces, 1 GiB of them, 100,000
+results, 1,000 members and requests to join, and 200 calls open at once.
+
+## The trace format
+
+Each line is `r PAGE` for a read or `w PAGE` for a write, and the letter may be a capital. A page is
+a 64-bit number, in decimal, or in hex after `0x`. Blank lines are skipped, and `#` starts a comment.
+A trace needs at least one access.
+
+## The reclaimer
+
+A setting's four numbers are in pages, and the watermarks are compared with how many are free. Memory
+starts empty, and the resident pages stand in a queue.
+
+- **Faults.** An access to a page that isn't resident is a fault, and puts the page at the back of
+  the queue. It's also a **refault** if the page was among the last `memory` to be evicted.
+- **A reclaim step** takes the page at the front. If it's been accessed since it was queued, it goes
+  to the back. If not, but it's dirty from a write, it's written back, and goes to the back.
+  Otherwise it's evicted.
+- **Sweeps.** A fault that leaves fewer than `low` pages free wakes the sweep, if it's asleep. While
+  awake, it takes one step after every second access of the trace. It sleeps once `high` are free.
+- **Stalls.** A fault that would leave fewer than `min` pages free, or finds none, stalls. The task
+  takes steps itself, until taking a page would leave `min` free or nothing is left to evict.
+
+## What's proved, and what isn't
+
+Proved, for every input:
+- The resident set never exceeds the memory size, and `peak_resident` doesn't either.
+- Refaults never exceed faults, and faults never exceed accesses. Nor do stalls or sweeps exceed
+  faults. A fault is counted exactly when the page isn't resident, and a stall exactly when it
+  would leave fewer than `min` free.
+- After every change, each stored result has its trace's current version number, and an amendment
+  always raises that number. That the counts came from that version's file, and that a reply has
+  only stored results, is only tested.
+- A stored trace or result can only be read or changed for an admitted member of its team. Nobody
+  joins an existing team without asking and being admitted. This leaves out the ids, names and
+  settings that rows are looked up by, whose privacy is only tested.
+
+The proofs about stored data trust the library's store and its sign-in.
+
+Checked at run time: each setting has min ≤ low ≤ high ≤ memory, as it's read, and one that doesn't
+gets the whole grid refused. The quotas are checked at every change.
+
+Only tested: the exact counts of refaults and sweeps, and which page is evicted, against a plain
+model and cases worked by hand; the trace format; that results survive crashes and disk faults; races
+with an amendment; that replies and rosters don't leak between teams; and fair turns.
