@@ -33,3 +33,4 @@
 - Anyone who has a team's id may ask to join it, even after being removed.
 - A team's last member can't leave while it has traces. If they delete their account, the traces and
   results go with it.
+- What's amended or deleted stops being served at once, but may stay in the store's files for a day.

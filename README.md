@@ -11,7 +11,7 @@ reclaimer, and keeps the counts until the trace is amended.
 
 It listens on `HOST` (127.0.0.1) and `PORT` (8080), and keeps everything in the folder `DATA`
 (./data). Four replays run at once, and teams take turns at them. A trace of the largest size takes
-1 to 5 seconds for each setting, and up to about 400 MB, so give the server 2 GB.
+up to about 4 seconds for each setting, and up to about 400 MB, so give the server 2 GB.
 
     url=127.0.0.1:8080
     token=$(curl -s $url/join --json '{"name":"ann","password":"a long password"}' | jq -r .token)
@@ -91,14 +91,16 @@ Proved, for every input:
 - After every change, each stored result has its trace's current version number, and an amendment
   always raises that number. That the counts came from that version's file, and that a reply has
   only stored results, is only tested.
-- A stored trace or result can only be read or changed for an admitted member of its team. Nobody
-  joins an existing team without asking and being admitted. This leaves out the ids, names and
-  settings that rows are looked up by, whose privacy is only tested.
+- Only an admitted member of its team can change a trace or a result, or look inside one. This leaves
+  out the replay workers, which read a trace for whoever was let in to queue the job, and the ids,
+  names and settings that rows are looked up by. Those are only tested.
+- Nobody joins an existing team without asking and being admitted.
 
 The proofs about stored data trust the library's store and its sign-in.
 
 Checked at run time: each setting has min ≤ low ≤ high ≤ memory, as it's read, and one that doesn't
-gets the whole grid refused. The quotas are checked at every change.
+gets the whole grid refused. Every change is checked against the quotas, and may only alter a
+trace's accesses along with the trace.
 
 Only tested: the exact counts of refaults and sweeps, and which page is evicted, against a plain
 model and cases worked by hand; the trace format; that results survive crashes and disk faults; races

@@ -57,6 +57,23 @@ pub fn trace(state: State, viewer: Viewer, id: Str) -> Trace {
   stored.read(viewer.reader) else panic("a trace is stored under the team that owns it")
 }
 
+// Fails unless the trace is still at this version.
+pub fn check_version(state: State, viewer: Viewer, id: Str, version: Int) {
+  if trace(state, viewer, id).version != version {
+    fail error.conflict("the trace was amended meanwhile, so ask again", code: "amended")
+  }
+}
+
+// Returns the accesses of this version, which has to be the current one. It's only for the workers,
+// whose replay may be shared by several of the team. Each of those is checked before it's served.
+pub fn packed_parts(state: State, team: Str, id: Str, version: Int) -> List<List<u8>> {
+  viewer = Viewer { reader: private_rows.read_as(team) }
+  check_version(state, viewer, id, version)
+  state.parts.all().under((team, id)).values().map(stored => {
+    stored.read(viewer.reader) else panic("a part is stored under the team that owns it")
+  })
+}
+
 // Returns the result that's kept for this setting. All that are served come from here.
 pub fn result_for(state: State, viewer: Viewer, id: Str, setting: Setting) -> Result? {
   claim if state.has_only_current_results() and result is some(served) {

@@ -9,6 +9,7 @@ import server/http
 import server/members
 import server/private_rows
 import server/saved_state
+import server/saved_state_disk
 import server/work_queue
 import ./access
 import ./accounts
@@ -18,11 +19,13 @@ import ./state { database }
 import ./teams
 import ./traces
 
-// A team's rows can only be read for one of its members, or by the rules. That takes this claim and
-// those in access.stet. It trusts sign-in, and doesn't hide keys or what's in an index.
+// A team's rows can only be read for one of its members, by a worker, or by the rules. That takes
+// this claim and those in access.stet. It trusts sign-in, and doesn't hide keys or what's in an
+// index.
 claim never uses private_rows.read_as except [
   access.viewer_for,
   access.writer_for,
+  access.packed_parts,
   state.State.rules,
 ]
 
@@ -49,7 +52,7 @@ fn main() {
 
   // Check the settings first, since opening the data may upgrade it, and that can't be undone.
   http_config.validate(host)
-  with saved_state.Store = database.open(), replays.Queue = work_queue.new(10_000) {
+  with saved_state.Store = saved_state_disk.open(database), replays.Queue = work_queue.new(10_000) {
     cores.each(config.core_count(port), _ => {
       http.serve(
         host,

@@ -4,8 +4,8 @@ import tasks
 import server/access_test { Customer }
 import server/request_search
 import server/scenarios {
-  Reply, TestClient, anonymous, as_user, becomes_true, day, kill, power_loss, set_disk_fault, start,
-  stored_rows, wait,
+  Reply, TestClient, anonymous, as_user, becomes_true, count_files_containing, day, kill,
+  power_loss, set_disk_fault, start, wait,
 }
 import ./reclaimer { Access, Reclaimer, Setting }
 
@@ -188,15 +188,16 @@ test "a team's traces go with its last account, but not with its last member's l
   with_server(() => {
     ann = founder("ann")
     (bo, _) = teammate("bo", ann)
-    for name in ["boot", "build"] { _ = upload(ann, name, "r 1") }
+    for name in ["boot", "build"] { _ = upload(ann, name, "r 1 # a private remark") }
     expect ann.delete("/me").status() == 204
     wait(1m)
-    expect stored_rows("traces").size == 2
+    expect bo.get("/traces").int_at("traces.size") == 2
+    expect count_files_containing("a private remark") > 0
 
     expect bo.delete("/me/team").text_at("error") == "has_traces"
     expect bo.delete("/me").status() == 204
     wait(1m)
-    expect stored_rows("traces").is_empty() and stored_rows("memberships").is_empty()
+    expect count_files_containing("a private remark") == 0
   })
 }
 
@@ -238,7 +239,7 @@ test "each result is worked out once, and kept for the team through a power fail
     expect last_page.int_at("results.size") == 1 and last_page.json_at("next") == "null"
 
     expect ann.delete(trace).status() == 204
-    expect stored_rows("results").is_empty()
+    expect bo.get("{trace}/results").status() == 404 and try_sizes(bo, trace, [2]).status() == 404
   })
 }
 
@@ -286,7 +287,7 @@ test "teammates who try overlapping grids at once all get the right counts" with
     peaks =
       replies.map(reply => [0, 1, 2].map(i => reply.int_at("results.{i}.counts.peak_resident")))
     expect peaks == [[1, 2, 3], [2, 3, 3], [3, 3, 3]]
-    expect stored_rows("results").size == 5
+    expect ann.get("{trace}/results").int_at("results.size") == 5
   })
 }
 
@@ -321,10 +322,11 @@ test "a grid stops when its trace is amended or deleted, or its caller is remove
     )
 
     expect reply.text_at("error") == code
-    expect if code == "no_team" {
-      stored_rows("results").size < 100
-    } else {
-      stored_rows("results").is_empty()
+    listed = ann.get("{trace}/results")
+    match code {
+      "amended" => expect listed.int_at("results.size") == 0
+      "not_found" => expect listed.status() == 404
+      else => expect listed.int_at("results.size") < 100
     }
   })
 }
@@ -353,7 +355,7 @@ test "an amendment forgets that trace's results, and no other's" with scenarios 
     amended = ann.put("{boot}/file", one_page, :text)
     expect amended.int_at("version") == 2 and amended.int_at("accesses") == 2
     expect ann.get("{boot}/file").body == one_page
-    expect stored_rows("results").size == 1
+    expect ann.get("{build}/results").int_at("results.size") == 1
     expect ann.get("{boot}/results").int_at("results.size") == 0
     expect try_sizes(ann, build, [2]).int_at("replayed") == 0
 

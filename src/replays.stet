@@ -2,18 +2,18 @@
 import cores
 import error
 import tasks
-import server/attachments
-import server/blobs
 import server/http
+import server/store
 import server/work_queue
+import ./access
+import ./packing
 import ./reclaimer { Counts, Reclaimer, Setting }
-import ./state { database, Result, Trace }
-import ./trace_format
+import ./state { database, Result }
 
 pub const worker_count = 4
 
 // A job is one setting, so a team with a large grid gives up its workers after each one.
-pub data Job { trace: Trace, setting: Setting }
+pub data Job { team: Text, id: Text, version: Int, setting: Setting }
 
 pub locked port Queue = work_queue.Queue<Job, Result>
 
@@ -23,39 +23,27 @@ pub fn add_workers(edit router: http.Router<Text>) {
 
 // Waits for the current team's turn, and returns the result. Callers who ask for the same version
 // and setting meanwhile share one replay.
-pub fn run(trace_id: Str, trace: Trace, setting: Setting) -> Result {
-  work_queue.call(Queue, Job { trace, setting }, key: "{trace_id} {trace.version} {setting}")
+pub fn run(job: Job) -> Result {
+  work_queue.call(Queue, job, key: "{job.id} {job.version} {job.setting}")
 }
 
 fn work(job: Job) -> Result {
-  Job { trace, setting } = job
-  contents = read_file(trace.file)
-  finished = cores.compute(() => replay(contents, setting)) catch bad {
-    fail error.other("a stored trace is damaged at line {bad.number}")
+  parts = store.read_state(database.state(), state => {
+    access.packed_parts(state, job.team, job.id, job.version)
+  })
+
+  finished = cores.compute(() => replay(parts, job.setting)) catch damage {
+    fail error.other("a stored trace is damaged: {damage}")
   }
 
   counts = finished else fail error.unavailable("the replay was stopped")
-  Result { version: trace.version, counts }
+  Result { version: job.version, counts }
 }
 
-fn read_file(file: attachments.File) -> List<u8> {
-  var contents = List<u8>()
-  contents.reserve(file.blob.size)
-  blobs.read(
-    database.upload_folder(),
-    file.blob,
-    0,
-    file.blob.size,
-    chunk => contents.extend(chunk),
-  )
-  if contents.size != file.blob.size { fail error.other("a stored trace is cut short") }
-  contents
-}
-
-fn replay(contents: [u8], setting: Setting) -> Counts {
+fn replay(parts: [List<u8>], setting: Setting) -> Counts {
   claim if succeeds { result.peak_resident <= setting.memory }
 
   var reclaimer = Reclaimer(setting)
-  trace_format.each_access(contents, access => reclaimer.replay(access))
+  for part in parts { packing.each_access(part, next => reclaimer.replay(next)) }
   reclaimer.counts
 }

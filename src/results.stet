@@ -69,7 +69,7 @@ fn try_grid(caller: SignedIn<Text>, request: Request, id: Str, grid: Grid) -> Gr
 
   database.read(request, state => {
     viewer = access.viewer_for(state, caller)
-    check_version(state, viewer, id, plan.trace.version)
+    access.check_version(state, viewer, id, plan.trace.version)
     Trace { name, version, .. } = plan.trace
     results = grid.settings.map(setting => kept_result(state, viewer, id, setting))
     GridResponse { name, version, replayed: plan.missing.size, results }
@@ -94,31 +94,18 @@ fn make_plan(state: State, viewer: Viewer, id: Str, grid: Grid) -> Plan {
 // Sees to it that this setting has a result. A long grid may be overtaken by a teammate's, by an
 // amendment or by its caller's removal, so this looks at the state again each time.
 fn work_out(caller: SignedIn<Text>, request: Request, plan: Plan, setting: Setting) {
-  if is_done(caller, request, plan, setting) { return }
-  outcome = replays.run(plan.id, plan.trace, setting) catch failure {
-    // An amendment or a deletion takes the file away, and the caller should hear which it was.
-    if is_done(caller, request, plan, setting) { return }
-    fail failure
-  }
+  Plan { team, id, trace, .. } = plan
+  is_kept = database.read(request, state => {
+    access.check_version(state, access.viewer_for(state, caller), id, trace.version)
+    state.results.has((team, id, setting))
+  })
 
+  if is_kept { return }
+  outcome = replays.run(replays.Job { team, id, version: trace.version, setting })
   database.change(rules.caller(caller), (state, tx) => keep(edit state, tx, plan, setting, outcome))
 }
 
-// Fails if the plan can no longer be carried out.
-fn is_done(caller: SignedIn<Text>, request: Request, plan: Plan, setting: Setting) -> Bool {
-  database.read(request, state => {
-    check_version(state, access.viewer_for(state, caller), plan.id, plan.trace.version)
-    state.results.has((plan.team, plan.id, setting))
-  })
-}
-
-fn check_version(state: State, viewer: Viewer, id: Str, version: Int) {
-  if access.trace(state, viewer, id).version != version {
-    fail error.conflict("the trace was amended meanwhile, so ask again", code: "amended")
-  }
-}
-
 fn keep(edit state: State, tx: Tx, plan: Plan, setting: Setting, outcome: Result) {
-  check_version(state, access.writer_in(state, tx, plan.team), plan.id, outcome.version)
+  access.check_version(state, access.writer_in(state, tx, plan.team), plan.id, outcome.version)
   state.results.put((plan.team, plan.id, setting), Private(plan.team, outcome))
 }

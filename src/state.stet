@@ -52,6 +52,10 @@ pub type State {
   pub traces: store.Table<(Text, Text), Private<Trace>, store.InMemory, TraceIndexes> =
     store.Table(),
 
+  // Each trace's accesses, as packing.stet has them, by team, trace id and position. Replays read
+  // these, and the trace's file is only for downloads.
+  pub parts: store.Table<(Text, Text, Int), Private<List<u8>>, store.OnDisk> = store.Table(),
+
   // By team, trace id and setting.
   pub results: store.Table<(Text, Text, Setting), Private<Result>> = store.Table(),
 }
@@ -69,12 +73,17 @@ pub fn State.team_of(self, account_id: Str) -> Text? {
 // How many are in this team or waiting to join it.
 pub fn State.team_size(self, team: Str) -> Int { @memberships.count_by(it => it.team, team) }
 
-pub fn State.remove_trace(edit self, team: Str, id: Str) {
-  @traces.remove((team, id))
-  @forget_results(team, id)
+// Saves a new trace, or a new version of one. All that came from an earlier version goes in the
+// same change, so there's no time when it outlives that version.
+pub fn State.save_trace(edit self, team: Str, id: Str, trace: Trace, parts: [List<u8>]) {
+  @remove_trace(team, id)
+  @traces.insert((team, id), Private(team, trace))
+  for position, part in parts { @parts.put((team, id, position), Private(team, part)) }
 }
 
-pub fn State.forget_results(edit self, team: Str, id: Str) {
+pub fn State.remove_trace(edit self, team: Str, id: Str) {
+  @traces.remove((team, id))
+  _ = @parts.remove_range(:under((team, id)))
   _ = @results.remove_range(:under((team, id)))
 }
 
@@ -96,7 +105,7 @@ pub State is saved_state.Stored {
 
   fn rules(before: State, after: State, edit tx: Tx) {
     // A new table won't compile until it's listed here.
-    State { memberships, traces, results } = after
+    State { memberships, traces, parts, results } = after
     own_team = before.team_of(tx.user_id)
 
     by_team_or_self = memberships.all_changes(before.memberships, (id, was, now) => {
@@ -133,6 +142,14 @@ pub State is saved_state.Stored {
       few_traces,
       message: "Your team has too many traces.",
     )
+
+    // With the rule above, this also means that only its team can change a part.
+    parts_follow = parts.all_changes(before.parts, ((team, id, _), _, now) => {
+      traces.get((team, id)) != before.traces.get((team, id))
+        and (now is not some(stored) or stored.owner == team)
+    })
+
+    tx.guard_rule("a trace's accesses change only along with the trace", parts_follow)
 
     own_results = results.all_changes(before.results, ((team, _, _), _, now) => {
       own_team == some(team) and (now is not some(stored) or stored.owner == team)

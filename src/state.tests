@@ -85,6 +85,27 @@ test "a team has at most 1,000 traces" {
   expect not is_allowed("ann", state => for i in 1..1_001 { put_trace(edit state, "{i}") })
 }
 
+test "a trace's accesses change only along with the trace" {
+  expect not is_allowed("ann", state => state.parts.put(("red", "boot", 0), Private("red", [1])))
+
+  owner = each("red", "blue")
+  allowed = is_allowed("ann", state => {
+    put_trace(edit state, "build")
+    state.parts.put(("red", "build", 0), Private(owner, [1]))
+  })
+
+  expect allowed == (owner == "red")
+}
+
+test "nothing is left of a trace's earlier version, or of a deleted trace" {
+  var state = sample_state()
+  state.save_trace("red", "boot", sample_trace("boot"), [[1], [2], [3]])
+  state.save_trace("red", "boot", sample_trace("boot"), [[4]])
+  expect state.parts.all().values() == [Private("red", [4])] and state.results.size() == 0
+  state.remove_trace("red", "boot")
+  expect state.parts.size() == 0
+}
+
 test "only its team can change a result" {
   user = each("ann", "wu", "bo", "")
   expect is_allowed(user, state => put_result(edit state, "boot", 2)) == (user == "ann")
@@ -112,8 +133,8 @@ test "amending or deleting a trace forgets its results" {
 test "each amendment has a later version" {
   version = each(0, 1, 2)
   allowed = is_allowed("ann", state => {
+    state.remove_trace("red", "boot")
     amend_boot(edit state, version)
-    state.forget_results("red", "boot")
   })
 
   expect allowed == (version == 2)

@@ -14,12 +14,6 @@ pub fn each_access(contents: [u8], visit: fn(Access)) {
   }
 }
 
-pub fn count_accesses(contents: [u8]) -> Int {
-  var count = 0
-  each_access(contents, _ => count += 1)
-  count
-}
-
 fn parse_access(text: [u8]) -> Access? {
   var words = text.words()
   is_write = match try words.next() {

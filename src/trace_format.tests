@@ -6,7 +6,6 @@ fn accesses_in(contents: [u8]) -> List<Access> {
 
 test "comments, blank lines, tabs, capitals and CR LF are allowed" {
   contents = "# captured on Monday\n\nr 1\r\n  W\t0x1F  # the heap\nR 007\nw 0"
-  expect count_accesses(contents) == 4
   expect accesses_in(contents) == [
     Access { page: 1, is_write: false },
     Access { page: 31, is_write: true },
@@ -40,7 +39,7 @@ test "a bad line is named by its number" {
     "r 18446744073709551616",
     "r 0x10000000000000000",
   )
-  expect count_accesses("r 1\n\n# note\n{line}\nr 2\n") fails BadLine { number: 4 }
+  expect accesses_in("r 1\n\n# note\n{line}\nr 2\n") fails BadLine { number: 4 }
 }
 
 test "what's written reads back" (accesses: List<Access>, is_hex: Bool) {
@@ -54,6 +53,6 @@ test "what's written reads back" (accesses: List<Access>, is_hex: Bool) {
 
 test "any bytes are either read or refused" (contents: List<u8>) {
   line_count = contents.count(byte => byte == '\n') + 1
-  count = count_accesses(contents) catch bad { bad.number }
+  count = (accesses_in(contents).size) catch bad { bad.number }
   expect count <= line_count
 }

@@ -3,13 +3,12 @@ import error
 import json { Json }
 import server/attachments
 import server/http { Request, Response, SignedIn }
-import server/private_rows { Private }
 import server/rules
 import server/saved_state { Tx }
 import server/verbs { Verbs }
 import ./access
+import ./packing { Packed }
 import ./state { database, State, Trace, TraceName }
-import ./trace_format
 
 const max_trace_bytes = 64 << 20
 
@@ -92,12 +91,12 @@ fn delete(caller: SignedIn<Text>, request: Request, id: Str) -> Response {
 // ## Uploads
 // These don't use idempotency keys. An upload that's sent again is recognized by its contents.
 
-data Upload { file: attachments.File, accesses: Int }
+data Upload { file: attachments.File, packed: Frozen<Packed> }
 
 data NewTrace is http.Query { name: TraceName }
 
 fn create(caller: SignedIn<Text>, request: Request, new: NewTrace, body: http.Body) -> Response {
-  (team, accesses) = check_upload(caller, request, body)
+  (team, packed) = check_upload(caller, request, body)
   folder = database.upload_folder()
   attachments.create_many(
     rules.caller(caller),
@@ -106,13 +105,13 @@ fn create(caller: SignedIn<Text>, request: Request, new: NewTrace, body: http.Bo
     [body.bytes],
     database,
     (state, tx, files) => {
-      add_trace(edit state, edit tx, team, new.name, Upload { file: files[0], accesses })
+      add_trace(edit state, edit tx, team, new.name, Upload { file: files[0], packed })
     },
   )
 }
 
 fn amend(caller: SignedIn<Text>, request: Request, id: Str, body: http.Body) -> TraceResponse {
-  (team, accesses) = check_upload(caller, request, body)
+  (team, packed) = check_upload(caller, request, body)
   folder = database.upload_folder()
   attachments.create_many(
     rules.caller(caller),
@@ -121,23 +120,27 @@ fn amend(caller: SignedIn<Text>, request: Request, id: Str, body: http.Body) -> 
     [body.bytes],
     database,
     (state, tx, files) => {
-      describe(id, amend_trace(edit state, tx, team, id, Upload { file: files[0], accesses }))
+      describe(id, amend_trace(edit state, tx, team, id, Upload { file: files[0], packed }))
     },
   )
 }
 
-// Returns the team that the file will count against, and how many accesses it has.
-fn check_upload(caller: SignedIn<Text>, request: Request, body: http.Body) -> (Text, Int) {
+// Returns the team that the file will count against, and its accesses.
+fn check_upload(
+  caller: SignedIn<Text>,
+  request: Request,
+  body: http.Body,
+) -> (Text, Frozen<Packed>) {
   team = database.read(request, state => Text(access.viewer_for(state, caller).team()))
-  accesses = request.compute(() => trace_format.count_accesses(body.bytes) catch bad {
+  packed = request.compute(() => Frozen.of(packing.pack(body.bytes)) catch bad {
     fail error.bad_request("line {bad.number} isn't `r PAGE` or `w PAGE`", code: "bad_trace")
   })
 
-  if accesses == 0 {
+  if packed.accesses == 0 {
     fail error.bad_request("the trace has no accesses", code: "bad_trace")
   }
 
-  (team, accesses)
+  (team, packed)
 }
 
 fn add_trace(
@@ -158,19 +161,19 @@ fn add_trace(
   }
 
   id = tx.new_id()
+  if state.traces.has((team, id)) { panic("a new id isn't in use") }
   trace = Trace {
     name,
     version: 1,
     file: upload.file,
-    accesses: upload.accesses,
+    accesses: upload.packed.accesses,
     uploaded_at: tx.now,
   }
 
-  state.traces.insert((team, id), Private(team, trace))
+  state.save_trace(team, id, trace, upload.packed.parts)
   http.json_of(201, describe(id, trace))
 }
 
-// The old results go in the same change as the old file, so there's no time when one outlives it.
 fn amend_trace(edit state: State, tx: Tx, team: Str, id: Str, upload: Upload) -> Trace {
   current = access.trace(state, access.writer_in(state, tx, team), id)
   if current.file.sha256 == upload.file.sha256 { return current }
@@ -179,11 +182,10 @@ fn amend_trace(edit state: State, tx: Tx, team: Str, id: Str, upload: Upload) ->
     name: current.name,
     version: current.version + 1,
     file: upload.file,
-    accesses: upload.accesses,
+    accesses: upload.packed.accesses,
     uploaded_at: tx.now,
   }
 
-  state.traces.put((team, id), Private(team, amended))
-  state.forget_results(team, id)
+  state.save_trace(team, id, amended, upload.packed.parts)
   amended
 }

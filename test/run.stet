@@ -69,6 +69,20 @@ fn kept_results(api: web.Client, trace: Str) -> Int {
   api.get_json<Results>("/traces/{trace}/results?limit=1000").results.size
 }
 
+fn amend(api: web.Client, trace: Str, contents: Str) {
+  amendment = web.Request { method: "PUT", body: :bytes("text/plain", contents.bytes) }
+  _ = api.request("/traces/{trace}/file", amendment)
+  if kept_results(api, trace) != 0 { panic("an amendment left results behind") }
+}
+
+// The shortest lines make for the most accesses.
+fn check_largest_amendment(api: web.Client, trace: Str) {
+  accesses = max_trace_bytes / 4
+  amend(api, trace, "r 1\n".repeat(accesses))
+  counts = try_sizes(api, trace, 1_000, 1).results[0].counts
+  if counts != Counts { accesses, faults: 1, peak_resident: 1 } { panic("wrong counts") }
+}
+
 // Returns the id of the largest trace, which has a result at a memory of 1,000.
 fn check_largest_trace(api: web.Client) -> Text {
   pages = max_trace_bytes / 10
@@ -93,9 +107,7 @@ fn check_most_results(api: web.Client) {
     api.send("/traces/{trace}/replays", web.Request { method: "POST", body: :json(one_more) })
   if refused.status() != some(409) { panic("a trace took more than 10,000 results") }
 
-  amendment = web.Request { method: "PUT", body: :bytes("text/plain", "r 2\n".bytes) }
-  _ = api.request("/traces/{trace}/file", amendment)
-  if kept_results(api, trace) != 0 { panic("an amendment left results behind") }
+  amend(api, trace, "r 2\n")
 }
 
 // Eight members of one team keep the workers busy, while the only member of another asks for 20
@@ -132,5 +144,6 @@ fn main() {
   _ = exec.stop(server, :kill, 0s)
   server = start()
   if try_sizes(ann, largest, 1_000, 1).replayed != 0 { panic("a result was lost") }
+  check_largest_amendment(ann, largest)
   if exec.stop(server, :term, 10s) is not :exited(0) { panic("the server didn't stop cleanly") }
 }
