@@ -53,6 +53,40 @@ test worked {
   1, 1, 1, 1, "aba"     => (3, 0, 3, 2)
 }
 
+// The accesses, faults, refaults, stalls, sweeps and peak_resident of reading these pages.
+fn after_reads(
+  memory: Size,
+  min: Size,
+  low: Size,
+  high: Size,
+  pages: [u64],
+) -> (Int, Int, Int, Int, Int, Int) {
+  var reclaimer = Reclaimer(Setting { memory, min, low, high })
+  for page in pages { reclaimer.replay(Access { page, is_write: false }) }
+  Counts { accesses, faults, refaults, stalls, sweeps, peak_resident } = reclaimer.counts
+  (accesses, faults, refaults, stalls, sweeps, peak_resident)
+}
+
+// Pages 1 to 1,000 in order, each eight times in a row.
+fn long_scan() -> List<u64> { List.filled_by(8_000, i => u64(i / 8 + 1)) }
+
+test after_reads {
+  // A stall wakes the sweep, even if it leaves exactly low free.
+  100, 10, 10, 50, long_scan()            => (8000, 1000, 0, 12, 12, 90)
+  100, 10, 11, 50, long_scan()            => (8000, 1000, 0, 1, 13, 90)
+  4, 1, 1, 2, [1, 2, 3, 4]                => (4, 4, 0, 1, 1, 3)
+  4, 1, 1, 2, [1, 2, 3, 4, 4, 4, 5]       => (7, 5, 0, 1, 1, 3)
+  4, 0, 0, 2, [1, 2, 3, 4, 5, 5, 5, 5, 6] => (9, 6, 0, 1, 1, 4)
+
+  // It doesn't if it leaves high free.
+  100, 10, 10, 10, long_scan()            => (8000, 1000, 0, 910, 0, 90)
+  4, 1, 1, 1, [1, 2, 3, 4]                => (4, 4, 0, 1, 0, 3)
+  4, 0, 0, 0, [1, 2, 3, 4, 5, 5, 5, 5, 6] => (9, 6, 0, 2, 0, 4)
+
+  // Nor does a fault that leaves exactly low free without stalling.
+  4, 1, 1, 3, [1, 2, 3]                   => (3, 3, 0, 0, 0, 3)
+}
+
 test "a setting is read only if its watermarks are in order" {
   (memory, min, low, high) = (each(-1..4), each(-1..4), each(-1..4), each(-1..4))
   text = "\{\"memory\":{memory},\"min\":{min},\"low\":{low},\"high\":{high}}"
