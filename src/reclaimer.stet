@@ -51,6 +51,9 @@ pub fn Reclaimer.replay(edit self, access: Access) {
   claim @counts.faults == old @counts.faults + if is_fault { 1 } else { 0 }
   claim @counts.stalls == old @counts.stalls + if is_stall { 1 } else { 0 }
 
+  // After a stall, the sweep is never left asleep with fewer than high pages free.
+  claim if is_stall { @is_sweeping or @setting.memory - @resident.size >= @setting.high }
+
   if edit @resident.get(access.page) is some(frame) {
     frame.is_referenced = true
     if access.is_write { frame.is_dirty = true }
