@@ -17,6 +17,7 @@
 5. A result that I was given is kept until its trace is amended or deleted, even through a crash.
 6. Nobody outside my team can see or change our traces and results.
 7. Another team's backlog doesn't keep my replays from getting their turn.
+8. After a stall, the sweep is never left asleep with fewer than `high` pages free.
 
 ## Other rules
 - A reply shows the trace as it was at one moment. One that was put together before an amendment

@@ -76,8 +76,9 @@ starts empty, and the resident pages stand in a queue.
 - **A reclaim step** takes the page at the front. If it's been accessed since it was queued, it goes
   to the back. If not, but it's dirty from a write, it's written back, and goes to the back.
   Otherwise it's evicted.
-- **Sweeps.** A fault that leaves fewer than `low` pages free wakes the sweep, if it's asleep. While
-  awake, it takes one step after every second access of the trace. It sleeps once `high` are free.
+- **Sweeps.** A fault that leaves fewer than `low` pages free wakes the sweep, if it's asleep. So
+  does a fault that stalls, if fewer than `high` are free once it has its page. While awake, the
+  sweep takes one step after every second access of the trace. It sleeps once `high` are free.
 - **Stalls.** A fault that would leave fewer than `min` pages free, or finds none, stalls. The task
   takes steps itself, until taking a page would leave `min` free or nothing is left to evict.
 
@@ -88,6 +89,7 @@ Proved, for every input:
 - Refaults never exceed faults, and faults never exceed accesses. Nor do stalls or sweeps exceed
   faults. A fault is counted exactly when the page isn't resident, and a stall exactly when it
   would leave fewer than `min` free.
+- An access that stalls never leaves the sweep asleep with fewer than `high` pages free.
 - After every change, each stored result has its trace's current version number, and an amendment
   always raises that number. That the counts came from that version's file, and that a reply has
   only stored results, is only tested.

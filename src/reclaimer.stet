@@ -52,7 +52,9 @@ pub fn Reclaimer.replay(edit self, access: Access) {
   claim @counts.stalls == old @counts.stalls + if is_stall { 1 } else { 0 }
 
   // After a stall, the sweep is never left asleep with fewer than high pages free.
-  claim if is_stall { @is_sweeping or @setting.memory - @resident.size >= @setting.high }
+  claim if is_stall {
+    @is_sweeping or @setting.memory - @resident.size >= @setting.high
+  }
 
   if edit @resident.get(access.page) is some(frame) {
     frame.is_referenced = true
@@ -86,7 +88,10 @@ fn Reclaimer.fault(edit self, access: Access) {
   @counts.faults += 1
   if is_refault { @counts.refaults += 1 }
   if is_stall { @counts.stalls += 1 }
-  if @free() < @setting.low and not @is_sweeping {
+
+  // A stalled task was below min, and so below low, even if it has just reclaimed its way back.
+  wake_below = if is_stall { @setting.high } else { @setting.low }
+  if @free() < wake_below and not @is_sweeping {
     @is_sweeping = true
     @counts.sweeps += 1
   }

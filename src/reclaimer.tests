@@ -112,6 +112,7 @@ fn Model.step(edit self) {
 fn model_totals(setting: Setting, accesses: [Access]) -> Totals {
   var model = Model {}, seen = Totals {}, is_awake = false
   for index, access in accesses {
+    var has_stalled = false
     if model.pages.find_where(page => page.number == access.page) is some(at) {
       model.pages[at].was_used = true
       if access.is_write { model.pages[at].was_written = true }
@@ -119,7 +120,8 @@ fn model_totals(setting: Setting, accesses: [Access]) -> Totals {
       seen.faults += 1
       if model.evicted.last_items(setting.memory).has(access.page) { seen.refaults += 1 }
       most_pages = setting.memory - setting.min
-      if model.pages.size + 1 > most_pages { seen.stalls += 1 }
+      has_stalled = model.pages.size + 1 > most_pages
+      if has_stalled { seen.stalls += 1 }
       while model.pages.size + 1 > max(most_pages, 1) { model.step() }
       model.pages.push(ModelPage {
         number: access.page,
@@ -129,7 +131,8 @@ fn model_totals(setting: Setting, accesses: [Access]) -> Totals {
     }
 
     seen.peak = max(seen.peak, model.pages.size)
-    if not is_awake and setting.memory - model.pages.size < setting.low {
+    free = setting.memory - model.pages.size
+    if not is_awake and (free < setting.low or (has_stalled and free < setting.high)) {
       is_awake = true
       seen.sweeps += 1
     }
