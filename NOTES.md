@@ -15,11 +15,16 @@
 3. Refaults never exceed faults, and faults never exceed accesses.
 4. Once my amendment commits, nobody is served a result from an earlier version of that trace.
 5. A result that I was given is kept until its trace is amended or deleted, even through a crash.
-6. Nobody outside my team can see or change our traces and results.
+   The one exception is the upgrade, below.
+6. Nobody outside my team can see or change our traces and results, though the upgrade forgets some.
 7. Another team's backlog doesn't keep my replays from getting their turn.
 8. After a stall, the sweep is never left asleep with fewer than `high` pages free.
+9. Every result that I'm served has the counts that a fresh replay would give now.
 
 ## Other rules
+- The upgrade: results with min = low < high that were kept before a stall woke the sweep are
+  forgotten, once. They aren't listed, take up no room under the limits, and are replayed when next
+  asked for. Every other result, and each trace with its version, stays.
 - A reply shows the trace as it was at one moment. One that was put together before an amendment
   committed may still be on its way to the client, and its `version` says which it shows.
 - A grid whose trace is amended while it runs gets 409 `amended`. It also stops if the trace is

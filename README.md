@@ -13,6 +13,10 @@ It listens on `HOST` (127.0.0.1) and `PORT` (8080), and keeps everything in the 
 (./data). Four replays run at once, and teams take turns at them. A trace of the largest size takes
 up to about 4 seconds for each setting, and up to about 400 MB, so give the server 2 GB.
 
+The first start on an earlier release's data forgets its results for settings with min = low < high,
+whose counts may have changed. The server listens only once that's saved, so if the disk is full it
+exits, and carries on at its next start. Going back to the earlier release then takes a backup.
+
     url=127.0.0.1:8080
     token=$(curl -s $url/join --json '{"name":"ann","password":"a long password"}' | jq -r .token)
     api() { curl -s -H "Authorization: Bearer $token" "$@"; }
@@ -90,12 +94,17 @@ Proved, for every input:
   faults. A fault is counted exactly when the page isn't resident, and a stall exactly when it
   would leave fewer than `min` free.
 - An access that stalls never leaves the sweep asleep with fewer than `high` pages free.
+- Unless min = low < high, a fault wakes a sleeping sweep exactly when it leaves fewer than `low`
+  free, whether or not it stalls.
 - After every change, each stored result has its trace's current version number, and an amendment
   always raises that number. That the counts came from that version's file, and that a reply has
   only stored results, is only tested.
 - Only an admitted member of its team can change a trace or a result, or look inside one. This leaves
   out the replay workers, which read a trace for whoever was let in to queue the job, and the ids,
   names and settings that rows are looked up by. Those are only tested.
+- The upgrade is the one exception to that. It can only remove results with min = low < high, and
+  never again once it's recorded as done. That it removes all of them before any is served is only
+  tested.
 - Nobody joins an existing team without asking and being admitted.
 
 The proofs about stored data trust the library's store and its sign-in.
@@ -105,5 +114,6 @@ gets the whole grid refused. Every change is checked against the quotas, and may
 trace's accesses along with the trace.
 
 Only tested: the exact counts of refaults and sweeps, and which page is evicted, against a plain
-model and cases worked by hand; the trace format; that results survive crashes and disk faults; races
-with an amendment; that replies and rosters don't leak between teams; and fair turns.
+model and cases worked by hand; that a served result has the counts of a fresh replay; the trace
+format; that results survive crashes and disk faults; races with an amendment; that replies and
+rosters don't leak between teams; and fair turns.

@@ -18,6 +18,7 @@ import ./results
 import ./state { database }
 import ./teams
 import ./traces
+import ./upgrade
 
 // A team's rows can only be read for one of its members, by a worker, or by the rules. That takes
 // this claim and those in access.stet. It trusts sign-in, and doesn't hide keys or what's in an
@@ -53,6 +54,7 @@ fn main() {
   // Check the settings first, since opening the data may upgrade it, and that can't be undone.
   http_config.validate(host)
   with saved_state.Store = saved_state_disk.open(database), replays.Queue = work_queue.new(10_000) {
+    upgrade.forget_outdated_results()
     cores.each(config.core_count(port), _ => {
       http.serve(
         host,

@@ -1,13 +1,17 @@
 // These tests run the real server on a simulated network, disk and clock.
-import json
+import json { Json }
 import tasks
 import server/access_test { Customer }
+import server/http { Request, Response, SignedIn }
+import server/private_rows { Private }
 import server/request_search
 import server/scenarios {
-  Reply, TestClient, anonymous, as_user, becomes_true, count_files_containing, day, kill,
-  power_loss, set_disk_fault, start, wait,
+  Reply, TestClient, anonymous, as_user, becomes_true, checkpoint, count_files_containing, day,
+  kill, power_loss, send_sigterm, set_disk_fault, start, wait,
 }
-import ./reclaimer { Access, Reclaimer, Setting }
+import server/verbs { Verbs }
+import ./reclaimer { Access, Counts, Reclaimer, Setting }
+import ./state { Result }
 
 fn with_server(scene: fn()) { scenarios.run(main, scene) }
 
@@ -507,6 +511,188 @@ test "what's served is always a fresh replay of the current version" (actions: A
       for i, setting in asked.keys().sorted() {
         expect listed.json_at("results.{i}.counts") == fresh_counts(lines, setting)
       }
+    }
+  })
+}
+
+// ## An upgrade
+
+data Kept is Json { setting: Setting, counts: Counts }
+data KeptList is Json { results: List<Kept> }
+
+fn put_results(caller: SignedIn<Text>, request: Request, id: Str, given: KeptList) -> Response {
+  database.write(request, caller, (state, tx) => {
+    viewer = access.writer_for(state, tx)
+    version = access.trace(state, viewer, id).version
+    for kept in given.results {
+      result = Result { version, counts: kept.counts }
+      state.results.put((viewer.team(), id, kept.setting), Private(viewer.team(), result))
+    }
+
+    http.empty(204)
+  })
+}
+
+// Stands in for the release in which a stall didn't wake the sweep. It doesn't upgrade its data,
+// and it's told what results to keep, since today's reclaimer can't get them wrong for it.
+fn earlier_release() {
+  with saved_state.Store = saved_state_disk.open(database), replays.Queue = work_queue.new(10) {
+    http.serve(
+      "127.0.0.1",
+      scenarios.port,
+      http.Config { cpu: 60s, max_body: 10 << 20 },
+      sign_in,
+      http.coded_errors,
+      router => {
+        add_routes(edit router)
+        router.write("PUT /traces/:id/results", put_results)
+      },
+      store: database.upkeep(),
+    )
+  }
+}
+
+fn either_release() -> u8 {
+  if Env.get("RELEASE") != "earlier" { return main() }
+  earlier_release() catch _ { return 1 }
+  0
+}
+
+fn with_earlier_release(scene: fn()) {
+  scenarios.run(either_release, settings: ["RELEASE=earlier"], scene)
+}
+
+fn deploy() { start(["RELEASE=current"]) }
+
+fn keep_results(client: TestClient, trace: Str, results: List<Kept>) {
+  expect client.put("{trace}/results", json.encode(KeptList { results })).status() == 204
+}
+
+fn results_in(reply: Reply) -> List<Kept> { json.decode<KeptList>(reply.body).results }
+
+fn try_settings(client: TestClient, trace: Str, settings: List<Setting>) -> Reply {
+  client.post("{trace}/replays", json.object().put("settings", settings).finish())
+}
+
+// A result for pages 1 to 1,000 in order, each read eight times in a row, at memory 100 and min 10.
+fn scan_result(low: Size, high: Size, stalls: Int, sweeps: Int) -> Kept {
+  counts = json.object()
+    .put("accesses", 8_000)
+    .put("faults", 1_000)
+    .put("refaults", 0)
+    .put("stalls", stalls)
+    .put("sweeps", sweeps)
+    .put("peak_resident", 90)
+    .finish()
+  Kept { setting: Setting { memory: 100, min: 10, low, high }, counts: json.decode<Counts>(counts) }
+}
+
+test "an upgrade forgets the results that have changed, once" with scenarios {
+  with_earlier_release(() => {
+    ann = founder("ann")
+    trace = upload(ann, "scan", List.filled_by(8_000, i => "r {i / 8 + 1}").join("\n"))
+    unchanged = [scan_result(10, 10, 910, 0), scan_result(11, 50, 1, 13)]
+    keep_results(ann, trace, [scan_result(10, 50, 910, 0), unchanged[0], unchanged[1]])
+    deploy()
+    expect ann.get(trace).int_at("version") == 1
+    expect results_in(ann.get("{trace}/results")) == unchanged
+
+    right: List<Kept> = [scan_result(10, 50, 12, 12), unchanged[1], unchanged[0]]
+    for replayed in [1, 0] {
+      reply = try_settings(ann, trace, right.map(it => it.setting))
+      expect reply.int_at("replayed") == replayed and results_in(reply) == right
+      power_loss()
+      start([])
+    }
+  })
+}
+
+test "a new store has nothing to forget" with scenarios {
+  with_server(() => {
+    ann = founder("ann")
+    trace = upload(ann, "boot", three_pages_twice)
+    setting = Setting { memory: 4, min: 1, low: 1, high: 2 }
+    expect try_settings(ann, trace, [setting]).int_at("replayed") == 1
+    start([])
+    expect try_settings(ann, trace, [setting]).int_at("replayed") == 0
+  })
+}
+
+// A result at every setting for this memory. No trace has its counts, which are all 0.
+fn blank_results(memory: Size) -> List<Kept> {
+  var results = List<Kept>()
+  for min in 0..=memory {
+    for low in min..=memory {
+      for high in low..=memory {
+        setting = Setting { memory, min, low, high }
+        results.push(Kept { setting, counts: Reclaimer(setting).counts })
+      }
+    }
+  }
+
+  results
+}
+
+test "whatever fails, an upgrade forgets every team's outdated results and nothing else"
+    with scenarios {
+  with_earlier_release(() => {
+    owners = ["ann", "bo"].map(name => {
+      client = founder(name)
+      trace = upload(client, "boot", one_page)
+      expect client.put("{trace}/file", three_pages_twice, :text).int_at("version") == 2
+      keep_results(client, trace, blank_results(3))
+      (client, trace, client.get(trace).body)
+    })
+
+    simulate(() => deploy())
+    unchanged = blank_results(3)
+      .filter(it => it.setting.min < it.setting.low or it.setting.min == it.setting.high)
+    for (client, trace, described) in owners {
+      expect results_in(client.get("{trace}/results")) == unchanged
+      expect client.get(trace).body == described
+      expect client.get("{trace}/file").body == three_pages_twice
+    }
+  })
+}
+
+test "an upgrade makes room under the limits" with scenarios {
+  set_time_limit(120s)
+  with_earlier_release(() => {
+    ann = founder("ann")
+    traces = ["boot", "build"].map(name => upload(ann, name, three_pages_twice))
+    outdated = List.filled_by(10_000, i => {
+      setting = Setting { memory: i + 1, min: 0, low: 0, high: 1 }
+      Kept { setting, counts: Reclaimer(setting).counts }
+    })
+
+    for trace in traces {
+      keep_results(ann, trace, outdated)
+      expect try_sizes(ann, trace, [2]).text_at("error") == "too_many_results"
+    }
+
+    deploy()
+    for trace in traces {
+      expect results_in(ann.get("{trace}/results")).is_empty()
+      expect try_sizes(ann, trace, [2]).int_at("replayed") == 1
+    }
+  })
+}
+
+test "nothing is served until the upgrade is saved, and later starts need no room" with scenarios {
+  with_earlier_release(() => {
+    ann = founder("ann")
+    trace = upload(ann, "boot", three_pages_twice)
+    keep_results(ann, trace, [scan_result(10, 50, 910, 0)])
+    send_sigterm()
+    since = checkpoint()
+    set_disk_fault(:full)
+    deploy()
+    expect ann.get("{trace}/results").end is :refused and since.exit_codes() == [1]
+
+    for disk in [scenarios.DiskFault.ok, :full] {
+      set_disk_fault(disk)
+      start([])
+      expect results_in(ann.get("{trace}/results")).is_empty()
     }
   })
 }

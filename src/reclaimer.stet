@@ -9,6 +9,9 @@ pub data Setting { memory: Size, min: Size, low: Size, high: Size }
 
 pub Setting is Json, Ordered
 
+// At any other setting, a stall wakes the sweep only when low would have woken it anyway.
+pub fn Setting.relies_on_stall_to_wake(self) -> Bool { @min == @low and @low < @high }
+
 pub data Access { page: u64, is_write: Bool }
 
 pub type Counts {
@@ -73,6 +76,13 @@ pub fn Reclaimer.replay(edit self, access: Access) {
 fn Reclaimer.free(self) -> Int { @setting.memory - @resident.size }
 
 fn Reclaimer.fault(edit self, access: Access) {
+  proved require not @resident.has(access.page)
+
+  // This is why the results that earlier releases kept for these settings are still right.
+  claim if not @setting.relies_on_stall_to_wake() {
+    @is_sweeping == (old @is_sweeping or @setting.memory - @resident.size < @setting.low)
+  }
+
   is_refault = @evicted_at.get(access.page) is some(at) and @evictions - at < @setting.memory
 
   // The task stalls if taking a page would leave fewer than min free, and reclaims until it

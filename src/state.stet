@@ -58,6 +58,9 @@ pub type State {
 
   // By team, trace id and setting.
   pub results: store.Table<(Text, Text, Setting), Private<Result>> = store.Table(),
+
+  // An earlier release's data reads as true, and so does a new store's, until upgrade.stet has run.
+  pub may_have_outdated_results: Bool = true,
 }
 
 pub State is store.Tables
@@ -105,7 +108,7 @@ pub State is saved_state.Stored {
 
   fn rules(before: State, after: State, edit tx: Tx) {
     // A new table won't compile until it's listed here.
-    State { memberships, traces, parts, results } = after
+    State { memberships, traces, parts, results, may_have_outdated_results } = after
     own_team = before.team_of(tx.user_id)
 
     by_team_or_self = memberships.all_changes(before.memberships, (id, was, now) => {
@@ -151,12 +154,21 @@ pub State is saved_state.Stored {
 
     tx.guard_rule("a trace's accesses change only along with the trace", parts_follow)
 
-    own_results = results.all_changes(before.results, ((team, _, _), _, now) => {
-      own_team == some(team) and (now is not some(stored) or stored.owner == team)
+    own_results = results.all_changes(before.results, ((team, _, setting), _, now) => {
+      is_outdated = before.may_have_outdated_results and setting.relies_on_stall_to_wake()
+      (is_outdated and now is none)
+        or (own_team == some(team) and (now is not some(stored) or stored.owner == team))
     })
 
-    kept_own_results = tx.keeps_rule("only its team can change a result", own_results)
+    kept_own_results = tx.keeps_rule(
+      "only its team can change a result, except to forget an outdated one",
+      own_results,
+    )
     proved require kept_own_results
+
+    only_once = before.may_have_outdated_results or not may_have_outdated_results
+    kept_only_once = tx.keeps_rule("outdated results are forgotten only once", only_once)
+    proved require kept_only_once
 
     // The next three rules keep every stored result at its trace's current version.
     saved_for_current = results.all_changes(before.results, ((team, id, _), _, now) => {

@@ -114,6 +114,33 @@ test "only its team can change a result" {
   expect not is_allowed(user, state => state.results.put(result_key("boot", 2), given_away))
 }
 
+test "anyone may forget an outdated result, but only until the upgrade is done" {
+  (min, low, high, is_affected) =
+    each((1, 1, 2, true), (0, 0, 4, true), (1, 1, 1, false), (0, 1, 2, false), (0, 1, 1, false))
+  key: (Text, Text, Setting) = ("red", "boot", Setting { memory: 4, min, low, high })
+  (is_upgraded, removes) = (each(false, true), each(false, true))
+  var before = sample_state()
+  before.may_have_outdated_results = not is_upgraded
+  if removes { before.results.put(key, Private("red", sample_result(1))) }
+
+  var after = copy before, tx = saved_state.fake_tx(each("", "bo"), Moment.epoch())
+  if removes {
+    after.results.remove(key)
+  } else {
+    after.results.put(key, Private("red", sample_result(1)))
+  }
+
+  saved_state.run_rules(before, after, edit tx)
+  expect (tx.broken_rule is none) == (removes and is_affected and not is_upgraded)
+}
+
+test "outdated results are forgotten only once" {
+  upgraded = State { ..sample_state(), may_have_outdated_results: false }
+  var tx = saved_state.fake_tx(each("", "ann"), Moment.epoch())
+  saved_state.run_rules(upgraded, sample_state(), edit tx)
+  expect tx.broken_rule is not none
+}
+
 test "a result is saved only for its trace's current version" {
   version = each(0, 1, 2)
   expect is_allowed("ann", state => put_result(edit state, "boot", 2, version)) == (version == 1)
