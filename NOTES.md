@@ -1,13 +1,7 @@
 # Notes
 
 ## Open questions about the spec
-- **What do the watermarks count?** They count free pages, as the kernel's do. So "below low" means
-  that fewer than `low` pages are free.
-- **How recent is "recently evicted"?** A fault is a refault if its page was among the last `memory`
-  pages to be evicted.
-- **Is a memory size of 0 a setting?** It's refused, since no page could ever be accessed.
-- **What is a team?** The spec names teams but doesn't say how they form. An engineer is in one team
-  at most, traces belong to the team, and all of its members have the same rights.
+None.
 
 ## Rules that must always hold
 1. A setting is accepted only if min ≤ low ≤ high ≤ memory size.
@@ -22,6 +16,11 @@
 9. Every result that I'm served has the counts that a fresh replay would give now.
 
 ## Other rules
+- The watermarks count free pages, so "below low" means that fewer than `low` pages are free.
+- A fault is a refault if its page was among the last `memory` pages to be evicted.
+- A memory size of 0 is refused.
+- An engineer is in one team at most, which they create, or ask to join and are admitted to by a
+  member. Traces belong to the team, and all of its members have the same rights.
 - The upgrade: results with min = low < high that were kept before a stall woke the sweep are
   forgotten, once. They aren't listed, take up no room under the limits, and are replayed when next
   asked for. Every other result, and each trace with its version, stays.
