@@ -13,10 +13,6 @@ It listens on `HOST` (127.0.0.1) and `PORT` (8080), and keeps everything in the 
 (./data). Four replays run at once, and teams take turns at them. A trace of the largest size takes
 up to about 4 seconds for each setting, and up to about 400 MB, so give the server 2 GB.
 
-The first start on an earlier release's data forgets its results for settings with min = low < high,
-whose counts may have changed. The server listens only once that's saved, so if the disk is full it
-exits, and carries on at its next start. Going back to the earlier release then takes a backup.
-
     url=127.0.0.1:8080
     token=$(curl -s $url/join --json '{"name":"ann","password":"a long password"}' | jq -r .token)
     api() { curl -s -H "Authorization: Bearer $token" "$@"; }
@@ -37,6 +33,10 @@ Ask again, and `replayed` is 0, since the result was kept. An amendment forgets 
     echo 'w 0x1f' >> boot.trace
     api -X PUT $url/traces/$id/file --data-binary @boot.trace
     api $url/traces/$id/results
+
+The first start on an earlier release's data forgets its results for settings with min = low < high,
+whose counts may have changed. The server listens only once that's saved, so if the disk is full it
+exits, and carries on at its next start. Going back to the earlier release then takes a backup.
 
 ## Routes
 
