@@ -635,6 +635,7 @@ fn blank_results(memory: Size) -> List<Kept> {
 
 test "whatever fails, an upgrade forgets every team's outdated results and nothing else"
     with scenarios {
+  set_time_limit(120s)
   with_earlier_release(() => {
     owners = ["ann", "bo"].map(name => {
       client = founder(name)
