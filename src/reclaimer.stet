@@ -1,6 +1,7 @@
 // The simulated reclaimer. README.md describes it for users.
 import json { Json }
 import server/store
+import ./resident_set { ResidentSet }
 
 // All four are numbers of pages. The watermarks are compared with how many pages are free.
 pub data Setting { memory: Size, min: Size, low: Size, high: Size }
@@ -30,69 +31,72 @@ pub Counts is Json, store.Row
 // The sweep is slower than a run of faults, or no setting would ever stall.
 const accesses_per_sweep_step = 2
 
-data Frame { is_referenced: Bool, is_dirty: Bool }
-
 pub type Reclaimer {
   pub readonly setting: Setting,
   pub readonly counts: Counts = Counts {},
-  resident: Map<u64, Frame> = Map(),
-  queue: Deque<u64> = Deque(),  // the resident pages, starting with the next to be scanned
-  evictions: Int = 0,
-  evicted_at: Map<u64, Int> = Map(),  // the value of `evictions` just after each page's latest one
+  resident: ResidentSet = ResidentSet(),
   is_sweeping: Bool = false,
 }
-  claim @resident.size <= @counts.peak_resident <= @setting.memory
+  claim @resident.size() <= @counts.peak_resident <= @setting.memory
+  // At least min pages are always free, except that a task can have one page whatever min is.
+  claim @resident.size() <= max(@setting.memory - @setting.min, 1)
+  // Each fault brought in a page, which is still resident or has been evicted.
+  claim @resident.size() + @resident.evictions == @counts.faults
+  // The sweep is never awake with high pages free, so it always has a page to scan.
+  claim if @is_sweeping { @setting.memory - @resident.size() < @setting.high }
 
 pub fn Reclaimer.new(setting: Setting) -> Reclaimer { Reclaimer { setting } }
 
 // Replays the next access of a trace.
 pub fn Reclaimer.replay(edit self, access: Access) {
+  require @counts.accesses < Int.max_value()
+  claim never panics
+  claim terminates
   claim @setting == old @setting
   claim @counts.accesses == old @counts.accesses + 1
   spec is_fault = not (old @resident).has(access.page)
-  spec is_stall = is_fault and old @setting.memory - (old @resident.size + 1) < old @setting.min
+  spec is_stall = is_fault and old @setting.memory - (old @resident.size() + 1) < old @setting.min
   claim @counts.faults == old @counts.faults + if is_fault { 1 } else { 0 }
   claim @counts.stalls == old @counts.stalls + if is_stall { 1 } else { 0 }
 
   // After a stall, the sweep is never left asleep with fewer than high pages free.
   claim if is_stall {
-    @is_sweeping or @setting.memory - @resident.size >= @setting.high
+    @is_sweeping or @setting.memory - @resident.size() >= @setting.high
   }
 
-  if edit @resident.get(access.page) is some(frame) {
-    frame.is_referenced = true
-    if access.is_write { frame.is_dirty = true }
-    @counts.accesses += 1
-  } else {
-    @fault(access)
-  }
+  if @resident.touch(access) { @counts.accesses += 1 } else { @fault(access) }
 
   if @is_sweeping and @counts.accesses % accesses_per_sweep_step == 0 {
-    @scan_next()
-    if @free() >= @setting.high { @is_sweeping = false }
+    @resident.scan_next()
+    if free_pages(@setting, @resident) >= @setting.high { @is_sweeping = false }
   }
 }
 
-fn Reclaimer.free(self) -> Int { @setting.memory - @resident.size }
+fn free_pages(setting: Setting, resident: ResidentSet) -> Int { setting.memory - resident.size() }
 
 fn Reclaimer.fault(edit self, access: Access) {
-  proved require not @resident.has(access.page)
+  proved require not @resident.has(access.page) and @counts.accesses < Int.max_value()
 
   // This is why the results that earlier releases kept for these settings are still right.
   claim if not @setting.relies_on_stall_to_wake() {
-    @is_sweeping == (old @is_sweeping or @setting.memory - @resident.size < @setting.low)
+    @is_sweeping == (old @is_sweeping or @setting.memory - @resident.size() < @setting.low)
   }
 
-  is_refault = @evicted_at.get(access.page) is some(at) and @evictions - at < @setting.memory
+  is_refault = @resident.was_just_evicted(access.page, @setting.memory)
 
   // The task stalls if taking a page would leave fewer than min free, and reclaims until it
   // wouldn't. If min is all of memory, it can only get as far as evicting everything.
-  is_stall = @free() <= @setting.min
-  while @free() <= @setting.min and not @resident.is_empty() { @scan_next() }
+  is_stall = free_pages(@setting, @resident) <= @setting.min
+  while free_pages(@setting, @resident) <= @setting.min and @resident.size() > 0 {
+    invariant @resident.size() == old @resident.size()
+      or (is_stall and @resident.size() >= @setting.memory - @setting.min - 1)
+    decreases @resident.steps_to_empty()
 
-  @resident[access.page] = Frame { is_referenced: false, is_dirty: access.is_write }
-  @queue.push_back(access.page)
-  @counts.peak_resident = max(@counts.peak_resident, @resident.size)
+    @resident.scan_next()
+  }
+
+  @resident.add(access)
+  @counts.peak_resident = max(@counts.peak_resident, @resident.size())
 
   @counts.accesses += 1
   @counts.faults += 1
@@ -101,26 +105,8 @@ fn Reclaimer.fault(edit self, access: Access) {
 
   // A stalled task was below min, and so below low, even if it has just reclaimed its way back.
   wake_below = if is_stall { @setting.high } else { @setting.low }
-  if @free() < wake_below and not @is_sweeping {
+  if free_pages(@setting, @resident) < wake_below and not @is_sweeping {
     @is_sweeping = true
     @counts.sweeps += 1
-  }
-}
-
-// One step of reclaim, for the sweep or a stalled task. A page that's been used again gets a second
-// chance, and a dirty one has to be written back, so an eviction can take three steps.
-fn Reclaimer.scan_next(edit self) {
-  page = @queue.pop_front() else panic("reclaim only runs while a page is resident")
-  edit frame = @resident.get(page) else panic("a queued page is resident")
-  if frame.is_referenced {
-    frame.is_referenced = false
-    @queue.push_back(page)
-  } else if frame.is_dirty {
-    frame.is_dirty = false
-    @queue.push_back(page)
-  } else {
-    @resident.swap_remove(page)
-    @evictions += 1
-    @evicted_at[page] = @evictions
   }
 }

@@ -1,0 +1,79 @@
+// The pages that the reclaimer has in memory, and when it evicted the others.
+import ./reclaimer { Access }
+
+data Frame { is_referenced: Bool, is_dirty: Bool }
+
+pub type ResidentSet {
+  frames: Map<u64, Frame> = Map(),
+  queue: Deque<u64> = Deque(),  // starting with the next page to be scanned
+  pub readonly evictions: Int = 0,
+  evicted_at: Map<u64, Int> = Map(),  // the value of `evictions` just after each page's latest one
+}
+  // The queue has each resident page once, and no other page.
+  claim @queue.size == @frames.size
+  claim every page: u64 {
+    @queue.count(queued => queued == page) == Int(@frames.has(page))
+  }
+  claim 0 <= @evictions
+  claim every _, at in @evicted_at { 0 < at <= @evictions }
+
+pub fn ResidentSet.new() -> ResidentSet { ResidentSet {} }
+
+pub fn ResidentSet.size(self) -> Size { @frames.size }
+
+pub fn ResidentSet.has(self, page: u64) -> Bool { @frames.has(page) }
+
+// Whether `page` was among the last `count` to be evicted.
+pub fn ResidentSet.was_just_evicted(self, page: u64, count: Size) -> Bool {
+  @evicted_at.get(page) is some(at) and @evictions - at < count
+}
+
+// Records an access to a resident page. Returns false if the page isn't resident.
+pub fn ResidentSet.touch(edit self, access: Access) -> Bool {
+  edit frame = @frames.get(access.page) else return false
+  frame.is_referenced = true
+  if access.is_write { frame.is_dirty = true }
+  true
+}
+
+pub fn ResidentSet.add(edit self, access: Access) {
+  proved require not @has(access.page)
+
+  @frames[access.page] = Frame { is_referenced: false, is_dirty: access.is_write }
+  @queue.push_back(access.page)
+}
+
+// One step of reclaim, for the sweep or a stalled task. A page that's been used again gets a second
+// chance, and a dirty one has to be written back, so an eviction can take three steps.
+pub fn ResidentSet.scan_next(edit self) {
+  proved require @size() > 0 and @evictions < Int.max_value()
+  claim never panics
+  claim @size() + @evictions == (old self).size() + old @evictions
+  claim (old self).size() - 1 <= @size() <= (old self).size()
+  claim every page: u64 {
+    if @has(page) { (old self).has(page) }
+  }
+
+  claim @steps_to_empty() < (old self).steps_to_empty()
+
+  page = @queue.pop_front() else panic("reclaim only runs while a page is resident")
+  edit frame = @frames.get(page) else panic("a queued page is resident")
+  if frame.is_referenced {
+    frame.is_referenced = false
+    @queue.push_back(page)
+  } else if frame.is_dirty {
+    frame.is_dirty = false
+    @queue.push_back(page)
+  } else {
+    @frames.swap_remove(page)
+    @evictions += 1
+    @evicted_at[page] = @evictions
+  }
+}
+
+// How many steps it would take to evict every page.
+pub spec fn ResidentSet.steps_to_empty(self) -> Int {
+  claim result >= 0
+
+  @frames.values().sum(frame => 1 + Int(frame.is_referenced) + Int(frame.is_dirty))
+}
