@@ -42,7 +42,9 @@ pub type Reclaimer {
   claim @resident.size() <= max(@setting.memory - @setting.min, 1)
   // Each fault brought in a page, which is still resident or has been evicted.
   claim @resident.size() + @resident.evictions == @counts.faults
-  // The sweep is never awake with high pages free, so it always has a page to scan.
+  // The sweep is never asleep with fewer than low pages free.
+  claim @is_sweeping or @setting.memory - @resident.size() >= @setting.low
+  // Nor is it awake with high pages free, so it always has a page to scan.
   claim if @is_sweeping { @setting.memory - @resident.size() < @setting.high }
 
 pub fn Reclaimer.new(setting: Setting) -> Reclaimer { Reclaimer { setting } }
@@ -52,16 +54,45 @@ pub fn Reclaimer.replay(edit self, access: Access) {
   require @counts.accesses < Int.max_value()
   claim never panics
   claim terminates
-  claim @setting == old @setting
+  spec setting = old @setting
+  claim @setting == setting
   claim @counts.accesses == old @counts.accesses + 1
   spec is_fault = not (old @resident).has(access.page)
-  spec is_stall = is_fault and old @setting.memory - (old @resident.size() + 1) < old @setting.min
+  spec is_stall = is_fault and setting.memory - (old @resident.size() + 1) < setting.min
   claim @counts.faults == old @counts.faults + if is_fault { 1 } else { 0 }
   claim @counts.stalls == old @counts.stalls + if is_stall { 1 } else { 0 }
 
+  // A refault is a fault on one of the last `memory` pages to be evicted.
+  spec evicted = old @resident.evicted
+  spec is_refault = is_fault and evicted[max(evicted.size - setting.memory, 0)..].has(access.page)
+  claim @counts.refaults == old @counts.refaults + if is_refault { 1 } else { 0 }
+
+  // A stall leaves min pages free, or all but its own. Only a fault can wake the sweep, and each
+  // waking is counted once. After that, it's awake until high pages are free.
+  spec free_with_page = if is_stall {
+    min(setting.min, setting.memory - 1)
+  } else {
+    setting.memory - (old @resident.size() + 1)
+  }
+
+  spec wakes = is_fault
+    and not old @is_sweeping
+    and (free_with_page < setting.low or (is_stall and free_with_page < setting.high))
+  claim @counts.sweeps == old @counts.sweeps + if wakes { 1 } else { 0 }
+  claim @is_sweeping
+    == ((old @is_sweeping or wakes) and setting.memory - @resident.size() < setting.high)
+
+  // If min is low, only a stall can wake the sweep.
+  claim if setting.min == setting.low and not is_stall and not old @is_sweeping {
+    not @is_sweeping and @counts.sweeps == old @counts.sweeps
+  }
+
+  // No page is evicted unless the task stalls or the sweep is awake.
+  claim is_stall or old @is_sweeping or wakes or @resident.evicted == evicted
+
   // After a stall, the sweep is never left asleep with fewer than high pages free.
   claim if is_stall {
-    @is_sweeping or @setting.memory - @resident.size() >= @setting.high
+    @is_sweeping or setting.memory - @resident.size() >= setting.high
   }
 
   if @resident.touch(access) { @counts.accesses += 1 } else { @fault(access) }

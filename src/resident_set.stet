@@ -8,14 +8,17 @@ pub type ResidentSet {
   queue: Deque<u64> = Deque(),  // starting with the next page to be scanned
   pub readonly evictions: Int = 0,
   evicted_at: Map<u64, Int> = Map(),  // the value of `evictions` just after each page's latest one
+  pub readonly evicted: ProofOnly<List<u64>> = proof_only([]),  // in order, with repeats
 }
   // The queue has each resident page once, and no other page.
   claim @queue.size == @frames.size
   claim every page: u64 {
     @queue.count(queued => queued == page) == Int(@frames.has(page))
   }
-  claim 0 <= @evictions
-  claim every _, at in @evicted_at { 0 < at <= @evictions }
+  // `evicted_at` has the latest place of each page in `evicted`.
+  claim @evictions == @evicted.size
+  claim every page, at in @evicted_at { 0 < at <= @evicted.size and @evicted[at - 1] == page }
+  claim every i in 0..@evicted.size { @evicted_at.get(@evicted[i]) is some(at) and at > i }
 
 pub fn ResidentSet.new() -> ResidentSet { ResidentSet {} }
 
@@ -25,6 +28,8 @@ pub fn ResidentSet.has(self, page: u64) -> Bool { @frames.has(page) }
 
 // Whether `page` was among the last `count` to be evicted.
 pub fn ResidentSet.was_just_evicted(self, page: u64, count: Size) -> Bool {
+  claim result == @evicted[max(@evicted.size - count, 0)..].has(page)
+
   @evicted_at.get(page) is some(at) and @evictions - at < count
 }
 
@@ -68,6 +73,7 @@ pub fn ResidentSet.scan_next(edit self) {
     @frames.swap_remove(page)
     @evictions += 1
     @evicted_at[page] = @evictions
+    @evicted = proof_only(@evicted + [page])
   }
 }
 
