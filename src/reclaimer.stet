@@ -1,6 +1,7 @@
 // The simulated reclaimer. README.md describes it for users.
 import json { Json }
 import server/store
+import ./meaning { Machine }
 import ./resident_set { ResidentSet }
 
 // All four are numbers of pages. The watermarks are compared with how many pages are free.
@@ -47,7 +48,19 @@ pub type Reclaimer {
   // Nor is it awake with high pages free, so it always has a page to scan.
   claim if @is_sweeping { @setting.memory - @resident.size() < @setting.high }
 
-pub fn Reclaimer.new(setting: Setting) -> Reclaimer { Reclaimer { setting } }
+pub spec fn Reclaimer.meaning(self) -> Machine {
+  Machine {
+    pages: @resident.meaning(),
+    is_sweeping: @is_sweeping,
+    totals: meaning.totals_in(@counts),
+  }
+}
+
+pub fn Reclaimer.new(setting: Setting) -> Reclaimer {
+  claim result.setting == setting and result.meaning() == meaning.replayed(setting, [])
+
+  Reclaimer { setting }
+}
 
 // Replays the next access of a trace.
 pub fn Reclaimer.replay(edit self, access: Access) {
@@ -56,6 +69,9 @@ pub fn Reclaimer.replay(edit self, access: Access) {
   claim terminates
   spec setting = old @setting
   claim @setting == setting
+  claim @meaning() == (old self).meaning().after_access(setting, access)
+
+  // The claims below don't use meaning.stet, so they would catch a mistake in it too.
   claim @counts.accesses == old @counts.accesses + 1
   spec is_fault = not (old @resident).has(access.page)
   spec is_stall = is_fault and setting.memory - (old @resident.size() + 1) < setting.min
@@ -107,6 +123,7 @@ fn free_pages(setting: Setting, resident: ResidentSet) -> Int { setting.memory -
 
 fn Reclaimer.fault(edit self, access: Access) {
   proved require not @resident.has(access.page) and @counts.accesses < Int.max_value()
+  claim @meaning() == (old self).meaning().after_fault(@setting, access)
 
   // This is why the results that earlier releases kept for these settings are still right.
   claim if not @setting.relies_on_stall_to_wake() {
@@ -121,7 +138,9 @@ fn Reclaimer.fault(edit self, access: Access) {
   while free_pages(@setting, @resident) <= @setting.min and @resident.size() > 0 {
     invariant @resident.size() == old @resident.size()
       or (is_stall and @resident.size() >= @setting.memory - @setting.min - 1)
-    decreases @resident.steps_to_empty()
+    invariant @resident.meaning().with_room(@setting)
+      == (old @resident).meaning().with_room(@setting)
+    decreases @resident.meaning().steps_to_empty()
 
     @resident.scan_next()
   }

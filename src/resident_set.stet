@@ -1,4 +1,5 @@
 // The pages that the reclaimer has in memory, and when it evicted the others.
+import ./meaning { Page, Pages }
 import ./reclaimer { Access }
 
 data Frame { is_referenced: Bool, is_dirty: Bool }
@@ -20,6 +21,17 @@ pub type ResidentSet {
   claim every page, at in @evicted_at { 0 < at <= @evicted.size and @evicted[at - 1] == page }
   claim every i in 0..@evicted.size { @evicted_at.get(@evicted[i]) is some(at) and at > i }
 
+pub spec fn ResidentSet.meaning(self) -> Pages {
+  claim result.queue.size == @size() and result.evicted == @evicted
+
+  queue = @queue.map(number => {
+    frame = @frames.get(number) else Frame { is_referenced: false, is_dirty: false }
+    Page { number, is_referenced: frame.is_referenced, is_dirty: frame.is_dirty }
+  })
+
+  Pages { queue, evicted: @evicted }
+}
+
 pub fn ResidentSet.new() -> ResidentSet { ResidentSet {} }
 
 pub fn ResidentSet.size(self) -> Size { @frames.size }
@@ -35,6 +47,10 @@ pub fn ResidentSet.was_just_evicted(self, page: u64, count: Size) -> Bool {
 
 // Records an access to a resident page. Returns false if the page isn't resident.
 pub fn ResidentSet.touch(edit self, access: Access) -> Bool {
+  claim result == (old self).meaning().has(access.page)
+  claim @meaning()
+    == if result { (old self).meaning().after_hit(access) } else { (old self).meaning() }
+
   edit frame = @frames.get(access.page) else return false
   frame.is_referenced = true
   if access.is_write { frame.is_dirty = true }
@@ -43,6 +59,7 @@ pub fn ResidentSet.touch(edit self, access: Access) -> Bool {
 
 pub fn ResidentSet.add(edit self, access: Access) {
   proved require not @has(access.page)
+  claim @meaning() == (old self).meaning().with_new(access)
 
   @frames[access.page] = Frame { is_referenced: false, is_dirty: access.is_write }
   @queue.push_back(access.page)
@@ -59,7 +76,7 @@ pub fn ResidentSet.scan_next(edit self) {
     if @has(page) { (old self).has(page) }
   }
 
-  claim @steps_to_empty() < (old self).steps_to_empty()
+  claim @meaning() == (old self).meaning().after_step()
 
   page = @queue.pop_front() else panic("reclaim only runs while a page is resident")
   edit frame = @frames.get(page) else panic("a queued page is resident")
@@ -75,11 +92,4 @@ pub fn ResidentSet.scan_next(edit self) {
     @evicted_at[page] = @evictions
     @evicted = proof_only(@evicted + [page])
   }
-}
-
-// How many steps it would take to evict every page.
-pub spec fn ResidentSet.steps_to_empty(self) -> Int {
-  claim result >= 0
-
-  @frames.values().sum(frame => 1 + Int(frame.is_referenced) + Int(frame.is_dirty))
 }
