@@ -1,13 +1,15 @@
 // Replays stored traces on a few background workers, at which teams take turns.
 import cores
+import cursor
 import error
 import tasks
 import server/http
 import server/store
 import server/work_queue
 import ./access
-import ./packing
-import ./reclaimer { Counts, Reclaimer, Setting }
+import ./meaning
+import ./packing { is_whole, unpacked }
+import ./reclaimer { Access, Counts, Reclaimer, Setting }
 import ./state { database, Result }
 
 pub const worker_count = 4
@@ -41,9 +43,35 @@ fn work(job: Job) -> Result {
 }
 
 fn replay(parts: [List<u8>], setting: Setting) -> Counts {
+  spec accesses = parts.flat_map(unpacked)
   claim if succeeds { result.peak_resident <= setting.memory }
+  claim if succeeds { result.accesses == accesses.size }
+  claim if succeeds {
+    meaning.totals_in(result) == meaning.replayed(setting, accesses).totals
+  }
+
+  claim if every part in parts { is_whole(part) } { succeeds }
+  claim terminates
 
   var reclaimer = Reclaimer(setting)
-  for part in parts { packing.each_access(part, next => reclaimer.replay(next)) }
+  spec var done = List<Access>()
+  for at, part in parts {
+    invariant done == parts[..at].flat_map(unpacked)
+    invariant reclaimer.setting == setting and reclaimer.counts.accesses == done.size
+    invariant reclaimer.meaning() == meaning.replayed(setting, done)
+
+    var reader = cursor.new(part)
+    while not reader.is_at_end() {
+      invariant done + unpacked(reader.rest) == parts[..at + 1].flat_map(unpacked)
+      invariant if is_whole(part) { is_whole(reader.rest) }
+      invariant reclaimer.setting == setting and reclaimer.counts.accesses == done.size
+      invariant reclaimer.meaning() == meaning.replayed(setting, done)
+
+      next = packing.read_access(edit reader)
+      reclaimer.replay(next)
+      spec done = done + [next]
+    }
+  }
+
   reclaimer.counts
 }

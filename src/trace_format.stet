@@ -1,31 +1,51 @@
 // The line format of a trace. Each line is `r PAGE` or `w PAGE`, and `#` starts a comment.
 import ./reclaimer { Access }
 
-pub data BadLine { number: Int }
+pub type Line = access(Access) | blank | bad
 
-// Calls `visit` with each access in turn, until it comes to a line that isn't in the format.
-pub fn each_access(contents: [u8], visit: fn(Access)) {
-  var number = 0
-  for line in contents.split('\n') {
-    number += 1
-    (text, _comment) = line.cut('#')
-    if text.trim().is_empty() { continue }
-    visit(parse_access(text) else fail BadLine { number })
-  }
-}
+pub fn read_line(line: [u8]) -> Line {
+  claim result == meaning_of(line)
 
-fn parse_access(text: [u8]) -> Access? {
+  (text, _comment) = line.cut('#')
   var words = text.words()
-  is_write = match try words.next() {
+  is_write = match words.next() else return :blank {
     "r" | "R" => false
     "w" | "W" => true
-    else => return none
+    else => return :bad
   }
 
-  page = try parse_page(try words.next())
-  if words.next() is none { Access { page, is_write } } else { none }
+  page = parse_page(words.next() else return :bad) else return :bad
+  if words.next() is none { :access(Access { page, is_write }) } else { :bad }
 }
 
 fn parse_page(word: [u8]) -> u64? {
+  claim result == page_spelled(word)
+
   if word.strip_prefix("0x") is some(digits) { digits.parse_digits_u64(16) } else { word.to_u64() }
+}
+
+// ## What a file means
+// This is README.md's format, for claims.
+
+pub spec fn accesses_on(lines: [List<u8>]) -> List<Access> {
+  lines.flat_map(line => if meaning_of(line) is :access(access) { [access] } else { [] })
+}
+
+pub spec fn meaning_of(line: [u8]) -> Line {
+  words = line[..line.find_or_end('#')].word_list()
+  if words.size == 0 { return :blank }
+  if words.size != 2 { return :bad }
+
+  is_read = words[0] == ['r'] or words[0] == ['R']
+  is_write = words[0] == ['w'] or words[0] == ['W']
+  page = page_spelled(words[1]) else return :bad
+  if is_read or is_write { :access(Access { page, is_write }) } else { :bad }
+}
+
+spec fn page_spelled(word: [u8]) -> u64? {
+  is_hex = word.size >= 2 and word[0] == '0' and word[1] == 'x'
+  (digits, radix) = if is_hex { (word[2..], 16) } else { (word, 10) }
+  value = value_of_digits(digits, radix)
+  is_number = digits.size > 0 and every digit in digits { digit_of(digit) < radix }
+  if is_number and value < 1 << 64 { u64(value) } else { none }
 }

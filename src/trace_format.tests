@@ -1,8 +1,7 @@
-fn accesses_in(contents: [u8]) -> List<Access> {
-  var found = List<Access>()
-  each_access(contents, access => found.push(access))
-  found
-}
+import ./packing { BadLine }
+import ./unpacking { unpack }
+
+fn accesses_in(contents: [u8]) -> List<Access> { unpack(packing.pack(contents)) }
 
 test "comments, blank lines, tabs, capitals and CR LF are allowed" {
   contents = "# captured on Monday\n\nr 1\r\n  W\t0x1F  # the heap\nR 007\nw 0"
