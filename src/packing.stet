@@ -1,12 +1,19 @@
 // The form in which a trace is kept for replays. Each access is a byte that says whether it's a
 // write, and then its page as a varint, which comes to about half the size of its line at most.
+import codec
 import cursor
 import leb128
+import sha256
 import ./reclaimer { Access }
 import ./trace_format { accesses_on, meaning_of }
 
-// Each part has whole accesses, and is small enough to be one row.
-pub data Packed { accesses: Int = 0, parts: List<List<u8>> = [] }
+// The accesses of the file that has this SHA-256. Each part is small enough to be one row.
+pub type Packed {
+  pub readonly sha256: Text,
+  pub readonly accesses: Int,
+  pub readonly parts: List<List<u8>>,
+}
+  claim are_from_file(@parts, @sha256) and @accesses == @parts.flat_map(unpacked).size
 
 pub data BadLine { number: Int }
 
@@ -24,15 +31,15 @@ pub fn pack(contents: [u8], part_bytes: Size = 256 << 10) -> Packed {
     hold(result.parts, accesses_on(lines)) and result.accesses == accesses_on(lines).size
   }
 
-  var packed = Packed {}, part = List<u8>(), number = 0
+  var parts = List<List<u8>>(), part = List<u8>(), accesses = 0, number = 0
   spec var in_part = List<Access>()
   for line in contents.split('\n') {
     invariant 0 <= number <= lines.size and _rest.remaining() == lines[number..]
     invariant every earlier in lines[..number] { meaning_of(earlier) is not :bad }
     invariant part == in_part.flat_map(bytes_of)
-    invariant every done in packed.parts { is_whole(done) }
-    invariant packed.parts.flat_map(unpacked) + in_part == accesses_on(lines[..number])
-    invariant packed.accesses == accesses_on(lines[..number]).size
+    invariant every done in parts { is_whole(done) }
+    invariant parts.flat_map(unpacked) + in_part == accesses_on(lines[..number])
+    invariant accesses == accesses_on(lines[..number]).size
 
     number += 1
     access = match trace_format.read_line(line) {
@@ -43,17 +50,19 @@ pub fn pack(contents: [u8], part_bytes: Size = 256 << 10) -> Packed {
 
     put_access(edit part, access)
     spec in_part = in_part + [access]
-    packed.accesses += 1
+    accesses += 1
     if part.size >= part_bytes {
       proof reads_back(in_part)
-      packed.parts.push(replace(edit part, []))
+      parts.push(replace(edit part, []))
       spec in_part = []
     }
   }
 
   proof reads_back(in_part)
-  if not part.is_empty() { packed.parts.push(part) }
-  packed
+  if not part.is_empty() { parts.push(part) }
+  hash = codec.hex(sha256.sha256(contents))
+  prove trace_format.describes(contents, hash, parts.flat_map(unpacked))
+  Packed { sha256: hash, accesses, parts }
 }
 
 fn put_access(edit part: List<u8>, access: Access) {
@@ -78,6 +87,11 @@ pub fn read_access(edit reader: cursor.Cursor) -> Access {
 }
 
 // ## What parts mean
+
+// These parts have just the accesses of the file with this SHA-256.
+pub spec fn are_from_file(parts: [List<u8>], hash: Str) -> Bool {
+  trace_format.is_in_file(hash, parts.flat_map(unpacked)) and every part in parts { is_whole(part) }
+}
 
 // These parts have just these accesses, in order.
 pub spec fn hold(parts: [List<u8>], accesses: [Access]) -> Bool {

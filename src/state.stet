@@ -3,6 +3,7 @@ import server/attachments
 import server/private_rows { Private }
 import server/saved_state { Tx }
 import server/store
+import ./packing { Packed }
 import ./reclaimer { Counts, Setting }
 
 // This counts those who are waiting to be admitted too.
@@ -49,12 +50,13 @@ pub type State {
   pub memberships: store.Table<Text, Membership, store.InMemory, MembershipIndexes> = store.Table(),
 
   // By team and id.
-  pub traces: store.Table<(Text, Text), Private<Trace>, store.InMemory, TraceIndexes> =
+  pub readonly traces: store.Table<(Text, Text), Private<Trace>, store.InMemory, TraceIndexes> =
     store.Table(),
 
   // Each trace's accesses, as packing.stet has them, by team, trace id and position. Replays read
   // these, and the trace's file is only for downloads.
-  pub parts: store.Table<(Text, Text, Int), Private<List<u8>>, store.OnDisk> = store.Table(),
+  pub readonly parts: store.Table<(Text, Text, Int), Private<List<u8>>, store.OnDisk> =
+    store.Table(),
 
   // By team, trace id and setting.
   pub results: store.Table<(Text, Text, Setting), Private<Result>> = store.Table(),
@@ -78,16 +80,47 @@ pub fn State.team_size(self, team: Str) -> Int { @memberships.count_by(it => it.
 
 // Saves a new trace, or a new version of one. All that came from an earlier version goes in the
 // same change, so there's no time when it outlives that version.
-pub fn State.save_trace(edit self, team: Str, id: Str, trace: Trace, parts: [List<u8>]) {
+pub fn State.save_trace(edit self, team: Str, id: Str, trace: Trace, packed: Packed) {
+  require trace.file.sha256 == packed.sha256 and trace.accesses == packed.accesses
+  claim if (old self).has_right_parts() { @has_right_parts() }
+
   @remove_trace(team, id)
   @traces.insert((team, id), Private(team, trace))
-  for position, part in parts { @parts.put((team, id, position), Private(team, part)) }
+  spec cleared = @parts
+  for position, part in packed.parts {
+    invariant every i in 0..position {
+      @parts.row((team, id, i)) is some(stored) and open(stored) == packed.parts[i]
+    }
+
+    invariant every key: (Text, Text, Int) {
+      (key.0 == team and key.1 == id and 0 <= key.2 < position)
+        or identical(@parts.row(key), cleared.row(key))
+    }
+
+    @parts.put((team, id, position), Private(team, part))
+  }
+
+  prove are_stored(packed.parts, @parts, team, id)
+  prove every other_team: Text, other_id: Text, list: List<List<u8>> {
+    if (other_team != team or other_id != id) and are_stored(list, cleared, other_team, other_id) {
+      are_stored(list, @parts, other_team, other_id)
+    }
+  }
 }
 
 pub fn State.remove_trace(edit self, team: Str, id: Str) {
+  claim if (old self).has_right_parts() { @has_right_parts() }
+  claim every position: Int { @parts.row((team, id, position)) is none }
+
   @traces.remove((team, id))
   _ = @parts.remove_range(:under((team, id)))
   _ = @results.remove_range(:under((team, id)))
+  prove every other_team: Text, other_id: Text, list: List<List<u8>> {
+    if (other_team != team or other_id != id)
+        and are_stored(list, old @parts, other_team, other_id) {
+      are_stored(list, @parts, other_team, other_id)
+    }
+  }
 }
 
 // No stored result comes from an earlier version of its trace, or from one that's been deleted. A
@@ -100,7 +133,37 @@ pub spec fn State.has_only_current_results(self) -> Bool {
   }
 }
 
-pub proof fn new_state_has_only_current_results() { claim State {}.has_only_current_results() }
+type Traces = store.Table<(Text, Text), Private<Trace>, store.InMemory, TraceIndexes>
+type Parts = store.Table<(Text, Text, Int), Private<List<u8>>, store.OnDisk>
+
+// Each trace's stored parts have just the accesses of its current file. This too is true of a new
+// store, and `State.rules` requires every change to keep it so.
+pub spec fn State.has_right_parts(self) -> Bool { parts_match_files(@traces, @parts) }
+
+spec fn parts_match_files(traces: Traces, parts: Parts) -> Bool {
+  opaque
+
+  every team: Text, id: Text {
+    if traces.row((team, id)) is some(trace) {
+      any list: List<List<u8>> {
+        are_stored(list, parts, team, id) and packing.are_from_file(list, open(trace).file.sha256)
+      }
+    }
+  }
+}
+
+// `list` is this trace's rows, from position 0 to the first that's missing.
+pub spec fn are_stored(list: [List<u8>], parts: Parts, team: Str, id: Str) -> Bool {
+  opaque
+
+  parts.row((team, id, list.size)) is none and every i in 0..list.size {
+    parts.row((team, id, i)) is some(stored) and open(stored) == list[i]
+  }
+}
+
+pub proof fn new_state_is_right() {
+  claim State {}.has_only_current_results() and State {}.has_right_parts()
+}
 
 pub State is saved_state.Stored {
   keeps_members = true
@@ -210,6 +273,7 @@ pub State is saved_state.Stored {
 
     if not tx.skips_proof {
       proved require if before.has_only_current_results() { after.has_only_current_results() }
+      proved require if before.has_right_parts() { after.has_right_parts() }
     }
   }
 }

@@ -99,9 +99,10 @@ test "a trace's accesses change only along with the trace" {
 
 test "nothing is left of a trace's earlier version, or of a deleted trace" {
   var state = sample_state()
-  state.save_trace("red", "boot", sample_trace("boot"), [[1], [2], [3]])
-  state.save_trace("red", "boot", sample_trace("boot"), [[4]])
-  expect state.parts.all().values() == [Private("red", [4])] and state.results.size() == 0
+  save_sample(edit state, "red", "boot", "r 1\nr 2\nr 3")
+  expect state.parts.size() == 3
+  save_sample(edit state, "red", "boot", "w 4")
+  expect state.parts.all().values() == [Private("red", ['w', 4])] and state.results.size() == 0
   state.remove_trace("red", "boot")
   expect state.parts.size() == 0
 }

@@ -1,17 +1,14 @@
-import server/attachments
 import server/saved_state
-import ./state { Trace }
+import ./state { empty_state, save_sample }
 
 test "cleaning up a team's last account removes all of its rows, and no other team's" {
-  var state = State {}, tx = saved_state.fake_tx("ann", Moment.epoch())
+  var state = empty_state(), tx = saved_state.fake_tx("ann", Moment.epoch())
   for (id, team) in [("ann", "red"), ("wu", "red"), ("bo", "blue")] {
     state.memberships.put(id, Membership { team, is_admitted: id != "wu" })
   }
 
   for (team, name) in [("red", "boot"), ("red", "build"), ("blue", "boot")] {
-    file = attachments.fake_file("r 1")
-    trace = Trace { name, version: 1, file, accesses: 1, uploaded_at: Moment.epoch() }
-    state.save_trace(team, name, trace, [['r', 1]])
+    save_sample(edit state, team, name, "r 1")
   }
 
   while clean_up_account(edit state, edit tx, "ann") {}

@@ -1,4 +1,6 @@
 // The line format of a trace. Each line is `r PAGE` or `w PAGE`, and `#` starts a comment.
+import codec
+import sha256
 import ./reclaimer { Access }
 
 pub type Line = access(Access) | blank | bad
@@ -26,6 +28,21 @@ fn parse_page(word: [u8]) -> u64? {
 
 // ## What a file means
 // This is README.md's format, for claims.
+
+// Some file has this SHA-256, and is a trace of just these accesses. No proof can come up with a
+// collision, so it takes the file itself to show this.
+pub spec fn is_in_file(hash: Str, accesses: [Access]) -> Bool {
+  opaque
+
+  any contents: List<u8> { describes(contents, hash, accesses) }
+}
+
+pub spec fn describes(contents: [u8], hash: Str, accesses: [Access]) -> Bool {
+  lines = contents.parts('\n')
+  hash.bytes == codec.hex_of(sha256.sha256_of(contents))
+    and accesses == accesses_on(lines)
+    and every line in lines { meaning_of(line) is not :bad }
+}
 
 pub spec fn accesses_on(lines: [List<u8>]) -> List<Access> {
   lines.flat_map(line => if meaning_of(line) is :access(access) { [access] } else { [] })

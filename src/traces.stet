@@ -170,7 +170,7 @@ fn add_trace(
     uploaded_at: tx.now,
   }
 
-  state.save_trace(team, id, trace, upload.packed.parts)
+  state.save_trace(team, id, trace, upload.packed)
   http.json_of(201, describe(id, trace))
 }
 
@@ -186,6 +186,6 @@ fn amend_trace(edit state: State, tx: Tx, team: Str, id: Str, upload: Upload) ->
     uploaded_at: tx.now,
   }
 
-  state.save_trace(team, id, amended, upload.packed.parts)
+  state.save_trace(team, id, amended, upload.packed)
   amended
 }

@@ -1,0 +1,11 @@
+// Helpers for tests that build a State themselves.
+
+pub fn empty_state() -> State { State {} }
+
+// Saves a trace whose name is its id, with a part for each access.
+pub fn save_sample(edit state: State, team: Str, id: Str, contents: Str, version: Int = 1) {
+  packed = packing.pack(contents, 1) catch _ { panic("a sample is a trace") }
+  file = attachments.fake_file(contents)
+  trace = Trace { name: id, version, file, accesses: packed.accesses, uploaded_at: Moment.epoch() }
+  state.save_trace(team, id, trace, packed)
+}
