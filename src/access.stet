@@ -3,8 +3,9 @@ import error
 import server/http
 import server/private_rows { Reader }
 import server/saved_state { Tx }
+import ./packing
 import ./reclaimer { Setting }
-import ./state { Result, State, Trace }
+import ./state { are_stored, row_in, Result, State, stored_parts_are_right, Trace }
 
 // A current member of a team. Each read or change makes its own, so it can't outlast a membership.
 pub check Viewer { reader: Reader }
@@ -57,21 +58,54 @@ pub fn trace(state: State, viewer: Viewer, id: Str) -> Trace {
   stored.read(viewer.reader) else panic("a trace is stored under the team that owns it")
 }
 
-// Fails unless the trace is still at this version.
-pub fn check_version(state: State, viewer: Viewer, id: Str, version: Int) {
-  if trace(state, viewer, id).version != version {
+// Returns the trace, and fails unless it's still at this version.
+pub fn trace_at(state: State, viewer: Viewer, id: Str, version: Int) -> Trace {
+  current = trace(state, viewer, id)
+  if current.version != version {
     fail error.conflict("the trace was amended meanwhile, so ask again", code: "amended")
   }
+
+  current
 }
+
+// One version of a trace, as a worker read it.
+pub type Source {
+  pub readonly team: Text,
+  pub readonly id: Text,
+  pub readonly version: Int,
+  pub readonly sha256: Text,
+  pub readonly parts: List<List<u8>>,
+
+  // Whether `has_right_parts` was true of the state that it was read from. It's true of every state
+  // that the store has held, but a proof about one read doesn't know that.
+  pub readonly had_right_parts: ProofOnly<Bool>,
+}
+  claim if @had_right_parts { packing.are_from_file(@parts, @sha256) }
 
 // Returns the accesses of this version, which has to be the current one. It's only for the workers,
 // whose replay may be shared by several of the team. Each of those is checked before it's served.
-pub fn packed_parts(state: State, team: Str, id: Str, version: Int) -> List<List<u8>> {
+pub fn packed_parts(state: State, team: Str, id: Str, version: Int) -> Source {
+  claim if succeeds { result.had_right_parts == state.has_right_parts() }
+  claim if succeeds {
+    result.team == team and result.id == id and result.version == version
+  }
+
   viewer = Viewer { reader: private_rows.read_as(team) }
-  check_version(state, viewer, id, version)
-  state.parts.all().under((team, id)).values().map(stored => {
-    stored.read(viewer.reader) else panic("a part is stored under the team that owns it")
-  })
+  sha256 = trace_at(state, viewer, id, version).file.sha256
+  var parts = List<List<u8>>()
+  while state.parts.get((team, id, parts.size)) is some(stored) {
+    invariant every i in 0..parts.size {
+      state.parts.row((team, id, i)) is some(row) and row_in(row) == parts[i]
+    }
+
+    parts.push(
+      stored.read(viewer.reader) else panic("a part is stored under the team that owns it")
+    )
+  }
+
+  prove are_stored(parts, state.parts, team, id)
+  proof stored_parts_are_right(state, parts, team, id)
+  Source { team, id, version, sha256, parts, had_right_parts: proof_only(state.has_right_parts()) }
 }
 
 // Returns the result that's kept for this setting. All that are served come from here.

@@ -3,7 +3,6 @@ import json { Json }
 import tasks
 import server/access_test { Customer }
 import server/http { Request, Response, SignedIn }
-import server/private_rows { Private }
 import server/request_search
 import server/scenarios {
   Reply, TestClient, anonymous, as_user, becomes_true, checkpoint, count_files_containing, day,
@@ -11,7 +10,7 @@ import server/scenarios {
 }
 import server/verbs { Verbs }
 import ./reclaimer { Access, Counts, Reclaimer, Setting }
-import ./state { Result }
+import ./state { put_unchecked_result, Result }
 
 fn with_server(scene: fn()) { scenarios.run(main, scene) }
 
@@ -526,7 +525,7 @@ fn put_results(caller: SignedIn<Text>, request: Request, id: Str, given: KeptLis
     version = access.trace(state, viewer, id).version
     for kept in given.results {
       result = Result { version, counts: kept.counts }
-      state.results.put((viewer.team(), id, kept.setting), Private(viewer.team(), result))
+      put_unchecked_result(edit state, (viewer.team(), id, kept.setting), result)
     }
 
     http.empty(204)

@@ -5,7 +5,7 @@ import cursor
 import leb128
 import sha256
 import ./reclaimer { Access }
-import ./trace_format { accesses_on, meaning_of }
+import ./trace_format { accesses_of, accesses_on, meaning_of }
 
 // The accesses of the file that has this SHA-256. Each part is small enough to be one row.
 pub type Packed {
@@ -27,6 +27,7 @@ pub fn pack(contents: [u8], part_bytes: Size = 256 << 10) -> Packed {
       and every line in lines[..number - 1] { meaning_of(line) is not :bad }
   }
 
+  claim if succeeds { trace_format.is_trace_with(result.sha256, contents) }
   claim if succeeds {
     hold(result.parts, accesses_on(lines)) and result.accesses == accesses_on(lines).size
   }
@@ -61,7 +62,7 @@ pub fn pack(contents: [u8], part_bytes: Size = 256 << 10) -> Packed {
   proof reads_back(in_part)
   if not part.is_empty() { parts.push(part) }
   hash = codec.hex(sha256.sha256(contents))
-  prove trace_format.describes(contents, hash, parts.flat_map(unpacked))
+  prove trace_format.is_trace_with(hash, contents) and hold(parts, accesses_of(contents))
   Packed { sha256: hash, accesses, parts }
 }
 
@@ -90,7 +91,9 @@ pub fn read_access(edit reader: cursor.Cursor) -> Access {
 
 // These parts have just the accesses of the file with this SHA-256.
 pub spec fn are_from_file(parts: [List<u8>], hash: Str) -> Bool {
-  trace_format.is_in_file(hash, parts.flat_map(unpacked)) and every part in parts { is_whole(part) }
+  any contents: List<u8> {
+    trace_format.is_trace_with(hash, contents) and hold(parts, accesses_of(contents))
+  }
 }
 
 // These parts have just these accesses, in order.

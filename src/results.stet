@@ -3,14 +3,14 @@ import error
 import json { Json }
 import tasks
 import server/http { Request, SignedIn }
-import server/private_rows { Private }
 import server/rules
 import server/saved_state { Tx }
 import server/verbs { Verbs }
 import ./access { Viewer }
+import ./outcome { Outcome }
 import ./reclaimer { Counts, Setting }
 import ./replays
-import ./state { database, max_results_per_team, max_results_per_trace, Result, State, Trace }
+import ./state { database, max_results_per_team, max_results_per_trace, State, Trace }
 
 pub fn add_routes(edit router: http.Router<Text>) {
   router.read("GET /traces/:id/results", list)
@@ -69,7 +69,7 @@ fn try_grid(caller: SignedIn<Text>, request: Request, id: Str, grid: Grid) -> Gr
 
   database.read(request, state => {
     viewer = access.viewer_for(state, caller)
-    access.check_version(state, viewer, id, plan.trace.version)
+    _ = access.trace_at(state, viewer, id, plan.trace.version)
     Trace { name, version, .. } = plan.trace
     results = grid.settings.map(setting => kept_result(state, viewer, id, setting))
     GridResponse { name, version, replayed: plan.missing.size, results }
@@ -96,16 +96,18 @@ fn make_plan(state: State, viewer: Viewer, id: Str, grid: Grid) -> Plan {
 fn work_out(caller: SignedIn<Text>, request: Request, plan: Plan, setting: Setting) {
   Plan { team, id, trace, .. } = plan
   is_kept = database.read(request, state => {
-    access.check_version(state, access.viewer_for(state, caller), id, trace.version)
+    _ = access.trace_at(state, access.viewer_for(state, caller), id, trace.version)
     state.results.has((team, id, setting))
   })
 
   if is_kept { return }
   outcome = replays.run(replays.Job { team, id, version: trace.version, setting })
-  database.change(rules.caller(caller), (state, tx) => keep(edit state, tx, plan, setting, outcome))
+  database.change(rules.caller(caller), (state, tx) => keep(edit state, tx, outcome))
 }
 
-fn keep(edit state: State, tx: Tx, plan: Plan, setting: Setting, outcome: Result) {
-  access.check_version(state, access.writer_in(state, tx, plan.team), plan.id, outcome.version)
-  state.results.put((plan.team, plan.id, setting), Private(plan.team, outcome))
+fn keep(edit state: State, tx: Tx, outcome: Outcome) {
+  viewer = access.writer_in(state, tx, outcome.team)
+  current = access.trace_at(state, viewer, outcome.id, outcome.version)
+  if current.file.sha256 != outcome.sha256 { panic("a version of a trace has one file") }
+  state.save_result(outcome)
 }

@@ -9,3 +9,8 @@ pub fn save_sample(edit state: State, team: Str, id: Str, contents: Str, version
   trace = Trace { name: id, version, file, accesses: packed.accesses, uploaded_at: Moment.epoch() }
   state.save_trace(team, id, trace, packed)
 }
+
+// Stores a result that no replay gave.
+pub fn put_unchecked_result(edit state: State, key: (Text, Text, Setting), result: Result) {
+  state.results.put(key, Private(key.0, result))
+}

@@ -3,6 +3,7 @@ import server/attachments
 import server/private_rows { Private }
 import server/saved_state { Tx }
 import server/store
+import ./outcome { are_right, Outcome }
 import ./packing { Packed }
 import ./reclaimer { Counts, Setting }
 
@@ -59,7 +60,7 @@ pub type State {
     store.Table(),
 
   // By team, trace id and setting.
-  pub results: store.Table<(Text, Text, Setting), Private<Result>> = store.Table(),
+  pub readonly results: store.Table<(Text, Text, Setting), Private<Result>> = store.Table(),
 
   // An earlier release's data reads as true, and so does a new store's, until upgrade.stet has run.
   pub may_have_outdated_results: Bool = true,
@@ -83,6 +84,7 @@ pub fn State.team_size(self, team: Str) -> Int { @memberships.count_by(it => it.
 pub fn State.save_trace(edit self, team: Str, id: Str, trace: Trace, packed: Packed) {
   require trace.file.sha256 == packed.sha256 and trace.accesses == packed.accesses
   claim if (old self).has_right_parts() { @has_right_parts() }
+  claim if (old self).has_right_counts() { @has_right_counts() }
 
   @remove_trace(team, id)
   @traces.insert((team, id), Private(team, trace))
@@ -110,6 +112,7 @@ pub fn State.save_trace(edit self, team: Str, id: Str, trace: Trace, packed: Pac
 
 pub fn State.remove_trace(edit self, team: Str, id: Str) {
   claim if (old self).has_right_parts() { @has_right_parts() }
+  claim if (old self).has_right_counts() { @has_right_counts() }
   claim every position: Int { @parts.row((team, id, position)) is none }
 
   @traces.remove((team, id))
@@ -121,6 +124,24 @@ pub fn State.remove_trace(edit self, team: Str, id: Str) {
       are_stored(list, @parts, other_team, other_id)
     }
   }
+}
+
+// This is the only way to add a result.
+pub fn State.save_result(edit self, outcome: Outcome) {
+  spec key = (outcome.team, outcome.id, outcome.setting)
+  proved require @traces.row((outcome.team, outcome.id)) is some(trace)
+    and row_in(trace).file.sha256 == outcome.sha256
+  claim @results.row(key) is some(stored) and row_in(stored).counts == outcome.counts
+  claim if (old self).has_right_counts() and outcome.had_right_parts { @has_right_counts() }
+
+  Outcome { team, id, version, setting, counts, .. } = outcome
+  @results.put((team, id, setting), Private(team, Result { version, counts }))
+}
+
+pub fn State.forget_result(edit self, key: (Text, Text, Setting)) {
+  claim if (old self).has_right_counts() { @has_right_counts() }
+
+  @results.remove(key)
 }
 
 // No stored result comes from an earlier version of its trace, or from one that's been deleted. A
@@ -161,8 +182,32 @@ pub spec fn are_stored(list: [List<u8>], parts: Parts, team: Str, id: Str) -> Bo
   }
 }
 
+pub proof fn stored_parts_are_right(state: State, list: [List<u8>], team: Str, id: Str) {
+  require are_stored(list, state.parts, team, id)
+  claim if state.has_right_parts() and state.traces.row((team, id)) is some(trace) {
+    packing.are_from_file(list, row_in(trace).file.sha256)
+  }
+
+  prove every other: List<List<u8>> {
+    if are_stored(other, state.parts, team, id) { other == list }
+  }
+}
+
+// Each stored result has the counts of a fresh replay of its trace's current file. Only the methods
+// above can edit these tables, and each of them claims to keep this true.
+pub spec fn State.has_right_counts(self) -> Bool {
+  every team: Text, id: Text, setting: Setting {
+    if @results.row((team, id, setting)) is some(stored) {
+      @traces.row((team, id)) is some(trace)
+        and are_right(row_in(stored).counts, row_in(trace).file.sha256, setting)
+    }
+  }
+}
+
 pub proof fn new_state_is_right() {
-  claim State {}.has_only_current_results() and State {}.has_right_parts()
+  claim State {}.has_only_current_results()
+    and State {}.has_right_parts()
+    and State {}.has_right_counts()
 }
 
 pub State is saved_state.Stored {
@@ -277,6 +322,9 @@ pub State is saved_state.Stored {
     }
   }
 }
+
+// What a row holds, for claims.
+pub spec fn row_in<T: Copy>(stored: Private<T>) -> T { open(stored) }
 
 // This reads any team's row, so only `State.rules` may call it. A claim in main.stet sees to that.
 fn open<T: Copy>(stored: Private<T>) -> T {

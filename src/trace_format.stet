@@ -29,20 +29,16 @@ fn parse_page(word: [u8]) -> u64? {
 // ## What a file means
 // This is README.md's format, for claims.
 
-// Some file has this SHA-256, and is a trace of just these accesses. No proof can come up with a
-// collision, so it takes the file itself to show this.
-pub spec fn is_in_file(hash: Str, accesses: [Access]) -> Bool {
+// `contents` is in the format, and has this SHA-256. No proof can come up with a collision, so it
+// takes the uploaded file itself to show that some file does.
+pub spec fn is_trace_with(hash: Str, contents: [u8]) -> Bool {
   opaque
 
-  any contents: List<u8> { describes(contents, hash, accesses) }
+  hash.bytes == codec.hex_of(sha256.sha256_of(contents))
+    and every line in contents.parts('\n') { meaning_of(line) is not :bad }
 }
 
-pub spec fn describes(contents: [u8], hash: Str, accesses: [Access]) -> Bool {
-  lines = contents.parts('\n')
-  hash.bytes == codec.hex_of(sha256.sha256_of(contents))
-    and accesses == accesses_on(lines)
-    and every line in lines { meaning_of(line) is not :bad }
-}
+pub spec fn accesses_of(contents: [u8]) -> List<Access> { accesses_on(contents.parts('\n')) }
 
 pub spec fn accesses_on(lines: [List<u8>]) -> List<Access> {
   lines.flat_map(line => if meaning_of(line) is :access(access) { [access] } else { [] })

@@ -30,6 +30,6 @@ fn forget_among(edit state: State, keys: [(Text, Text, Setting)]) {
         or (state.results.row(other) is none and other.2.relies_on_stall_to_wake())
     }
 
-    if key.2.relies_on_stall_to_wake() { state.results.remove(key) }
+    if key.2.relies_on_stall_to_wake() { state.forget_result(key) }
   }
 }
