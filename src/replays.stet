@@ -33,6 +33,11 @@ fn work(job: Job) -> Outcome {
   }
 
   claim if succeeds { result.setting == job.setting }
+  claim if succeeds {
+    any access.packed_parts(state, _, _, _) returned _ {
+      if state.has_right_parts() { result.had_right_parts }
+    }
+  }
 
   source = store.read_state(database.state(), state => {
     access.packed_parts(state, job.team, job.id, job.version)

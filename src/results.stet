@@ -7,10 +7,10 @@ import server/rules
 import server/saved_state { Tx }
 import server/verbs { Verbs }
 import ./access { Viewer }
-import ./outcome { Outcome }
+import ./outcome { are_right, Outcome }
 import ./reclaimer { Counts, Setting }
 import ./replays
-import ./state { database, max_results_per_team, max_results_per_trace, State, Trace }
+import ./state { database, max_results_per_team, max_results_per_trace, row_in, State, Trace }
 
 pub fn add_routes(edit router: http.Router<Text>) {
   router.read("GET /traces/:id/results", list)
@@ -29,16 +29,43 @@ type PageSize = Int where 1 <= it <= 1_000
 data Wanted is http.Query { from: Text = "", limit: PageSize = 100 }
 
 fn list(caller: SignedIn<Text>, request: Request, id: Str, wanted: Wanted) -> ResultPage {
-  database.read(request, state => {
-    viewer = access.viewer_for(state, caller)
-    Trace { name, version, .. } = access.trace(state, viewer, id)
-    rows = state.results.all().under((viewer.team(), id))
-    page = rows.page(wanted.from, wanted.limit, ((_, _, setting), _) => {
-      some(kept_result(state, viewer, id, setting))
-    })
+  claim if succeeds {
+    any result_page(_, _, asked, _) returned page { asked == id and identical(page, result) }
+  }
 
-    ResultPage { name, version, results: page.items, next: page.next }
-  })
+  database.read(request, state => result_page(state, access.viewer_for(state, caller), id, wanted))
+}
+
+fn result_page(state: State, viewer: Viewer, id: Str, wanted: Wanted) -> ResultPage {
+  claim succeeds == (state.traces.row((viewer.team(), id)) is not none)
+  claim if succeeds {
+    is_current(state, viewer.team(), id, result.version, result.results)
+  }
+
+  Trace { name, version, .. } = access.trace(state, viewer, id)
+  rows = state.results.all().under((viewer.team(), id))
+  page = rows.page(wanted.from, wanted.limit, ((_, _, setting), _) => some(setting))
+  results = page.items.map(setting => kept_result(state, viewer, id, setting))
+  ResultPage { name, version, results, next: page.next }
+}
+
+// A reply names the trace's current version, and has only results that are stored for that trace.
+// So their counts are those of a fresh replay of its current file.
+spec fn is_current(
+  state: State,
+  team: Str,
+  id: Str,
+  version: Int,
+  shown: [ResultResponse],
+) -> Bool {
+  row = state.traces.row((team, id)) else return false
+  trace = row_in(row)
+  version == trace.version and every item in shown {
+    state.results.row((team, id, item.setting)) is some(stored)
+      and item.counts == row_in(stored).counts
+      and (if state.has_only_current_results() { row_in(stored).version == version })
+      and (if state.has_right_counts() { are_right(item.counts, trace.file.sha256, item.setting) })
+  }
 }
 
 fn kept_result(state: State, viewer: Viewer, id: Str, setting: Setting) -> ResultResponse {
@@ -61,22 +88,49 @@ data Plan { team: Text, id: Text, trace: Trace, missing: List<Setting> }
 // This doesn't use `database.write`, which would store the response for an idempotency key, and
 // send it again after an amendment. Each result is saved as it's ready, so a retry carries on.
 fn try_grid(caller: SignedIn<Text>, request: Request, id: Str, grid: Grid) -> GridResponse {
+  claim if succeeds {
+    any grid_response(_, _, planned, asked) returned response {
+      planned.id == id and asked == grid and identical(response, result)
+    }
+  }
+
   plan =
     database.read(request, state => make_plan(state, access.viewer_for(state, caller), id, grid))
+  prove plan.id == id
   tasks.each_index(plan.missing.size, replays.worker_count, at => {
     work_out(caller, request, plan, plan.missing[at])
   })
 
-  database.read(request, state => {
-    viewer = access.viewer_for(state, caller)
-    _ = access.trace_at(state, viewer, id, plan.trace.version)
-    Trace { name, version, .. } = plan.trace
-    results = grid.settings.map(setting => kept_result(state, viewer, id, setting))
-    GridResponse { name, version, replayed: plan.missing.size, results }
-  })
+  database.read(
+    request,
+    state => grid_response(state, access.viewer_for(state, caller), plan, grid),
+  )
+}
+
+fn grid_response(state: State, viewer: Viewer, plan: Plan, grid: Grid) -> GridResponse {
+  claim succeeds
+    == (state.traces.row((viewer.team(), plan.id)) is some(stored)
+      and row_in(stored).version == plan.trace.version)
+  claim if succeeds {
+    is_current(state, viewer.team(), plan.id, result.version, result.results)
+  }
+
+  claim if succeeds { result.results.map(item => item.setting) == grid.settings }
+
+  Trace { name, version, .. } = access.trace_at(state, viewer, plan.id, plan.trace.version)
+  results = grid.settings.map(setting => kept_result(state, viewer, plan.id, setting))
+  GridResponse { name, version, replayed: plan.missing.size, results }
 }
 
 fn make_plan(state: State, viewer: Viewer, id: Str, grid: Grid) -> Plan {
+  // A grid replays just those of its settings that have no result.
+  claim if succeeds {
+    result.id == id and every setting: Setting {
+      result.missing.has(setting)
+        == (grid.settings.has(setting) and state.results.row((viewer.team(), id, setting)) is none)
+    }
+  }
+
   trace = access.trace(state, viewer, id)
   team = viewer.team()
   missing =
