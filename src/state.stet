@@ -85,13 +85,23 @@ pub fn State.save_trace(edit self, team: Str, id: Str, trace: Trace, packed: Pac
   require trace.file.sha256 == packed.sha256 and trace.accesses == packed.accesses
   claim if (old self).has_right_parts() { @has_right_parts() }
   claim if (old self).has_right_counts() { @has_right_counts() }
+  claim @traces.row((team, id)) is some(stored) and stored.owner == team and open(stored) == trace
+  claim every key: (Text, Text, Int) {
+    if key.0 == team and key.1 == id {
+      @parts.row(key) is not some(stored) or stored.owner == team
+    } else {
+      identical(@parts.row(key), (old @parts).row(key))
+    }
+  }
 
   @remove_trace(team, id)
   @traces.insert((team, id), Private(team, trace))
   spec cleared = @parts
   for position, part in packed.parts {
     invariant every i in 0..position {
-      @parts.row((team, id, i)) is some(stored) and open(stored) == packed.parts[i]
+      @parts.row((team, id, i)) is some(stored)
+        and stored.owner == team
+        and open(stored) == packed.parts[i]
     }
 
     invariant every key: (Text, Text, Int) {
@@ -103,11 +113,7 @@ pub fn State.save_trace(edit self, team: Str, id: Str, trace: Trace, packed: Pac
   }
 
   prove are_stored(packed.parts, @parts, team, id)
-  prove every other_team: Text, other_id: Text, list: List<List<u8>> {
-    if (other_team != team or other_id != id) and are_stored(list, cleared, other_team, other_id) {
-      are_stored(list, @parts, other_team, other_id)
-    }
-  }
+  proof changing_one_trace(old self, self, team, id, packed)
 }
 
 pub fn State.remove_trace(edit self, team: Str, id: Str) {
@@ -118,24 +124,20 @@ pub fn State.remove_trace(edit self, team: Str, id: Str) {
   @traces.remove((team, id))
   _ = @parts.remove_range(:under((team, id)))
   _ = @results.remove_range(:under((team, id)))
-  prove every other_team: Text, other_id: Text, list: List<List<u8>> {
-    if (other_team != team or other_id != id)
-        and are_stored(list, old @parts, other_team, other_id) {
-      are_stored(list, @parts, other_team, other_id)
-    }
-  }
+  proof changing_one_trace(old self, self, team, id, none)
 }
 
-// This is the only way to add a result.
+// This is the only way to add a result. If a teammate's grid got there first, that one stays.
 pub fn State.save_result(edit self, outcome: Outcome) {
   spec key = (outcome.team, outcome.id, outcome.setting)
   proved require @traces.row((outcome.team, outcome.id)) is some(trace)
     and row_in(trace).file.sha256 == outcome.sha256
-  claim @results.row(key) is some(stored) and row_in(stored).counts == outcome.counts
+  claim @results.row(key) is not none
   claim if (old self).has_right_counts() and outcome.had_right_parts { @has_right_counts() }
 
   Outcome { team, id, version, setting, counts, .. } = outcome
-  @results.put((team, id, setting), Private(team, Result { version, counts }))
+  if @results.has((team, id, setting)) { return }
+  @results.insert((team, id, setting), Private(team, Result { version, counts }))
 }
 
 pub fn State.forget_result(edit self, key: (Text, Text, Setting)) {
@@ -179,6 +181,32 @@ pub spec fn are_stored(list: [List<u8>], parts: Parts, team: Str, id: Str) -> Bo
 
   parts.row((team, id, list.size)) is none and every i in 0..list.size {
     parts.row((team, id, i)) is some(stored) and open(stored) == list[i]
+  }
+}
+
+// A change to one trace leaves every trace's parts right if it leaves that one's.
+proof fn changing_one_trace(was: State, now: State, team: Str, id: Str, packed: Packed?) {
+  require every key: (Text, Text) {
+    (key.0 == team and key.1 == id) or identical(now.traces.row(key), was.traces.row(key))
+  }
+
+  require every key: (Text, Text, Int) {
+    (key.0 == team and key.1 == id) or identical(now.parts.row(key), was.parts.row(key))
+  }
+
+  require if now.traces.row((team, id)) is some(trace) {
+    packed is some(saved)
+      and saved.sha256 == open(trace).file.sha256
+      and are_stored(saved.parts, now.parts, team, id)
+  }
+
+  claim if was.has_right_parts() { now.has_right_parts() }
+
+  prove every other_team: Text, other_id: Text, other: List<List<u8>> {
+    if (other_team != team or other_id != id)
+        and are_stored(other, was.parts, other_team, other_id) {
+      are_stored(other, now.parts, other_team, other_id)
+    }
   }
 }
 
@@ -260,7 +288,9 @@ pub State is saved_state.Stored {
         and (now is not some(stored) or stored.owner == team)
     })
 
-    tx.guard_rule("a trace's accesses change only along with the trace", parts_follow)
+    kept_parts_follow =
+      tx.keeps_rule("a trace's accesses change only along with the trace", parts_follow)
+    proved require kept_parts_follow
 
     own_results = results.all_changes(before.results, ((team, _, setting), _, now) => {
       is_outdated = before.may_have_outdated_results and setting.relies_on_stall_to_wake()
@@ -273,6 +303,19 @@ pub State is saved_state.Stored {
       own_results,
     )
     proved require kept_own_results
+
+    results_last = results.all_changes(before.results, ((team, id, setting), was, now) => {
+      is_outdated = before.may_have_outdated_results and setting.relies_on_stall_to_wake()
+      was is none
+        or traces.get((team, id)) != before.traces.get((team, id))
+        or (is_outdated and now is none)
+    })
+
+    kept_results_last = tx.keeps_rule(
+      "a result stays as it is until its trace is amended or deleted, or it's outdated",
+      results_last,
+    )
+    proved require kept_results_last
 
     only_once = before.may_have_outdated_results or not may_have_outdated_results
     kept_only_once = tx.keeps_rule("outdated results are forgotten only once", only_once)

@@ -1,6 +1,6 @@
 // These tests break each rule in `State.rules` on purpose. The routes never do, so nothing else
 // would notice if a rule were weakened or removed.
-import ./reclaimer { Reclaimer }
+import ./reclaimer { Access, Reclaimer }
 
 // Ann is in the red team, which Wu has asked to join, and Bo is in the blue team. The red team has
 // a trace called boot, with one result.
@@ -133,6 +133,16 @@ test "anyone may forget an outdated result, but only until the upgrade is done" 
 
   saved_state.run_rules(before, after, edit tx)
   expect (tx.broken_rule is none) == (removes and is_affected and not is_upgraded)
+}
+
+test "not even its team can remove or alter a result while its trace stays the same" {
+  key = result_key("boot", 1)
+  expect not is_allowed("ann", state => state.forget_result(key))
+
+  var reclaimer = Reclaimer(key.2)
+  reclaimer.replay(Access { page: 1, is_write: false })
+  altered = Private("red", Result { version: 1, counts: reclaimer.counts })
+  expect not is_allowed("ann", state => state.results.put(key, altered))
 }
 
 test "outdated results are forgotten only once" {
