@@ -11,6 +11,7 @@ import ./state { are_stored, row_in, Result, State, stored_parts_are_right, Trac
 pub check Viewer { reader: Reader }
 
 pub fn viewer_for(state: State, caller: http.SignedIn<Text>) -> Viewer {
+  claim succeeds == (state.memberships.row(caller.id) is some(own) and own.is_admitted)
   claim if succeeds { is_admitted(state, caller.id, result.reader.owner) }
 
   Viewer { reader: private_rows.read_as(state.team_of(caller.id) else fail no_team()) }
@@ -18,6 +19,7 @@ pub fn viewer_for(state: State, caller: http.SignedIn<Text>) -> Viewer {
 
 // Use this inside a change, since a proof of the rules only knows the caller as `tx.user_id`.
 pub fn writer_for(state: State, tx: Tx) -> Viewer {
+  claim succeeds == (state.memberships.row(tx.user_id) is some(own) and own.is_admitted)
   claim if succeeds { is_admitted(state, tx.user_id, result.reader.owner) }
 
   Viewer { reader: private_rows.read_as(state.team_of(tx.user_id) else fail no_team()) }
@@ -50,6 +52,7 @@ pub fn check_on_roster(state: State, viewer: Viewer, account_id: Str) {
 
 // Another team's trace gets 404, as if it didn't exist.
 pub fn trace(state: State, viewer: Viewer, id: Str) -> Trace {
+  claim succeeds == (state.traces.row((viewer.reader.owner, id)) is not none)
   claim if succeeds {
     state.traces.row((viewer.reader.owner, id))?.owner == viewer.reader.owner
   }

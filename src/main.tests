@@ -8,6 +8,7 @@ import server/scenarios {
   Reply, TestClient, anonymous, as_user, becomes_true, checkpoint, count_files_containing, day,
   kill, power_loss, send_sigterm, set_disk_fault, start, wait,
 }
+import server/two_worlds
 import server/verbs { Verbs }
 import ./reclaimer { Access, Counts, Reclaimer, Setting }
 import ./state { put_unchecked_result, Result }
@@ -694,6 +695,29 @@ test "nothing is served until the upgrade is saved, and later starts need no roo
       start([])
       expect results_in(ann.get("{trace}/results")).is_empty()
     }
+  })
+}
+
+// ## What another team can tell
+// Bo's team has the same name and bytes as Ann's, so anything that's shared between them shows.
+
+test "another team can't tell that we've uploaded, replayed or amended a trace" with scenarios {
+  set_time_limit(5m)
+  secret = each("upload", "replay", "amend")
+  two_worlds.run(with_server, worlds => {
+    (ann, bo, wu) = (founder("ann"), founder("bo"), sign_up("wu"))
+    _ = ask_to_join(wu, ann)
+    trace = upload(ann, "build", three_pages_twice)
+    _ = worlds.secretly(owner: ann, outsiders: [bo, wu, anonymous()], () => match secret {
+      "upload" => ann.post("/traces?name=boot", three_pages_twice, :text)
+      "replay" => try_sizes(ann, trace, [2])
+      else => ann.put("{trace}/file", one_page, :text)
+    })
+
+    own = upload(bo, "boot", three_pages_twice)
+    expect try_sizes(bo, own, [2]).int_at("replayed") == 1
+    expect try_sizes(bo, trace, [2]).status() == 404
+    worlds.also_get(["{trace}/results?limit=1", "{own}/results?limit=1"])
   })
 }
 

@@ -1,4 +1,6 @@
 // The routes that try settings on a trace, and list what's been worked out for it.
+part privacy
+
 import error
 import json { Json }
 import tasks
