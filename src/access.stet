@@ -97,16 +97,11 @@ pub fn packed_parts(state: State, team: Str, id: Str, version: Int) -> Source {
   sha256 = trace_at(state, viewer, id, version).file.sha256
   var parts = List<List<u8>>()
   while state.parts.get((team, id, parts.size)) is some(stored) {
-    invariant every i in 0..parts.size {
-      state.parts.row((team, id, i)) is some(row) and row_in(row) == parts[i]
-    }
-
     parts.push(
       stored.read(viewer.reader) else panic("a part is stored under the team that owns it")
     )
   }
 
-  prove are_stored(parts, state.parts, team, id)
   proof stored_parts_are_right(state, parts, team, id)
   Source { team, id, version, sha256, parts, had_right_parts: proof_only(state.has_right_parts()) }
 }

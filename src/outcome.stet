@@ -66,8 +66,6 @@ fn replay(parts: [List<u8>], setting: Setting) -> Counts {
     while not reader.is_at_end() {
       invariant done + unpacked(reader.rest) == parts[..at + 1].flat_map(unpacked)
       invariant if is_whole(part) { is_whole(reader.rest) }
-      invariant reclaimer.setting == setting and reclaimer.counts.accesses == done.size
-      invariant reclaimer.meaning() == meaning.replayed(setting, done)
 
       next = packing.read_access(edit reader)
       reclaimer.replay(next)

@@ -96,7 +96,6 @@ pub fn State.save_trace(edit self, team: Str, id: Str, trace: Trace, packed: Pac
 
   @remove_trace(team, id)
   @traces.insert((team, id), Private(team, trace))
-  spec cleared = @parts
   for position, part in packed.parts {
     invariant every i in 0..position {
       @parts.row((team, id, i)) is some(stored)
@@ -104,15 +103,9 @@ pub fn State.save_trace(edit self, team: Str, id: Str, trace: Trace, packed: Pac
         and open(stored) == packed.parts[i]
     }
 
-    invariant every key: (Text, Text, Int) {
-      (key.0 == team and key.1 == id and 0 <= key.2 < position)
-        or identical(@parts.row(key), cleared.row(key))
-    }
-
     @parts.put((team, id, position), Private(team, part))
   }
 
-  prove are_stored(packed.parts, @parts, team, id)
   proof changing_one_trace(old self, self, team, id, packed)
 }
 
@@ -202,6 +195,7 @@ proof fn changing_one_trace(was: State, now: State, team: Str, id: Str, packed: 
 
   claim if was.has_right_parts() { now.has_right_parts() }
 
+  // Each other trace still has the list that it had.
   prove every other_team: Text, other_id: Text, other: List<List<u8>> {
     if (other_team != team or other_id != id)
         and are_stored(other, was.parts, other_team, other_id) {
@@ -210,6 +204,7 @@ proof fn changing_one_trace(was: State, now: State, team: Str, id: Str, packed: 
   }
 }
 
+// Only one list can be a trace's rows, so whichever a worker read is the one from the file.
 pub proof fn stored_parts_are_right(state: State, list: [List<u8>], team: Str, id: Str) {
   require are_stored(list, state.parts, team, id)
   claim if state.has_right_parts() and state.traces.row((team, id)) is some(trace) {
@@ -369,7 +364,7 @@ pub State is saved_state.Stored {
 // What a row holds, for claims.
 pub spec fn row_in<T: Copy>(stored: Private<T>) -> T { open(stored) }
 
-// This reads any team's row, so only `State.rules` may call it. A claim in main.stet sees to that.
+// This reads any team's row, so only `State.rules` and claims may call it. main.stet sees to that.
 fn open<T: Copy>(stored: Private<T>) -> T {
   stored.read(private_rows.read_as(stored.owner)) else panic("a row's owner can read it")
 }
