@@ -88,32 +88,69 @@ starts empty, and the resident pages stand in a queue.
 
 ## What's proved, and what isn't
 
-Proved, for every input:
-- The resident set never exceeds the memory size, and `peak_resident` doesn't either.
+### The reclaimer
+Proved, for every trace and setting:
+- A replay takes in every access, in order, and gives exactly the six counts of the reclaimer that's
+  described above. src/meaning.stet is that description for the prover. That it matches these words
+  is tested, by cases worked by hand and a second plain model.
+
+These are proved too, and aren't worded in terms of that file:
+- The resident set never exceeds the memory size, and `peak_resident` doesn't either. At least `min`
+  pages stay free, except that one page may always be resident.
 - Refaults never exceed faults, and faults never exceed accesses. Nor do stalls or sweeps exceed
-  faults. A fault is counted exactly when the page isn't resident, and a stall exactly when it
-  would leave fewer than `min` free.
-- An access that stalls never leaves the sweep asleep with fewer than `high` pages free.
-- Unless min = low < high, a fault wakes a sleeping sweep exactly when it leaves fewer than `low`
-  free, whether or not it stalls.
+  faults. A fault is counted exactly when the page isn't resident, a refault exactly when it's also
+  among the last `memory` evicted, and a stall exactly when it would leave fewer than `min` free.
+- The sweep wakes exactly as described, `sweeps` counts each waking once, and it sleeps exactly when
+  `high` pages are free. If min = low, nothing but a stall wakes it.
+- The sweep is never left asleep with fewer than `low` pages free, or after a stall, fewer than
+  `high`. No page is evicted unless the task stalls or the sweep is awake.
+- The queue has each resident page once. Short of running out of memory, no access can crash a
+  replay or keep it from ending.
+
+### Results
+That a served result has the counts of a fresh replay of the current file is proved in four steps:
+1. A file is read exactly as the format above says, or refused at its first bad line. After every
+   change, a trace's stored accesses are those of the file whose SHA-256 it has.
+2. Given stored data of which that's true, a worker gets the right counts for that file.
+3. Saving those counts, or saving or deleting a trace, leaves each stored result with the right
+   counts for its trace's current file. No other code can add a result or edit a trace.
+4. A grid's reply and a page of results name the version that's current as they're put together,
+   and have only that trace's stored results. A grid's are the ones asked for, in order.
+
+Each step is proved, but the prover doesn't join them, since it can't carry a fact about the store
+from one request to another. The whole is tested, through crashes and races with an amendment. The
+steps take a SHA-256 to identify a file. They start from an empty store, so they don't vouch for what
+an earlier release saved.
+
+Also proved:
 - After every change, each stored result has its trace's current version number, and an amendment
-  always raises that number. That the counts came from that version's file, and that a reply has
-  only stored results, is only tested.
+  always raises that number. A trace's accesses change only along with the trace.
+- A stored result is never altered or removed until its trace is amended or deleted.
+- A grid plans to replay just those of its settings that have no result.
+
+### Teams
+Proved:
 - Only an admitted member of its team can change a trace or a result, or look inside one. This leaves
   out the replay workers, which read a trace for whoever was let in to queue the job, and the ids,
   names and settings that rows are looked up by. Those are only tested.
-- The upgrade is the one exception to that. It can only remove results with min = low < high, and
-  never again once it's recorded as done. That it removes all of them before any is served is only
-  tested.
+- Looking up a trace, and putting together a grid's reply, give the same answer or refusal whatever
+  other teams have stored. For lists, pages, quotas and writes, that's only tested.
 - Nobody joins an existing team without asking and being admitted.
 
-The proofs about stored data trust the library's store and its sign-in.
+### The upgrade
+It's the one exception to results being kept, and to only their team changing them. It's proved to
+remove only results with min = low < high, and never again once it's recorded as done. At any other
+setting, a fault is proved to wake a sleeping sweep exactly when it leaves fewer than `low` free, as
+it did before. That the upgrade removes all of them before any is served is only tested.
+
+### The rest
+The proofs about stored data trust the library's store, its files, its JSON and its sign-in.
 
 Checked at run time: each setting has min ≤ low ≤ high ≤ memory, as it's read, and one that doesn't
-gets the whole grid refused. Every change is checked against the quotas, and may only alter a
-trace's accesses along with the trace.
+gets the whole grid refused. Every change is checked against the quotas. A trace is saved only if its
+accesses came from bytes with its file's SHA-256, and a result only if the file that was replayed has
+the current one.
 
-Only tested: the exact counts of refaults and sweeps, and which page is evicted, against a plain
-model and cases worked by hand; that a served result has the counts of a fresh replay; the trace
-format; that results survive crashes and disk faults; races with an amendment; that replies and
-rosters don't leak between teams; and fair turns.
+Only tested: that an upload saves the file that was sent, and a grid every result that it's missing;
+that the pages of results leave none out; that results survive crashes and disk faults; that rosters
+don't leak between teams; and fair turns.
