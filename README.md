@@ -109,8 +109,8 @@ These are proved too, and aren't worded in terms of that file:
 
 ### Results
 That a served result has the counts of a fresh replay of the current file is proved in four steps:
-1. A file is read exactly as the format above says, or refused at its first bad line. After every
-   change, a trace's stored accesses are those of the file whose SHA-256 it has.
+1. A file's lines are read exactly as the format above says, or it's refused at its first bad one.
+   After every change, a trace's stored accesses are those of the file whose SHA-256 it has.
 2. Given stored data of which that's true, a worker gets the right counts for that file.
 3. Saving those counts, or saving or deleting a trace, leaves each stored result with the right
    counts for its trace's current file. No other code can add a result or edit a trace.
@@ -152,5 +152,5 @@ accesses came from bytes with its file's SHA-256, and a result only if the file 
 the current one.
 
 Only tested: that an upload saves the file that was sent, and a grid every result that it's missing;
-that the pages of results leave none out; that results survive crashes and disk faults; that rosters
-don't leak between teams; and fair turns.
+that a trace with no accesses is refused; that the pages of results leave none out; that results
+survive crashes and disk faults; that rosters don't leak between teams; and fair turns.
