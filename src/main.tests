@@ -205,6 +205,48 @@ test "a team's traces go with its last account, but not with its last member's l
   })
 }
 
+// An account is cleaned up a moment after it's deleted, and these calls may come in between.
+
+test "a member whose only teammate has just deleted their account can't leave the traces behind"
+    with scenarios {
+  with_server(() => {
+    ann = founder("ann")
+    (bo, membership) = teammate("bo", ann)
+    trace = upload(bo, "boot", "r 1")
+    way_out = each("/me/team", membership)
+    refused = simulate(only: [], () => {
+      expect ann.delete("/me").status() == 204
+      bo.delete(way_out)
+    })
+
+    expect refused.status() == 409 and refused.text_at("error") == "has_traces"
+    wait(1m)
+    expect bo.get("{trace}/file").body == "r 1"
+  })
+}
+
+test "an account that's just been deleted can't be admitted" with scenarios {
+  with_server(() => {
+    (ann, wu) = (founder("ann"), sign_up("wu"))
+    membership = ask_to_join(wu, ann)
+    simulate(only: [], () => {
+      expect wu.delete("/me").status() == 204
+      expect ann.put(membership, "").status() == 404
+    })
+  })
+}
+
+test "nobody can ask to join a team whose last account has just been deleted" with scenarios {
+  with_server(() => {
+    (ann, wu) = (founder("ann"), sign_up("wu"))
+    team = ann.get("/team").text_at("id")
+    simulate(only: [], () => {
+      expect ann.delete("/me").status() == 204
+      expect wu.post("/teams/{team}/requests", "").status() == 404
+    })
+  })
+}
+
 // ## Results
 
 // It faults 6 times in a memory of 1 or 2 pages, and 3 times in a larger one.
