@@ -14,6 +14,7 @@ None.
 7. Another team's backlog doesn't keep my replays from getting their turn.
 8. After a stall, the sweep is never left asleep with fewer than `high` pages free.
 9. Every result that I'm served has the counts that a fresh replay would give now.
+10. A team's traces go only when one of us deletes them, or with the last of our accounts.
 
 ## Other rules
 - The watermarks count free pages, so "below low" means that fewer than `low` pages are free.

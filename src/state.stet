@@ -260,6 +260,18 @@ pub State is saved_state.Stored {
     )
     tx.guard_rule("a team has a limited size", has_room, message: "That team is full.")
 
+    // A deleted account can't look after traces, though it may still have its membership.
+    someone_stays = memberships.all_old_rows(before.memberships, left => {
+      not left.is_admitted
+        or traces.count_under(left.team) == 0
+        or memberships
+          .all_with_key(it => it.team, left.team)
+          .to_list()
+          .any(((id, staying)) => { staying.is_admitted and tx.members.get(id) is not none })
+    })
+
+    tx.guard_rule("nobody leaves a team's traces without a member", someone_stays)
+
     own_traces = traces.all_changes(before.traces, ((team, _), _, now) => {
       own_team == some(team) and (now is not some(stored) or stored.owner == team)
     })

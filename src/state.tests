@@ -1,5 +1,6 @@
 // These tests break each rule in `State.rules` on purpose. The routes never do, so nothing else
 // would notice if a rule were weakened or removed.
+import server/members
 import ./reclaimer { Access, Reclaimer }
 
 // Ann is in the red team, which Wu has asked to join, and Bo is in the blue team. The red team has
@@ -59,6 +60,26 @@ test "joining a team takes both a request and a member's consent" {
 test "only an engineer or their team can end their membership" {
   expect is_allowed(each("ann", "wu"), state => state.memberships.remove("wu"))
   expect not is_allowed(each("bo", "wu", ""), state => state.memberships.remove("ann"))
+
+  // Ann has traces to look after, so another rule refuses that too. Bo has none.
+  expect not is_allowed(each("ann", "wu", ""), state => state.memberships.remove("bo"))
+}
+
+test "nobody leaves a team's traces without a member" {
+  (has_traces, is_admitted, has_account) = (each(false, true), each(false, true), each(false, true))
+  var before = sample_state(), tx = saved_state.fake_tx("ann", Moment.epoch())
+  other = if has_account {
+    members.add_account(edit tx, "cy", members.no_password(), database).id
+  } else {
+    "deleted"
+  }
+
+  enroll(edit before, other, "red", is_admitted)
+  if not has_traces { before.remove_trace("red", "boot") }
+  var after = copy before
+  after.memberships.remove("ann")
+  saved_state.run_rules(before, after, edit tx)
+  expect (tx.broken_rule is none) == (not has_traces or (is_admitted and has_account))
 }
 
 test "a team has at most 1,000 members and requests" {
