@@ -45,8 +45,9 @@ fn no_team() -> error.Error {
 
 pub fn Viewer.team(self) -> Str { @reader.owner }
 
-// Fails with 404 unless this account is in the viewer's team, or has asked to be.
-pub fn check_on_roster(state: State, viewer: Viewer, account_id: Str) {
+// Fails with 404 unless this account exists, and is in the viewer's team or has asked to be.
+pub fn check_on_roster(state: State, tx: Tx, viewer: Viewer, account_id: Str) {
+  if tx.members.get(account_id) is none { fail error.not_found() }
   if state.memberships.get(account_id)?.team != some(viewer.team()) { fail error.not_found() }
 }
 

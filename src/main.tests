@@ -247,6 +247,20 @@ test "nobody can ask to join a team whose last account has just been deleted" wi
   })
 }
 
+test "when a team's last two accounts are deleted at once, its traces go with them" with scenarios {
+  with_server(() => {
+    ann = founder("ann")
+    (bo, _) = teammate("bo", ann)
+    for name in ["boot", "build"] { _ = upload(ann, name, "r 1 # a private remark") }
+    statuses = simulate(only: [], () => {
+      tasks.all(() => ann.delete("/me").status(), () => bo.delete("/me").status())
+    })
+
+    wait(1m)
+    expect statuses == (204, 204) and count_files_containing("a private remark") == 0
+  })
+}
+
 // ## Results
 
 // It faults 6 times in a memory of 1 or 2 pages, and 3 times in a larger one.

@@ -29,7 +29,7 @@ fn create(caller: SignedIn<Text>, request: Request) -> Response {
 
 fn ask_to_join(caller: SignedIn<Text>, request: Request, id: Str) -> Response {
   database.write(request, caller, (state, tx) => {
-    if state.team_size(id) == 0 { fail error.not_found() }
+    if current_members(state, tx, id).is_empty() { fail error.not_found() }
     enroll(edit state, tx, Membership { team: id, is_admitted: false })
     http.empty(204)
   })
@@ -65,7 +65,7 @@ fn show(caller: SignedIn<Text>, request: Request) -> TeamResponse {
 fn admit(caller: SignedIn<Text>, request: Request, id: Str) -> Response {
   database.write(request, caller, (state, tx) => {
     viewer = access.writer_for(state, tx)
-    access.check_on_roster(state, viewer, id)
+    access.check_on_roster(state, tx, viewer, id)
     state.memberships.put(id, Membership { team: viewer.team(), is_admitted: true })
     http.empty(204)
   })
@@ -73,8 +73,8 @@ fn admit(caller: SignedIn<Text>, request: Request, id: Str) -> Response {
 
 fn dismiss(caller: SignedIn<Text>, request: Request, id: Str) -> Response {
   database.write(request, caller, (state, tx) => {
-    access.check_on_roster(state, access.writer_for(state, tx), id)
-    depart(edit state, id)
+    access.check_on_roster(state, tx, access.writer_for(state, tx), id)
+    depart(edit state, tx, id)
     http.empty(204)
   })
 }
@@ -83,39 +83,40 @@ fn dismiss(caller: SignedIn<Text>, request: Request, id: Str) -> Response {
 fn leave(caller: SignedIn<Text>, request: Request) -> Response {
   database.write(request, caller, (state, tx) => {
     if not state.memberships.has(tx.user_id) { fail error.not_found() }
-    depart(edit state, tx.user_id)
+    depart(edit state, tx, tx.user_id)
     http.empty(204)
   })
 }
 
-fn depart(edit state: State, account_id: Str) {
-  if team_that_ends_with(state, account_id) is some(team) and state.traces.count_under(team) > 0 {
+fn depart(edit state: State, tx: Tx, account_id: Str) {
+  if team_that_ends_with(state, tx, account_id) is some(team)
+      and state.traces.count_under(team) > 0 {
     fail error.conflict(
       "delete the team's traces before its last member leaves",
       code: "has_traces",
     )
   }
 
-  remove_membership(edit state, account_id)
+  remove_membership(edit state, tx, account_id)
 }
 
 // The library calls this as a deleted account until it returns false. If that was the last member
 // of a team, each call removes one trace, so that other writers never wait long.
 pub fn clean_up_account(edit state: State, edit tx: Tx, _account_id: Str) -> Bool {
-  if team_that_ends_with(state, tx.user_id) is some(team) {
+  if team_that_ends_with(state, tx, tx.user_id) is some(team) {
     if state.traces.all().under(team).limit(1).keys() is [(_, id)] {
       state.remove_trace(team, id)
       return true
     }
   }
 
-  remove_membership(edit state, tx.user_id)
+  remove_membership(edit state, tx, tx.user_id)
   false
 }
 
 // A team ends with its last member, since nobody could admit those who are waiting.
-fn remove_membership(edit state: State, account_id: Str) {
-  if team_that_ends_with(state, account_id) is some(team) {
+fn remove_membership(edit state: State, tx: Tx, account_id: Str) {
+  if team_that_ends_with(state, tx, account_id) is some(team) {
     for id in state.memberships.all_with_key(it => it.team, team).keys() {
       state.memberships.remove(id)
     }
@@ -124,8 +125,16 @@ fn remove_membership(edit state: State, account_id: Str) {
   }
 }
 
-fn team_that_ends_with(state: State, account_id: Str) -> Text? {
+fn team_that_ends_with(state: State, tx: Tx, account_id: Str) -> Text? {
   team = try state.team_of(account_id)
-  roster = state.memberships.all_with_key(it => it.team, team).values()
-  if roster.count(membership => membership.is_admitted) == 1 { team } else { none }
+  if current_members(state, tx, team).all(id => id == account_id) { team } else { none }
+}
+
+// The ids of those who've been admitted to this team, apart from any deleted account that's still
+// waiting for `clean_up_account`.
+fn current_members(state: State, tx: Tx, team: Str) -> List<Text> {
+  roster = state.memberships.all_with_key(it => it.team, team).to_list()
+  roster.filter_map(((id, membership)) => {
+    if membership.is_admitted and tx.members.get(id) is not none { id } else { none }
+  })
 }
