@@ -11,7 +11,8 @@ reclaimer, and keeps the counts until the trace is amended.
 
 It listens on `HOST` (127.0.0.1) and `PORT` (8080), and keeps everything in the folder `DATA`
 (./data). Four replays run at once, and teams take turns at them. A trace of the largest size takes
-up to about 4 seconds for each setting, and up to about 400 MB, so give the server 2 GB.
+up to about 4 seconds for each setting, and up to about 400 MB, so give the server 2 GB. With
+that much, several of the largest uploads at once may get 500 or 503 while such replays run.
 
     url=127.0.0.1:8080
     token=$(curl -s $url/join --json '{"name":"ann","password":"a long password"}' | jq -r .token)
@@ -118,13 +119,14 @@ That a served result has the counts of a fresh replay of the current file is pro
    and have only that trace's stored results. A grid's are the ones asked for, in order.
 
 Each step is proved, but the prover doesn't join them, since it can't carry a fact about the store
-from one request to another. The whole is tested, through crashes and races with an amendment. The
-steps take a SHA-256 to identify a file. They start from an empty store, so they don't vouch for what
-an earlier release saved.
+from one request to another. Nor is it proved that step 4 reads the latest stored data, and not an
+earlier copy. The whole is tested, through crashes and races with an amendment. The steps take a
+SHA-256 to identify a file. They start from an empty store, so they don't vouch for what an earlier
+release saved.
 
 Also proved:
-- After every change, each stored result has its trace's current version number, and an amendment
-  always raises that number. A trace's accesses change only along with the trace.
+- After every change, each stored result has its trace's current version number, and any change to
+  a trace raises that number. A trace's accesses change only along with the trace.
 - A stored result is never altered or removed until its trace is amended or deleted.
 - A grid plans to replay just those of its settings that have no result.
 
@@ -139,18 +141,20 @@ Proved:
 
 ### The upgrade
 It's the one exception to results being kept, and to only their team changing them. It's proved to
-remove only results with min = low < high, and never again once it's recorded as done. At any other
+remove only results that it calls outdated, and never again once it's recorded as done. At any other
 setting, a fault is proved to wake a sleeping sweep exactly when it leaves fewer than `low` free, as
-it did before. That the upgrade removes all of them before any is served is only tested.
+it did before. It's only tested that the outdated ones are just those with min = low < high, and that
+all of them are removed before any is served.
 
 ### The rest
 The proofs about stored data trust the library's store, its files, its JSON and its sign-in.
 
 Checked at run time: each setting has min ≤ low ≤ high ≤ memory, as it's read, and one that doesn't
-gets the whole grid refused. Every change is checked against the quotas. A trace is saved only if its
-accesses came from bytes with its file's SHA-256, and a result only if the file that was replayed has
-the current one.
+gets the whole grid refused. Every change is checked against the quotas, and refused if it would leave
+a team's traces without a member. A trace is saved only if its accesses came from bytes with its
+file's SHA-256, and a result only if the file that was replayed has the current one.
 
-Only tested: that an upload saves the file that was sent, and a grid every result that it's missing;
-that a trace with no accesses is refused; that the pages of results leave none out; that results
-survive crashes and disk faults; that rosters don't leak between teams; and fair turns.
+Only tested: that an upload or an amendment saves the file that was sent, and a grid every result
+that it's missing; that a trace goes only when it's deleted, or with its team's last account; that a
+trace with no accesses is refused; that the pages of results leave none out; that results survive
+crashes and disk faults; that rosters don't leak between teams; and fair turns.
