@@ -1,7 +1,26 @@
 # Notes
 
 ## Open questions about the spec
-None.
+1. **Should a late amendment be refused?** The last one to arrive wins, and `idempotency-key` and
+   `If-Match` are ignored. So if Ann's client retries her amendment after Bo has corrected it, her
+   file comes back as a new version, and Bo's file and its results are lost without a warning. The
+   alternative is for an amendment to name the version that it replaces.
+2. **Should one member be able to use all of a team's 200 calls?** A grid holds its call for up to
+   two hours, even after a hang-up. With 200 open, the whole team gets 429, even to amend the trace,
+   remove that member or log out. The alternative is a lower limit on grids alone.
+3. **Should anyone who can reach the server be able to sign up?** They can, and the quotas are only
+   for each team, so enough accounts can fill the disk or the memory. Someone who knows a team's id,
+   such as a removed member, can also use up its 1,000 places with requests, or ask to join under a
+   name that looks like a colleague's. The alternative is invitations, and a limit on the total.
+4. **Should a grid reserve room for its results?** It doesn't, so two that each fit, but not
+   together, can both get 409 partway, having filled the trace. Reserving would let one finish.
+5. **Should an upload that may be only part of a trace be refused?** One with a `Content-Range`
+   header is taken as the whole file, so a resumed amendment can replace a trace with its tail. And
+   a lone CR doesn't end a line, so in a file with such line ends, a comment hides all that follows.
+   Both are accepted if what's left is a trace, and only the reply's `accesses` shows it.
+6. **Should sending the same bytes again repair a damaged file?** If a trace's file is damaged on
+   disk, its download gets 503. An amendment with the right bytes gets 200 but changes nothing, so
+   the team has to delete the trace, with its results, and upload it again.
 
 ## Rules that must always hold
 1. A setting is accepted only if min ≤ low ≤ high ≤ memory size.
@@ -28,15 +47,16 @@ None.
 - A reply shows the trace as it was at one moment. One that was put together before an amendment
   committed may still be on its way to the client, and its `version` says which it shows.
 - A grid whose trace is amended while it runs gets 409 `amended`. It also stops if the trace is
-  deleted, or its caller leaves the team.
-- A grid gets two hours. What it had finished by then is kept.
-- A grid that would go over a limit on results gets 409 before any of it is replayed. Amending or
-  deleting a trace makes room.
+  deleted, its caller leaves the team, or the session that sent it ends, as by logging out.
+- A grid gets two hours, and then a 5xx. What it had finished by then is kept.
+- A grid that would go over a limit on results gets 409 before any of it is replayed, or partway if
+  another grid takes the room meanwhile. Amending or deleting a trace makes room.
 - An amendment with exactly the current bytes changes nothing, so the version and the results stay.
 - A trace's name is unique in its team, and has at most 200 bytes. Uploading the same name and bytes
   again returns the existing trace with 200, and other bytes get 409.
-- Uploads, amendments and grids ignore an `idempotency-key`, since they're safe to repeat without one.
+- Uploads, amendments and grids ignore an `idempotency-key`. A grid is always safe to repeat. An
+  upload or an amendment is safe to repeat only until someone else amends or deletes that trace.
 - Anyone who has a team's id may ask to join it, even after being removed.
 - A team's last member can't leave while it has traces. If they delete their account, the traces and
-  results go with it.
+  results go with it. A deleted account stops counting as a member at once.
 - What's amended or deleted stops being served at once, but may stay in the store's files for a day.
