@@ -55,6 +55,10 @@ fn upload(client: TestClient, name: Str, contents: Str) -> Text {
   "/traces/{reply.text_at("id")}"
 }
 
+fn amend(client: TestClient, trace: Str, replaces: Int, contents: Str) -> Reply {
+  client.put("{trace}/file?replaces={replaces}", contents, :text)
+}
+
 // Asks for a trace's results at these memory sizes, with all three watermarks at 0.
 fn try_sizes(client: TestClient, trace: Str, sizes: [Int]) -> Reply {
   settings = sizes.map(memory => "\{\"memory\":{memory},\"min\":0,\"low\":0,\"high\":0}")
@@ -367,7 +371,7 @@ test "a grid stops when its trace is amended or deleted, or its caller is remove
     (bo, membership) = teammate("bo", ann)
     trace = upload(ann, "boot", three_pages_twice)
     (interruption, code) = each(
-      (ann.new_request("PUT", "{trace}/file", "r 1", :text), "amended"),
+      (ann.new_request("PUT", "{trace}/file?replaces=1", "r 1", :text), "amended"),
       (ann.new_request("DELETE", trace, ""), "not_found"),
       (ann.new_request("DELETE", membership, ""), "no_team"),
     )
@@ -412,7 +416,7 @@ test "an amendment forgets that trace's results, and no other's" with scenarios 
     expect try_sizes(repeater, boot, [2, 3]).int_at("results.0.counts.faults") == 6
     expect try_sizes(ann, build, [2]).status() == 200
 
-    amended = ann.put("{boot}/file", one_page, :text)
+    amended = amend(ann, boot, 1, one_page)
     expect amended.int_at("version") == 2 and amended.int_at("accesses") == 2
     expect ann.get("{boot}/file").body == one_page
     expect ann.get("{build}/results").int_at("results.size") == 1
@@ -431,8 +435,8 @@ test "a file that's bad, or the same as before, amends nothing" with scenarios {
     trace = upload(ann, "boot", three_pages_twice)
     expect try_sizes(ann, trace, [2]).status() == 200
     before = ann.get(trace).body
-    expect ann.put("{trace}/file", "r 1\noops", :text).text_at("error") == "bad_trace"
-    expect ann.put("{trace}/file", three_pages_twice, :text).body == before
+    expect amend(ann, trace, 1, "r 1\noops").text_at("error") == "bad_trace"
+    expect amend(ann, trace, 1, three_pages_twice).body == before
     expect ann.get("{trace}/file").body == three_pages_twice
     expect try_sizes(ann, trace, [2]).int_at("replayed") == 0
   })
@@ -448,7 +452,7 @@ test "a replay that races with an amendment leaves nothing stale behind" with sc
       () => tasks.all(
         () => try_sizes(ann, trace, [1, 2, 3, 4]),
         () => {
-          expect ann.put("{trace}/file", one_page, :text).status() == 200
+          expect amend(ann, trace, 1, one_page).status() == 200
           ann.get("{trace}/results")
         },
       ),
@@ -475,7 +479,7 @@ test "a download that races with an amendment gets one version, whole" with scen
       only: [],
       () => tasks.all(
         () => tasks.map_index(4, _ => ann.get("{trace}/file").body),
-        () => ann.put("{trace}/file", one_page, :text),
+        () => amend(ann, trace, 1, one_page),
       ),
     )
 
@@ -488,14 +492,126 @@ test "whatever fails, the file and the results change together" with scenarios {
     ann = founder("ann")
     trace = upload(ann, "boot", three_pages_twice)
     expect try_sizes(ann, trace, [2]).status() == 200
-    amendment = simulate(() => ann.put("{trace}/file", one_page, :text))
+    amendment = simulate(() => amend(ann, trace, 1, one_page))
 
     listed = ann.get("{trace}/results")
     is_amended = listed.int_at("version") == 2
     if amendment.end is :status(200) { expect is_amended }
     expect listed.int_at("results.size") == if is_amended { 0 } else { 1 }
     expect ann.get("{trace}/file").body == if is_amended { one_page } else { three_pages_twice }
-    expect ann.put("{trace}/file", one_page, :text).int_at("version") == 2
+    expect amend(ann, trace, 1, one_page).int_at("version") == 2
+  })
+}
+
+const one_read = "r 1\n"
+const two_reads = "r 1\nr 2\n"
+const three_reads = "r 1\nr 2\nr 3\n"
+
+fn try_sample_setting(client: TestClient, trace: Str) -> Reply {
+  try_settings(client, trace, [Setting { memory: 5, min: 1, low: 2, high: 4 }])
+}
+
+// Returns a trace of Ann's that she amended to `two_reads`, and Bo then to `three_reads`.
+fn trace_at_version_3(ann: TestClient, bo: TestClient) -> Text {
+  trace = upload(ann, "boot", one_read)
+  expect amend(ann, trace, 1, two_reads).int_at("version") == 2
+  expect amend(bo, trace, 2, three_reads).int_at("version") == 3
+  trace
+}
+
+test "an amendment that's repeated succeeds, and keeps the results since the first" with scenarios {
+  with_server(() => {
+    ann = founder("ann")
+    trace = upload(ann, "boot", one_read)
+    first = amend(ann, trace, 1, two_reads)
+    expect first.status() == 200 and first.int_at("version") == 2
+    replayed = try_sample_setting(ann, trace)
+    expect replayed.int_at("results.0.counts.accesses") == 2
+    expect replayed.int_at("results.0.counts.faults") == 2
+
+    for replaces in [1, 2, 3] {
+      again = amend(ann, trace, replaces, two_reads)
+      expect again.status() == 200 and again.body == first.body
+    }
+
+    expect results_in(ann.get("{trace}/results")) == results_in(replayed)
+  })
+}
+
+test "a late retry doesn't undo a teammate's amendment" with scenarios {
+  with_server(() => {
+    ann = founder("ann")
+    (bo, _) = teammate("bo", ann)
+    trace = trace_at_version_3(ann, bo)
+    replayed = try_sample_setting(bo, trace)
+    expect replayed.json_at("results.0.counts")
+      == `{"accesses":3,"faults":3,"refaults":0,"stalls":0,"sweeps":0,"peak_resident":3}`
+
+    for replaces in [1, 4] {
+      refused = amend(ann, trace, replaces, two_reads)
+      expect refused.status() == 409 and refused.text_at("error") == "amended"
+      expect refused.text_at("message").contains("version 3")
+    }
+
+    for restarts in [false, true] {
+      if restarts { start([]) }
+      expect ann.get("{trace}/file").body == three_reads and ann.get(trace).int_at("version") == 3
+      kept = try_sample_setting(ann, trace)
+      expect kept.int_at("replayed") == 0 and results_in(kept) == results_in(replayed)
+    }
+  })
+}
+
+test "a refused amendment's file takes up no room" with scenarios {
+  with_server(() => {
+    ann = founder("ann")
+    trace = upload(ann, "boot", "r 1 # the kept file")
+    expect amend(ann, trace, 2, "r 2 # the refused file").status() == 409
+    wait(1m)
+    expect count_files_containing("the kept file") == 1
+    expect count_files_containing("the refused file") == 0
+  })
+}
+
+test "an amendment needs a version, a good file and a trace of its own team's" with scenarios {
+  with_server(() => {
+    (ann, cy) = (founder("ann"), founder("cy"))
+    trace = trace_at_version_3(ann, teammate("bo", ann).0)
+    for query in ["", "?replaces=", "?replaces=0", "?replaces=-1", "?replaces=x", "?replaces=2.5"] {
+      for contents in [two_reads, three_reads] {
+        expect ann.put("{trace}/file{query}", contents, :text).status() == 400
+      }
+    }
+
+    for replaces in [1, 3] {
+      refused = amend(ann, trace, replaces, "x\n")
+      expect refused.status() == 400 and refused.text_at("error") == "bad_trace"
+      expect amend(cy, trace, replaces, two_reads).status() == 404
+      expect amend(cy, trace, replaces, three_reads).status() == 404
+    }
+
+    expect ann.get("{trace}/file").body == three_reads and ann.get(trace).int_at("version") == 3
+  })
+}
+
+test "when teammates amend the same version at once, just one of them does" with scenarios {
+  with_server(() => {
+    ann = founder("ann")
+    (bo, _) = teammate("bo", ann)
+    trace = trace_at_version_3(ann, bo)
+    (anns, bos) = simulate(only: [], () => {
+      tasks.all(() => amend(ann, trace, 3, one_read), () => amend(bo, trace, 3, two_reads))
+    })
+
+    (won, lost, contents) = if anns.status() == 200 {
+      (anns, bos, one_read)
+    } else {
+      (bos, anns, two_reads)
+    }
+
+    expect won.status() == 200 and won.int_at("version") == 4
+    expect lost.status() == 409 and lost.text_at("error") == "amended"
+    expect ann.get("{trace}/file").body == contents
   })
 }
 
@@ -539,13 +655,14 @@ test "what's served is always a fresh replay of the current version" (actions: A
     for action in actions {
       match action {
         :amend(new_lines) => {
+          replaces = version
           if new_lines != lines {
             version += 1
             asked = Set()
           }
 
           lines = new_lines
-          expect ann.put("{trace}/file", trace_text(lines), :text).int_at("version") == version
+          expect amend(ann, trace, replaces, trace_text(lines)).int_at("version") == version
         }
         :ask(wants_all) => {
           settings = near_settings().first_items(if wants_all { 5 } else { 2 }).map(it => it)
@@ -696,7 +813,7 @@ test "whatever fails, an upgrade forgets every team's outdated results and nothi
     owners = ["ann", "bo"].map(name => {
       client = founder(name)
       trace = upload(client, "boot", one_page)
-      expect client.put("{trace}/file", three_pages_twice, :text).int_at("version") == 2
+      expect amend(client, trace, 1, three_pages_twice).int_at("version") == 2
       keep_results(client, trace, blank_results(3))
       (client, trace, client.get(trace).body)
     })
@@ -767,7 +884,7 @@ test "another team can't tell that we've uploaded, replayed or amended a trace" 
     _ = worlds.secretly(owner: ann, outsiders: [bo, wu, anonymous()], () => match secret {
       "upload" => ann.post("/traces?name=boot", three_pages_twice, :text)
       "replay" => try_sizes(ann, trace, [2])
-      else => ann.put("{trace}/file", one_page, :text)
+      else => amend(ann, trace, 1, one_page)
     })
 
     own = upload(bo, "boot", three_pages_twice)
@@ -784,7 +901,7 @@ fn set_up_team(name: Str) -> Customer {
   first = founder(name)
   (spare, membership) = teammate("{name}-spare", first)
   trace = upload(first, "{name}-boot", "# {name}\nr 1\nw 2\nr 3\nr 1\n")
-  expect first.put("{trace}/file", "# {name}\nr 1\nw 2\n", :text).status() == 200
+  expect amend(first, trace, 1, "# {name}\nr 1\nw 2\n").status() == 200
   expect try_sizes(first, trace, [2]).status() == 200
   Customer {
     people: [first, sign_up("{name}-teamless")],

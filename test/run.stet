@@ -69,9 +69,10 @@ fn kept_results(api: web.Client, trace: Str) -> Int {
   api.get_json<Results>("/traces/{trace}/results?limit=1000").results.size
 }
 
+// Replaces the trace's first version.
 fn amend(api: web.Client, trace: Str, contents: Str) {
   amendment = web.Request { method: "PUT", body: :bytes("text/plain", contents.bytes) }
-  _ = api.request("/traces/{trace}/file", amendment)
+  _ = api.request("/traces/{trace}/file?replaces=1", amendment)
   if kept_results(api, trace) != 0 { panic("an amendment left results behind") }
 }
 
