@@ -30,6 +30,9 @@ claim never uses private_rows.read_as except [
   state.State.rules,
 ]
 
+// Each of these two says which version of a trace it may replace.
+claim never uses state.State.save_trace except [traces.create, traces.amend]
+
 fn add_routes(edit router: http.Router<Text>) {
   accounts.add_routes(edit router)
   teams.add_routes(edit router)

@@ -620,7 +620,10 @@ test "when teammates amend the same version at once, just one of them does" with
 
 type Page = Int where 0 <= it <= 9
 type Lines = List<(Page, Bool)> where 1 <= it.size <= 40
-type Action = amend(Lines) | ask(Bool) | crash
+
+// An amendment names a version that's this far from the current one.
+type Offset = Int where -1 <= it <= 1
+type Action = amend(Lines, Offset) | ask(Bool) | crash
 type Actions = List<Action> where it.size <= 10
 
 // These differ from one another in a single field, so a result that's filed wrongly shows.
@@ -654,15 +657,23 @@ test "what's served is always a fresh replay of the current version" (actions: A
     trace = upload(ann, "boot", trace_text(lines))
     for action in actions {
       match action {
-        :amend(new_lines) => {
-          replaces = version
-          if new_lines != lines {
+        :amend(new_lines, offset) => {
+          replaces = version + offset
+          reply = amend(ann, trace, replaces, trace_text(new_lines))
+          if replaces < 1 {
+            expect reply.status() == 400
+          } else if new_lines == lines {
+            expect reply.int_at("version") == version
+          } else if replaces == version {
             version += 1
             asked = Set()
+            lines = new_lines
+            expect reply.int_at("version") == version
+          } else {
+            expect reply.status() == 409 and reply.text_at("error") == "amended"
           }
 
-          lines = new_lines
-          expect amend(ann, trace, replaces, trace_text(lines)).int_at("version") == version
+          expect ann.get("{trace}/file").body == trace_text(lines)
         }
         :ask(wants_all) => {
           settings = near_settings().first_items(if wants_all { 5 } else { 2 }).map(it => it)

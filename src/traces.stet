@@ -8,7 +8,7 @@ import server/saved_state { Tx }
 import server/verbs { Verbs }
 import ./access
 import ./packing { Packed }
-import ./state { database, State, Trace, TraceName }
+import ./state { database, row_in, State, Trace, TraceName }
 
 const max_trace_bytes = 64 << 20
 
@@ -96,6 +96,9 @@ data Upload { file: attachments.File, packed: Frozen<Packed> }
 data NewTrace is http.Query { name: TraceName }
 
 fn create(caller: SignedIn<Text>, request: Request, new: NewTrace, body: http.Body) -> Response {
+  // An upload never replaces a trace.
+  claim before State.save_trace(state, team, id, _, _) { state.traces.row((team, id)) is none }
+
   (team, packed) = check_upload(caller, request, body)
   folder = database.upload_folder()
   attachments.create_many(
@@ -110,7 +113,23 @@ fn create(caller: SignedIn<Text>, request: Request, new: NewTrace, body: http.Bo
   )
 }
 
-fn amend(caller: SignedIn<Text>, request: Request, id: Str, body: http.Body) -> TraceResponse {
+type Version = Int where it >= 1
+data Amendment is http.Query { replaces: Version }
+
+fn amend(
+  caller: SignedIn<Text>,
+  request: Request,
+  id: Str,
+  amendment: Amendment,
+  body: http.Body,
+) -> TraceResponse {
+  // An amendment never replaces a version other than the one that it names.
+  claim before State.save_trace(state, team, saved_id, _, _) {
+    saved_id == id
+      and state.traces.row((team, id)) is some(replaced)
+      and row_in(replaced).version == amendment.replaces
+  }
+
   (team, packed) = check_upload(caller, request, body)
   folder = database.upload_folder()
   attachments.create_many(
