@@ -1,24 +1,20 @@
 # Notes
 
 ## Open questions about the spec
-1. **Should a late amendment be refused?** The last one to arrive wins, and `idempotency-key` and
-   `If-Match` are ignored. So if Ann's client retries her amendment after Bo has corrected it, her
-   file comes back as a new version, and Bo's file and its results are lost without a warning. The
-   alternative is for an amendment to name the version that it replaces.
-2. **Should one member be able to use all of a team's 200 calls?** A grid holds its call for up to
+1. **Should one member be able to use all of a team's 200 calls?** A grid holds its call for up to
    two hours, even after a hang-up. With 200 open, the whole team gets 429, even to amend the trace,
    remove that member or log out. The alternative is a lower limit on grids alone.
-3. **Should anyone who can reach the server be able to sign up?** They can, and the quotas are only
+2. **Should anyone who can reach the server be able to sign up?** They can, and the quotas are only
    for each team, so enough accounts can fill the disk or the memory. Someone who knows a team's id,
    such as a removed member, can also use up its 1,000 places with requests, or ask to join under a
    name that looks like a colleague's. The alternative is invitations, and a limit on the total.
-4. **Should a grid reserve room for its results?** It doesn't, so two that each fit, but not
+3. **Should a grid reserve room for its results?** It doesn't, so two that each fit, but not
    together, can both get 409 partway, having filled the trace. Reserving would let one finish.
-5. **Should an upload that may be only part of a trace be refused?** One with a `Content-Range`
+4. **Should an upload that may be only part of a trace be refused?** One with a `Content-Range`
    header is taken as the whole file, so a resumed amendment can replace a trace with its tail. And
    a lone CR doesn't end a line, so in a file with such line ends, a comment hides all that follows.
    Both are accepted if what's left is a trace, and only the reply's `accesses` shows it.
-6. **Should sending the same bytes again repair a damaged file?** If a trace's file is damaged on
+5. **Should sending the same bytes again repair a damaged file?** If a trace's file is damaged on
    disk, its download gets 503. An amendment with the right bytes gets 200 but changes nothing, so
    the team has to delete the trace, with its results, and upload it again.
 
@@ -34,6 +30,8 @@
 8. After a stall, the sweep is never left asleep with fewer than `high` pages free.
 9. Every result that I'm served has the counts that a fresh replay would give now.
 10. A team's traces go only when one of us deletes them, or with the last of our accounts.
+11. An amendment never replaces a version other than the one that it names.
+12. No kept result is lost to a refused call.
 
 ## Other rules
 - The watermarks count free pages, so "below low" means that fewer than `low` pages are free.
@@ -51,11 +49,12 @@
 - A grid gets two hours, and then a 5xx. What it had finished by then is kept.
 - A grid that would go over a limit on results gets 409 before any of it is replayed, or partway if
   another grid takes the room meanwhile. Amending or deleting a trace makes room.
-- An amendment with exactly the current bytes changes nothing, so the version and the results stay.
+- An amendment gets 400 unless `replaces` is a whole number from 1 up that fits in 63 bits. Whichever
+  version it names, a bad file then gets 400, and another team's trace 404.
 - A trace's name is unique in its team, and has at most 200 bytes. Uploading the same name and bytes
   again returns the existing trace with 200, and other bytes get 409.
-- Uploads, amendments and grids ignore an `idempotency-key`. A grid is always safe to repeat. An
-  upload or an amendment is safe to repeat only until someone else amends or deletes that trace.
+- Uploads, amendments and grids ignore an `idempotency-key`. A grid or an amendment is always safe
+  to repeat. An upload that's repeated after its trace was deleted makes a new one.
 - Anyone who has a team's id may ask to join it, even after being removed.
 - A team's last member can't leave while it has traces. If they delete their account, the traces and
   results go with it. A deleted account stops counting as a member at once.

@@ -32,8 +32,12 @@ That last call answers:
 Ask again, and `replayed` is 0, since the result was kept. An amendment forgets it:
 
     echo 'w 0x1f' >> boot.trace
-    api -X PUT $url/traces/$id/file --data-binary @boot.trace
+    api -X PUT "$url/traces/$id/file?replaces=1" --data-binary @boot.trace
     api $url/traces/$id/results
+
+`replaces` names the version that you mean to replace. If that isn't the current one, you get 409
+`amended` with the current version in its message, and nothing changes. A file with exactly the
+current bytes gets 200 and changes nothing, whichever version it names, so it's safe to retry.
 
 The first start on an earlier release's data forgets its results for settings with min = low < high,
 whose counts may have changed. The server listens only once that's saved, so if the disk is full it
@@ -52,7 +56,8 @@ exits, and carries on at its next start. Going back to the earlier release then 
 | `DELETE /me/team` | Leaves your team, or withdraws your request |
 | `POST /traces?name=NAME` | Uploads the body as a trace |
 | `GET /traces`, `GET /traces/:id` | Describes your team's traces |
-| `GET`, `PUT /traces/:id/file` | Downloads a trace, or amends it with a whole new file |
+| `GET /traces/:id/file` | Downloads a trace |
+| `PUT /traces/:id/file?replaces=N` | Amends version N of a trace with a whole new file |
 | `DELETE /traces/:id` | Deletes a trace and its results |
 | `POST /traces/:id/replays` | Waits for the results of up to 1,000 `settings`, and returns them in order |
 | `GET /traces/:id/results` | The kept results, `limit` at a time. Pass a page's `next` as `from` |
@@ -127,6 +132,8 @@ release saved.
 Also proved:
 - After every change, each stored result has its trace's current version number, and any change to
   a trace raises that number. A trace's accesses change only along with the trace.
+- An amendment never replaces a version other than the one that it names, and an upload never
+  replaces a trace. Nothing else can save one.
 - A stored result is never altered or removed until its trace is amended or deleted.
 - A grid plans to replay just those of its settings that have no result.
 

@@ -139,7 +139,8 @@ fn amend(
     [body.bytes],
     database,
     (state, tx, files) => {
-      describe(id, amend_trace(edit state, tx, team, id, Upload { file: files[0], packed }))
+      upload = Upload { file: files[0], packed }
+      describe(id, amend_trace(edit state, tx, team, id, amendment.replaces, upload))
     },
   )
 }
@@ -193,9 +194,22 @@ fn add_trace(
   http.json_of(201, describe(id, trace))
 }
 
-fn amend_trace(edit state: State, tx: Tx, team: Str, id: Str, upload: Upload) -> Trace {
+fn amend_trace(
+  edit state: State,
+  tx: Tx,
+  team: Str,
+  id: Str,
+  replaces: Version,
+  upload: Upload,
+) -> Trace {
   current = access.trace(state, access.writer_in(state, tx, team), id)
   if current.file.sha256 == upload.file.sha256 { return current }
+  if replaces != current.version {
+    fail error.conflict(
+      "the trace is at version {current.version}, so nothing was replaced",
+      code: "amended",
+    )
+  }
 
   amended = Trace {
     name: current.name,
