@@ -395,6 +395,100 @@ test "a grid stops when its trace is amended or deleted, or its caller is remove
   })
 }
 
+// ## Open grids
+
+// Sends this many grids that take over a minute on a slow disk, and hangs up on them all.
+fn abandon_grids(client: TestClient, trace: Str, count: Int) {
+  tasks.each_index(count, 50, _ => {
+    _ = try_sizes(client.with_timeout(100ms), trace, List.filled_by(400, i => 100 + i))
+  })
+}
+
+fn expect_no_place(reply: Reply) {
+  expect reply.status() == 429 and reply.text_at("error") == "too_many_grids"
+}
+
+test "a script that keeps sending a grid doesn't lock its team out" with scenarios {
+  with_server(() => {
+    ann = founder("ann")
+    (bo, membership) = teammate("bo", ann)
+    trace = upload(ann, "boot", three_pages_twice)
+    set_disk_fault(:slow(1s))
+    abandon_grids(bo, trace, 205)
+
+    expect ann.get("/traces").status() == 200 and ann.get("{trace}/results").status() == 200
+    expect each(
+      ann.new_request("PUT", "{trace}/file?replaces=1", one_page, :text),
+      ann.new_request("DELETE", trace, ""),
+      ann.new_request("DELETE", membership, ""),
+      ann.new_request("POST", "/logout", ""),
+    )
+        .send()
+        .status()
+      < 300
+  })
+}
+
+test "a team has 100 places for grids, and a grid with nothing to replay needs none"
+    with scenarios {
+  with_server(() => {
+    (ann, cy) = (founder("ann"), founder("cy"))
+    (bo, _) = teammate("bo", ann)
+    traces = ["boot", "build"].map(name => upload(ann, name, three_pages_twice))
+    cys_trace = upload(cy, "boot", three_pages_twice)
+    set_disk_fault(:slow(1s))
+    abandon_grids(bo, traces[0], 99)
+    for trace in traces { expect try_sizes(ann, trace, [2]).int_at("replayed") == 1 }
+
+    abandon_grids(bo, traces[0], 1)
+    for trace in traces {
+      expect_no_place(try_sizes(ann.with_timeout(100ms), trace, [2, 3]))
+      expect try_sizes(ann, trace, [2]).int_at("replayed") == 0
+    }
+
+    expect try_sizes(cy, cys_trace, [3]).int_at("replayed") == 1
+    expect ann.get("/traces").int_at("traces.size") == 2
+    for trace in traces {
+      expect results_in(ann.get("{trace}/results"))
+          .filter(it => it.setting.memory < 100)
+          .map(it => it.setting.memory)
+        == [2]
+    }
+  })
+}
+
+type GridsEnd = finish | amended | deleted | removed | logged_out | restart | crash
+
+test "a grid gives up its place however it ends" with scenarios {
+  with_server(() => {
+    ann = founder("ann")
+    (bo, membership) = teammate("bo", ann)
+    (boot, build) = (upload(ann, "boot", three_pages_twice), upload(ann, "build", one_page))
+    set_disk_fault(:slow(1s))
+    abandon_grids(bo, boot, 100)
+    expect_no_place(try_sizes(ann, build, [2]))
+
+    match each(GridsEnd.all) {
+      :finish => set_disk_fault(:ok)
+      :amended => expect amend(ann, boot, 1, one_page).status() == 200
+      :deleted => expect ann.delete(boot).status() == 204
+      :removed => expect ann.delete(membership).status() == 204
+      :logged_out => expect bo.post("/logout", "").status() == 204
+      :restart => start([])
+      :crash => {
+        kill()
+        start([])
+      }
+    }
+
+    // Every place is free again, and not just one.
+    wait(5s)
+    set_disk_fault(:slow(1s))
+    abandon_grids(ann, build, 99)
+    expect try_sizes(ann, build, [2]).int_at("replayed") == 1
+  })
+}
+
 // ## Amendments
 
 // It faults once in any memory, so its results can be told from those of `three_pages_twice`.
