@@ -457,6 +457,33 @@ test "a team has 100 places for grids, and a grid with nothing to replay needs n
   })
 }
 
+// Each is so many grids from one of two members, on one of two traces.
+type Burst = Int where 0 <= it <= 250
+type Bursts = List<(Burst, Bool, Bool)> where it.size <= 3
+
+test "however many grids are open, the team can still use every route" (bursts: Bursts)
+    with scenarios {
+  set_time_limit(5m)
+  with_server(() => {
+    ann = founder("ann")
+    (bo, _) = teammate("bo", ann)
+    (boot, build) = (upload(ann, "boot", three_pages_twice), upload(ann, "build", one_page))
+    set_disk_fault(:slow(1s), optional: true)
+    for (count, is_anns, is_on_boot) in bursts {
+      abandon_grids(if is_anns { ann } else { bo }, if is_on_boot { boot } else { build }, count)
+    }
+
+    // Ann needs her session until the end, or her calls wouldn't count as the team's.
+    for (method, pattern) in scenarios.served_routes() {
+      if (method, pattern) == ("DELETE", "/me") or pattern == "/logout" { continue }
+      path = pattern.replace(":id", "missing")
+      expect ann.call(method, path, "").status() is not 429 | 500..=599
+    }
+
+    expect ann.post("/logout", "").status() == 204
+  })
+}
+
 type GridsEnd = finish | amended | deleted | removed | logged_out | restart | crash
 
 test "a grid gives up its place however it ends" with scenarios {
@@ -474,11 +501,13 @@ test "a grid gives up its place however it ends" with scenarios {
       :deleted => expect ann.delete(boot).status() == 204
       :removed => expect ann.delete(membership).status() == 204
       :logged_out => expect bo.post("/logout", "").status() == 204
-      :restart => start([])
-      :crash => {
-        kill()
-        start([])
-      }
+      :restart => send_sigterm()
+      :crash => kill()
+    }
+
+    if not scenarios.program_is_running() {
+      set_disk_fault(:ok)  // A scene doesn't wait long enough for a start on the slow disk.
+      start([])
     }
 
     // Every place is free again, and not just one.
