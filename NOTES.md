@@ -1,20 +1,17 @@
 # Notes
 
 ## Open questions about the spec
-1. **Should one member be able to use all of a team's 200 calls?** A grid holds its call for up to
-   two hours, even after a hang-up. With 200 open, the whole team gets 429, even to amend the trace,
-   remove that member or log out. The alternative is a lower limit on grids alone.
-2. **Should anyone who can reach the server be able to sign up?** They can, and the quotas are only
+1. **Should anyone who can reach the server be able to sign up?** They can, and the quotas are only
    for each team, so enough accounts can fill the disk or the memory. Someone who knows a team's id,
    such as a removed member, can also use up its 1,000 places with requests, or ask to join under a
    name that looks like a colleague's. The alternative is invitations, and a limit on the total.
-3. **Should a grid reserve room for its results?** It doesn't, so two that each fit, but not
+2. **Should a grid reserve room for its results?** It doesn't, so two that each fit, but not
    together, can both get 409 partway, having filled the trace. Reserving would let one finish.
-4. **Should an upload that may be only part of a trace be refused?** One with a `Content-Range`
+3. **Should an upload that may be only part of a trace be refused?** One with a `Content-Range`
    header is taken as the whole file, so a resumed amendment can replace a trace with its tail. And
    a lone CR doesn't end a line, so in a file with such line ends, a comment hides all that follows.
    Both are accepted if what's left is a trace, and only the reply's `accesses` shows it.
-5. **Should sending the same bytes again repair a damaged file?** If a trace's file is damaged on
+4. **Should sending the same bytes again repair a damaged file?** If a trace's file is damaged on
    disk, its download gets 503. An amendment with the right bytes gets 200 but changes nothing, so
    the team has to delete the trace, with its results, and upload it again.
 
@@ -32,6 +29,8 @@
 10. A team's traces go only when one of us deletes them, or with the last of our accounts.
 11. An amendment never replaces a version other than the one that it names.
 12. No kept result is lost to a refused call.
+13. However many grids my team has open, I can still read, amend and delete our traces, and remove a
+    member.
 
 ## Other rules
 - The watermarks count free pages, so "below low" means that fewer than `low` pages are free.
@@ -47,6 +46,9 @@
 - A grid whose trace is amended while it runs gets 409 `amended`. It also stops if the trace is
   deleted, its caller leaves the team, or the session that sent it ends, as by logging out.
 - A grid gets two hours, and then a 5xx. What it had finished by then is kept.
+- A grid is open from when its settings have been read and accepted until its last result is saved.
+  So 400, 404 and 409 come before 429 `too_many_grids`, and a grid that's still being sent or
+  answered counts only toward the team's 200 calls.
 - A grid that would go over a limit on results gets 409 before any of it is replayed, or partway if
   another grid takes the room meanwhile. Amending or deleting a trace makes room.
 - An amendment gets 400 unless `replaces` is a whole number from 1 up that fits in 63 bits. Whichever

@@ -68,7 +68,9 @@ you hang up, and its results are listed as they're ready. If the server restarts
 again, and only the missing settings are replayed.
 
 A trace may have 64 MiB and 10,000 results. A team may have 1,000 traces, 1 GiB of them, 100,000
-results, 1,000 members and requests to join, and 200 calls open at once.
+results, 1,000 members and requests to join, and 200 calls open at once. At most 100 of those
+may be grids, counting any whose caller has hung up. A further one gets 429 `too_many_grids` and
+nothing is replayed for it, unless all of its settings have results, when it's answered as usual.
 
 ## The trace format
 
@@ -164,4 +166,5 @@ file's SHA-256, and a result only if the file that was replayed has the current 
 Only tested: that an upload or an amendment saves the file that was sent, and a grid every result
 that it's missing; that a trace goes only when it's deleted, or with its team's last account; that a
 trace with no accesses is refused; that the pages of results leave none out; that results survive
-crashes and disk faults; that rosters don't leak between teams; and fair turns.
+crashes and disk faults; that rosters don't leak between teams; fair turns; and that open grids are
+limited to 100, give up their places, and never lock their team out.

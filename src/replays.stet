@@ -3,6 +3,7 @@ import cores
 import error
 import tasks
 import server/http
+import server/slots
 import server/store
 import server/work_queue
 import ./access
@@ -21,9 +22,26 @@ pub fn add_workers(edit router: http.Router<Text>) {
   router.background(() => tasks.each_index(worker_count, _ => work_queue.worker(Queue, work)))
 }
 
+// A grid keeps one of its team's 200 calls until it ends, even if its caller has hung up. This
+// leaves the team half of them for everything else.
+const places = slots.Limit { name: "grids", max_per_key: 100 }
+
+// One of a team's places for open grids. No call can wait for a replay without one.
+pub check Place { team: Text }
+
+// Holds a place for as long as `replay` runs, or fails at once if the team has none free.
+pub fn with_place(team: Str, replay: fn(Place) fails error.Error) {
+  slots.try_run(places, team, () => replay(Place { team })) else fail error.new(
+    429,
+    "your team has {places.max_per_key} grids open already",
+    code: "too_many_grids",
+  )
+}
+
 // Waits for the current team's turn, and returns the result. Callers who ask for the same version
 // and setting meanwhile share one replay.
-pub fn run(job: Job) -> Outcome {
+pub fn run(place: Place, id: Str, version: Int, setting: Setting) -> Outcome {
+  job = Job { team: place.team, id, version, setting }
   work_queue.call(Queue, job, key: "{job.id} {job.version} {job.setting}")
 }
 

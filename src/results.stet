@@ -11,7 +11,7 @@ import server/verbs { Verbs }
 import ./access { Viewer }
 import ./outcome { are_right, Outcome }
 import ./reclaimer { Counts, Setting }
-import ./replays
+import ./replays { Place }
 import ./state { database, max_results_per_team, max_results_per_trace, row_in, State, Trace }
 
 pub fn add_routes(edit router: http.Router<Text>) {
@@ -99,9 +99,9 @@ fn try_grid(caller: SignedIn<Text>, request: Request, id: Str, grid: Grid) -> Gr
   plan =
     database.read(request, state => make_plan(state, access.viewer_for(state, caller), id, grid))
   prove plan.id == id
-  tasks.each_index(plan.missing.size, replays.worker_count, at => {
-    work_out(caller, request, plan, plan.missing[at])
-  })
+  if not plan.missing.is_empty() {
+    replays.with_place(plan.team, place => replay_missing(caller, request, place, plan))
+  }
 
   database.read(
     request,
@@ -147,9 +147,15 @@ fn make_plan(state: State, viewer: Viewer, id: Str, grid: Grid) -> Plan {
   Plan { team, id, trace, missing }
 }
 
+fn replay_missing(caller: SignedIn<Text>, request: Request, place: Place, plan: Plan) {
+  tasks.each_index(plan.missing.size, replays.worker_count, at => {
+    work_out(caller, request, place, plan, plan.missing[at])
+  })
+}
+
 // Sees to it that this setting has a result. A long grid may be overtaken by a teammate's, by an
 // amendment or by its caller's removal, so this looks at the state again each time.
-fn work_out(caller: SignedIn<Text>, request: Request, plan: Plan, setting: Setting) {
+fn work_out(caller: SignedIn<Text>, request: Request, place: Place, plan: Plan, setting: Setting) {
   Plan { team, id, trace, .. } = plan
   is_kept = database.read(request, state => {
     _ = access.trace_at(state, access.viewer_for(state, caller), id, trace.version)
@@ -157,7 +163,7 @@ fn work_out(caller: SignedIn<Text>, request: Request, plan: Plan, setting: Setti
   })
 
   if is_kept { return }
-  outcome = replays.run(replays.Job { team, id, version: trace.version, setting })
+  outcome = replays.run(place, id, trace.version, setting)
   database.change(rules.caller(caller), (state, tx) => keep(edit state, tx, outcome))
 }
 
