@@ -43,8 +43,9 @@
   asked for. Every other result, and each trace with its version, stays.
 - A reply shows the trace as it was at one moment. One that was put together before an amendment
   committed may still be on its way to the client, and its `version` says which it shows.
-- A grid whose trace is amended while it runs gets 409 `amended`. It also stops if the trace is
-  deleted, its caller leaves the team, or the session that sent it ends, as by logging out.
+- A grid whose trace is amended while it runs gets 409 `amended` at once. It also stops at once if
+  the trace is deleted or its caller leaves the team. If the session that sent it ends, as by logging
+  out, it stops when its next replay is done.
 - A grid gets two hours, and then a 5xx. What it had finished by then is kept.
 - A grid is open from when its settings have been read and accepted until its last result is saved.
   So 400, 404 and 409 come before 429 `too_many_grids`, and a grid that's still being sent or

@@ -518,6 +518,55 @@ test "a grid gives up its place however it ends" with scenarios {
   })
 }
 
+// Stands in for a server whose workers are busy with long replays, so no grid gets its turn.
+fn busy_server() {
+  with saved_state.Store = saved_state_disk.open(database), replays.Queue = work_queue.new(1_000) {
+    http.serve("127.0.0.1", scenarios.port, http.Config {}, sign_in, http.coded_errors, router => {
+      accounts.add_routes(edit router)
+      teams.add_routes(edit router)
+      traces.add_routes(edit router)
+      results.add_routes(edit router)
+    }, store: database.upkeep())
+  }
+}
+
+fn busy_main() -> u8 {
+  busy_server() catch _ { return 1 }
+  0
+}
+
+test "a grid that's overtaken ends without waiting for a worker" with scenarios {
+  scenarios.run(busy_main, () => {
+    ann = founder("ann")
+    (bo, membership) = teammate("bo", ann)
+    (boot, build) = (upload(ann, "boot", three_pages_twice), upload(ann, "build", one_page))
+    (interruption, code) = each(
+      (ann.new_request("PUT", "{boot}/file?replaces=1", one_page, :text), "amended"),
+      (ann.new_request("DELETE", boot, ""), "not_found"),
+      (ann.new_request("DELETE", membership, ""), "no_team"),
+    )
+
+    abandon_grids(bo, boot, 99)
+    (reply, _) = tasks.all(
+      () => try_sizes(bo, boot, [2]),
+      () => {
+        // None of these overtakes a grid.
+        wait(1s)
+        expect ann.put(membership, "").status() == 204
+        expect amend(ann, boot, 1, three_pages_twice).status() == 200
+        expect amend(ann, boot, 2, one_page).status() == 409
+        expect amend(ann, build, 1, three_pages_twice).status() == 200
+        expect_no_place(try_sizes(ann, build, [2]))
+
+        expect interruption.send().status() < 300
+        expect try_sizes(ann.with_timeout(1s), build, [2]).end is :gave_up  // It got a place.
+      },
+    )
+
+    expect reply.text_at("error") == code
+  })
+}
+
 // ## Amendments
 
 // It faults once in any memory, so its results can be told from those of `three_pages_twice`.

@@ -147,18 +147,44 @@ fn make_plan(state: State, viewer: Viewer, id: Str, grid: Grid) -> Plan {
   Plan { team, id, trace, missing }
 }
 
+// A grid that's overtaken ends at once. Otherwise it would keep its place, and its replays their
+// turns, until a worker got to it.
 fn replay_missing(caller: SignedIn<Text>, request: Request, place: Place, plan: Plan) {
-  tasks.each_index(plan.missing.size, replays.worker_count, at => {
-    work_out(caller, request, place, plan, plan.missing[at])
-  })
+  tasks.cancel_when(
+    () => tasks.each_index(plan.missing.size, replays.worker_count, at => {
+      work_out(caller, request, place, plan, plan.missing[at])
+    }),
+    () => fail_once_overtaken(caller, plan) catch _ {},
+  ) catch failure {
+    // A replay that was canceled doesn't know why.
+    fail_if_overtaken(database.state(), caller, plan)
+    fail failure
+  }
 }
 
-// Sees to it that this setting has a result. A long grid may be overtaken by a teammate's, by an
-// amendment or by its caller's removal, so this looks at the state again each time.
+// A grid is overtaken when its trace is amended or deleted, or its caller leaves the team.
+fn fail_if_overtaken(state: State, caller: SignedIn<Text>, plan: Plan) {
+  _ = access.trace_at(state, access.viewer_for(state, caller), plan.id, plan.trace.version)
+}
+
+// This returns only if it's canceled.
+fn fail_once_overtaken(caller: SignedIn<Text>, plan: Plan) {
+  loop {
+    news = database.watch(state => {
+      fail_if_overtaken(state, caller, plan)
+      false
+    })
+
+    if not news.key.wait_until(forever, () => news.is_due()) { return }
+  }
+}
+
+// Sees to it that this setting has a result. A teammate's grid may have got there first, so this
+// looks at the state again each time.
 fn work_out(caller: SignedIn<Text>, request: Request, place: Place, plan: Plan, setting: Setting) {
   Plan { team, id, trace, .. } = plan
   is_kept = database.read(request, state => {
-    _ = access.trace_at(state, access.viewer_for(state, caller), id, trace.version)
+    fail_if_overtaken(state, caller, plan)
     state.results.has((team, id, setting))
   })
 
