@@ -135,12 +135,33 @@ fn check_turns(alone: web.Client) {
   if done_meanwhile > 60 { panic("the teams didn't get equal turns") }
 }
 
+// One member sends 101 long grids at once, over connections that reach every core. When one of them
+// is refused, a teammate amends the trace, which ends the rest.
+fn check_open_grids() {
+  team = new_team(["g0", "g1"])
+  trace = upload(team[0], "long", distinct_pages(2_000_000))
+  grid = json.encode(Grid { settings: List.filled_by(1_000, i => Setting { memory: 10 + i }) })
+  statuses = tasks.map_index(101, _ => {
+    reply =
+      team[1].send("/traces/{trace}/replays", web.Request { method: "POST", body: :json(grid) })
+    if reply.status() == some(429) { amend(team[0], trace, "r 1\n") }
+    reply.status()
+  })
+
+  if statuses.count(it => it == some(429)) != 1 or statuses.count(it => it == some(409)) != 100 {
+    panic("the team didn't have just 100 places")
+  }
+
+  if try_sizes(team[0], trace, 10, 1).replayed != 1 { panic("the places weren't given up") }
+}
+
 fn main() {
   var server = start()
   ann = new_team(["ann"])[0]
   largest = check_largest_trace(ann)
   check_most_results(ann)
   check_turns(ann)
+  check_open_grids()
 
   _ = exec.stop(server, :kill, 0s)
   server = start()
