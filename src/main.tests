@@ -787,6 +787,27 @@ test "when teammates amend the same version at once, just one of them does" with
   })
 }
 
+// ## Part of a file
+
+test "an upload or an amendment with a Content-Range is refused" with scenarios {
+  with_server(() => {
+    ann = founder("ann")
+    trace = upload(ann, "boot", three_reads)
+    kept = results_in(try_sample_setting(ann, trace))
+    listed = ann.get("/traces").body
+    resumer = ann.with_header("Content-Range", each("bytes 8-11/12", "bytes 0-3/4"))
+    for refused in [
+      amend(resumer, trace, 1, "r 3\n"),
+      resumer.post("/traces?name=tail", "r 3\n", :text),
+    ] {
+      expect refused.status() == 400 and refused.text_at("error") == "partial_upload"
+    }
+
+    expect ann.get("/traces").body == listed and ann.get("{trace}/file").body == three_reads
+    expect results_in(ann.get("{trace}/results")) == kept
+  })
+}
+
 // ## The server against a plain model
 // The model keeps no results. It holds the trace's current contents, and replays them every time.
 
