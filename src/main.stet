@@ -13,6 +13,7 @@ import server/saved_state_disk
 import server/work_queue
 import ./access
 import ./accounts
+import ./packing
 import ./replays
 import ./results
 import ./state { database }
@@ -32,6 +33,9 @@ claim never uses private_rows.read_as except [
 
 // Each of these two says which version of a trace it may replace.
 claim never uses state.State.save_trace except [traces.create, traces.amend]
+
+// Saving a trace takes its packed accesses, so every file goes through that check.
+claim never uses packing.pack except [traces.check_upload]
 
 fn add_routes(edit router: http.Router<Text>) {
   accounts.add_routes(edit router)

@@ -151,6 +151,13 @@ fn check_upload(
   request: Request,
   body: http.Body,
 ) -> (Text, Frozen<Packed>) {
+  // A body is taken for a whole file only if the request doesn't say that it's a range of one.
+  claim if succeeds {
+    any Request.header_bytes(_, name) returned range {
+      name == http.HeaderToRead.of("content-range") and range is none
+    }
+  }
+
   team = database.read(request, state => Text(access.viewer_for(state, caller).team()))
   packed = request.compute(() => Frozen.of(packing.pack(body.bytes)) catch bad {
     fail error.bad_request("line {bad.number} isn't `r PAGE` or `w PAGE`", code: "bad_trace")
