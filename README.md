@@ -78,6 +78,9 @@ Each line is `r PAGE` for a read or `w PAGE` for a write, and the letter may be 
 a 64-bit number, in decimal, or in hex after `0x`. Blank lines are skipped, and `#` starts a comment.
 A trace needs at least one access.
 
+Send the whole file in one request. An upload or an amendment with any `Content-Range` header gets
+400 `partial_upload`, and changes nothing.
+
 ## The reclaimer
 
 A setting's four numbers are in pages, and the watermarks are compared with how many are free. Memory
@@ -135,7 +138,8 @@ Also proved:
 - After every change, each stored result has its trace's current version number, and any change to
   a trace raises that number. A trace's accesses change only along with the trace.
 - An amendment never replaces a version other than the one that it names, and an upload never
-  replaces a trace. Nothing else can save one.
+  replaces a trace. Nothing else can save one, and neither saves from a request with a
+  `Content-Range`.
 - A stored result is never altered or removed until its trace is amended or deleted.
 - A grid plans to replay just those of its settings that have no result.
 

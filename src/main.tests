@@ -789,13 +789,25 @@ test "when teammates amend the same version at once, just one of them does" with
 
 // ## Part of a file
 
+// A TestClient can't send these.
+test "a Content-Range that's empty or repeated is refused too" with scenarios {
+  with_server(() => {
+    ann = founder("ann")
+    var head = "POST /traces?name=tail HTTP/1.1\r\nHost: 127.0.0.1\r\nContent-Length: 4\r\n"
+    for (name, value) in ann.headers { head.add("{name}: {value}\r\n") }
+    head.add(each("Content-Range:\r\n", "content-range: bytes 0-3/4\r\n".repeat(2)))
+    refused = scenarios.write("ann", "{head}\r\nr 3\n", 2s)[0]
+    expect refused.status() == 400 and refused.text_at("error") == "partial_upload"
+  })
+}
+
 test "an upload or an amendment with a Content-Range is refused" with scenarios {
   with_server(() => {
     ann = founder("ann")
     trace = upload(ann, "boot", three_reads)
     kept = results_in(try_sample_setting(ann, trace))
     listed = ann.get("/traces").body
-    resumer = ann.with_header("Content-Range", each("bytes 8-11/12", "bytes 0-3/4"))
+    resumer = ann.with_header("Content-Range", each("bytes 8-11/12", "bytes 0-3/4", "nonsense"))
     for refused in [
       amend(resumer, trace, 1, "r 3\n"),
       resumer.post("/traces?name=tail", "r 3\n", :text),

@@ -159,6 +159,10 @@ fn check_upload(
   }
 
   team = database.read(request, state => Text(access.viewer_for(state, caller).team()))
+  if has_content_range(request) {
+    fail error.bad_request("send the whole trace, with no Content-Range", code: "partial_upload")
+  }
+
   packed = request.compute(() => Frozen.of(packing.pack(body.bytes)) catch bad {
     fail error.bad_request("line {bad.number} isn't `r PAGE` or `w PAGE`", code: "bad_trace")
   })
@@ -168,6 +172,15 @@ fn check_upload(
   }
 
   (team, packed)
+}
+
+fn has_content_range(request: Request) -> Bool {
+  // The library refuses to read a header that's sent twice.
+  range = request.header_bytes("content-range") catch error.Error { status: 400, .. } {
+    return true
+  }
+
+  range is not none
 }
 
 fn add_trace(
