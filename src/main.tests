@@ -820,6 +820,28 @@ test "an upload or an amendment with a Content-Range is refused" with scenarios 
   })
 }
 
+test "a comment can't hide the lines after a lone carriage return" with scenarios {
+  with_server(() => {
+    ann = founder("ann")
+    trace = upload(ann, "boot", "r 1 # c\r\nr 2\r\nr 3\r")
+    expect ann.get(trace).int_at("accesses") == 3
+    expect ann.get(upload(ann, "build", "r 1\r\r\nr 2\n")).int_at("accesses") == 2
+
+    listed = ann.get("/traces").body
+    for (contents, line) in [("r 1 # c\rr 2\rr 3\r", 1), ("r 1\n# a\rr 2\nr 3\n", 2)] {
+      for refused in [
+        ann.post("/traces?name=cr", contents, :text),
+        amend(ann, trace, 1, contents),
+      ] {
+        expect refused.status() == 400 and refused.text_at("error") == "bad_trace"
+        expect refused.text_at("message").starts_with("line {line} ")
+      }
+    }
+
+    expect ann.get("/traces").body == listed
+  })
+}
+
 // ## The server against a plain model
 // The model keeps no results. It holds the trace's current contents, and replays them every time.
 
