@@ -45,6 +45,8 @@ pub spec fn accesses_on(lines: [List<u8>]) -> List<Access> {
 }
 
 pub spec fn meaning_of(line: [u8]) -> Line {
+  if continues_after_return(line) { return :bad }
+
   words = line[..line.find_or_end('#')].word_list()
   if words.size == 0 { return :blank }
   if words.size != 2 { return :bad }
@@ -53,6 +55,12 @@ pub spec fn meaning_of(line: [u8]) -> Line {
   is_write = words[0] == ['w'] or words[0] == ['W']
   page = page_spelled(words[1]) else return :bad
   if is_read or is_write { :access(Access { page, is_write }) } else { :bad }
+}
+
+spec fn continues_after_return(line: [u8]) -> Bool {
+  any at in 0..line.size {
+    line[at] == '\r' and any later in at..line.size { not line[later].is_space() }
+  }
 }
 
 spec fn page_spelled(word: [u8]) -> u64? {

@@ -50,6 +50,31 @@ test "what's written reads back" (accesses: List<Access>, is_hex: Bool) {
   expect accesses_in(lines.join("")) == accesses
 }
 
+table LineEnd | text: Str   | has_line_feed: Bool {
+  lf          | "\n"        | true
+  cr_lf       | "\r\n"      | true
+  spaced      | "\r \t\r\n" | true
+  cr          | "\r"        | false
+  cr_indented | "\r  "      | false
+}
+
+table Content | text: Str   | is_access: Bool {
+  access      | "r 1"       | true
+  commented   | "w 2 # why" | true
+  comment     | "# note"    | false
+}
+
+test "however its lines end, a file is refused or has all of its accesses" (
+  lines: List<(Content, LineEnd)>,
+) {
+  contents = lines.map(((content, end)) => "{content.text}{end.text}").join("")
+  if lines.find_where(((_, end)) => not end.has_line_feed) is some(at) and at < lines.size - 1 {
+    expect accesses_in(contents) fails BadLine { number } and number == at + 1
+  } else {
+    expect accesses_in(contents).size == lines.count(((content, _)) => content.is_access)
+  }
+}
+
 test "any bytes are either read or refused" (contents: List<u8>) {
   line_count = contents.count(byte => byte == '\n') + 1
   count = (accesses_in(contents).size) catch bad { bad.number }
