@@ -7,11 +7,7 @@
    name that looks like a colleague's. The alternative is invitations, and a limit on the total.
 2. **Should a grid reserve room for its results?** It doesn't, so two that each fit, but not
    together, can both get 409 partway, having filled the trace. Reserving would let one finish.
-3. **Should an upload that may be only part of a trace be refused?** One with a `Content-Range`
-   header is taken as the whole file, so a resumed amendment can replace a trace with its tail. And
-   a lone CR doesn't end a line, so in a file with such line ends, a comment hides all that follows.
-   Both are accepted if what's left is a trace, and only the reply's `accesses` shows it.
-4. **Should sending the same bytes again repair a damaged file?** If a trace's file is damaged on
+3. **Should sending the same bytes again repair a damaged file?** If a trace's file is damaged on
    disk, its download gets 503. An amendment with the right bytes gets 200 but changes nothing, so
    the team has to delete the trace, with its results, and upload it again.
 
@@ -54,6 +50,10 @@
   another grid takes the room meanwhile. Amending or deleting a trace makes room.
 - An amendment gets 400 unless `replaces` is a whole number from 1 up that fits in 63 bits. Whichever
   version it names, a bad file then gets 400, and another team's trace 404.
+- After a carriage return, all the rest of the line has to be white space: spaces, tabs, form feeds
+  or more carriage returns.
+- A stored trace whose file would now be refused keeps its version, its accesses and its results.
+  Sending those same bytes again gets 400 `bad_trace`, and changes nothing.
 - A trace's name is unique in its team, and has at most 200 bytes. Uploading the same name and bytes
   again returns the existing trace with 200, and other bytes get 409.
 - Uploads, amendments and grids ignore an `idempotency-key`. A grid or an amendment is always safe

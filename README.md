@@ -76,7 +76,8 @@ nothing is replayed for it, unless all of its settings have results, when it's a
 
 Each line is `r PAGE` for a read or `w PAGE` for a write, and the letter may be a capital. A page is
 a 64-bit number, in decimal, or in hex after `0x`. Blank lines are skipped, and `#` starts a comment.
-A trace needs at least one access.
+A trace needs at least one access. Only a line feed ends a line. CRLF files work, but a line is bad
+if anything other than white space comes after a carriage return in it, even in a comment.
 
 Send the whole file in one request. An upload or an amendment with any `Content-Range` header gets
 400 `partial_upload`, and changes nothing.
@@ -132,7 +133,7 @@ Each step is proved, but the prover doesn't join them, since it can't carry a fa
 from one request to another. Nor is it proved that step 4 reads the latest stored data, and not an
 earlier copy. The whole is tested, through crashes and races with an amendment. The steps take a
 SHA-256 to identify a file. They start from an empty store, so they don't vouch for what an earlier
-release saved.
+release saved, such as a file that would now be refused. It's tested that such a trace still works.
 
 Also proved:
 - After every change, each stored result has its trace's current version number, and any change to

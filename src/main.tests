@@ -2,8 +2,10 @@
 import json { Json }
 import tasks
 import server/access_test { Customer }
+import server/attachments
 import server/http { Request, Response, SignedIn }
 import server/request_search
+import server/rules
 import server/scenarios {
   Reply, TestClient, anonymous, as_user, becomes_true, checkpoint, count_files_containing, day,
   kill, power_loss, send_sigterm, set_disk_fault, start, wait,
@@ -11,7 +13,7 @@ import server/scenarios {
 import server/two_worlds
 import server/verbs { Verbs }
 import ./reclaimer { Access, Counts, Reclaimer, Setting }
-import ./state { put_unchecked_result, Result }
+import ./state { put_unchecked_result, put_unchecked_trace, Result, Trace }
 
 fn with_server(scene: fn()) { scenarios.run(main, scene) }
 
@@ -944,8 +946,30 @@ fn put_results(caller: SignedIn<Text>, request: Request, id: Str, given: KeptLis
   })
 }
 
-// Stands in for the release in which a stall didn't wake the sweep. It doesn't upgrade its data,
-// and it's told what results to keep, since today's reclaimer can't get them wrong for it.
+// Gives a trace another file, which is taken to have the same accesses.
+fn put_file(caller: SignedIn<Text>, id: Str, body: http.Body) {
+  team = Text(access.viewer_for(database.state(), caller).team())
+  folder = database.upload_folder()
+  attachments.create_many(
+    rules.caller(caller),
+    team,
+    folder,
+    [body.bytes],
+    database,
+    (state, tx, files) => {
+      current = access.trace(state, access.writer_for(state, tx), id)
+      put_unchecked_trace(edit state, (team, id), Trace {
+        ..current,
+        version: current.version + 1,
+        file: files[0],
+      })
+    },
+  )
+}
+
+// Stands in for a release in which a stall didn't wake the sweep, and a comment could hide a lone
+// CR. It doesn't upgrade its data, and it's told what to keep, since today's code can't get that
+// wrong for it.
 fn earlier_release() {
   with saved_state.Store = saved_state_disk.open(database), replays.Queue = work_queue.new(10) {
     http.serve(
@@ -957,6 +981,7 @@ fn earlier_release() {
       router => {
         add_routes(edit router)
         router.write("PUT /traces/:id/results", put_results)
+        router.write("PUT /traces/:id/unchecked-file", put_file)
       },
       store: database.upkeep(),
     )
@@ -1015,6 +1040,23 @@ test "an upgrade forgets the results that have changed, once" with scenarios {
       power_loss()
       start([])
     }
+  })
+}
+
+test "a stored trace stays as it is, even if its file would now be refused" with scenarios {
+  with_earlier_release(() => {
+    ann = founder("ann")
+    contents = "r 1 # c\rr 2\rr 3\r"
+    trace = upload(ann, "boot", one_read)
+    expect ann.put("{trace}/unchecked-file", contents, :text).status() == 204
+    (described, kept) = (ann.get(trace).body, results_in(try_sample_setting(ann, trace)))
+    deploy()
+
+    expect amend(ann, trace, 2, contents).text_at("error") == "bad_trace"
+    expect ann.get(trace).body == described and ann.get("{trace}/file").body == contents
+    expect results_in(ann.get("{trace}/results")) == kept
+    replayed = try_sizes(ann, trace, [2])
+    expect replayed.int_at("replayed") == 1 and replayed.int_at("results.0.counts.accesses") == 1
   })
 }
 

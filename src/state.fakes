@@ -10,6 +10,11 @@ pub fn save_sample(edit state: State, team: Str, id: Str, contents: Str, version
   state.save_trace(team, id, trace, packed)
 }
 
+// Stores a trace, and leaves its accesses as they were.
+pub fn put_unchecked_trace(edit state: State, key: (Text, Text), trace: Trace) {
+  state.traces.put(key, Private(key.0, trace))
+}
+
 // Stores a result that no replay gave.
 pub fn put_unchecked_result(edit state: State, key: (Text, Text, Setting), result: Result) {
   state.results.put(key, Private(key.0, result))

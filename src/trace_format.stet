@@ -8,6 +8,9 @@ pub type Line = access(Access) | blank | bad
 pub fn read_line(line: [u8]) -> Line {
   claim result == meaning_of(line)
 
+  // In a file whose lines end in a lone CR, a comment would otherwise hide all that follows.
+  if line.trim_end().has('\r') { return :bad }
+
   (text, _comment) = line.cut('#')
   var words = text.words()
   is_write = match words.next() else return :blank {

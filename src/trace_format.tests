@@ -35,6 +35,10 @@ test "a bad line is named by its number" {
     "r 0xg",
     "r #1",
     "r 1\rw 2",
+    "r\r1",
+    "\rr 1",
+    "r 1\r # why",
+    "# note\r  r 1",
     "r 18446744073709551616",
     "r 0x10000000000000000",
   )
