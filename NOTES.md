@@ -1,15 +1,7 @@
 # Notes
 
 ## Open questions about the spec
-1. **Should anyone who can reach the server be able to sign up?** They can, and the quotas are only
-   for each team, so enough accounts can fill the disk or the memory. Someone who knows a team's id,
-   such as a removed member, can also use up its 1,000 places with requests, or ask to join under a
-   name that looks like a colleague's. The alternative is invitations, and a limit on the total.
-2. **Should a grid reserve room for its results?** It doesn't, so two that each fit, but not
-   together, can both get 409 partway, having filled the trace. Reserving would let one finish.
-3. **Should sending the same bytes again repair a damaged file?** If a trace's file is damaged on
-   disk, its download gets 503. An amendment with the right bytes gets 200 but changes nothing, so
-   the team has to delete the trace, with its results, and upload it again.
+None.
 
 ## Rules that must always hold
 1. A setting is accepted only if min ≤ low ≤ high ≤ memory size.
@@ -39,26 +31,30 @@
   asked for. Every other result, and each trace with its version, stays.
 - A reply shows the trace as it was at one moment. One that was put together before an amendment
   committed may still be on its way to the client, and its `version` says which it shows.
-- A grid whose trace is amended while it runs gets 409 `amended` at once. It also stops at once if
-  the trace is deleted or its caller leaves the team. If the session that sent it ends, as by logging
-  out, it stops when its next replay is done.
+- A grid whose trace is amended while it runs gets 409 `amended`. It also stops if the trace is
+  deleted or its caller leaves the team. Its place is free a moment later, so a grid that's sent right
+  after that reply may still get 429. If the session that sent it ends, as by logging out, it stops
+  when its next replay is done.
 - A grid gets two hours, and then a 5xx. What it had finished by then is kept.
 - A grid is open from when its settings have been read and accepted until its last result is saved.
   So 400, 404 and 409 come before 429 `too_many_grids`, and a grid that's still being sent or
   answered counts only toward the team's 200 calls.
-- A grid that would go over a limit on results gets 409 before any of it is replayed, or partway if
-  another grid takes the room meanwhile. Amending or deleting a trace makes room.
+- A grid doesn't reserve room for its results. One that would go over a limit gets 409 before any of
+  it is replayed, or partway if another grid takes the room meanwhile. So two that don't fit together
+  can both be refused. Amending or deleting a trace makes room.
 - An amendment gets 400 unless `replaces` is a whole number from 1 up that fits in 63 bits. Whichever
   version it names, a bad file then gets 400, and another team's trace 404.
 - After a carriage return, all the rest of the line has to be white space: spaces, tabs, form feeds
   or more carriage returns.
 - A stored trace whose file would now be refused keeps its version, its accesses and its results.
   Sending those same bytes again gets 400 `bad_trace`, and changes nothing.
+- The same bytes don't repair a file that's damaged on disk. They get 200, and change nothing.
 - A trace's name is unique in its team, and has at most 200 bytes. Uploading the same name and bytes
   again returns the existing trace with 200, and other bytes get 409.
 - Uploads, amendments and grids ignore an `idempotency-key`. A grid or an amendment is always safe
   to repeat. An upload that's repeated after its trace was deleted makes a new one.
-- Anyone who has a team's id may ask to join it, even after being removed.
+- Sign-up and requests to join are open, with no limit on the total. Anyone who has a team's id may
+  ask to join it, even after being removed.
 - A team's last member can't leave while it has traces. If they delete their account, the traces and
   results go with it. A deleted account stops counting as a member at once.
 - What's amended or deleted stops being served at once, but may stay in the store's files for a day.

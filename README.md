@@ -14,6 +14,9 @@ It listens on `HOST` (127.0.0.1) and `PORT` (8080), and keeps everything in the 
 up to about 4 seconds for each setting, and up to about 400 MB, so give the server 2 GB. With
 that much, several of the largest uploads at once may get 500 or 503 while such replays run.
 
+The service is for a network whose users you trust. Anyone who can reach it may sign up and ask to
+join a team, and its limits are for each team, with none on the total.
+
     url=127.0.0.1:8080
     token=$(curl -s $url/join --json '{"name":"ann","password":"a long password"}' | jq -r .token)
     api() { curl -s -H "Authorization: Bearer $token" "$@"; }
@@ -38,6 +41,9 @@ Ask again, and `replayed` is 0, since the result was kept. An amendment forgets 
 `replaces` names the version that you mean to replace. If that isn't the current one, you get 409
 `amended` with the current version in its message, and nothing changes. A file with exactly the
 current bytes gets 200 and changes nothing, whichever version it names, so it's safe to retry.
+
+If a trace's file is damaged on disk, its download gets 503, and sending the same bytes doesn't repair
+it. Add a comment to your own copy, amend the trace with that, and run the grids again.
 
 The first start on an earlier release's data forgets its results for settings with min = low < high,
 whose counts may have changed. The server listens only once that's saved, so if the disk is full it
