@@ -850,9 +850,10 @@ test "a comment can't hide the lines after a lone carriage return" with scenario
 type Page = Int where 0 <= it <= 9
 type Lines = List<(Page, Bool)> where 1 <= it.size <= 40
 
-// An amendment names a version that's this far from the current one.
+// An amendment names a version that's this far from the current one. With no lines of its own, it
+// sends the current ones.
 type Offset = Int where -1 <= it <= 1
-type Action = amend(Lines, Offset) | ask(Bool) | crash
+type Action = amend(Lines?, Offset) | ask(Bool) | crash
 type Actions = List<Action> where it.size <= 10
 
 // These differ from one another in a single field, so a result that's filed wrongly shows.
@@ -886,7 +887,8 @@ test "what's served is always a fresh replay of the current version" (actions: A
     trace = upload(ann, "boot", trace_text(lines))
     for action in actions {
       match action {
-        :amend(new_lines, offset) => {
+        :amend(drawn, offset) => {
+          new_lines: List<(Page, Bool)> = drawn else copy lines
           replaces = version + offset
           reply = amend(ann, trace, replaces, trace_text(new_lines))
           if replaces < 1 {
