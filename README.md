@@ -145,8 +145,8 @@ Also proved:
 - After every change, each stored result has its trace's current version number, and any change to
   a trace raises that number. A trace's accesses change only along with the trace.
 - An amendment never replaces a version other than the one that it names, and an upload never
-  replaces a trace. Nothing else can save one, and neither saves from a request with a
-  `Content-Range`.
+  saves over a trace. Nothing else can save one, and neither saves from a request with a
+  `Content-Range`. Which status each refusal gets, and that it changes nothing, is only tested.
 - A stored result is never altered or removed until its trace is amended or deleted.
 - A grid plans to replay just those of its settings that have no result.
 
