@@ -17,8 +17,12 @@ None.
 10. A team's traces go only when one of us deletes them, or with the last of our accounts.
 11. An amendment never replaces a version other than the one that it names.
 12. No kept result is lost to a refused call.
-13. However many grids my team has open, I can still read, amend and delete our traces, and remove a
-    member.
+13. However many grids and searches my team has open, I can still read, amend and delete our traces,
+    and remove a member.
+14. Every setting that a search returns is within my budget on every trace, and no qualifying
+    candidate that it leaves out ranks ahead of one that it returns.
+15. A search's reply shows one moment: the versions that it names were current together, and its
+    counts are those of fresh replays of those versions.
 
 ## Other rules
 - The watermarks count free pages, so "below low" means that fewer than `low` pages are free.
@@ -42,6 +46,13 @@ None.
 - A grid doesn't reserve room for its results. One that would go over a limit gets 409 before any of
   it is replayed, or partway if another grid takes the room meanwhile. So two that don't fit together
   can both be refused. Amending or deleting a trace makes room.
+- The four rules above hold for a search too, which any one of its traces can stop. If one is
+  amended and another deleted at the same moment, it may get either 409 or 404.
+- A search replays its traces in the order asked, so one that's stopped has got furthest with the
+  first.
+- A search's numbers go up to 2^56, as a grid's do, and that includes a range's `to` and `step`. A
+  range needs all three of its fields. A list's repeats count toward its 1,000 values.
+- A `null` anywhere in a search is malformed, so it never stands for "no limit".
 - An amendment gets 400 unless `replaces` is a whole number from 1 up that fits in 63 bits. Whichever
   version it names, a bad file then gets 400, and another team's trace 404.
 - After a carriage return, all the rest of the line has to be white space: spaces, tabs, form feeds
@@ -51,7 +62,7 @@ None.
 - The same bytes don't repair a file that's damaged on disk. They get 200, and change nothing.
 - A trace's name is unique in its team, and has at most 200 bytes. Uploading the same name and bytes
   again returns the existing trace with 200, and other bytes get 409.
-- Uploads, amendments and grids ignore an `idempotency-key`. A grid or an amendment is always safe
+- Uploads, amendments, grids and searches ignore an `idempotency-key`. The last three are always safe
   to repeat. An upload that's repeated after its trace was deleted makes a new one.
 - Sign-up and requests to join are open, with no limit on the total. Anyone who has a team's id may
   ask to join it, even after being removed.
