@@ -96,13 +96,13 @@ fn try_grid(caller: SignedIn<Text>, request: Request, id: Str, grid: Grid) -> Gr
     }
   }
 
-  plan =
-    database.read(request, state => make_plan(state, access.viewer_for(state, caller), id, grid))
-  prove plan.id == id
-  if not plan.missing.is_empty() {
-    replays.with_place(plan.team, place => replay_missing(caller, request, place, plan))
-  }
+  plans = database.read(request, state => {
+    make_plans(state, access.viewer_for(state, caller), [id], grid)
+  })
 
+  plan = plans[0]
+  prove plan.id == id
+  carry_out(caller, request, plans)
   database.read(
     request,
     state => grid_response(state, access.viewer_for(state, caller), plan, grid),
@@ -124,6 +124,25 @@ fn grid_response(state: State, viewer: Viewer, plan: Plan, grid: Grid) -> GridRe
   GridResponse { name, version, replayed: plan.missing.size, results }
 }
 
+// Plans the same grid on each of these traces, or fails if their results wouldn't fit.
+fn make_plans(state: State, viewer: Viewer, ids: [Text], grid: Grid) -> List<Plan> {
+  plans = ids.map(id => make_plan(state, viewer, id, grid))
+
+  // `State.rules` enforces these limits. Testing them here refuses a call before any of its work.
+  overfills_trace = plans.any(plan => {
+    state.results.count_under((plan.team, plan.id)) + plan.missing.size > max_results_per_trace
+  })
+
+  if overfills_trace
+      or state.results.count_under(viewer.team()) + count_missing(plans) > max_results_per_team {
+    fail error.conflict("there's no room for that many more results", code: "too_many_results")
+  }
+
+  plans
+}
+
+fn count_missing(plans: [Plan]) -> Int { plans.sum(plan => plan.missing.size) }
+
 fn make_plan(state: State, viewer: Viewer, id: Str, grid: Grid) -> Plan {
   // A grid replays just those of its settings that have no result.
   claim if succeeds {
@@ -137,41 +156,42 @@ fn make_plan(state: State, viewer: Viewer, id: Str, grid: Grid) -> Plan {
   team = viewer.team()
   missing =
     Set.of(grid.settings).keys().filter(setting => not state.results.has((team, id, setting)))
-
-  // `State.rules` enforces these limits. Testing them here refuses a grid before any of its work.
-  if state.results.count_under((team, id)) + missing.size > max_results_per_trace
-      or state.results.count_under(team) + missing.size > max_results_per_team {
-    fail error.conflict("there's no room for that many more results", code: "too_many_results")
-  }
-
   Plan { team, id, trace, missing }
 }
 
-// A grid that's overtaken ends at once. Otherwise it would keep its place, and its replays their
-// turns, until a worker got to it.
-fn replay_missing(caller: SignedIn<Text>, request: Request, place: Place, plan: Plan) {
+// Replays what's missing from one call's plans, which take a single place between them.
+fn carry_out(caller: SignedIn<Text>, request: Request, plans: [Plan]) {
+  if count_missing(plans) == 0 { return }
+  replays.with_place(plans[0].team, place => replay_missing(caller, request, place, plans))
+}
+
+// This ends at once if any of the plans is overtaken, even one that has nothing left to replay.
+// Otherwise the call would keep its place, and its replays their turns, until a worker got to it.
+fn replay_missing(caller: SignedIn<Text>, request: Request, place: Place, plans: [Plan]) {
   tasks.cancel_when(
-    () => tasks.each_index(plan.missing.size, replays.worker_count, at => {
-      work_out(caller, request, place, plan, plan.missing[at])
-    }),
-    () => fail_once_overtaken(caller, plan) catch _ {},
+    () => for plan in plans {
+      tasks.each_index(plan.missing.size, replays.worker_count, at => {
+        work_out(caller, request, place, plan, plan.missing[at])
+      })
+    },
+    () => fail_once_overtaken(caller, plans) catch _ {},
   ) catch failure {
     // A replay that was canceled doesn't know why.
-    fail_if_overtaken(database.state(), caller, plan)
+    for plan in plans { fail_if_overtaken(database.state(), caller, plan) }
     fail failure
   }
 }
 
-// A grid is overtaken when its trace is amended or deleted, or its caller leaves the team.
+// A plan is overtaken when its trace is amended or deleted, or its caller leaves the team.
 fn fail_if_overtaken(state: State, caller: SignedIn<Text>, plan: Plan) {
   _ = access.trace_at(state, access.viewer_for(state, caller), plan.id, plan.trace.version)
 }
 
 // This returns only if it's canceled.
-fn fail_once_overtaken(caller: SignedIn<Text>, plan: Plan) {
+fn fail_once_overtaken(caller: SignedIn<Text>, plans: [Plan]) {
   loop {
     news = database.watch(state => {
-      fail_if_overtaken(state, caller, plan)
+      for plan in plans { fail_if_overtaken(state, caller, plan) }
       false
     })
 
