@@ -844,6 +844,200 @@ test "a comment can't hide the lines after a lone carriage return" with scenario
   })
 }
 
+// ## Searches
+
+const trace_p = "r 1\nr 2\nr 3\nr 4\nr 5\nr 6\nr 1\n"
+const trace_q = "r 1\nr 2\nr 3\nr 1\nr 2\nr 3\nr 4\nr 1\nr 2\nr 3\n"
+
+fn id_in(trace: Str) -> Text { Text(trace.trim_prefix("/traces/")) }
+
+// Sends the usual search of 12 candidates, with some of its fields changed. An empty value leaves
+// that field out.
+fn search(client: TestClient, traces: [Text], changes: [(Text, Text)] = []) -> Reply {
+  var fields = Map<Text, Text>()
+  fields["traces"] = json.encode(traces.map(id_in))
+  fields["memory"] = "[5,4,5]"
+  fields["min"] = "[0,1]"
+  fields["low"] = "[1,2]"
+  fields["high"] = `{"from":1,"to":4,"step":2}`
+  fields["minimize"] = `["stalls","sweeps"]`
+  fields["top"] = "3"
+  for (name, value) in changes { fields[name] = value }
+
+  var members = List<Text>()
+  for name, value in fields {
+    if not value.is_empty() { members.push("\"{name}\":{value}") }
+  }
+
+  client.post("/searches", "\{{members.join(",")}}")
+}
+
+fn span(from: Int, to: Int) -> Text { "\{\"from\":{from},\"to\":{to},\"step\":1}" }
+
+// Searches a list or a range of memory sizes, with all three watermarks at 0.
+fn search_sizes(client: TestClient, traces: [Text], sizes: Str) -> Reply {
+  search(client, traces, [("memory", sizes), ("min", "[0]"), ("low", "[0]"), ("high", "[0]")])
+}
+
+// Returns the best settings, each as "memory,min,low,high".
+fn best_in(reply: Reply) -> List<Text> {
+  List.filled_by(reply.int_at("best.size"), i => {
+    Setting { memory, min, low, high } = json.decode<Setting>(reply.json_at("best.{i}.setting"))
+    "{memory},{min},{low},{high}"
+  })
+}
+
+fn count_results(client: TestClient, trace: Str) -> Int {
+  client.get("{trace}/results?limit=1000").int_at("results.size")
+}
+
+// Runs a scene with Ann, and her traces P and Q.
+fn with_p_and_q(scene: fn(TestClient, Text, Text)) {
+  with_server(() => {
+    ann = founder("ann")
+    scene(ann, upload(ann, "P", trace_p), upload(ann, "Q", trace_q))
+  })
+}
+
+test "a search ranks its candidates, and shares kept results with grids" with scenarios {
+  with_p_and_q((ann, p, q) => {
+    expect try_settings(ann, p, [Setting { memory: 5, min: 0, low: 2, high: 3 }]).status() == 200
+    reply = search(ann, [p, q])
+    expect reply.status() == 200
+    expect ["candidates", "qualified", "replayed"].map(name => reply.int_at(name)) == [12, 12, 23]
+    expect reply.json_at("traces.0") == "\{\"id\":\"{id_in(p)}\",\"name\":\"P\",\"version\":1}"
+    expect reply.json_at("traces.1") == "\{\"id\":\"{id_in(q)}\",\"name\":\"Q\",\"version\":1}"
+    expect best_in(reply) == ["5,0,2,3", "5,0,1,3", "4,0,1,3"]
+    expect reply.json_at("best.0.totals") == `{"faults":11,"refaults":1,"stalls":0,"sweeps":2}`
+    on_p = `{"accesses":7,"faults":7,"refaults":1,"stalls":0,"sweeps":1,"peak_resident":5}`
+    on_q = `{"accesses":10,"faults":4,"refaults":0,"stalls":0,"sweeps":1,"peak_resident":4}`
+    expect reply.json_at("best.0.counts") == "[{on_p},{on_q}]"
+
+    backward = search(ann, [q, p])
+    expect backward.text_at("traces.0.name") == "Q"
+    expect backward.json_at("best.0.counts") == "[{on_q},{on_p}]"
+
+    expect count_results(ann, p) == 12 and count_results(ann, q) == 12
+    grid = try_settings(ann, q, [Setting { memory: 4, min: 1, low: 1, high: 1 }])
+    expect grid.int_at("replayed") == 0
+    power_loss()
+    start([])
+    expect search(ann, [p, q]).body == reply.body.replace(`"replayed":23`, `"replayed":0`)
+  })
+}
+
+test "a budget holds on each trace, and results are kept whether or not they're within it"
+    with scenarios {
+  with_p_and_q((ann, p, q) => {
+    nothing = search(ann, [p, q], [("budget", `{"stalls":142858,"sweeps":0}`)])
+    expect nothing.status() == 200 and nothing.int_at("replayed") == 24
+    expect nothing.int_at("qualified") == 0 and nothing.json_at("best") == "[]"
+
+    within = [`{"stalls":142858}`, `{"stalls":142857}`].map(budget => {
+      search(ann, [p, q], [("budget", budget), ("minimize", `["memory","sweeps"]`), ("top", "")])
+    })
+
+    expect within.map(reply => reply.int_at("qualified")) == [7, 1]
+    expect best_in(within[0])
+      == ["4,0,1,3", "4,0,2,3", "4,0,1,1", "5,0,1,3", "5,0,1,1", "5,0,2,3", "5,1,2,3"]
+    expect best_in(within[1]) == ["5,0,2,3"]
+
+    on_q =
+      [`{"stalls":300000}`, `{"stalls":299999}`].map(limit => search(ann, [q], [("budget", limit)]))
+    expect on_q.map(reply => reply.int_at("qualified")) == [11, 9]
+    expect (within + on_q).all(reply => reply.int_at("replayed") == 0)
+    expect search(ann, [p, q], [("budget", "\{}"), ("top", "")]).int_at("best.size") == 10
+  })
+}
+
+test "after an amendment, a search replays just that trace again" with scenarios {
+  with_p_and_q((ann, p, q) => {
+    repeater = ann.with_header("idempotency-key", "k")
+    expect search(repeater, [p, q]).status() == 200
+    expect amend(teammate("bo", ann).0, p, 1, one_read).status() == 200
+
+    reply = search(repeater, [p, q])
+    expect reply.int_at("traces.0.version") == 2 and reply.int_at("traces.1.version") == 1
+    expect reply.int_at("replayed") == 12 and best_in(reply) == ["5,0,1,1", "5,0,1,3", "5,1,1,1"]
+    for i in 0..3 {
+      expect reply.json_at("best.{i}.totals") == `{"faults":5,"refaults":0,"stalls":0,"sweeps":0}`
+    }
+  })
+}
+
+test "a search needs 1 to 1,000 candidates, out of any number of combinations" with scenarios {
+  with_p_and_q((ann, _, q) => {
+    small = span(1, 1_000)
+    wide: List<(Text, Text)> = [("memory", small), ("low", small), ("high", small)]
+    one = search(ann, [q], wide + [("min", span(1_000, 1_999))])
+    too_many = search(ann, [q], wide + [("min", small)])
+    expect one.int_at("candidates") == 1 and best_in(one) == ["1000,1000,1000,1000"]
+    expect too_many.status() == 400 and too_many.text_at("error") == "too_many_candidates"
+    expect search_sizes(ann, [q], span(0, 999)).int_at("candidates") == 999
+
+    empty = search(ann, [q], [("memory", "[0,4]"), ("min", "[3]"), ("low", "[2]"), ("high", "[4]")])
+    expect empty.status() == 400 and empty.text_at("error") == "no_candidates"
+  })
+}
+
+test "a malformed search gets 400, even if a trace is unknown too" with scenarios {
+  with_p_and_q((ann, p, q) => {
+    malformed: List<(Text, Text)> = [
+      ("traces", json.encode([p, q, p].map(id_in))),
+      ("traces", json.encode(List.filled_by(21, i => "{i}"))),
+      ("traces", "[]"),
+      ("high", `{"from":1,"to":4,"step":0}`),
+      ("high", `{"from":5,"to":4,"step":2}`),
+      ("high", `{"from":1,"to":4,"step":2,"by":1}`),
+      ("high", span(1, 1_001)),
+      ("high", ""),
+      ("min", "[-1,0]"),
+      ("min", "[]"),
+      ("min", "[0,{(1 << 56) + 1}]"),
+      ("min", "[9]"),
+      ("budget", `{"stall":1}`),
+      ("budget", `{"memory":1}`),
+      ("budget", `{"stalls":-1}`),
+      ("budget", `{"stalls":0.5}`),
+      ("budget", `{"stalls":1000001}`),
+      ("budget", `{"stalls":null}`),
+      ("budget", `{"stalls":0,"stalls":9}`),
+      ("budget", "null"),
+      ("minimize", "[]"),
+      ("minimize", `["stalls","stalls"]`),
+      ("minimize", `["accesses"]`),
+      ("minimize", ""),
+      ("top", "0"),
+      ("top", "1001"),
+      ("top", "null"),
+      ("budgets", `{"stalls":1}`),
+    ]
+
+    for (name, value) in malformed {
+      for other in [q, "missing"] {
+        expect search(ann, [p, other], [(name, value)]).status() == 400
+      }
+    }
+
+    expect count_results(ann, p) == 0
+  })
+}
+
+test "a search of another team's trace gets the same 404 as one of no trace" with scenarios {
+  with_p_and_q((_, _, q) => {
+    cy = founder("cy")
+    own = upload(cy, "own", trace_p)
+    refused = search(cy, [own, q])
+    expect refused.status() == 404 and refused.body == cy.get(q).body
+    for made_up in ["missing", "", "x".repeat(100_000)] {
+      reply = search(cy, [own, made_up])
+      expect reply.status() == 404 and reply.body == refused.body
+    }
+
+    expect count_results(cy, own) == 0
+  })
+}
+
 // ## The server against a plain model
 // The model keeps no results. It holds the trace's current contents, and replays them every time.
 
@@ -1185,6 +1379,7 @@ fn set_up_team(name: Str) -> Customer {
   trace = upload(first, "{name}-boot", "# {name}\nr 1\nw 2\nr 3\nr 1\n")
   expect amend(first, trace, 1, "# {name}\nr 1\nw 2\n").status() == 200
   expect try_sizes(first, trace, [2]).status() == 200
+  expect search_sizes(first, [trace], "[2,3]").status() == 200
   Customer {
     people: [first, sign_up("{name}-teamless")],
     leavers: [(spare, first.new_request("DELETE", membership, ""))],

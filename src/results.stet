@@ -1,5 +1,5 @@
 // The routes that try settings on a trace, and list what's been worked out for it.
-part privacy
+part privacy, searches
 
 import error
 import json { Json }
@@ -9,7 +9,9 @@ import server/rules
 import server/saved_state { Tx }
 import server/verbs { Verbs }
 import ./access { Viewer }
+import ./candidates { Space, Values }
 import ./outcome { are_right, Outcome }
+import ./ranking { Budget, Choice, Measure, Trial }
 import ./reclaimer { Counts, Setting }
 import ./replays { Place }
 import ./state { database, max_results_per_team, max_results_per_trace, row_in, State, Trace }
@@ -19,6 +21,7 @@ pub fn add_routes(edit router: http.Router<Text>) {
   router.with(http.Options { max_body: 1 << 20, time_limit: 2h }, group => {
     // allow(mass-assignment): the sender chooses all of a Setting.
     group.write("POST /traces/:id/replays", try_grid)
+    group.write("POST /searches", run_search)
   })
 }
 
