@@ -43,9 +43,10 @@ None.
 - A grid is open from when its settings have been read and accepted until its last result is saved.
   So 400, 404 and 409 come before 429 `too_many_grids`, and a grid that's still being sent or
   answered counts only toward the team's 200 calls.
-- A grid doesn't reserve room for its results. One that would go over a limit gets 409 before any of
-  it is replayed, or partway if another grid takes the room meanwhile. So two that don't fit together
-  can both be refused. Amending or deleting a trace makes room.
+- A grid doesn't reserve room for its results. One that would go over a limit gets 409
+  `too_many_results` before any of it is replayed, or 409 `conflict` partway if another call takes the
+  room meanwhile. So two that don't fit together can both be refused. Amending or deleting a trace
+  makes room.
 - The four rules above hold for a search too, which any one of its traces can stop. If one is
   amended and another deleted at the same moment, it may get either 409 or 404.
 - A search replays its traces in the order asked, so one that's stopped has got furthest with the

@@ -1038,6 +1038,218 @@ test "a search of another team's trace gets the same 404 as one of no trace" wit
   })
 }
 
+// Gives a trace this many results, at memory sizes that the searches here don't try. It needs the
+// earlier release, which is much quicker than replaying them.
+fn fill(client: TestClient, trace: Str, count: Int) {
+  keep_results(client, trace, List.filled_by(count, i => {
+    setting = Setting { memory: 1_000 + i, min: 0, low: 0, high: 0 }
+    Kept { setting, counts: Reclaimer(setting).counts }
+  }))
+}
+
+fn expect_no_room(reply: Reply) {
+  expect reply.status() == 409 and reply.text_at("error") == "too_many_results"
+}
+
+test "a search's results have to fit in each of its traces" with scenarios {
+  set_time_limit(120s)
+  with_earlier_release(() => {
+    ann = founder("ann")
+    (full, empty) = (upload(ann, "P", trace_p), upload(ann, "Q", trace_q))
+    fill(ann, full, 9_995)
+    expect_no_room(search(ann, [full, empty]))
+    expect_no_room(search(ann, [empty, full]))
+    expect_no_room(search_sizes(ann, [empty, full], span(1, 6)))
+    expect search(ann, [full, "missing"]).status() == 404
+    expect ann.get("{full}/results").int_at("results.0.setting.memory") == 1_000
+    expect count_results(ann, empty) == 0
+
+    // Results that are kept already need no more room.
+    expect search_sizes(ann, [empty, full], span(1, 5)).int_at("replayed") == 10
+    expect search_sizes(ann, [empty, full], "[1,2,1000]").int_at("replayed") == 1
+  })
+}
+
+test "a search's results have to fit in its team all together" with scenarios {
+  set_time_limit(5m)
+  with_earlier_release(() => {
+    ann = founder("ann")
+    for i in 0..10 { fill(ann, upload(ann, "full-{i}", one_read), 9_998) }
+    (p, q) = (upload(ann, "P", trace_p), upload(ann, "Q", trace_q))
+    expect_no_room(search(ann, [p, q]))
+    expect count_results(ann, p) == 0 and count_results(ann, q) == 0
+    expect search_sizes(ann, [p, q], span(1, 10)).int_at("replayed") == 20
+  })
+}
+
+test "a search stops partway if a grid takes its room" with scenarios {
+  set_time_limit(120s)
+  with_earlier_release(() => {
+    ann = founder("ann")
+    (p, q) = (upload(ann, "P", trace_p), upload(ann, "Q", trace_q))
+    fill(ann, q, 9_950)
+    set_disk_fault(:slow(1s))
+    (reply, _) = tasks.all(
+      () => search_sizes(ann.with_timeout(5m), [p, q], span(1, 50)),
+      () => {
+        wait(1s)
+        expect try_sizes(ann, q, [999]).status() == 200
+      },
+    )
+
+    // `State.rules` refuses it, as it would a grid.
+    expect reply.status() == 409 and reply.text_at("error") == "conflict"
+    expect reply.text_at("message") == "There's no room for more results."
+    expect count_results(ann, p) == 50
+  })
+}
+
+test "a search stops when a trace whose replays are done is amended or deleted" with scenarios {
+  with_p_and_q((ann, p, q) => {
+    (bo, _) = teammate("bo", ann)
+    (interruption, status, code) = each(
+      (bo.new_request("PUT", "{p}/file?replaces=1", one_read, :text), 409, "amended"),
+      (bo.new_request("DELETE", p, ""), 404, "not_found"),
+    )
+
+    expect search_sizes(ann, [p], span(1, 200)).status() == 200
+    set_disk_fault(:slow(1s))
+    (reply, kept_before) = tasks.all(
+      () => search_sizes(ann, [p, q], span(1, 200)),
+      () => {
+        wait(5s)
+        kept = results_in(bo.get("{q}/results"))
+        expect not kept.is_empty() and interruption.send().status() < 300
+        kept
+      },
+    )
+
+    expect reply.status() == status and reply.text_at("error") == code
+    wait(5m)
+    kept_after = results_in(ann.get("{q}/results"))
+    expect kept_before.all(kept => kept_after.has(kept)) and kept_after.size < 50
+    if code == "amended" { expect count_results(ann, p) == 0 }
+  })
+}
+
+test "a search that's overtaken ends without waiting for a worker" with scenarios {
+  scenarios.run(busy_main, () => {
+    ann = founder("ann")
+    (bo, membership) = teammate("bo", ann)
+    traces = ["a", "b", "c"].map(name => upload(ann, name, trace_p))
+    changed = traces[each(0..3)]
+    (interruption, code) = each(
+      (ann.new_request("PUT", "{changed}/file?replaces=1", one_read, :text), "amended"),
+      (ann.new_request("DELETE", changed, ""), "not_found"),
+      (ann.new_request("DELETE", membership, ""), "no_team"),
+    )
+
+    (reply, _) = tasks.all(
+      () => search(bo.with_timeout(2s), traces),
+      () => {
+        wait(1s)
+        expect interruption.send().status() < 300
+      },
+    )
+
+    expect reply.text_at("error") == code
+  })
+}
+
+test "a search gets two hours" with scenarios {
+  scenarios.run(busy_main, () => {
+    ann = founder("ann")
+    traces = [upload(ann, "P", trace_p), upload(ann, "Q", trace_q)]
+    expect search(ann.with_timeout(119m), traces).end is :gave_up
+    expect search(ann.with_timeout(121m), traces).status() >= 500
+  })
+}
+
+test "a search takes one place, or none if it has nothing to replay" with scenarios {
+  set_time_limit(120s)
+  with_p_and_q((ann, p, q) => {
+    ((bo, _), cy) = (teammate("bo", ann), founder("cy"))
+    long = ["a", "b", "c"].map(name => upload(ann, name, three_pages_twice))
+    (bos_trace, cys_trace) = (upload(bo, "boot", one_page), upload(cy, "boot", one_page))
+    expect search(ann, [p, q]).status() == 200
+    set_disk_fault(:slow(1s))
+    abandon_grids(bo, bos_trace, 99)
+    expect search_sizes(ann.with_timeout(100ms), long, span(1, 100)).end is :gave_up
+
+    expect_no_place(try_sizes(ann, p, [2]))
+    expect_no_place(search_sizes(ann, [p, q], "[2]"))
+    expect search_sizes(ann, [p, "missing"], "[2]").status() == 404
+    expect search(ann, [p, q]).int_at("replayed") == 0
+    expect search(cy, [cys_trace]).int_at("replayed") == 12
+    expect_no_place(try_sizes(ann, p, [2]))
+
+    set_disk_fault(:ok)
+    expect becomes_true(1m, () => long.all(trace => count_results(ann, trace) == 100))
+    expect count_results(ann, p) == 12
+  })
+}
+
+test "a script that keeps sending a search doesn't lock its team out" with scenarios {
+  with_p_and_q((ann, p, q) => {
+    (bo, membership) = teammate("bo", ann)
+    set_disk_fault(:slow(1s))
+    tasks.each_index(205, 50, _ => {
+      _ = search_sizes(bo.with_timeout(100ms), [p, q], span(100, 499))
+    })
+
+    expect_no_place(try_sizes(ann, p, [2]))
+    expect ann.get("/traces").status() == 200 and ann.delete(membership).status() == 204
+    wait(5s)
+    expect try_sizes(ann, p, [2]).int_at("replayed") == 1
+  })
+}
+
+test "whatever fails, a retry finishes the search" with scenarios {
+  with_p_and_q((ann, p, q) => {
+    first = simulate(() => search_sizes(ann, [p, q], "[2,4]"))
+    retry = search_sizes(ann, [p, q], "[2,4]")
+    if first.end is :status(200) {
+      expect retry.int_at("replayed") == 0 and retry.json_at("best") == first.json_at("best")
+    }
+
+    expect [0, 1].map(i => retry.int_at("best.{i}.totals.faults")) == [11, 17]
+  })
+}
+
+// Q is amended only once P has been, so P's first version and Q's second are never current
+// together.
+test "searches that race with amendments each show one moment" with scenarios {
+  with_server(() => {
+    ann = founder("ann")
+    (bo, _) = teammate("bo", ann)
+    (p, q) = (upload(ann, "P", three_pages_twice), upload(ann, "Q", three_pages_twice))
+    if each(false, true) { expect search_sizes(ann, [p, q], "[1,2]").status() == 200 }
+    (replies, _) = simulate(
+      only: [],
+      () => tasks.all(
+        () => tasks.map([ann, bo], client => {
+          List.filled_by(3, _ => search_sizes(client, [p, q], "[1,2]"))
+        }),
+        () => for trace in [p, q] { expect amend(bo, trace, 1, one_page).status() == 200 },
+      ),
+    )
+
+    for reply in replies[0] + replies[1] {
+      if reply.status() != 200 {
+        expect reply.status() == 409 and reply.text_at("error") == "amended"
+        continue
+      }
+
+      versions = [0, 1].map(i => reply.int_at("traces.{i}.version"))
+      expect versions != [1, 2]
+      for rank in 0..2 {
+        faults = [0, 1].map(i => reply.int_at("best.{rank}.counts.{i}.faults"))
+        expect faults == versions.map(version => if version == 1 { 6 } else { 1 })
+      }
+    }
+  })
+}
+
 // ## The server against a plain model
 // The model keeps no results. It holds the trace's current contents, and replays them every time.
 
@@ -1350,9 +1562,10 @@ test "nothing is served until the upgrade is saved, and later starts need no roo
 // ## What another team can tell
 // Bo's team has the same name and bytes as Ann's, so anything that's shared between them shows.
 
-test "another team can't tell that we've uploaded, replayed or amended a trace" with scenarios {
+test "another team can't tell that we've uploaded, replayed, searched or amended a trace"
+    with scenarios {
   set_time_limit(5m)
-  secret = each("upload", "replay", "amend")
+  secret = each("upload", "replay", "search", "amend")
   two_worlds.run(with_server, worlds => {
     (ann, bo, wu) = (founder("ann"), founder("bo"), sign_up("wu"))
     _ = ask_to_join(wu, ann)
@@ -1360,12 +1573,14 @@ test "another team can't tell that we've uploaded, replayed or amended a trace" 
     _ = worlds.secretly(owner: ann, outsiders: [bo, wu, anonymous()], () => match secret {
       "upload" => ann.post("/traces?name=boot", three_pages_twice, :text)
       "replay" => try_sizes(ann, trace, [2])
+      "search" => search_sizes(ann, [trace], "[2]")
       else => amend(ann, trace, 1, one_page)
     })
 
     own = upload(bo, "boot", three_pages_twice)
     expect try_sizes(bo, own, [2]).int_at("replayed") == 1
     expect try_sizes(bo, trace, [2]).status() == 404
+    expect search_sizes(bo, [own, trace], "[2]").status() == 404
     worlds.also_get(["{trace}/results?limit=1", "{own}/results?limit=1"])
   })
 }
