@@ -12,6 +12,7 @@ import server/scenarios {
 }
 import server/two_worlds
 import server/verbs { Verbs }
+import ./ranking { Measure }
 import ./reclaimer { Access, Counts, Reclaimer, Setting }
 import ./state { put_unchecked_result, put_unchecked_trace, Result, Trace }
 
@@ -1332,6 +1333,84 @@ test "what's served is always a fresh replay of the current version" (actions: A
       for i, setting in asked.keys().sorted() {
         expect listed.json_at("results.{i}.counts") == fresh_counts(lines, setting)
       }
+    }
+  })
+}
+
+type FewTraces = List<Lines> where 1 <= it.size <= 3
+type Sizes = List<Page> where 1 <= it.size <= 3
+type CountName = faults | refaults | stalls | sweeps
+type Percent = Int where 0 <= it <= 100
+type Top = Int where 1 <= it <= 12
+
+fn count_in(counts: Str, name: Str) -> Int { json.parse(counts).at(name).int() }
+
+// Each candidate that's within the limits, as the numbers that it ranks by and its counts.
+fn plain_search(
+  traces: FewTraces,
+  candidates: [Setting],
+  limits: Map<Text, Int>,
+  minimize: [Text],
+) -> List<(List<Int>, Text)> {
+  var qualified = List<(List<Int>, Text)>()
+  for setting in candidates {
+    counts = traces.map(lines => fresh_counts(lines, setting))
+    is_over = counts.any(one => {
+      limits.any(
+        (name, limit) => count_in(one, name) * 1_000_000 > limit * count_in(one, "accesses")
+      )
+    })
+
+    var rank = minimize.map(name => {
+      if name == "memory" { Int(setting.memory) } else { counts.sum(one => count_in(one, name)) }
+    })
+
+    rank.extend([setting.memory, setting.min, setting.low, setting.high])
+    if not is_over { qualified.push((rank, "[{counts.join(",")}]")) }
+  }
+
+  qualified.sorted()
+}
+
+test "a search gives what replaying every candidate and sorting would" (
+  traces: FewTraces,
+  memories: Sizes,
+  percents: List<(CountName, Percent)>,
+  measures: (Measure, List<Measure>),
+  top: Top,
+) with scenarios {
+  var candidates = List<Setting>()
+  for memory in Set.of(memories) {
+    for (min, low, high) in [(0, 1, 1), (0, 1, 3), (0, 2, 3), (1, 1, 1), (1, 1, 3), (1, 2, 3)] {
+      if high <= memory { candidates.push(Setting { memory, min, low, high }) }
+    }
+  }
+
+  limits =
+    Map.of(percents.first_items(2), ((count, percent)) => (Text(count.name), percent * 10_000))
+  minimize = Set.of([measures.0] + measures.1).keys().map(measure => Text(measure.name))
+  with_server(() => {
+    ann = founder("ann")
+    uploaded = List.filled_by(traces.size, i => upload(ann, "{i}", trace_text(traces[i])))
+    reply = search(ann, uploaded, [
+      ("memory", json.encode(memories)),
+      ("budget", json.encode(limits)),
+      ("minimize", json.encode(minimize)),
+      ("top", "{top}"),
+    ])
+
+    if candidates.is_empty() {
+      expect reply.text_at("error") == "no_candidates"
+      return
+    }
+
+    expected = plain_search(traces, candidates, limits, minimize)
+    expect reply.int_at("candidates") == candidates.size
+    expect reply.int_at("qualified") == expected.size
+    expect best_in(reply)
+      == expected.first_items(top).map(((rank, _)) => rank.last_items(4).map(n => "{n}").join(","))
+    for i, (_, counts) in expected.first_items(top) {
+      expect reply.json_at("best.{i}.counts") == counts
     }
   })
 }

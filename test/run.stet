@@ -14,6 +14,8 @@ data Grid is Json { settings: List<Setting> }
 data Counts is Json { accesses: Int, faults: Int, peak_resident: Int }
 data Result is Json { counts: Counts }
 data Results is Json { results: List<Result>, replayed: Int = 0 }
+data Ranked is Json { setting: Setting, counts: List<Counts> }
+data Found is Json { candidates: Int, replayed: Int, best: List<Ranked> }
 
 const max_trace_bytes = 64 << 20
 
@@ -155,6 +157,33 @@ fn check_open_grids() {
   if try_sizes(team[0], trace, 10, 1).replayed != 1 { panic("the places weren't given up") }
 }
 
+// This has the most traces and values, and the longest numbers, and asks for every candidate.
+// Only one of its 10^9 triples of watermarks fits in any of its memory sizes.
+fn check_largest_search() {
+  api = new_team(["s0"])[0]
+  traces = List.filled_by(20, i => upload(api, "{i}", distinct_pages(i + 1)))
+  largest = 1 << 56
+  (mark, sizes) = (largest - 1_999, List.filled_by(1_000, i => largest - 1_000 - i))
+  marks = [mark] + List.filled_by(999, i => largest - i)
+  search = json.object()
+    .put("traces", traces)
+    .put("memory", sizes)
+    .put("min", marks)
+    .put("low", marks)
+    .put("high", marks)
+    .put("minimize", ["faults", "refaults", "memory", "stalls", "sweeps"])
+    .put("top", 1_000)
+    .finish()
+
+  for replayed in [20_000, 0] {
+    found = api.post_json<Found>("/searches", search)
+    if (found.candidates, found.replayed) != (1_000, replayed) { panic("wrong numbers") }
+    if found.best.map(it => it.setting.memory) != sizes.reversed() { panic("wrong order") }
+    faults = List.filled_by(20, i => i + 1)
+    if found.best.any(it => it.counts.map(one => one.faults) != faults) { panic("wrong counts") }
+  }
+}
+
 fn main() {
   var server = start()
   ann = new_team(["ann"])[0]
@@ -162,6 +191,7 @@ fn main() {
   check_most_results(ann)
   check_turns(ann)
   check_open_grids()
+  check_largest_search()
 
   _ = exec.stop(server, :kill, 0s)
   server = start()
