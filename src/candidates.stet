@@ -15,22 +15,58 @@ pub data Range { from: Size, to: Size, step: Size }
 pub type Values = listed(Listed) | range(Range)
 pub Values is Json { tag = :untagged }
 
+spec fn Values.gives(self, value: Int) -> Bool {
+  match self {
+    :listed(values) => any listed in values { listed == value }
+    :range(Range { from, to, step }) => from <= value <= to and (value - from) % step == 0
+  }
+}
+
+fn Values.all(self) -> List<Size> {
+  claim every value: Size { result.has(value) == @gives(value) }
+
+  match self {
+    :listed(values) => values
+    :range(Range { from, to, step }) => {
+      values: List<Size> = List.filled_by((to - from) / step + 1, i => from + i * step)
+      prove every value: Size {
+        if @gives(value) { values[(value - from) / step] == value }
+      }
+
+      values
+    }
+  }
+}
+
 // Returns those that are at least `floor`, in ascending order and with no repeats.
 fn Values.at_least(self, floor: Int) -> List<Size> {
-  given: List<Size> = match self {
-    :listed(values) => values
-    :range(Range { from, to, step }) => List.filled_by((to - from) / step + 1, i => from + i * step)
-  }
+  claim every value: Size { result.has(value) == (@gives(value) and value >= floor) }
+  claim result.strictly_sorted((a, b) => a < b)
 
-  var values = given.filter(value => value >= floor).sorted()
+  var values = @all().filter(value => value >= floor).sorted()
   values.dedup()
   values
 }
 
 pub data Space { memory: Values, min: Values, low: Values, high: Values }
 
+pub spec fn Space.has(self, setting: Setting) -> Bool {
+  @memory.gives(setting.memory)
+    and @min.gives(setting.min)
+    and @low.gives(setting.low)
+    and @high.gives(setting.high)
+}
+
 // Returns each combination that's a valid setting, once. Fails if there are none, or too many.
 pub fn Space.candidates(self) -> List<Setting> {
+  claim if succeeds {
+    every setting: Setting { result.has(setting) == @has(setting) }
+  }
+
+  claim if succeeds {
+    1 <= result.size <= 1_000 and result.all_distinct(setting => setting)
+  }
+
   // There may be 10^12 combinations. Without the values that are too small to be in any setting,
   // every turn of the loops below finds a candidate.
   mins = @min.at_least(0)
@@ -40,12 +76,48 @@ pub fn Space.candidates(self) -> List<Setting> {
   if memories.is_empty() { fail no_candidates() }
 
   var found = List<Setting>()
-  for memory in memories {
-    for high in highs {
+  for m, memory in memories {
+    invariant found.size <= max_candidates and found.all_distinct(it => it) and found.size >= m
+    invariant every it: Setting {
+      found.has(it) == is_among(it, memories[..m], highs, lows, mins)
+    }
+
+    for h, high in highs {
+      invariant found.size <= max_candidates
+        and found.all_distinct(it => it)
+        and found.size >= m + min(h, 1)
+      invariant every it: Setting {
+        found.has(it)
+          == (is_among(it, memories[..m], highs, lows, mins)
+            or is_among(it, [memory], highs[..h], lows, mins))
+      }
+
       if high > memory { break }
-      for low in lows {
+      for l, low in lows {
+        invariant found.size <= max_candidates
+          and found.all_distinct(it => it)
+          and found.size >= m + min(h + l, 1)
+        invariant every it: Setting {
+          found.has(it)
+            == (is_among(it, memories[..m], highs, lows, mins)
+              or is_among(it, [memory], highs[..h], lows, mins)
+              or is_among(it, [memory], [high], lows[..l], mins))
+        }
+
         if low > high { break }
-        for min in mins {
+        for n, min in mins {
+          invariant found.size <= max_candidates
+            and found.all_distinct(it => it)
+            and (h + l + n == 0 or found.size > m)
+            and found.size >= m
+          invariant every it: Setting {
+            found.has(it)
+              == (is_among(it, memories[..m], highs, lows, mins)
+                or is_among(it, [memory], highs[..h], lows, mins)
+                or is_among(it, [memory], [high], lows[..l], mins)
+                or is_among(it, [memory], [high], [low], mins[..n]))
+          }
+
           if min > low { break }
           if found.size == max_candidates { fail too_many_candidates() }
           found.push(Setting { memory, min, low, high })
@@ -55,6 +127,10 @@ pub fn Space.candidates(self) -> List<Setting> {
   }
 
   found
+}
+
+spec fn is_among(it: Setting, memories: [Size], highs: [Size], lows: [Size], mins: [Size]) -> Bool {
+  memories.has(it.memory) and highs.has(it.high) and lows.has(it.low) and mins.has(it.min)
 }
 
 fn smallest(ascending: [Size]) -> Size { ascending.first() else fail no_candidates() }

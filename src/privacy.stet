@@ -59,3 +59,18 @@ pub fn other_teams_change_no_grid(
   (in_a, in_b) = (grid_answer(a, caller, plan, grid), grid_answer(b, caller, plan, grid))
   proof_only(not look_alike(a, b, caller.id) or identical(in_a, in_b))
 }
+
+// Besides these counts, a search's reply only reads what looking up each trace does.
+pub fn other_teams_change_no_trials(
+  a: State,
+  b: State,
+  caller: SignedIn<Text>,
+  plans: [Plan],
+  grid: Grid,
+) -> ProofOnly<Bool> fails nothing {
+  claim result
+
+  in_a = answer(() => kept_trials(a, access.viewer_for(a, caller), plans, grid))
+  in_b = answer(() => kept_trials(b, access.viewer_for(b, caller), plans, grid))
+  proof_only(not look_alike(a, b, caller.id) or identical(in_a, in_b))
+}

@@ -11,7 +11,7 @@ import server/verbs { Verbs }
 import ./access { Viewer }
 import ./candidates { Space, Values }
 import ./outcome { are_right, Outcome }
-import ./ranking { Budget, Choice, Measure, Trial }
+import ./ranking { Budget, Choice, is_ahead, Measure, qualifies, Trial }
 import ./reclaimer { Counts, Setting }
 import ./replays { Place }
 import ./state { database, max_results_per_team, max_results_per_trace, row_in, State, Trace }
@@ -129,6 +129,8 @@ fn grid_response(state: State, viewer: Viewer, plan: Plan, grid: Grid) -> GridRe
 
 // Plans the same grid on each of these traces, or fails if their results wouldn't fit.
 fn make_plans(state: State, viewer: Viewer, ids: [Text], grid: Grid) -> List<Plan> {
+  claim if succeeds { result.map(plan => plan.id) == ids }
+
   plans = ids.map(id => make_plan(state, viewer, id, grid))
 
   // `State.rules` enforces these limits. Testing them here refuses a call before any of its work.

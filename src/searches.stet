@@ -35,11 +35,23 @@ data SearchResponse is Json {
 }
 
 fn run_search(caller: SignedIn<Text>, request: Request, search: Search) -> SearchResponse {
+  claim if succeeds {
+    any search_response(_, _, planned, tried, asked) returned response {
+      asked == search
+        and planned.map(plan => plan.id) == search.traces
+        and (every setting: Setting { tried.settings.has(setting) == search.space().has(setting) })
+        and tried.settings.all_distinct(setting => setting)
+        and identical(response, result)
+    }
+  }
+
   grid = Grid { settings: search.space().candidates() }
   plans = database.read(request, state => {
     make_plans(state, access.viewer_for(state, caller), search.traces, grid)
   })
 
+  prove plans.size == search.traces.size and every i, plan in plans { plan.id == search.traces[i] }
+  prove plans.map(plan => plan.id) == search.traces
   carry_out(caller, request, plans)
 
   // This has to be one read, so that the versions which the reply names were current together.
@@ -55,14 +67,82 @@ fn search_response(
   grid: Grid,
   search: Search,
 ) -> SearchResponse {
+  spec team = viewer.team()
+  claim succeeds == every plan in plans {
+    state.traces.row((team, plan.id)) is some(stored)
+      and row_in(stored).version == plan.trace.version
+  }
+
+  claim if succeeds {
+    result.traces.map(trace => trace.id) == plans.map(plan => plan.id)
+  }
+
+  // Every version and count comes from this one state, even if no candidate qualifies.
+  claim if succeeds {
+    every trace in result.traces { is_current(state, team, trace.id, trace.version, []) }
+  }
+
+  claim if succeeds {
+    every chosen in result.best {
+      chosen.counts.size == result.traces.size and every i, trace in result.traces {
+        is_current(state, team, trace.id, trace.version, [
+          ResultResponse { setting: chosen.setting, counts: chosen.counts[i] },
+        ])
+      }
+    }
+  }
+
+  // It returns only candidates that are within the budget, and as many as it can, in order.
+  claim if succeeds {
+    every chosen in result.best {
+      grid.settings.has(chosen.setting) and qualifies(chosen.counts, search.budget)
+    }
+  }
+
+  claim if succeeds { result.candidates == grid.settings.size }
+  claim if succeeds {
+    result.qualified == grid.settings.count(
+      setting => qualifies(kept_counts(state, team, plans, setting), search.budget)
+    )
+      and result.best.size == min(search.top, result.qualified)
+      and result.best.sorted((a, b) => a.is_ahead_of(b, search.minimize))
+  }
+
+  claim if succeeds and grid.settings.all_distinct(it => it) {
+    result.best.all_distinct(it => it.setting)
+  }
+
+  // No qualifying candidate that it leaves out ranks ahead of one that it returns.
+  claim if succeeds {
+    every other in grid.settings {
+      if qualifies(kept_counts(state, team, plans, other), search.budget)
+          and not result.best.any(it => it.setting == other) {
+        every chosen in result.best {
+          not is_ahead(
+            other,
+            kept_counts(state, team, plans, other),
+            chosen.setting,
+            chosen.counts,
+            search.minimize,
+          )
+        }
+      }
+    }
+  }
+
   traces = plans.map(plan => {
     Trace { name, version, .. } = access.trace_at(state, viewer, plan.id, plan.trace.version)
     SearchedTrace { id: plan.id, name, version }
   })
 
-  trials = grid.settings.map(setting => {
-    Trial(setting, traces.map(trace => kept_result(state, viewer, trace.id, setting).counts))
-  })
+  trials = kept_trials(state, viewer, plans, grid)
+  prove every i, trial in trials {
+    trial.setting == grid.settings[i]
+      and trial.counts == kept_counts(state, team, plans, trial.setting)
+      and every plan in plans {
+        state.results.row((team, plan.id, trial.setting)) is not none
+      }
+  }
 
   Choice { qualified, best } = ranking.choose(trials, search.budget, search.minimize, search.top)
   SearchResponse {
@@ -72,4 +152,30 @@ fn search_response(
     replayed: count_missing(plans),
     best,
   }
+}
+
+fn kept_trials(state: State, viewer: Viewer, plans: [Plan], grid: Grid) -> List<Trial> {
+  grid.settings.map(setting => kept_trial(state, viewer, plans, setting))
+}
+
+fn kept_trial(state: State, viewer: Viewer, plans: [Plan], setting: Setting) -> Trial {
+  claim every plan in plans {
+    state.results.row((viewer.team(), plan.id, setting)) is not none
+  }
+
+  claim result.setting == setting
+    and result.counts == kept_counts(state, viewer.team(), plans, setting)
+
+  Trial(setting, plans.map(plan => kept_result(state, viewer, plan.id, setting).counts))
+}
+
+// A setting's stored counts on each of these traces. A search's candidates have them on all.
+spec fn kept_counts(state: State, team: Str, plans: [Plan], setting: Setting) -> [Counts] {
+  plans.map(plan => {
+    if state.results.row((team, plan.id, setting)) is some(stored) {
+      row_in(stored).counts
+    } else {
+      reclaimer.Reclaimer(setting).counts
+    }
+  })
 }
