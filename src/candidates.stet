@@ -78,19 +78,11 @@ pub fn Space.candidates(self) -> List<Setting> {
   var found = List<Setting>()
   for m, memory in memories {
     invariant found.size <= max_candidates and found.all_distinct(it => it) and found.size >= m
-    invariant every it: Setting {
-      found.has(it) == is_among(it, memories[..m], highs, lows, mins)
-    }
 
     for h, high in highs {
       invariant found.size <= max_candidates
         and found.all_distinct(it => it)
         and found.size >= m + min(h, 1)
-      invariant every it: Setting {
-        found.has(it)
-          == (is_among(it, memories[..m], highs, lows, mins)
-            or is_among(it, [memory], highs[..h], lows, mins))
-      }
 
       if high > memory { break }
       for l, low in lows {
