@@ -22,7 +22,7 @@ spec fn Values.gives(self, value: Int) -> Bool {
   }
 }
 
-fn Values.all(self) -> List<Size> {
+fn Values.spelled_out(self) -> List<Size> {
   claim every value: Size { result.has(value) == @gives(value) }
 
   match self {
@@ -43,7 +43,7 @@ fn Values.at_least(self, floor: Int) -> List<Size> {
   claim every value: Size { result.has(value) == (@gives(value) and value >= floor) }
   claim result.strictly_sorted((a, b) => a < b)
 
-  var values = @all().filter(value => value >= floor).sorted()
+  var values = @spelled_out().filter(value => value >= floor).sorted()
   values.dedup()
   values
 }
@@ -77,18 +77,14 @@ pub fn Space.candidates(self) -> List<Setting> {
 
   var found = List<Setting>()
   for m, memory in memories {
-    invariant found.size <= max_candidates and found.all_distinct(it => it) and found.size >= m
+    invariant found.size <= max_candidates and found.all_distinct(it => it)
 
     for h, high in highs {
-      invariant found.size <= max_candidates
-        and found.all_distinct(it => it)
-        and found.size >= m + min(h, 1)
+      invariant found.size <= max_candidates and found.all_distinct(it => it)
 
       if high > memory { break }
       for l, low in lows {
-        invariant found.size <= max_candidates
-          and found.all_distinct(it => it)
-          and found.size >= m + min(h + l, 1)
+        invariant found.size <= max_candidates and found.all_distinct(it => it)
         invariant every it: Setting {
           found.has(it)
             == (is_among(it, memories[..m], highs, lows, mins)
@@ -98,10 +94,7 @@ pub fn Space.candidates(self) -> List<Setting> {
 
         if low > high { break }
         for n, min in mins {
-          invariant found.size <= max_candidates
-            and found.all_distinct(it => it)
-            and (h + l + n == 0 or found.size > m)
-            and found.size >= m
+          invariant found.size <= max_candidates and found.all_distinct(it => it)
           invariant every it: Setting {
             found.has(it)
               == (is_among(it, memories[..m], highs, lows, mins)
@@ -118,6 +111,7 @@ pub fn Space.candidates(self) -> List<Setting> {
     }
   }
 
+  prove found.has(Setting { memory: memories[0], min: mins[0], low: lows[0], high: highs[0] })
   found
 }
 

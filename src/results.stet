@@ -129,7 +129,9 @@ fn grid_response(state: State, viewer: Viewer, plan: Plan, grid: Grid) -> GridRe
 
 // Plans the same grid on each of these traces, or fails if their results wouldn't fit.
 fn make_plans(state: State, viewer: Viewer, ids: [Text], grid: Grid) -> List<Plan> {
-  claim if succeeds { result.map(plan => plan.id) == ids }
+  claim if succeeds {
+    result.size == ids.size and every i, plan in result { plan.id == ids[i] }
+  }
 
   plans = ids.map(id => make_plan(state, viewer, id, grid))
 

@@ -50,7 +50,6 @@ fn run_search(caller: SignedIn<Text>, request: Request, search: Search) -> Searc
     make_plans(state, access.viewer_for(state, caller), search.traces, grid)
   })
 
-  prove plans.size == search.traces.size and every i, plan in plans { plan.id == search.traces[i] }
   prove plans.map(plan => plan.id) == search.traces
   carry_out(caller, request, plans)
 
