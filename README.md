@@ -2,7 +2,8 @@
 
 An HTTP service for trying memory-reclaim watermarks before you ship them. A team uploads traces of
 page accesses, and asks for grids of settings. The service replays each setting through a simulated
-reclaimer, and keeps the counts until the trace is amended.
+reclaimer, and keeps the counts until the trace is amended. A search finds the settings that do best
+across several traces.
 
 ## Running it
 
@@ -49,6 +50,47 @@ The first start on an earlier release's data forgets its results for settings wi
 whose counts may have changed. The server listens only once that's saved, so if the disk is full it
 exits, and carries on at its next start. Going back to the earlier release then takes a backup.
 
+## Searching across traces
+
+Carrying on from above, this finds the setting with the fewest refaults, and then sweeps, among those
+that stall at most 250,000 times per million accesses on each of two traces:
+
+    printf 'r %s\n' 1 2 3 1 2 3 4 1 2 3 > build.trace
+    id2=$(api "$url/traces?name=build" --data-binary @build.trace | jq -r .id)
+    api $url/searches --json '{"traces":["'$id'","'$id2'"],
+      "memory":[4,5], "min":[0,1], "low":[1,2], "high":{"from":1,"to":4,"step":2},
+      "budget":{"stalls":250000}, "minimize":["refaults","sweeps"], "top":1}'
+
+It waits for the replays, and answers:
+
+    {"traces":[{"id":"…","name":"boot","version":2},{"id":"…","name":"build","version":1}],
+      "candidates":12,"qualified":7,"replayed":24,"best":[{
+      "setting":{"memory":5,"min":0,"low":1,"high":3},
+      "totals":{"faults":12,"refaults":1,"stalls":2,"sweeps":1},
+      "counts":[
+        {"accesses":8,"faults":8,"refaults":1,"stalls":2,"sweeps":1,"peak_resident":5},
+        {"accesses":10,"faults":4,"refaults":0,"stalls":0,"sweeps":0,"peak_resident":4}]}]}
+
+- **`traces`** lists 1 to 20 different ids.
+- **`memory`, `min`, `low` and `high`** each give 1 to 1,000 values, as a list, or as a range that
+  goes up from `from` by `step` and never passes `to`. The candidates are the combinations that are
+  valid settings, each once. None gets 400 `no_candidates`, and over 1,000 `too_many_candidates`.
+- **`budget`** is optional, and limits any of `faults`, `refaults`, `stalls` and `sweeps` to a whole
+  number from 0 to 1,000,000. A candidate qualifies if count × 1,000,000 ≤ limit × accesses on every
+  trace separately.
+- **`minimize`** lists one or more of those four and `memory`, each once. Qualifying candidates rank
+  by the first, lowest first, and then by the next. A count ranks by its total over the traces.
+  Remaining ties go to the smaller memory, then min, low and high.
+- **`top`** is how many to return, from 1 to 1,000. It's 10 if it's left out.
+
+The reply's `traces` and `counts` are in the order asked, and `replayed` is how many pairs of trace and
+candidate had no result on arrival. Searches and grids share kept results, and every candidate's are
+kept, whether or not it qualifies. So the largest search takes a fifth of a team's room for results.
+
+Before anything is replayed, a search gets 400 if it's malformed, then 404 for an unknown id, 409
+`too_many_results` if its results wouldn't fit, and 429 as a grid would. It ends with 409 `amended` if
+any of its traces is amended while it runs, or 404 if one is deleted.
+
 ## Routes
 
 | Route | What it does |
@@ -66,17 +108,19 @@ exits, and carries on at its next start. Going back to the earlier release then 
 | `PUT /traces/:id/file?replaces=N` | Amends version N of a trace with a whole new file |
 | `DELETE /traces/:id` | Deletes a trace and its results |
 | `POST /traces/:id/replays` | Waits for the results of up to 1,000 `settings`, and returns them in order |
+| `POST /searches` | Waits for its candidates' results on up to 20 traces, and returns the best |
 | `GET /traces/:id/results` | The kept results, `limit` at a time. Pass a page's `next` as `from` |
 | `GET /healthz` | Says whether the server is ready |
 
-A refusal looks like `{"error":"bad_trace","message":"line 2 isn't …"}`. A long grid carries on if
-you hang up, and its results are listed as they're ready. If the server restarts, send the grid
-again, and only the missing settings are replayed.
+A refusal looks like `{"error":"bad_trace","message":"line 2 isn't …"}`. A long grid or search
+carries on if you hang up, and its results are listed as they're ready. If the server restarts, send
+it again, and only the missing settings are replayed.
 
 A trace may have 64 MiB and 10,000 results. A team may have 1,000 traces, 1 GiB of them, 100,000
 results, 1,000 members and requests to join, and 200 calls open at once. At most 100 of those
-may be grids, counting any whose caller has hung up. A further one gets 429 `too_many_grids` and
-nothing is replayed for it, unless all of its settings have results, when it's answered as usual.
+may be grids or searches, counting any whose caller has hung up. A further one gets 429
+`too_many_grids` and nothing is replayed for it, unless all of its settings have results, when it's
+answered as usual.
 
 ## The trace format
 
@@ -133,7 +177,8 @@ That a served result has the counts of a fresh replay of the current file is pro
 3. Saving those counts, or saving or deleting a trace, leaves each stored result with the right
    counts for its trace's current file. No other code can add a result or edit a trace.
 4. A grid's reply and a page of results name the version that's current as they're put together,
-   and have only that trace's stored results. A grid's are the ones asked for, in order.
+   and have only that trace's stored results. A grid's are the ones asked for, in order. A search's
+   reply does the same for each of its traces, from a single state of the store.
 
 Each step is proved, but the prover doesn't join them, since it can't carry a fact about the store
 from one request to another. Nor is it proved that step 4 reads the latest stored data, and not an
@@ -148,7 +193,18 @@ Also proved:
   saves over a trace. Nothing else can save one, and neither saves from a request with a
   `Content-Range`. Which status each refusal gets, and that it changes nothing, is only tested.
 - A stored result is never altered or removed until its trace is amended or deleted.
-- A grid plans to replay just those of its settings that have no result.
+- A grid or a search plans to replay just those of its settings that have no result.
+
+### Searches
+Proved, of every search that's answered:
+- Its candidates are exactly the valid settings that its lists and ranges give, each once.
+- Every setting that it returns is a candidate, and within the budget on every trace that was asked
+  for. No qualifying candidate that it leaves out ranks ahead of one that it returns.
+- It returns `top` different settings in rank order, or all that qualify if there are fewer.
+  `candidates`, `qualified` and the totals are right for the stored results.
+
+Only tested: reading the request; which searches are refused, and how; `replayed`; that skipped
+combinations take no time; and that a search ends promptly when one of its traces changes.
 
 ### Teams
 Proved:
@@ -156,7 +212,8 @@ Proved:
   out the replay workers, which read a trace for whoever was let in to queue the job, and the ids,
   names and settings that rows are looked up by. Those are only tested.
 - Looking up a trace, and putting together a grid's reply, give the same answer or refusal whatever
-  other teams have stored. For lists, pages, quotas and writes, that's only tested.
+  other teams have stored. So does fetching the counts that a search ranks. For the rest of a search,
+  and for lists, pages, quotas and writes, that's only tested.
 - Nobody joins an existing team without asking and being admitted.
 
 ### The upgrade
@@ -174,8 +231,8 @@ gets the whole grid refused. Every change is checked against the quotas, and ref
 a team's traces without a member. A trace is saved only if its accesses came from bytes with its
 file's SHA-256, and a result only if the file that was replayed has the current one.
 
-Only tested: that an upload or an amendment saves the file that was sent, and a grid every result
-that it's missing; that a trace goes only when it's deleted, or with its team's last account; that a
-trace with no accesses is refused; that the pages of results leave none out; that results survive
-crashes and disk faults; that rosters don't leak between teams; fair turns; and that open grids are
-limited to 100, give up their places, and never lock their team out.
+Only tested: that an upload or an amendment saves the file that was sent, and a grid or a search
+every result that it's missing; that a trace goes only when it's deleted, or with its team's last
+account; that a trace with no accesses is refused; that the pages of results leave none out; that
+results survive crashes and disk faults; that rosters don't leak between teams; fair turns; and that
+open grids and searches are limited to 100, give up their places, and never lock their team out.
