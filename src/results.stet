@@ -99,10 +99,7 @@ fn try_grid(caller: SignedIn<Text>, request: Request, id: Str, grid: Grid) -> Gr
     }
   }
 
-  plans = database.read(request, state => {
-    make_plans(state, access.viewer_for(state, caller), [id], grid)
-  })
-
+  plans = read_plans(caller, request, [id], grid)
   plan = plans[0]
   prove plan.id == id
   carry_out(caller, request, plans)
@@ -125,6 +122,14 @@ fn grid_response(state: State, viewer: Viewer, plan: Plan, grid: Grid) -> GridRe
   Trace { name, version, .. } = access.trace_at(state, viewer, plan.id, plan.trace.version)
   results = grid.settings.map(setting => kept_result(state, viewer, plan.id, setting))
   GridResponse { name, version, replayed: plan.missing.size, results }
+}
+
+fn read_plans(caller: SignedIn<Text>, request: Request, ids: [Text], grid: Grid) -> List<Plan> {
+  claim if succeeds {
+    result.size == ids.size and every i, plan in result { plan.id == ids[i] }
+  }
+
+  database.read(request, state => make_plans(state, access.viewer_for(state, caller), ids, grid))
 }
 
 // Plans the same grid on each of these traces, or fails if their results wouldn't fit.

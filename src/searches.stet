@@ -46,11 +46,7 @@ fn run_search(caller: SignedIn<Text>, request: Request, search: Search) -> Searc
   }
 
   grid = Grid { settings: search.space().candidates() }
-  plans = database.read(request, state => {
-    make_plans(state, access.viewer_for(state, caller), search.traces, grid)
-  })
-
-  prove plans.map(plan => plan.id) == search.traces
+  plans = read_plans(caller, request, search.traces, grid)
   carry_out(caller, request, plans)
 
   // This has to be one read, so that the versions which the reply names were current together.
