@@ -1,7 +1,9 @@
 # Notes
 
 ## Open questions about the spec
-None.
+- Should a search with `"keep":"best"` remove results that its losing candidates already had? Its
+  ticket says that they "have none there", but rule 5 says that a result stays. So it removes
+  nothing, and just doesn't add theirs. It also leaves any that another call saves meanwhile.
 
 ## Rules that must always hold
 1. A setting is accepted only if min ≤ low ≤ high ≤ memory size.
@@ -23,6 +25,9 @@ None.
     candidate that it leaves out ranks ahead of one that it returns.
 15. A search's reply shows one moment: the versions that it names were current together, and its
     counts are those of fresh replays of those versions.
+16. If a search is answered, its reply is the same whichever `keep` I chose.
+17. However many candidates it has, a search with `"keep":"best"` adds at most `top` results to each
+    trace.
 
 ## Other rules
 - The watermarks count free pages, so "below low" means that fewer than `low` pages are free.
@@ -49,8 +54,11 @@ None.
   makes room.
 - The four rules above hold for a search too, which any one of its traces can stop. If one is
   amended and another deleted at the same moment, it may get either 409 or 404.
-- A search replays its traces in the order asked, so one that's stopped has got furthest with the
-  first.
+- But a search with `"keep":"best"` saves nothing until its replays are done, so one that's stopped
+  before then, even by its two hours, keeps nothing. If its room was taken meanwhile, it gets its 409
+  `conflict` only then.
+- A search replays its traces in the order asked, so one that keeps all and is stopped has got
+  furthest with the first.
 - A search's numbers go up to 2^56, as a grid's do, and that includes a range's `to` and `step`. A
   range needs all three of its fields. A list's repeats count toward its 1,000 values.
 - A `null` anywhere in a search is malformed, so it never stands for "no limit".
