@@ -171,23 +171,30 @@ fn make_plan(state: State, viewer: Viewer, id: Str, grid: Grid) -> Plan {
   Plan { team, id, trace, missing }
 }
 
-// Replays what's missing from one call's plans, which take a single place between them.
+// Replays what's missing from one call's plans, and saves each result as it's ready.
 fn carry_out(caller: SignedIn<Text>, request: Request, plans: [Plan]) {
+  while_open(
+    caller,
+    plans,
+    place => for plan in plans {
+      tasks.each_index(plan.missing.size, replays.worker_count, at => {
+        outcome = work_out(caller, request, place, plan, plan.missing[at]) else return
+        database.change(rules.caller(caller), (state, tx) => keep(edit state, tx, outcome))
+      })
+    },
+  )
+}
+
+// Runs `work` in the single place that one call's plans take, unless they have nothing to replay.
+fn while_open(caller: SignedIn<Text>, plans: [Plan], work: fn(Place) fails error.Error) {
   if count_missing(plans) == 0 { return }
-  replays.with_place(plans[0].team, place => replay_missing(caller, request, place, plans))
+  replays.with_place(plans[0].team, place => until_overtaken(caller, plans, () => work(place)))
 }
 
 // This ends at once if any of the plans is overtaken, even one that has nothing left to replay.
 // Otherwise the call would keep its place, and its replays their turns, until a worker got to it.
-fn replay_missing(caller: SignedIn<Text>, request: Request, place: Place, plans: [Plan]) {
-  tasks.cancel_when(
-    () => for plan in plans {
-      tasks.each_index(plan.missing.size, replays.worker_count, at => {
-        work_out(caller, request, place, plan, plan.missing[at])
-      })
-    },
-    () => fail_once_overtaken(caller, plans) catch _ {},
-  ) catch failure {
+fn until_overtaken(caller: SignedIn<Text>, plans: [Plan], work: fn() fails error.Error) {
+  tasks.cancel_when(work, () => fail_once_overtaken(caller, plans) catch _ {}) catch failure {
     // A replay that was canceled doesn't know why.
     for plan in plans { fail_if_overtaken(database.state(), caller, plan) }
     fail failure
@@ -211,18 +218,23 @@ fn fail_once_overtaken(caller: SignedIn<Text>, plans: [Plan]) {
   }
 }
 
-// Sees to it that this setting has a result. A teammate's grid may have got there first, so this
-// looks at the state again each time.
-fn work_out(caller: SignedIn<Text>, request: Request, place: Place, plan: Plan, setting: Setting) {
+// Replays this setting, or returns none if it has a result by now. A teammate's grid may have got
+// there first, so this looks at the state again each time.
+fn work_out(
+  caller: SignedIn<Text>,
+  request: Request,
+  place: Place,
+  plan: Plan,
+  setting: Setting,
+) -> Outcome? {
   Plan { team, id, trace, .. } = plan
   is_kept = database.read(request, state => {
     fail_if_overtaken(state, caller, plan)
     state.results.has((team, id, setting))
   })
 
-  if is_kept { return }
-  outcome = replays.run(place, id, trace.version, setting)
-  database.change(rules.caller(caller), (state, tx) => keep(edit state, tx, outcome))
+  if is_kept { return none }
+  replays.run(place, id, trace.version, setting)
 }
 
 fn keep(edit state: State, tx: Tx, outcome: Outcome) {
