@@ -1,5 +1,5 @@
-// Works out the counts for one setting. Nothing else can make an Outcome, and a result can only be
-// saved from one.
+// Works out the counts for one setting. No other module can make an Outcome, and a result can only
+// be saved from one.
 import cursor
 import ./access { Source }
 import ./meaning
@@ -19,6 +19,40 @@ pub type Outcome {
   pub readonly had_right_parts: ProofOnly<Bool>,  // from its Source
 }
   claim if @had_right_parts { are_right(@counts, @sha256, @setting) }
+
+// Outcomes for one version of a trace. Each open search may hold 20,000, so what they have in
+// common is stored once.
+pub type Outcomes {
+  pub readonly team: Text,
+  pub readonly id: Text,
+  pub readonly version: Int,
+  pub readonly sha256: Text,
+  pub readonly counts: Map<Setting, Counts> = Map(),
+  pub readonly had_right_parts: ProofOnly<Bool>,  // of them all
+}
+  claim if @had_right_parts {
+    every setting, counts in @counts { are_right(counts, @sha256, setting) }
+  }
+
+pub fn Outcomes.new(team: Str, id: Str, version: Int, sha256: Str) -> Outcomes {
+  Outcomes { team, id, version, sha256, had_right_parts: proof_only(true) }
+}
+
+pub fn Outcomes.add(edit self, outcome: Outcome) {
+  require outcome.team == @team and outcome.id == @id
+  require outcome.version == @version and outcome.sha256 == @sha256
+  claim @had_right_parts == (old @had_right_parts and outcome.had_right_parts)
+
+  @had_right_parts = proof_only(@had_right_parts and outcome.had_right_parts)
+  @counts[outcome.setting] = outcome.counts
+}
+
+pub fn Outcomes.get(self, setting: Setting) -> Outcome? {
+  claim if result is some(found) { found.had_right_parts == @had_right_parts }
+
+  Outcomes { team, id, version, sha256, had_right_parts, .. } = self
+  Outcome { team, id, version, sha256, setting, counts: try @counts.get(setting), had_right_parts }
+}
 
 // These are the counts that README.md's reclaimer gives for the file that has this SHA-256.
 pub spec fn are_right(counts: Counts, sha256: Str, setting: Setting) -> Bool {
