@@ -880,11 +880,13 @@ fn search_sizes(client: TestClient, traces: [Text], sizes: Str) -> Reply {
   search(client, traces, [("memory", sizes), ("min", "[0]"), ("low", "[0]"), ("high", "[0]")])
 }
 
-// Returns the best settings, each as "memory,min,low,high".
+fn written(setting: Setting) -> Text {
+  "{setting.memory},{setting.min},{setting.low},{setting.high}"
+}
+
 fn best_in(reply: Reply) -> List<Text> {
   List.filled_by(reply.int_at("best.size"), i => {
-    Setting { memory, min, low, high } = json.decode<Setting>(reply.json_at("best.{i}.setting"))
-    "{memory},{min},{low},{high}"
+    written(json.decode<Setting>(reply.json_at("best.{i}.setting")))
   })
 }
 
@@ -1012,6 +1014,15 @@ test "a malformed search gets 400, even if a trace is unknown too" with scenario
       ("top", "1001"),
       ("top", "null"),
       ("budgets", `{"stalls":1}`),
+      ("keep", `"none"`),
+      ("keep", `"Best"`),
+      ("keep", `""`),
+      ("keep", "true"),
+      ("keep", "1"),
+      ("keep", "null"),
+      ("keep", `["best"]`),
+      ("keep", `{"best":[]}`),
+      ("keep", `{"best":null}`),
     ]
 
     for (name, value) in malformed {
@@ -1080,6 +1091,11 @@ test "a search's results have to fit in its team all together" with scenarios {
     expect_no_room(search(ann, [p, q]))
     expect count_results(ann, p) == 0 and count_results(ann, q) == 0
     expect search_sizes(ann, [p, q], span(1, 10)).int_at("replayed") == 20
+
+    // That took the last of the room, which these amendments free again.
+    for trace in [p, q] { expect amend(ann, trace, 1, three_reads).status() == 200 }
+    expect_no_room(search_best(ann, [p, q], [("top", "11")]))
+    expect search_best(ann, [p, q], [("top", "10")]).int_at("replayed") == 24
   })
 }
 
@@ -1248,6 +1264,105 @@ test "searches that race with amendments each show one moment" with scenarios {
         expect faults == versions.map(version => if version == 1 { 6 } else { 1 })
       }
     }
+  })
+}
+
+// ## Searches that keep only their best
+
+fn search_best(client: TestClient, traces: [Text], changes: [(Text, Text)] = []) -> Reply {
+  keep_best: List<(Text, Text)> = [("keep", `"best"`)]
+  search(client, traces, keep_best + changes)
+}
+
+// Returns the first 1,000 settings that have a result.
+fn listed_on(client: TestClient, trace: Str) -> List<Text> {
+  results_in(client.get("{trace}/results?limit=1000")).map(kept => written(kept.setting))
+}
+
+fn numbers_in(reply: Reply) -> List<Int> {
+  ["candidates", "qualified", "replayed"].map(name => reply.int_at(name))
+}
+
+// These are in the order that they're listed.
+const usual_best: List<Text> = ["4,0,1,3", "5,0,1,3", "5,0,2,3"]
+
+test "a search can keep only its best, and replays the rest when they're next asked for"
+    with scenarios {
+  with_p_and_q((ann, p, q) => {
+    first = search_best(ann, [p, q])
+    expect numbers_in(first) == [12, 12, 24] and best_in(first) == ["5,0,2,3", "5,0,1,3", "4,0,1,3"]
+    expect first.json_at("best.0.totals") == `{"faults":11,"refaults":1,"stalls":0,"sweeps":2}`
+    for trace in [p, q] { expect listed_on(ann, trace) == usual_best }
+    if each(true, false) { kill() } else { power_loss() }
+    start([])
+    for trace in [p, q] { expect listed_on(ann, trace) == usual_best }
+
+    again = search_best(ann, [p, q])
+    expect again.body == first.body.replace(`"replayed":24`, `"replayed":18`)
+    for trace in [p, q] { expect listed_on(ann, trace) == usual_best }
+    grid = try_settings(ann, p, [Setting { memory: 5, min: 0, low: 2, high: 3 }])
+    expect grid.int_at("replayed") == 0
+
+    expect search(ann, [p, q], [("keep", `"all"`)]).body == again.body
+    expect count_results(ann, p) == 12 and count_results(ann, q) == 12
+    expect search(ann, [p, q]).int_at("replayed") == 0
+  })
+}
+
+test "a search keeps only those of its best that are within the budget" with scenarios {
+  with_p_and_q((ann, p, q) => {
+    nothing = search_best(ann, [p, q], [("budget", `{"stalls":142858,"sweeps":0}`)])
+    expect numbers_in(nothing) == [12, 0, 24]
+    for trace in [p, q] { expect count_results(ann, trace) == 0 }
+
+    expect numbers_in(search_best(ann, [p, q], [("budget", `{"stalls":142857}`)])) == [12, 1, 24]
+    for trace in [p, q] { expect listed_on(ann, trace) == ["5,0,2,3"] }
+  })
+}
+
+test "a search that keeps its best removes no result that was there" with scenarios {
+  with_p_and_q((ann, p, q) => {
+    (loser, winner) = (
+      Setting { memory: 4, min: 1, low: 1, high: 1 },
+      Setting { memory: 5, min: 0, low: 2, high: 3 },
+    )
+    expect try_settings(ann, p, [loser, winner]).status() == 200
+    expect search_best(ann, [p, q]).int_at("replayed") == 22
+    expect listed_on(ann, p) == ["4,0,1,3", "4,1,1,1", "5,0,1,3", "5,0,2,3"]
+    expect listed_on(ann, q) == usual_best
+
+    everything = search(ann, [p, q])
+    expect search_best(ann, [p, q]).body == everything.body.replace(`"replayed":17`, `"replayed":0`)
+    expect count_results(ann, p) == 12 and count_results(ann, q) == 12
+  })
+}
+
+test "a search needs room on each trace for its best, or for what's missing if that's less"
+    with scenarios {
+  set_time_limit(120s)
+  with_earlier_release(() => {
+    ann = founder("ann")
+    (p, q) = (upload(ann, "P", trace_p), upload(ann, "Q", trace_q))
+    fill(ann, p, 9_995)
+    expect_no_room(search_best(ann, [p, q], [("top", "6")]))
+    expect_no_room(search_best(ann, [q, p], [("top", "6")]))
+    expect_no_room(search(ann, [p, q], [("keep", `"all"`)]))
+    expect ann.get("{p}/results").int_at("results.0.setting.memory") == 1_000
+    expect count_results(ann, q) == 0
+
+    expect search_best(ann, [p, q], [("top", "5")]).status() == 200
+    expect listed_on(ann, p).count(it => not it.ends_with(",0,0,0")) == 5
+    expect count_results(ann, q) == 5
+    expect_no_room(try_sizes(ann, p, [2]))
+
+    // P is full, but has a result for this candidate.
+    one: List<(Text, Text)> = [
+      ("memory", "[1000]"),
+      ("min", "[0]"),
+      ("low", "[0]"),
+      ("high", "[0]"),
+    ]
+    expect search_best(ann, [p, q], one).int_at("replayed") == 1
   })
 }
 

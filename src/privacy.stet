@@ -66,11 +66,12 @@ pub fn other_teams_change_no_trials(
   b: State,
   caller: SignedIn<Text>,
   plans: [Plan],
+  held: Held,
   grid: Grid,
 ) -> ProofOnly<Bool> fails nothing {
   claim result
 
-  in_a = answer(() => kept_trials(a, access.viewer_for(a, caller), plans, grid))
-  in_b = answer(() => kept_trials(b, access.viewer_for(b, caller), plans, grid))
+  in_a = answer(() => known_trials(a, access.viewer_for(a, caller), plans, held, grid))
+  in_b = answer(() => known_trials(b, access.viewer_for(b, caller), plans, held, grid))
   proof_only(not look_alike(a, b, caller.id) or identical(in_a, in_b))
 }

@@ -10,7 +10,7 @@ import server/saved_state { Tx }
 import server/verbs { Verbs }
 import ./access { Viewer }
 import ./candidates { Space, Values }
-import ./outcome { are_right, Outcome }
+import ./outcome { are_right, Outcome, Outcomes }
 import ./ranking { Budget, Choice, is_ahead, Measure, qualifies, Trial }
 import ./reclaimer { Counts, Setting }
 import ./replays { Place }
@@ -99,7 +99,7 @@ fn try_grid(caller: SignedIn<Text>, request: Request, id: Str, grid: Grid) -> Gr
     }
   }
 
-  plans = read_plans(caller, request, [id], grid)
+  plans = read_plans(caller, request, [id], grid, grid.settings.size)
   plan = plans[0]
   prove plan.id == id
   carry_out(caller, request, plans)
@@ -124,16 +124,26 @@ fn grid_response(state: State, viewer: Viewer, plan: Plan, grid: Grid) -> GridRe
   GridResponse { name, version, replayed: plan.missing.size, results }
 }
 
-fn read_plans(caller: SignedIn<Text>, request: Request, ids: [Text], grid: Grid) -> List<Plan> {
+fn read_plans(
+  caller: SignedIn<Text>,
+  request: Request,
+  ids: [Text],
+  grid: Grid,
+  most_kept: Int,
+) -> List<Plan> {
   claim if succeeds {
     result.size == ids.size and every i, plan in result { plan.id == ids[i] }
   }
 
-  database.read(request, state => make_plans(state, access.viewer_for(state, caller), ids, grid))
+  database.read(
+    request,
+    state => make_plans(state, access.viewer_for(state, caller), ids, grid, most_kept),
+  )
 }
 
-// Plans the same grid on each of these traces, or fails if their results wouldn't fit.
-fn make_plans(state: State, viewer: Viewer, ids: [Text], grid: Grid) -> List<Plan> {
+// Plans the same grid on each of these traces, or fails if their results wouldn't fit. The call
+// will keep no more than `most_kept` on each.
+fn make_plans(state: State, viewer: Viewer, ids: [Text], grid: Grid, most_kept: Int) -> List<Plan> {
   claim if succeeds {
     result.size == ids.size and every i, plan in result { plan.id == ids[i] }
   }
@@ -142,16 +152,20 @@ fn make_plans(state: State, viewer: Viewer, ids: [Text], grid: Grid) -> List<Pla
 
   // `State.rules` enforces these limits. Testing them here refuses a call before any of its work.
   overfills_trace = plans.any(plan => {
-    state.results.count_under((plan.team, plan.id)) + plan.missing.size > max_results_per_trace
+    state.results.count_under((plan.team, plan.id)) + plan.room_needed(most_kept)
+      > max_results_per_trace
   })
 
+  room_needed = plans.sum(plan => plan.room_needed(most_kept))
   if overfills_trace
-      or state.results.count_under(viewer.team()) + count_missing(plans) > max_results_per_team {
+      or state.results.count_under(viewer.team()) + room_needed > max_results_per_team {
     fail error.conflict("there's no room for that many more results", code: "too_many_results")
   }
 
   plans
 }
+
+fn Plan.room_needed(self, most_kept: Int) -> Int { min(@missing.size, most_kept) }
 
 fn count_missing(plans: [Plan]) -> Int { plans.sum(plan => plan.missing.size) }
 

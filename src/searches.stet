@@ -10,6 +10,9 @@ type Measures = List<Measure>
 
 type Top = Int where 1 <= it <= 1_000
 
+// Whose results a search leaves behind.
+type Keep = all | best
+
 data Search is Json {
   traces: TraceIds,
   memory: Values,
@@ -19,9 +22,13 @@ data Search is Json {
   budget: Budget = Budget {},
   minimize: Measures,
   top: Top = 10,
+  keep: Keep = :all,
 }
 
 fn Search.space(self) -> Space { Space { memory: @memory, min: @min, low: @low, high: @high } }
+
+// What a search that keeps only its best has replayed, by trace id. No other call sees these.
+type Held = Map<Text, Outcomes>
 
 data SearchedTrace { id: Text, name: Text, version: Int }
 
@@ -36,7 +43,7 @@ data SearchResponse is Json {
 
 fn run_search(caller: SignedIn<Text>, request: Request, search: Search) -> SearchResponse {
   claim if succeeds {
-    any search_response(_, _, planned, tried, asked) returned response {
+    any search_response(_, _, planned, _, tried, asked) returned response {
       asked == search
         and planned.map(plan => plan.id) == search.traces
         and (every setting: Setting { tried.settings.has(setting) == search.space().has(setting) })
@@ -46,19 +53,69 @@ fn run_search(caller: SignedIn<Text>, request: Request, search: Search) -> Searc
   }
 
   grid = Grid { settings: search.space().candidates() }
-  plans = read_plans(caller, request, search.traces, grid)
-  carry_out(caller, request, plans)
+  most_kept = if search.keep is :best { search.top } else { grid.settings.size }
+  plans = read_plans(caller, request, search.traces, grid, most_kept)
+  var held = Held()
+  match search.keep {
+    :all => carry_out(caller, request, plans)
+    :best => while_open(caller, plans, place => {
+      for plan in plans {
+        held[plan.id] = replay_and_hold(caller, request, place, plan)
+      }
+
+      best =
+        database.read(request, state => best_settings(state, caller, plans, held, grid, search))
+      database.change(rules.caller(caller), (state, tx) => keep_best(edit state, tx, held, best))
+    })
+  }
 
   // This has to be one read, so that the versions which the reply names were current together.
   database.read(request, state => {
-    search_response(state, access.viewer_for(state, caller), plans, grid, search)
+    search_response(state, access.viewer_for(state, caller), plans, held, grid, search)
   })
+}
+
+// Replays what's missing from this plan, and saves none of it.
+fn replay_and_hold(caller: SignedIn<Text>, request: Request, place: Place, plan: Plan) -> Outcomes {
+  replayed = tasks.map(plan.missing, replays.worker_count, setting => {
+    outcome = try work_out(caller, request, place, plan, setting)
+
+    // A change is refused once its caller's session has ended, so this stops where a grid would.
+    database.change(rules.caller(caller), (_, _) => {})
+    some(outcome)
+  })
+
+  var held = Outcomes(plan.team, plan.id, plan.trace.version, plan.trace.file.sha256)
+  for outcome in replayed { held.add(outcome else continue) }
+  held
+}
+
+fn best_settings(
+  state: State,
+  caller: SignedIn<Text>,
+  plans: [Plan],
+  held: Held,
+  grid: Grid,
+  search: Search,
+) -> List<Setting> {
+  for plan in plans { fail_if_overtaken(state, caller, plan) }
+  trials = known_trials(state, access.viewer_for(state, caller), plans, held, grid)
+  ranking.choose(trials, search.budget, search.minimize, search.top).best
+    .map(trial => trial.setting)
+}
+
+// Where one of the best isn't held, it has a result already.
+fn keep_best(edit state: State, tx: Tx, held: Held, best: [Setting]) {
+  for _, outcomes in held {
+    for setting in best { keep(edit state, tx, outcomes.get(setting) else continue) }
+  }
 }
 
 fn search_response(
   state: State,
   viewer: Viewer,
   plans: [Plan],
+  held: Held,
   grid: Grid,
   search: Search,
 ) -> SearchResponse {
@@ -97,7 +154,7 @@ fn search_response(
   claim if succeeds { result.candidates == grid.settings.size }
   claim if succeeds {
     result.qualified == grid.settings.count(
-      setting => qualifies(kept_counts(state, team, plans, setting), search.budget)
+      setting => qualifies(known_counts(state, team, plans, held, setting), search.budget)
     )
       and result.best.size == min(search.top, result.qualified)
       and result.best.sorted((a, b) => a.is_ahead_of(b, search.minimize))
@@ -110,12 +167,12 @@ fn search_response(
   // No qualifying candidate that it leaves out ranks ahead of one that it returns.
   claim if succeeds {
     every other in grid.settings {
-      if qualifies(kept_counts(state, team, plans, other), search.budget)
+      if qualifies(known_counts(state, team, plans, held, other), search.budget)
           and not result.best.any(it => it.setting == other) {
         every chosen in result.best {
           not is_ahead(
             other,
-            kept_counts(state, team, plans, other),
+            known_counts(state, team, plans, held, other),
             chosen.setting,
             chosen.counts,
             search.minimize,
@@ -130,16 +187,19 @@ fn search_response(
     SearchedTrace { id: plan.id, name, version }
   })
 
-  trials = kept_trials(state, viewer, plans, grid)
+  trials = known_trials(state, viewer, plans, held, grid)
   prove every i, trial in trials {
     trial.setting == grid.settings[i]
-      and trial.counts == kept_counts(state, team, plans, trial.setting)
-      and every plan in plans {
-        state.results.row((team, plan.id, trial.setting)) is not none
-      }
+      and trial.counts == known_counts(state, team, plans, held, trial.setting)
   }
 
   Choice { qualified, best } = ranking.choose(trials, search.budget, search.minimize, search.top)
+  if not best.all(
+    trial => plans.all(plan => state.results.has((viewer.team(), plan.id, trial.setting)))
+  ) {
+    panic("a search's best are saved before it answers")
+  }
+
   SearchResponse {
     traces,
     candidates: trials.size,
@@ -149,26 +209,41 @@ fn search_response(
   }
 }
 
-fn kept_trials(state: State, viewer: Viewer, plans: [Plan], grid: Grid) -> List<Trial> {
-  grid.settings.map(setting => kept_trial(state, viewer, plans, setting))
+fn known_trials(
+  state: State,
+  viewer: Viewer,
+  plans: [Plan],
+  held: Held,
+  grid: Grid,
+) -> List<Trial> {
+  grid.settings.map(setting => known_trial(state, viewer, plans, held, setting))
 }
 
-fn kept_trial(state: State, viewer: Viewer, plans: [Plan], setting: Setting) -> Trial {
-  claim every plan in plans {
-    state.results.row((viewer.team(), plan.id, setting)) is not none
-  }
-
+fn known_trial(state: State, viewer: Viewer, plans: [Plan], held: Held, setting: Setting) -> Trial {
   claim result.setting == setting
-    and result.counts == kept_counts(state, viewer.team(), plans, setting)
+    and result.counts == known_counts(state, viewer.team(), plans, held, setting)
 
-  Trial(setting, plans.map(plan => kept_result(state, viewer, plan.id, setting).counts))
+  Trial(setting, plans.map(plan => {
+    access.result_for(state, viewer, plan.id, setting)?.counts
+      else held.get(plan.id)?.counts.get(setting)
+      else panic("a candidate is held, or has a result that lasts as long as its version")
+  }))
 }
 
-// A setting's stored counts on each of these traces. A search's candidates have them on all.
-spec fn kept_counts(state: State, team: Str, plans: [Plan], setting: Setting) -> [Counts] {
+// A setting's stored counts on each of these traces, or else those that are held. A search's
+// candidates have one or the other on all.
+spec fn known_counts(
+  state: State,
+  team: Str,
+  plans: [Plan],
+  held: Held,
+  setting: Setting,
+) -> [Counts] {
   plans.map(plan => {
     if state.results.row((team, plan.id, setting)) is some(stored) {
       row_in(stored).counts
+    } else if held.get(plan.id) is some(outcomes) and outcomes.counts.get(setting) is some(counts) {
+      counts
     } else {
       reclaimer.Reclaimer(setting).counts
     }
