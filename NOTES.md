@@ -56,7 +56,8 @@
   amended and another deleted at the same moment, it may get either 409 or 404.
 - But a search with `"keep":"best"` saves nothing until its replays are done, so one that's stopped
   before then, even by its two hours, keeps nothing. If its room was taken meanwhile, it gets its 409
-  `conflict` only then.
+  `conflict` only then. It saves its best on as many traces at once as come to 1,000 results, so a
+  larger one that's stopped while it saves may leave them on just its first traces.
 - A search replays its traces in the order asked, so one that keeps all and is stopped has got
   furthest with the first.
 - A search's numbers go up to 2^56, as a grid's do, and that includes a range's `to` and `step`. A

@@ -875,9 +875,13 @@ fn search(client: TestClient, traces: [Text], changes: [(Text, Text)] = []) -> R
 
 fn span(from: Int, to: Int) -> Text { "\{\"from\":{from},\"to\":{to},\"step\":1}" }
 
-// Searches a list or a range of memory sizes, with all three watermarks at 0.
+// A list or a range of memory sizes, with all three watermarks at 0.
+fn sizes_only(sizes: Str) -> List<(Text, Text)> {
+  [("memory", sizes), ("min", "[0]"), ("low", "[0]"), ("high", "[0]")]
+}
+
 fn search_sizes(client: TestClient, traces: [Text], sizes: Str) -> Reply {
-  search(client, traces, [("memory", sizes), ("min", "[0]"), ("low", "[0]"), ("high", "[0]")])
+  search(client, traces, sizes_only(sizes))
 }
 
 fn written(setting: Setting) -> Text {
@@ -1356,13 +1360,19 @@ test "a search needs room on each trace for its best, or for what's missing if t
     expect_no_room(try_sizes(ann, p, [2]))
 
     // P is full, but has a result for this candidate.
-    one: List<(Text, Text)> = [
-      ("memory", "[1000]"),
-      ("min", "[0]"),
-      ("low", "[0]"),
-      ("high", "[0]"),
-    ]
-    expect search_best(ann, [p, q], one).int_at("replayed") == 1
+    expect search_best(ann, [p, q], sizes_only("[1000]")).int_at("replayed") == 1
+  })
+}
+
+test "a search's best reach every trace, even if they take several changes to save" with scenarios {
+  set_time_limit(120s)
+  with_p_and_q((ann, p, q) => {
+    traces: List<Text> = [p, q, upload(ann, "R", one_read)]
+    reply = search_best(ann, traces, sizes_only(span(1, 340)) + [("top", "334")])
+    expect numbers_in(reply) == [340, 340, 1_020]
+    for trace in traces {
+      expect listed_on(ann, trace).sorted() == best_in(reply).sorted()
+    }
   })
 }
 

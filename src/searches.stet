@@ -65,7 +65,7 @@ fn run_search(caller: SignedIn<Text>, request: Request, search: Search) -> Searc
 
       best =
         database.read(request, state => best_settings(state, caller, plans, held, grid, search))
-      database.change(rules.caller(caller), (state, tx) => keep_best(edit state, tx, held, best))
+      save_best(caller, held, best)
     })
   }
 
@@ -104,10 +104,16 @@ fn best_settings(
     .map(trial => trial.setting)
 }
 
-// Where one of the best isn't held, it has a result already.
-fn keep_best(edit state: State, tx: Tx, held: Held, best: [Setting]) {
-  for _, outcomes in held {
-    for setting in best { keep(edit state, tx, outcomes.get(setting) else continue) }
+// Other writers wait for a change, and the store refuses one that takes too long.
+const max_results_per_change = 1_000
+
+fn save_best(caller: SignedIn<Text>, held: Held, best: [Setting]) {
+  // Where one of the best isn't held, it has a result already.
+  for ids in held.keys().chunks(max_results_per_change / max(best.size, 1)) {
+    outcomes = ids.flat_map(id => best.filter_map(setting => held[id].get(setting)))
+    database.change(rules.caller(caller), (state, tx) => {
+      for outcome in outcomes { keep(edit state, tx, outcome) }
+    })
   }
 }
 

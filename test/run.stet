@@ -157,10 +157,11 @@ fn check_open_grids() {
   if try_sizes(team[0], trace, 10, 1).replayed != 1 { panic("the places weren't given up") }
 }
 
-// This has the most traces and values, and the longest numbers, and asks for every candidate.
+// This has the most traces and values, and the longest numbers, and asks for every candidate. So it
+// keeps them all, whatever `keep` is.
 // Only one of its 10^9 triples of watermarks fits in any of its memory sizes.
-fn check_largest_search() {
-  api = new_team(["s0"])[0]
+fn check_largest_search(keep: Str) {
+  api = new_team(["keeps-{keep}"])[0]
   traces = List.filled_by(20, i => upload(api, "{i}", distinct_pages(i + 1)))
   largest = 1 << 56
   (mark, sizes) = (largest - 1_999, List.filled_by(1_000, i => largest - 1_000 - i))
@@ -173,6 +174,7 @@ fn check_largest_search() {
     .put("high", marks)
     .put("minimize", ["faults", "refaults", "memory", "stalls", "sweeps"])
     .put("top", 1_000)
+    .put("keep", keep)
     .finish()
 
   for replayed in [20_000, 0] {
@@ -191,7 +193,7 @@ fn main() {
   check_most_results(ann)
   check_turns(ann)
   check_open_grids()
-  check_largest_search()
+  for keep in ["all", "best"] { check_largest_search(keep) }
 
   _ = exec.stop(server, :kill, 0s)
   server = start()
