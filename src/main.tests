@@ -521,20 +521,27 @@ test "a grid gives up its place however it ends" with scenarios {
   })
 }
 
-// Stands in for a server whose workers are busy with long replays, so no grid gets its turn.
-fn busy_server() {
+// Stands in for a server with long replays. Without workers, it's so busy that no grid gets its
+// turn.
+fn stand_in_server(has_workers: Bool) {
   with saved_state.Store = saved_state_disk.open(database), replays.Queue = work_queue.new(1_000) {
     http.serve("127.0.0.1", scenarios.port, http.Config {}, sign_in, http.coded_errors, router => {
       accounts.add_routes(edit router)
       teams.add_routes(edit router)
       traces.add_routes(edit router)
       results.add_routes(edit router)
+      if has_workers { replays.add_slow_workers(edit router) }
     }, store: database.upkeep())
   }
 }
 
 fn busy_main() -> u8 {
-  busy_server() catch _ { return 1 }
+  stand_in_server(has_workers: false) catch _ { return 1 }
+  0
+}
+
+fn slow_main() -> u8 {
+  stand_in_server(has_workers: true) catch _ { return 1 }
   0
 }
 
@@ -1245,11 +1252,12 @@ test "searches that race with amendments each show one moment" with scenarios {
     (bo, _) = teammate("bo", ann)
     (p, q) = (upload(ann, "P", three_pages_twice), upload(ann, "Q", three_pages_twice))
     if each(false, true) { expect search_sizes(ann, [p, q], "[1,2]").status() == 200 }
+    changes = sizes_only("[1,2]") + [("keep", Text(each(`"all"`, `"best"`)))]
     (replies, _) = simulate(
       only: [],
       () => tasks.all(
         () => tasks.map([ann, bo], client => {
-          List.filled_by(3, _ => search_sizes(client, [p, q], "[1,2]"))
+          List.filled_by(3, _ => search(client, [p, q], changes))
         }),
         () => for trace in [p, q] { expect amend(bo, trace, 1, one_page).status() == 200 },
       ),
@@ -1373,6 +1381,169 @@ test "a search's best reach every trace, even if they take several changes to sa
     for trace in traces {
       expect listed_on(ann, trace).sorted() == best_in(reply).sorted()
     }
+  })
+}
+
+// A search that saves nothing isn't slowed by a slow disk, so this has four replays take a second.
+fn with_slow_p_and_q(scene: fn(TestClient, Text, Text)) {
+  scenarios.run(slow_main, () => {
+    ann = founder("ann")
+    scene(ann, upload(ann, "P", trace_p), upload(ann, "Q", trace_q))
+  })
+}
+
+// It takes 10 seconds for each trace.
+fn long_search(client: TestClient, traces: [Text]) -> Reply {
+  search_best(client, traces, sizes_only(span(1, 40)) + [("top", "")])
+}
+
+test "a search that's stopped before its replays are done keeps nothing" with scenarios {
+  with_slow_p_and_q((ann, p, q) => {
+    (bo, membership) = teammate("bo", ann)
+    (interruption, status) = each(
+      (ann.new_request("PUT", "{p}/file?replaces=1", one_read, :text), 409),
+      (ann.new_request("PUT", "{q}/file?replaces=1", one_read, :text), 409),
+      (ann.new_request("DELETE", p, ""), 404),
+      (ann.new_request("DELETE", membership, ""), 403),
+      (bo.new_request("POST", "/logout", ""), 401),
+    )
+
+    // By then P's replays are done, and the reply can't wait for the rest of Q's.
+    (reply, _) = tasks.all(
+      () => long_search(bo.with_timeout(14s), [p, q]),
+      () => {
+        wait(12s)
+        expect count_results(ann, p) == 0 and interruption.send().status() < 300
+      },
+    )
+
+    expect reply.status() == status
+    if status == 409 { expect reply.text_at("error") == "amended" }
+    wait(1m)
+    if status != 404 { expect count_results(ann, p) == 0 }
+    expect count_results(ann, q) == 0
+  })
+}
+
+test "after a restart, a search that keeps its best starts its replays over" with scenarios {
+  with_slow_p_and_q((ann, p, q) => {
+    expect search_best(ann.with_timeout(110s), [p, q], sizes_only(span(1, 400))).end is :gave_up
+    if each(true, false) {
+      kill()
+    } else {
+      since = checkpoint()
+      send_sigterm()
+      expect since.exit_codes() == [1]  // A shutdown that has to cancel a write is a failure.
+    }
+
+    start([])
+    expect count_results(ann, p) == 0 and count_results(ann, q) == 0
+    expect long_search(ann, [p, q]).int_at("replayed") == 80
+  })
+}
+
+test "a search's best are kept after its client hangs up" with scenarios {
+  with_slow_p_and_q((ann, p, q) => {
+    expect long_search(ann.with_timeout(1s), [p, q]).end is :gave_up
+    wait(1m)
+    kept = listed_on(ann, p)
+    expect kept.size == 10 and listed_on(ann, q) == kept
+    again = long_search(ann, [p, q])
+    expect again.int_at("replayed") == 60 and best_in(again).sorted() == kept.sorted()
+  })
+}
+
+test "a search that keeps its best replays only what's missing" with scenarios {
+  with_slow_p_and_q((ann, p, q) => {
+    expect search_sizes(ann, [p, q], span(3, 40)).status() == 200
+    expect long_search(ann.with_timeout(3s), [p, q]).int_at("replayed") == 4
+  })
+}
+
+test "a search ranks and leaves alone the results that a teammate saves meanwhile" with scenarios {
+  with_slow_p_and_q((ann, p, q) => {
+    (bo, _) = teammate("bo", ann)
+
+    // The search has replayed these on P by now, and hasn't got to them on Q.
+    (reply, _) = tasks.all(
+      () => long_search(ann, [p, q]),
+      () => {
+        wait(4s)
+        expect search_sizes(bo, [p, q], "[1,7]").int_at("replayed") == 4
+      },
+    )
+
+    expect reply.int_at("replayed") == 80
+    expect best_in(reply).has("7,0,0,0") and not best_in(reply).has("1,0,0,0")
+    for trace in [p, q] {
+      expect listed_on(ann, trace).sorted() == (best_in(reply) + ["1,0,0,0"]).sorted()
+    }
+
+    everything = search(ann, [p, q], sizes_only(span(1, 40)) + [("top", "")])
+    expect everything.json_at("best") == reply.json_at("best")
+  })
+}
+
+test "teammates who search at once each keep what they chose to" with scenarios {
+  with_p_and_q((ann, p, q) => {
+    (bo, _) = teammate("bo", ann)
+    (anns, bos, grid) = simulate(
+      only: [],
+      () => tasks.all(
+        () => search_best(ann, [p, q], sizes_only("[1,2,4]") + [("top", "1")]),
+        () => search_best(bo, [q, p], sizes_only("[1,2,6]") + [("top", "1")]),
+        () => try_sizes(bo, p, [2, 4]),
+      ),
+    )
+
+    expect best_in(anns) == ["4,0,0,0"] and best_in(bos) == ["6,0,0,0"] and grid.status() == 200
+    expect listed_on(ann, p) == ["2,0,0,0", "4,0,0,0", "6,0,0,0"]
+    expect listed_on(ann, q) == ["4,0,0,0", "6,0,0,0"]
+  })
+}
+
+test "whatever fails, an answered search's best are kept, and its other candidates never are"
+    with scenarios {
+  with_p_and_q((ann, p, q) => {
+    changes = sizes_only("[2,4]") + [("top", "1")]
+    first = simulate(() => search_best(ann, [p, q], changes))
+    kept = listed_on(ann, p)
+    expect listed_on(ann, q) == kept
+    expect kept == ["4,0,0,0"] or (kept.is_empty() and first.end is not :status(200))
+
+    retry = search_best(ann, [p, q], changes)
+    expect retry.int_at("best.0.totals.faults") == 11
+    for trace in [p, q] { expect listed_on(ann, trace) == ["4,0,0,0"] }
+  })
+}
+
+test "a search that keeps its best has its place until they're saved" with scenarios {
+  with_p_and_q((ann, p, q) => {
+    expect search(ann, [p]).status() == 200
+    set_disk_fault(:slow(1s))
+    abandon_grids(ann, upload(ann, "long", one_page), 99)
+    expect search_best(ann.with_timeout(100ms), [p, q]).end is :gave_up
+    expect_no_place(search_best(ann, [q], sizes_only("[2]")))
+    expect search_best(ann, [p]).int_at("replayed") == 0
+    expect becomes_true(1m, () => listed_on(ann, q) == usual_best)
+    expect search_best(ann, [q], sizes_only("[2]")).int_at("replayed") == 1
+  })
+}
+
+test "a search's best are refused if a grid has taken their room" with scenarios {
+  set_time_limit(120s)
+  with_earlier_release(() => {
+    ann = founder("ann")
+    (p, q) = (upload(ann, "P", trace_p), upload(ann, "Q", trace_q))
+    fill(ann, q, 9_997)
+
+    // The search arrives while the grid's result is on its way to the disk.
+    set_disk_fault(:slow(1s))
+    expect try_sizes(ann.with_timeout(100ms), q, [999]).end is :gave_up
+    reply = search_best(ann, [p, q])
+    expect reply.status() == 409 and reply.text_at("error") == "conflict"
+    expect count_results(ann, p) == 0
+    expect listed_on(ann, q).all(it => it.ends_with(",0,0,0"))
   })
 }
 
