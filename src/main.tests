@@ -1674,6 +1674,7 @@ test "a search gives what replaying every candidate and sorting would" (
   percents: List<(CountName, Percent)>,
   measures: (Measure, List<Measure>),
   top: Top,
+  already_kept: List<(Page, Page)>,
 ) with scenarios {
   var candidates = List<Setting>()
   for memory in Set.of(memories) {
@@ -1685,14 +1686,23 @@ test "a search gives what replaying every candidate and sorting would" (
   limits =
     Map.of(percents.first_items(2), ((count, percent)) => (Text(count.name), percent * 10_000))
   minimize = Set.of([measures.0] + measures.1).keys().map(measure => Text(measure.name))
+  keeps_all = each(true, false)
   with_server(() => {
     ann = founder("ann")
     uploaded = List.filled_by(traces.size, i => upload(ann, "{i}", trace_text(traces[i])))
+    var kept = List.filled(traces.size, Set<Text>())
+    for (on, which) in already_kept.first_items(4) {
+      setting = candidates.get(which) else continue
+      expect try_settings(ann, uploaded[on % traces.size], [setting]).status() == 200
+      kept[on % traces.size].add(written(setting))
+    }
+
     reply = search(ann, uploaded, [
       ("memory", json.encode(memories)),
       ("budget", json.encode(limits)),
       ("minimize", json.encode(minimize)),
       ("top", "{top}"),
+      ("keep", if keeps_all { `"all"` } else { `"best"` }),
     ])
 
     if candidates.is_empty() {
@@ -1701,12 +1711,19 @@ test "a search gives what replaying every candidate and sorting would" (
     }
 
     expected = plain_search(traces, candidates, limits, minimize)
+    best =
+      expected.first_items(top).map(((rank, _)) => rank.last_items(4).map(n => "{n}").join(","))
     expect reply.int_at("candidates") == candidates.size
     expect reply.int_at("qualified") == expected.size
-    expect best_in(reply)
-      == expected.first_items(top).map(((rank, _)) => rank.last_items(4).map(n => "{n}").join(","))
+    expect reply.int_at("replayed") == kept.sum(had => candidates.size - had.size)
+    expect best_in(reply) == best
     for i, (_, counts) in expected.first_items(top) {
       expect reply.json_at("best.{i}.counts") == counts
+    }
+
+    for i, trace in uploaded {
+      kept[i].extend(if keeps_all { candidates.map(written) } else { best })
+      expect Set.of(listed_on(ann, trace)) == kept[i]
     }
   })
 }
@@ -1940,7 +1957,7 @@ test "nothing is served until the upgrade is saved, and later starts need no roo
 test "another team can't tell that we've uploaded, replayed, searched or amended a trace"
     with scenarios {
   set_time_limit(5m)
-  secret = each("upload", "replay", "search", "amend")
+  secret = each("upload", "replay", "search", "search for the best", "amend")
   two_worlds.run(with_server, worlds => {
     (ann, bo, wu) = (founder("ann"), founder("bo"), sign_up("wu"))
     _ = ask_to_join(wu, ann)
@@ -1949,6 +1966,7 @@ test "another team can't tell that we've uploaded, replayed, searched or amended
       "upload" => ann.post("/traces?name=boot", three_pages_twice, :text)
       "replay" => try_sizes(ann, trace, [2])
       "search" => search_sizes(ann, [trace], "[2]")
+      "search for the best" => search_best(ann, [trace], sizes_only("[2,3]") + [("top", "1")])
       else => amend(ann, trace, 1, one_page)
     })
 

@@ -186,6 +186,27 @@ fn check_largest_search(keep: Str) {
   }
 }
 
+// With every candidate's result kept, the eleventh of these wouldn't fit.
+fn check_many_searches() {
+  api = new_team(["m0"])[0]
+  trace = upload(api, "P", "r 1\nr 2\nr 3\nr 4\nr 5\nr 6\nr 1\n")
+  for memory in 8_192..8_204 {
+    search = json.object()
+      .put("traces", [trace])
+      .put("memory", [memory])
+      .put("min", List.filled_by(10, i => i))
+      .put("low", List.filled_by(10, i => 10 + i))
+      .put("high", List.filled_by(10, i => 20 + i))
+      .put("minimize", ["faults"])
+      .put("keep", "best")
+      .finish()
+    found = api.post_json<Found>("/searches", search)
+    if (found.candidates, found.replayed) != (1_000, 1_000) { panic("wrong numbers") }
+  }
+
+  if kept_results(api, trace) != 120 { panic("the searches didn't keep just their best") }
+}
+
 fn main() {
   var server = start()
   ann = new_team(["ann"])[0]
@@ -194,6 +215,7 @@ fn main() {
   check_turns(ann)
   check_open_grids()
   for keep in ["all", "best"] { check_largest_search(keep) }
+  check_many_searches()
 
   _ = exec.stop(server, :kill, 0s)
   server = start()
