@@ -52,6 +52,12 @@ fn run_search(caller: SignedIn<Text>, request: Request, search: Search) -> Searc
     }
   }
 
+  // With "best", it only saves through one call of `save_best`, of at most `top` settings.
+  claim never uses State.save_result except [carry_out, save_best]
+  claim if search.keep is :best { carry_out never called }
+  claim save_best.calls.size <= 1
+  claim before save_best(_, _, best) { best.size <= search.top }
+
   grid = Grid { settings: search.space().candidates() }
   most_kept = if search.keep is :best { search.top } else { grid.settings.size }
   plans = read_plans(caller, request, search.traces, grid, most_kept)
@@ -108,12 +114,34 @@ fn best_settings(
 const max_results_per_change = 1_000
 
 fn save_best(caller: SignedIn<Text>, held: Held, best: [Setting]) {
+  claim before State.save_result(_, outcome) { best.has(outcome.setting) }
+
   // Where one of the best isn't held, it has a result already.
   for ids in held.keys().chunks(max_results_per_change / max(best.size, 1)) {
     outcomes = ids.flat_map(id => best.filter_map(setting => held[id].get(setting)))
-    database.change(rules.caller(caller), (state, tx) => {
-      for outcome in outcomes { keep(edit state, tx, outcome) }
-    })
+    database.change(rules.caller(caller), (state, tx) => keep_each(edit state, tx, outcomes))
+  }
+}
+
+fn keep_each(edit state: State, tx: Tx, outcomes: [Outcome]) {
+  for outcome in outcomes {
+    // It only adds results, for the current versions of the caller's team's traces.
+    invariant every team: Text, id: Text, setting: Setting {
+      identical(
+        state.results.row((team, id, setting)),
+        (old state).results.row((team, id, setting)),
+      )
+        or ((old state).results.row((team, id, setting)) is none
+          and state.memberships.row(tx.user_id) is some(own)
+          and own.is_admitted
+          and own.team == team
+          and state.results.row((team, id, setting)) is some(added)
+          and added.owner == team
+          and state.traces.row((team, id)) is some(trace)
+          and row_in(added).version == row_in(trace).version)
+    }
+
+    keep(edit state, tx, outcome)
   }
 }
 
@@ -146,6 +174,22 @@ fn search_response(
         is_current(state, team, trace.id, trace.version, [
           ResultResponse { setting: chosen.setting, counts: chosen.counts[i] },
         ])
+      }
+    }
+  }
+
+  // Whether they're stored or held, the counts that it ranks are those of the current files.
+  claim if succeeds
+      and state.has_right_counts()
+      and (every _, outcomes in held { outcomes.had_right_parts }) {
+    every setting in grid.settings {
+      every i, plan in plans {
+        state.traces.row((team, plan.id)) is some(stored)
+          and are_right(
+            known_counts(state, team, plans, held, setting)[i],
+            row_in(stored).file.sha256,
+            setting,
+          )
       }
     }
   }
@@ -189,7 +233,11 @@ fn search_response(
   }
 
   traces = plans.map(plan => {
-    Trace { name, version, .. } = access.trace_at(state, viewer, plan.id, plan.trace.version)
+    Trace { name, version, file, .. } = access.trace_at(state, viewer, plan.id, plan.trace.version)
+    if held.get(plan.id) is some(outcomes) and outcomes.sha256 != file.sha256 {
+      panic("a version of a trace has one file")
+    }
+
     SearchedTrace { id: plan.id, name, version }
   })
 
@@ -197,6 +245,7 @@ fn search_response(
   prove every i, trial in trials {
     trial.setting == grid.settings[i]
       and trial.counts == known_counts(state, team, plans, held, trial.setting)
+      and every plan in plans { is_known(state, team, held, plan.id, trial.setting) }
   }
 
   Choice { qualified, best } = ranking.choose(trials, search.budget, search.minimize, search.top)
@@ -226,6 +275,7 @@ fn known_trials(
 }
 
 fn known_trial(state: State, viewer: Viewer, plans: [Plan], held: Held, setting: Setting) -> Trial {
+  claim every plan in plans { is_known(state, viewer.team(), held, plan.id, setting) }
   claim result.setting == setting
     and result.counts == known_counts(state, viewer.team(), plans, held, setting)
 
@@ -234,6 +284,11 @@ fn known_trial(state: State, viewer: Viewer, plans: [Plan], held: Held, setting:
       else held.get(plan.id)?.counts.get(setting)
       else panic("a candidate is held, or has a result that lasts as long as its version")
   }))
+}
+
+spec fn is_known(state: State, team: Str, held: Held, id: Str, setting: Setting) -> Bool {
+  state.results.row((team, id, setting)) is not none
+    or (held.get(id) is some(outcomes) and outcomes.counts.has(setting))
 }
 
 // A setting's stored counts on each of these traces, or else those that are held. A search's

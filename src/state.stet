@@ -125,7 +125,7 @@ pub fn State.save_result(edit self, outcome: Outcome) {
   spec key = (outcome.team, outcome.id, outcome.setting)
   proved require @traces.row((outcome.team, outcome.id)) is some(trace)
     and row_in(trace).file.sha256 == outcome.sha256
-  claim @results.row(key) is not none
+  claim @results.row(key) is not none and @results.differs_only_at(old @results, key)
   claim if (old self).has_right_counts() and outcome.had_right_parts { @has_right_counts() }
 
   Outcome { team, id, version, setting, counts, .. } = outcome
