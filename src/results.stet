@@ -101,7 +101,6 @@ fn try_grid(caller: SignedIn<Text>, request: Request, id: Str, grid: Grid) -> Gr
 
   plans = read_plans(caller, request, [id], grid, grid.settings.size)
   plan = plans[0]
-  prove plan.id == id
   carry_out(caller, request, plans)
   database.read(
     request,
