@@ -82,10 +82,21 @@ It waits for the replays, and answers:
   by the first, lowest first, and then by the next. A count ranks by its total over the traces.
   Remaining ties go to the smaller memory, then min, low and high.
 - **`top`** is how many to return, from 1 to 1,000. It's 10 if it's left out.
+- **`keep`** is `"all"` or `"best"`, and says whose results stay. It's `"all"` if it's left out. The
+  reply is the same either way.
 
 The reply's `traces` and `counts` are in the order asked, and `replayed` is how many pairs of trace and
-candidate had no result on arrival. Searches and grids share kept results, and every candidate's are
-kept, whether or not it qualifies. So the largest search takes a fifth of a team's room for results.
+candidate had no result on arrival. Searches and grids share kept results.
+
+With `"keep":"all"`, every candidate's results are kept, whether or not it qualifies. So the largest
+search takes a fifth of a team's room for results.
+
+With `"keep":"best"`, only the settings in `best` gain results, on each of the traces. The other
+candidates gain none, and are replayed when next asked for, though a result that one already had
+stays. So it needs room on each trace for just `top` results, or as many as are missing there if
+that's fewer. It saves nothing until its replays are done. If it's stopped before then, as by an
+amendment, a restart or its limit of two hours, it starts its replays over when you send it again. If
+you only hang up, it goes on, and its best are kept. While it runs, the largest takes about 4 MB.
 
 Before anything is replayed, a search gets 400 if it's malformed, then 404 for an unknown id, 409
 `too_many_results` if its results wouldn't fit, and 429 as a grid would. It ends with 409 `amended` if
@@ -114,7 +125,8 @@ any of its traces is amended while it runs, or 404 if one is deleted.
 
 A refusal looks like `{"error":"bad_trace","message":"line 2 isn't …"}`. A long grid or search
 carries on if you hang up, and its results are listed as they're ready. If the server restarts, send
-it again, and only the missing settings are replayed.
+it again, and only the missing settings are replayed. But a search with `"keep":"best"` lists
+nothing until its replays are done, and starts them over.
 
 A trace may have 64 MiB and 10,000 results. A team may have 1,000 traces, 1 GiB of them, 100,000
 results, 1,000 members and requests to join, and 200 calls open at once. At most 100 of those
@@ -201,10 +213,19 @@ Proved, of every search that's answered:
 - Every setting that it returns is a candidate, and within the budget on every trace that was asked
   for. No qualifying candidate that it leaves out ranks ahead of one that it returns.
 - It returns `top` different settings in rank order, or all that qualify if there are fewer.
-  `candidates`, `qualified` and the totals are right for the stored results.
+  `candidates`, `qualified` and the totals are right for the counts that it ranks.
+- Those are the stored results, or where there's none, the counts that it's holding from its own
+  replays. If steps 1 to 3 above hold of them, they're all right for the current files.
 
-Only tested: reading the request; which searches are refused, and how; `replayed`; that skipped
-combinations take no time; and that a search ends promptly when one of its traces changes.
+None of that depends on `keep`. It's also proved that a search with `"keep":"best"`, answered or not,
+saves results for at most `top` settings, so it adds at most that many to any trace.
+
+Checked on every search: each setting that it returns has a stored result on each of its traces.
+
+Only tested: reading the request; which searches are refused, and how, including the room that they
+need; `replayed`; that the whole reply is the same for either `keep`; that `"best"` saves no setting
+but those it returns, and none if it's stopped during its replays; that skipped combinations take no
+time; and that a search ends promptly when one of its traces changes.
 
 ### Teams
 Proved:
@@ -212,8 +233,8 @@ Proved:
   out the replay workers, which read a trace for whoever was let in to queue the job, and the ids,
   names and settings that rows are looked up by. Those are only tested.
 - Looking up a trace, and putting together a grid's reply, give the same answer or refusal whatever
-  other teams have stored. So does fetching the counts that a search ranks. For the rest of a search,
-  and for lists, pages, quotas and writes, that's only tested.
+  other teams have stored. So does fetching the counts that a search ranks, given those that it's
+  holding. For the rest of a search, and for lists, pages, quotas and writes, that's only tested.
 - Nobody joins an existing team without asking and being admitted.
 
 ### The upgrade
@@ -231,8 +252,9 @@ gets the whole grid refused. Every change is checked against the quotas, and ref
 a team's traces without a member. A trace is saved only if its accesses came from bytes with its
 file's SHA-256, and a result only if the file that was replayed has the current one.
 
-Only tested: that an upload or an amendment saves the file that was sent, and a grid or a search
-every result that it's missing; that a trace goes only when it's deleted, or with its team's last
-account; that a trace with no accesses is refused; that the pages of results leave none out; that
-results survive crashes and disk faults; that rosters don't leak between teams; fair turns; and that
-open grids and searches are limited to 100, give up their places, and never lock their team out.
+Only tested: that an upload or an amendment saves the file that was sent, and a grid, or a search
+that keeps all, every result that it's missing; that a trace goes only when it's deleted, or with its
+team's last account; that a trace with no accesses is refused; that the pages of results leave none
+out; that results survive crashes and disk faults; that rosters don't leak between teams; fair turns;
+and that open grids and searches are limited to 100, give up their places, and never lock their team
+out.
