@@ -162,13 +162,15 @@ starts empty, and the resident pages stand in a queue.
 
 ## What's proved, and what isn't
 
+The prover has its own description of the reclaimer, the trace format, and a search's budget and
+ranking. That those match the words above is only tested.
+
 ### The reclaimer
 Proved, for every trace and setting:
 - A replay takes in every access, in order, and gives exactly the six counts of the reclaimer that's
-  described above. src/meaning.stet is that description for the prover. That it matches these words
-  is tested, by cases worked by hand and a second plain model.
+  described above. The prover's description of it is src/meaning.stet.
 
-These are proved too, and aren't worded in terms of that file:
+These are proved too, and would hold even if that file had a mistake:
 - The resident set never exceeds the memory size, and `peak_resident` doesn't either. At least `min`
   pages stay free, except that one page may always be resident.
 - Refaults never exceed faults, and faults never exceed accesses. Nor do stalls or sweeps exceed
@@ -182,7 +184,9 @@ These are proved too, and aren't worded in terms of that file:
   replay or keep it from ending.
 
 ### Results
-That a served result has the counts of a fresh replay of the current file is proved in four steps:
+A served result has the counts of a fresh replay of the current file, and never comes from before an
+amendment. As a whole that's only tested, through crashes and races with an amendment. Each of these
+four steps toward it is proved:
 1. A file's lines are read exactly as the format above says, or it's refused at its first bad one.
    After every change, a trace's stored accesses are those of the file whose SHA-256 it has.
 2. Given stored data of which that's true, a worker gets the right counts for that file.
@@ -192,11 +196,11 @@ That a served result has the counts of a fresh replay of the current file is pro
    and have only that trace's stored results. A grid's are the ones asked for, in order. A search's
    reply does the same for each of its traces, from a single state of the store.
 
-Each step is proved, but the prover doesn't join them, since it can't carry a fact about the store
-from one request to another. Nor is it proved that step 4 reads the latest stored data, and not an
-earlier copy. The whole is tested, through crashes and races with an amendment. The steps take a
-SHA-256 to identify a file. They start from an empty store, so they don't vouch for what an earlier
-release saved, such as a file that would now be refused. It's tested that such a trace still works.
+The prover doesn't join the steps, since it can't carry a fact about the store from one request to
+another. Nor is it proved that step 4 reads the latest stored data, and not an earlier copy. The
+steps take a SHA-256 to identify a file. They start from an empty store, so they don't vouch for what
+an earlier release saved, such as a file that would now be refused. It's tested that such a trace
+still works.
 
 Also proved:
 - After every change, each stored result has its trace's current version number, and any change to
@@ -204,23 +208,26 @@ Also proved:
 - An amendment never replaces a version other than the one that it names, and an upload never
   saves over a trace. Nothing else can save one, and neither saves from a request with a
   `Content-Range`. Which status each refusal gets, and that it changes nothing, is only tested.
-- A stored result is never altered or removed until its trace is amended or deleted.
-- A grid or a search plans to replay just those of its settings that have no result.
+- A stored result is never altered or removed until its trace is amended or deleted, apart from the
+  upgrade, below.
+- Looking for the settings that have no result on a trace finds exactly those. That a grid or a
+  search then replays no others is only tested.
 
 ### Searches
-Proved, of every search that's answered:
+Proved, of every search that's answered, whichever `keep` it has:
 - Its candidates are exactly the valid settings that its lists and ranges give, each once.
 - Every setting that it returns is a candidate, and within the budget on every trace that was asked
   for. No qualifying candidate that it leaves out ranks ahead of one that it returns.
 - It returns `top` different settings in rank order, or all that qualify if there are fewer.
   `candidates`, `qualified` and the totals are right for the counts that it ranks.
-- Those are the stored results, or where there's none, the counts that it's holding from its own
-  replays. If steps 1 to 3 above hold of them, they're all right for the current files.
+- It ranks each candidate by its stored result, or if there's none, by a replay that it hasn't saved.
+  That those counts are right rests on steps 1 to 3 above.
 
-None of that depends on `keep`. It's also proved that a search with `"keep":"best"`, answered or not,
-saves results for at most `top` settings, so it adds at most that many to any trace.
+It's also proved that a search with `"keep":"best"`, answered or not, adds at most `top` results to
+any trace.
 
-Checked on every search: each setting that it returns has a stored result on each of its traces.
+Checked on every search, before it answers: its unsaved replays were of the traces' current files,
+and each setting that it returns has a stored result on each trace.
 
 Only tested: reading the request; which searches are refused, and how, including the room that they
 need; `replayed`; that the whole reply is the same for either `keep`; that `"best"` saves no setting
@@ -233,16 +240,19 @@ Proved:
   out the replay workers, which read a trace for whoever was let in to queue the job, and the ids,
   names and settings that rows are looked up by. Those are only tested.
 - Looking up a trace, and putting together a grid's reply, give the same answer or refusal whatever
-  other teams have stored. So does fetching the counts that a search ranks, given those that it's
-  holding. For the rest of a search, and for lists, pages, quotas and writes, that's only tested.
+  other teams have stored. So does fetching the stored counts that a search ranks. For the rest of a
+  search, and for lists, pages, quotas and writes, that's only tested.
 - Nobody joins an existing team without asking and being admitted.
 
 ### The upgrade
-It's the one exception to results being kept, and to only their team changing them. It's proved to
-remove only results that it calls outdated, and never again once it's recorded as done. At any other
-setting, a fault is proved to wake a sleeping sweep exactly when it leaves fewer than `low` free, as
-it did before. It's only tested that the outdated ones are just those with min = low < high, and that
-all of them are removed before any is served.
+The first start on an earlier release's data forgets the results of outdated settings. That's the one
+exception to results being kept, and to only their team changing them. Proved:
+- It removes no other setting's results, and none at all once it's recorded as done.
+- At those other settings, a fault still wakes a sleeping sweep exactly when it leaves fewer than
+  `low` pages free.
+
+Only tested: that the outdated settings are just those with min = low < high, and that all of their
+results are removed before any is served.
 
 ### The rest
 The proofs about stored data trust the library's store, its files, its JSON and its sign-in.
@@ -257,4 +267,4 @@ that keeps all, every result that it's missing; that a trace goes only when it's
 team's last account; that a trace with no accesses is refused; that the pages of results leave none
 out; that results survive crashes and disk faults; that rosters don't leak between teams; fair turns;
 and that open grids and searches are limited to 100, give up their places, and never lock their team
-out.
+out. But 200 requests that stall while they're being sent do lock it out, until they time out.
