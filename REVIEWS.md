@@ -33,3 +33,42 @@ These all agree with README.md and NOTES.md, but could hurt a user. The worst is
    got 503. Its replays were right.
 6. **A losing candidate keeps a result that it already had**, so `"best"` frees no room on a trace
    that's full. This is the open question in NOTES.md.
+
+## 2027-01-07, a second review, of what the first left out
+
+**No bug found.** Tried on the built server, except for the full disk:
+- The upgrade of 144,000 results that the release at 5c63adb had saved, with a kill at ten points in
+  that start. Just the outdated ones went, and once replayed they matched a fresh upload's.
+- A full disk in a scene, with a power failure. Writes got 507, reads went on, and nothing was lost.
+  Also filling 128 MB of memory with results, after which amending, deleting and restarting worked.
+- A trace's file cut short, altered, removed, swapped or linked elsewhere, and a damaged store. None
+  gave wrong bytes or counts. A linked data folder, and a second server on the same one.
+- Uploads that are cut short, downloads across an amendment, odd names, forged cursors, idempotency
+  keys, and retries at the limits of 1,000 traces and 1 GiB.
+- 500 rounds of five racing calls that admit, remove, leave, upload or delete an account, and a team
+  with 1,000 members and requests.
+- With 2 GB: seven shapes of 64 MiB trace, 100 large amendments during a grid, 100 of the largest
+  searches at once with their results kept, and large uploads during replays on 1, 2 and 4 cores.
+
+Not tried: a real full disk. The simulated one refused deletions and logins too, so I didn't see
+whether the store's reserve lets a team delete traces to make room.
+
+### For the owner to decide
+These are in addition to the six above. The worst is first.
+
+1. **Logging in can end your own search.** An account has 20 sessions, and a running search doesn't
+   keep its own in use. I sent a `"best"` search, and polled its results with a new login each time,
+   as a script might. After the 20th login it got 401, and kept nothing. NOTES.md says that a search
+   stops with its session, but neither it nor README.md gives this limit.
+2. **A trace whose stored accesses are damaged can't be amended or deleted.** I flipped one bit in
+   DATA/store/*.table. The server started, but a new grid, an amendment and a deletion of that trace
+   each got 500 `damaged`. So README.md's way out for a damaged file doesn't work here, and README.md
+   doesn't say to keep backups.
+3. **Other teams' backlogs can end a search that's under way.** 22 teams with 100 searches each ran
+   without a failure. When a 23rd sent its 100, 66 of the earlier teams' got 500 or 503 within two
+   seconds. These were `"best"` searches, which then have to start over. A new team's grid still got
+   its turn.
+4. **On one core with 2 GB, even a single large upload can get 503.** While four replays of a 64 MiB
+   trace ran, 2 of 25 lone uploads of that size did, and so did 1 of 9 amendments of that trace.
+   README.md warns only of several at once, and rule 13 in NOTES.md says that I can still amend. It
+   didn't happen on two or four cores.
