@@ -22,6 +22,12 @@ fn sign_up(name: Str) -> TestClient {
   as_user(name).with_login(anonymous().post("/join", "name={name}&password={name}+password", :form))
 }
 
+// Starts another session of the same account.
+fn log_in(name: Str) -> TestClient {
+  as_user(name)
+    .with_login(anonymous().post("/login", "name={name}&password={name}+password", :form))
+}
+
 // Signs up an engineer, who is in a new team.
 fn founder(name: Str) -> TestClient {
   client = sign_up(name)
@@ -1544,6 +1550,24 @@ test "a search's best are refused if a grid has taken their room" with scenarios
     expect reply.status() == 409 and reply.text_at("error") == "conflict"
     expect count_results(ann, p) == 0
     expect listed_on(ann, q).all(it => it.ends_with(",0,0,0"))
+  })
+}
+
+// ## Logging in while a call is open
+
+test "a search outlasts a script that logs in each time that it polls" with scenarios {
+  with_slow_p_and_q((ann, p, _) => {
+    (keep, kept) = each((`"best"`, 10), (`"all"`, 200))
+    changes = sizes_only(span(1, 200)) + [("top", ""), ("keep", Text(keep))]
+    (reply, _) = tasks.all(
+      () => search(ann, [p], changes),
+      () => for _ in 0..100 {
+        wait(200ms)
+        expect log_in("ann").get("{p}/results").status() == 200
+      },
+    )
+
+    expect reply.status() == 200 and count_results(ann, p) == kept
   })
 }
 
