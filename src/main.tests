@@ -1571,6 +1571,54 @@ test "a search outlasts a script that logs in each time that it polls" with scen
   })
 }
 
+type CallKind = grid | keep_all | keep_best
+
+// Asks for this many memory sizes, starting at `first`, and waits as long as the server may take.
+fn send_call(kind: CallKind, client: TestClient, trace: Text, first: Int, count: Int) -> Reply {
+  patient = client.with_timeout(3h)
+  sizes = sizes_only(span(first, first + count - 1)) + [("top", "")]
+  match kind {
+    :grid => try_sizes(patient, trace, List.filled_by(count, i => first + i))
+    :keep_all => search(patient, [trace], sizes)
+    :keep_best => search_best(patient, [trace], sizes)
+  }
+}
+
+// Ann has some earlier sessions, which she uses while the call is open, and then logs in again.
+fn expect_call_to_outlast_logins(kind: CallKind, earlier: Int, later: Int) {
+  with_slow_p_and_q((_, p, _) => {
+    others = List.filled_by(earlier, _ => log_in("ann"))
+    own = log_in("ann")
+    (reply, _) = tasks.all(
+      () => send_call(kind, own, p, 1, 400),
+      () => {
+        wait(70s)
+        for other in others { expect other.get(p).status() == 200 }
+        for _ in 0..later { _ = log_in("ann") }
+        expect count_results(log_in("ann"), p) < if kind is :keep_best { 1 } else { 400 }
+      },
+    )
+
+    expect reply.status() == 200 and own.get(p).status() == 200
+  })
+}
+
+type Logins = Int where 0 <= it <= 60
+
+test "a call outlasts whatever its account's other sessions do" (
+  kind: CallKind,
+  earlier: Logins,
+  later: Logins,
+) with scenarios {
+  set_time_limit(120s)
+  expect_call_to_outlast_logins(kind, earlier, later)
+}
+
+test "a call outlasts 10,000 logins" with scenarios {
+  set_time_limit(10m)
+  expect_call_to_outlast_logins(:keep_best, 50, 10_000)
+}
+
 // ## The server against a plain model
 // The model keeps no results. It holds the trace's current contents, and replays them every time.
 
