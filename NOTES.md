@@ -44,6 +44,8 @@
   deleted or its caller leaves the team. Its place is free a moment later, so a grid that's sent right
   after that reply may still get 429. If the session that sent it ends, as by logging out, it stops
   when its next replay is done.
+- A grid's session outlasts 10,000 later logins, unless 10,000 or more of the account's earlier
+  sessions are used meanwhile too.
 - A grid gets two hours, and then a 5xx. What it had finished by then is kept.
 - A grid is open from when its settings have been read and accepted until its last result is saved.
   So 400, 404 and 409 come before 429 `too_many_grids`, and a grid that's still being sent or

@@ -134,6 +134,9 @@ may be grids or searches, counting any whose caller has hung up. A further one g
 `too_many_grids` and nothing is replayed for it, unless all of its settings have results, when it's
 answered as usual.
 
+An account may have 20,000 sessions. A login past that ends the one that was least recently used. A
+grid or search uses its session when it's sent, and stops with 401 if that session ends.
+
 ## The trace format
 
 Each line is `r PAGE` for a read or `w PAGE` for a write, and the letter may be a capital. A page is

@@ -37,6 +37,12 @@ claim never uses state.State.save_trace except [traces.create, traces.amend]
 // Saving a trace takes its packed accesses, so every file goes through that check.
 claim never uses packing.pack except [traces.check_upload]
 
+// Past this limit, the least recently used session ends. An open grid or search doesn't keep its
+// session in use, so this allows for 10,000 logins meanwhile, and about as many earlier sessions.
+const store_options = saved_state.Options {
+  members: members.Options { max_sessions_per_member: 20_000 },
+}
+
 fn add_routes(edit router: http.Router<Text>) {
   accounts.add_routes(edit router)
   teams.add_routes(edit router)
@@ -60,7 +66,8 @@ fn main() {
 
   // Check the settings first, since opening the data may upgrade it, and that can't be undone.
   http_config.validate(host)
-  with saved_state.Store = saved_state_disk.open(database), replays.Queue = work_queue.new(10_000) {
+  with saved_state.Store = saved_state_disk.open(database, store_options),
+      replays.Queue = work_queue.new(10_000) {
     upgrade.forget_outdated_results()
     cores.each(config.core_count(port), _ => {
       http.serve(

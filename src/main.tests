@@ -530,7 +530,8 @@ test "a grid gives up its place however it ends" with scenarios {
 // Stands in for a server with long replays. Without workers, it's so busy that no grid gets its
 // turn.
 fn stand_in_server(has_workers: Bool) {
-  with saved_state.Store = saved_state_disk.open(database), replays.Queue = work_queue.new(1_000) {
+  with saved_state.Store = saved_state_disk.open(database, store_options),
+      replays.Queue = work_queue.new(1_000) {
     http.serve("127.0.0.1", scenarios.port, http.Config {}, sign_in, http.coded_errors, router => {
       accounts.add_routes(edit router)
       teams.add_routes(edit router)
@@ -1589,13 +1590,14 @@ fn expect_call_to_outlast_logins(kind: CallKind, earlier: Int, later: Int) {
   with_slow_p_and_q((_, p, _) => {
     others = List.filled_by(earlier, _ => log_in("ann"))
     own = log_in("ann")
+    count = 300 + later / 15  // Logins take time too, and the call has to be open until the last.
     (reply, _) = tasks.all(
-      () => send_call(kind, own, p, 1, 400),
+      () => send_call(kind, own, p, 1, count),
       () => {
         wait(70s)
         for other in others { expect other.get(p).status() == 200 }
         for _ in 0..later { _ = log_in("ann") }
-        expect count_results(log_in("ann"), p) < if kind is :keep_best { 1 } else { 400 }
+        expect count_results(log_in("ann"), p) < if kind is :keep_best { 1 } else { count }
       },
     )
 
