@@ -18,6 +18,7 @@ data Ranked is Json { setting: Setting, counts: List<Counts> }
 data Found is Json { candidates: Int, replayed: Int, best: List<Ranked> }
 
 const max_trace_bytes = 64 << 20
+const trace_p = "r 1\nr 2\nr 3\nr 4\nr 5\nr 6\nr 1\n"
 
 // Starts the server, and waits until it says that it's ready.
 fn start() -> exec.Child {
@@ -157,6 +158,40 @@ fn check_open_grids() {
   if try_sizes(team[0], trace, 10, 1).replayed != 1 { panic("the places weren't given up") }
 }
 
+// Thirty teams each send 100 long grids, one team after another. Once a further team has had its
+// turn, each amends its trace, and nothing else may end a grid that has begun.
+fn check_backlogs() {
+  contents = distinct_pages(200_000)
+  teams = List.filled_by(30, i => {
+    api = new_team(["b{i}"])[0]
+    (api, upload(api, "M", contents))
+  })
+
+  (statuses, _) = tasks.all(
+    () => tasks.map_index(teams.size * 100, i => {
+      (api, trace) = teams[i / 100]
+      _ = tasks.sleep(1ms * i)
+      grid = Grid { settings: List.filled_by(100, at => Setting { memory: 10 + i * 100 + at }) }
+      request = web.Request { method: "POST", body: :json(json.encode(grid)) }
+      api.send("/traces/{trace}/replays", request).status()
+    }),
+    () => {
+      _ = tasks.sleep(6s)
+      last = new_team(["b30"])[0]
+      if try_sizes(last, upload(last, "P", trace_p), 5, 1).results[0].counts.accesses != 7 {
+        panic("wrong counts")
+      }
+
+      for (api, trace) in teams { amend(api, trace, "r 1\n") }
+    },
+  )
+
+  refused = statuses.count(it => it == some(503))
+  failed = statuses.count(it => it is not some(200 | 409 | 503))
+  Console.print("of 3,000 grids, {refused} were refused and {failed} failed")
+  if failed > 0 { panic("a grid failed behind other teams' backlogs") }
+}
+
 // This has the most traces and values, and the longest numbers, and asks for every candidate. So it
 // keeps them all, whatever `keep` is.
 // Only one of its 10^9 triples of watermarks fits in any of its memory sizes.
@@ -189,7 +224,7 @@ fn check_largest_search(keep: Str) {
 // With every candidate's result kept, the eleventh of these wouldn't fit.
 fn check_many_searches() {
   api = new_team(["m0"])[0]
-  trace = upload(api, "P", "r 1\nr 2\nr 3\nr 4\nr 5\nr 6\nr 1\n")
+  trace = upload(api, "P", trace_p)
   for memory in 8_192..8_204 {
     search = json.object()
       .put("traces", [trace])
@@ -214,6 +249,7 @@ fn main() {
   check_most_results(ann)
   check_turns(ann)
   check_open_grids()
+  check_backlogs()
   for keep in ["all", "best"] { check_largest_search(keep) }
   check_many_searches()
 
