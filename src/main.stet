@@ -37,6 +37,8 @@ claim never uses state.State.save_trace except [traces.create, traces.amend]
 // Saving a trace takes its packed accesses, so every file goes through that check.
 claim never uses packing.pack except [traces.check_upload]
 
+const http_config = http.Config { max_body: 65_536, logged_params: ["id"], calls_per_tenant: 200 }
+
 // Past this limit, the least recently used session ends. An open grid or search doesn't keep its
 // session in use, so this allows for 10,000 logins meanwhile, and about as many earlier sessions.
 const store_options = saved_state.Options {
@@ -62,7 +64,6 @@ fn main() {
   system.private_file_modes()  // so that this machine's other users can't read what it saves
   host = settings.host("HOST") else "127.0.0.1"
   port = settings.port("PORT") else 8080
-  http_config = http.Config { max_body: 65_536, logged_params: ["id"], calls_per_tenant: 200 }
 
   // Check the settings first, since opening the data may upgrade it, and that can't be undone.
   http_config.validate(host)

@@ -529,10 +529,10 @@ test "a grid gives up its place however it ends" with scenarios {
 
 // Stands in for a server with long replays. Without workers, it's so busy that no grid gets its
 // turn.
-fn stand_in_server(has_workers: Bool) {
+fn stand_in_server(has_workers: Bool, serving: http.Config = http_config) {
   with saved_state.Store = saved_state_disk.open(database, store_options),
       replays.Queue = work_queue.new(1_000) {
-    http.serve("127.0.0.1", scenarios.port, http.Config {}, sign_in, http.coded_errors, router => {
+    http.serve("127.0.0.1", scenarios.port, serving, sign_in, http.coded_errors, router => {
       accounts.add_routes(edit router)
       teams.add_routes(edit router)
       traces.add_routes(edit router)
@@ -1619,6 +1619,59 @@ test "a call outlasts whatever its account's other sessions do" (
 test "a call outlasts 10,000 logins" with scenarios {
   set_time_limit(10m)
   expect_call_to_outlast_logins(:keep_best, 50, 10_000)
+}
+
+// ## Other teams' backlogs
+
+// A server that a few teams can fill.
+fn small_main() -> u8 {
+  small = http.Config { ..http_config, max_long_running: 40, extra_slots: 4 }
+  stand_in_server(has_workers: true, small) catch _ { return 1 }
+  0
+}
+
+data Team { member: TestClient, trace: Text }
+
+fn new_team(name: Str) -> Team {
+  member = founder(name)
+  Team { member, trace: upload(member, "P", trace_p) }
+}
+
+// Sends this many calls at once, each with 8 settings of its own. Each has to be answered in full,
+// or else refused with nothing kept. The team had nothing open, so they can't all be refused.
+fn expect_backlog_to_end_well(team: Team, kind: CallKind, count: Int) {
+  replies = tasks.map_index(count, i => send_call(kind, team.member, team.trace, 8 * (i + 1), 8))
+  kept = results_in(team.member.get("{team.trace}/results?limit=1000"))
+  for i, reply in replies {
+    expect (reply.status(), kept.count(it => it.setting.memory / 8 == i + 1)) is (200, 8) | (503, 0)
+  }
+
+  expect replies.any(reply => reply.status() == 200)
+}
+
+// The teams send their calls a second apart.
+fn expect_backlogs_to_end_well(backlogs: [(CallKind, Backlog)]) {
+  scenarios.run(small_main, () => {
+    teams = List.filled_by(backlogs.size, i => new_team("team-{i}"))
+    tasks.each_index(teams.size, i => {
+      wait(1s * i)
+      (kind, count) = backlogs[i]
+      expect_backlog_to_end_well(teams[i], kind, count)
+    })
+  })
+}
+
+type Backlog = Int where 1 <= it <= 30
+type Backlogs = List<(CallKind, Backlog)> where it.size <= 12
+
+test "whatever other teams send, a call is answered or never begun" (backlogs: Backlogs)
+    with scenarios {
+  set_time_limit(120s)
+  expect_backlogs_to_end_well(backlogs)
+}
+
+test "each team with nothing open gets its turn on a full server" with scenarios {
+  expect_backlogs_to_end_well(List.filled(12, (each(CallKind.all), 30)))
 }
 
 // ## The server against a plain model

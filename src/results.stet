@@ -99,6 +99,9 @@ fn try_grid(caller: SignedIn<Text>, request: Request, id: Str, grid: Grid) -> Gr
     }
   }
 
+  // A busy server refuses long reads, which is only right for a call that hasn't begun.
+  claim never uses saved_state.Database.read except [read_plans]
+
   plans = read_plans(caller, request, [id], grid, grid.settings.size)
   plan = plans[0]
   carry_out(caller, request, plans)

@@ -52,6 +52,9 @@ fn run_search(caller: SignedIn<Text>, request: Request, search: Search) -> Searc
     }
   }
 
+  // As in `try_grid`, a busy server can only refuse it before it has begun.
+  claim never uses saved_state.Database.read except [read_plans]
+
   // With "best", it only saves through one call of `save_best`, of at most `top` settings.
   claim never uses State.save_result except [carry_out, save_best]
   claim if search.keep is :best { carry_out never called }
