@@ -16,7 +16,7 @@ up to about 4 seconds for each setting, and up to about 400 MB, so give the serv
 that much, several of the largest uploads at once may get 500 or 503 while such replays run.
 
 The service is for a network whose users you trust. Anyone who can reach it may sign up and ask to
-join a team, and its limits are for each team, with none on the total.
+join a team, and its limits on what's stored are for each team, with none on the total.
 
     url=127.0.0.1:8080
     token=$(curl -s $url/join --json '{"name":"ann","password":"a long password"}' | jq -r .token)
@@ -99,7 +99,7 @@ amendment, a restart or its limit of two hours, it starts its replays over when 
 you only hang up, it goes on, and its best are kept. While it runs, the largest takes about 4 MB.
 
 Before anything is replayed, a search gets 400 if it's malformed, then 404 for an unknown id, 409
-`too_many_results` if its results wouldn't fit, and 429 as a grid would. It ends with 409 `amended` if
+`too_many_results` if its results wouldn't fit, and 429 or 503 as a grid would. It ends with 409 `amended` if
 any of its traces is amended while it runs, or 404 if one is deleted.
 
 ## Routes
@@ -133,6 +133,10 @@ results, 1,000 members and requests to join, and 200 calls open at once. At most
 may be grids or searches, counting any whose caller has hung up. A further one gets 429
 `too_many_grids` and nothing is replayed for it, unless all of its settings have results, when it's
 answered as usual.
+
+All teams together may have about 1,500 grids and searches open for each GB of the server's memory,
+or fewer if its limit on open files is low. Past that, each team may still open one, and any more get
+503 `busy` before anything is replayed for them.
 
 An account may have 20,000 sessions. A login past that ends the one that was least recently used. A
 grid or search uses its session when it's sent, and stops with 401 if that session ends.

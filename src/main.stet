@@ -68,7 +68,7 @@ fn main() {
   // Check the settings first, since opening the data may upgrade it, and that can't be undone.
   http_config.validate(host)
   with saved_state.Store = saved_state_disk.open(database, store_options),
-      replays.Queue = work_queue.new(10_000) {
+      replays.Queue = work_queue.new(system.no_limit) {
     upgrade.forget_outdated_results()
     cores.each(config.core_count(port), _ => {
       http.serve(

@@ -531,7 +531,7 @@ test "a grid gives up its place however it ends" with scenarios {
 // turn.
 fn stand_in_server(has_workers: Bool, serving: http.Config = http_config) {
   with saved_state.Store = saved_state_disk.open(database, store_options),
-      replays.Queue = work_queue.new(1_000) {
+      replays.Queue = work_queue.new(system.no_limit) {
     http.serve("127.0.0.1", scenarios.port, serving, sign_in, http.coded_errors, router => {
       accounts.add_routes(edit router)
       teams.add_routes(edit router)

@@ -26,16 +26,32 @@ pub fn add_workers(edit router: http.Router<Text>) {
 // leaves the team half of them for everything else.
 const places = slots.Limit { name: "grids", max_per_key: 100 }
 
+// Once the shared places are taken, a team can still have one call open.
+const spare_place = slots.Limit { name: "spare grid", max_per_key: 1 }
+
+// The places that all teams share are half of the server's slots for long calls. Uploads, downloads
+// and spare places need the rest.
+fn shared_places() -> slots.Limit {
+  capacity = http.capacity() else panic("a handler runs once the server has started")
+  slots.Limit { name: "all grids", max_per_key: capacity.max_long_running / 2 }
+}
+
 // One of a team's places for open grids. No call can wait for a replay without one.
 pub check Place { team: Text }
 
-// Holds a place for as long as `replay` runs, or fails at once if the team has none free.
+// Holds a place for as long as `replay` runs, or fails at once if the team or the server has none
+// free. That's the only time that a call is refused for what else is open.
 pub fn with_place(team: Str, replay: fn(Place) fails error.Error) {
-  slots.try_run(places, team, () => replay(Place { team })) else fail error.new(
-    429,
-    "your team has {places.max_per_key} grids open already",
-    code: "too_many_grids",
-  )
+  slots.try_run(places, team, () => {
+    slots.try_run(shared_places(), "", () => replay(Place { team }))
+      else slots.try_run(spare_place, team, () => replay(Place { team }))
+      else fail error.unavailable("the server has all the grids that it can take", code: "busy")
+  })
+    else fail error.new(
+      429,
+      "your team has {places.max_per_key} grids open already",
+      code: "too_many_grids",
+    )
 }
 
 // Waits for the current team's turn, and returns the result. Callers who ask for the same version

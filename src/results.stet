@@ -104,11 +104,9 @@ fn try_grid(caller: SignedIn<Text>, request: Request, id: Str, grid: Grid) -> Gr
 
   plans = read_plans(caller, request, [id], grid, grid.settings.size)
   plan = plans[0]
-  carry_out(caller, request, plans)
-  database.read(
-    request,
-    state => grid_response(state, access.viewer_for(state, caller), plan, grid),
-  )
+  carry_out(caller, plans)
+  state = database.state()
+  grid_response(state, access.viewer_for(state, caller), plan, grid)
 }
 
 fn grid_response(state: State, viewer: Viewer, plan: Plan, grid: Grid) -> GridResponse {
@@ -188,13 +186,13 @@ fn make_plan(state: State, viewer: Viewer, id: Str, grid: Grid) -> Plan {
 }
 
 // Replays what's missing from one call's plans, and saves each result as it's ready.
-fn carry_out(caller: SignedIn<Text>, request: Request, plans: [Plan]) {
+fn carry_out(caller: SignedIn<Text>, plans: [Plan]) {
   while_open(
     caller,
     plans,
     place => for plan in plans {
       tasks.each_index(plan.missing.size, replays.worker_count, at => {
-        outcome = work_out(caller, request, place, plan, plan.missing[at]) else return
+        outcome = work_out(caller, place, plan, plan.missing[at]) else return
         database.change(rules.caller(caller), (state, tx) => keep(edit state, tx, outcome))
       })
     },
@@ -236,20 +234,10 @@ fn fail_once_overtaken(caller: SignedIn<Text>, plans: [Plan]) {
 
 // Replays this setting, or returns none if it has a result by now. A teammate's grid may have got
 // there first, so this looks at the state again each time.
-fn work_out(
-  caller: SignedIn<Text>,
-  request: Request,
-  place: Place,
-  plan: Plan,
-  setting: Setting,
-) -> Outcome? {
+fn work_out(caller: SignedIn<Text>, place: Place, plan: Plan, setting: Setting) -> Outcome? {
   Plan { team, id, trace, .. } = plan
-  is_kept = database.read(request, state => {
-    fail_if_overtaken(state, caller, plan)
-    state.results.has((team, id, setting))
-  })
-
-  if is_kept { return none }
+  fail_if_overtaken(database.state(), caller, plan)
+  if database.state().results.has((team, id, setting)) { return none }
   replays.run(place, id, trace.version, setting)
 }
 

@@ -66,28 +66,24 @@ fn run_search(caller: SignedIn<Text>, request: Request, search: Search) -> Searc
   plans = read_plans(caller, request, search.traces, grid, most_kept)
   var held = Held()
   match search.keep {
-    :all => carry_out(caller, request, plans)
+    :all => carry_out(caller, plans)
     :best => while_open(caller, plans, place => {
-      for plan in plans {
-        held[plan.id] = replay_and_hold(caller, request, place, plan)
-      }
+      for plan in plans { held[plan.id] = replay_and_hold(caller, place, plan) }
 
-      best =
-        database.read(request, state => best_settings(state, caller, plans, held, grid, search))
+      best = best_settings(database.state(), caller, plans, held, grid, search)
       save_best(caller, held, best)
     })
   }
 
-  // This has to be one read, so that the versions which the reply names were current together.
-  database.read(request, state => {
-    search_response(state, access.viewer_for(state, caller), plans, held, grid, search)
-  })
+  // This has to be one state, so that the versions which the reply names were current together.
+  state = database.state()
+  search_response(state, access.viewer_for(state, caller), plans, held, grid, search)
 }
 
 // Replays what's missing from this plan, and saves none of it.
-fn replay_and_hold(caller: SignedIn<Text>, request: Request, place: Place, plan: Plan) -> Outcomes {
+fn replay_and_hold(caller: SignedIn<Text>, place: Place, plan: Plan) -> Outcomes {
   replayed = tasks.map(plan.missing, replays.worker_count, setting => {
-    outcome = try work_out(caller, request, place, plan, setting)
+    outcome = try work_out(caller, place, plan, setting)
 
     // A change is refused once its caller's session has ended, so this stops where a grid would.
     database.change(rules.caller(caller), (_, _) => {})
