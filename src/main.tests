@@ -1674,6 +1674,33 @@ test "each team with nothing open gets its turn on a full server" with scenarios
   expect_backlogs_to_end_well(List.filled(12, (each(CallKind.all), 30)))
 }
 
+// ## Turns at the workers
+
+// Returns how long a call of this many replays took to be answered, if each takes `each_takes`.
+fn time_call(kind: CallKind, team: Team, count: Int, each_takes: Duration) -> Duration {
+  began = Clock.monotonic()
+  reply = send_call(kind, team.member, team.trace, replays.sizes_taking(each_takes), count)
+  expect reply.status() == 200
+  Clock.monotonic() - began
+}
+
+const long_replay = 1_250ms
+
+test "a search of many short replays waits for only a few of another team's" with scenarios {
+  set_time_limit(120s)
+  scenarios.run(slow_main, () => {
+    (ann, cy) = (new_team("ann"), new_team("cy"))
+    alone = time_call(:keep_best, ann, 1_000, 1ms)
+    _ = tasks.all(
+      () => time_call(:keep_best, cy, 1_000, long_replay),
+      () => for _ in 0..10 {
+        wait(100ms)
+        expect time_call(:keep_best, ann, 1_000, 1ms) <= alone + long_replay * 5
+      },
+    )
+  })
+}
+
 // ## The server against a plain model
 // The model keeps no results. It holds the trace's current contents, and replays them every time.
 

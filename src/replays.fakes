@@ -1,9 +1,15 @@
 // Helpers for tests that need a replay to take a while.
 
-// With these four workers, every replay takes a second.
+// With these four workers, a replay takes a second, unless its memory size is from `sizes_taking`.
 pub fn add_slow_workers(edit router: http.Router<Text>) {
   router.background(() => tasks.each_index(worker_count, _ => work_queue.worker(Queue, job => {
-    _ = tasks.sleep(1s)
+    ms = job.setting.memory / sizes_per_ms
+    _ = tasks.sleep(if ms > 0 { Duration.from_ms(ms) } else { 1s })
     work(job)
   })))
 }
+
+const sizes_per_ms = 1_000_000
+
+// The first of a million memory sizes whose replays take this long.
+pub fn sizes_taking(time: Duration) -> Int { time.ms() * sizes_per_ms }
