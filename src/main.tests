@@ -1574,9 +1574,16 @@ test "a search outlasts a script that logs in each time that it polls" with scen
 
 type CallKind = grid | keep_all | keep_best
 
-// Asks for this many memory sizes, starting at `first`, and waits as long as the server may take.
-fn send_call(kind: CallKind, client: TestClient, trace: Text, first: Int, count: Int) -> Reply {
-  patient = client.with_timeout(3h)
+// Asks for this many memory sizes, starting at `first`, and hangs up after `patience`.
+fn send_call(
+  kind: CallKind,
+  client: TestClient,
+  trace: Text,
+  first: Int,
+  count: Int,
+  patience: Duration = 3h,
+) -> Reply {
+  patient = client.with_timeout(patience)
   sizes = sizes_only(span(first, first + count - 1)) + [("top", "")]
   match kind {
     :grid => try_sizes(patient, trace, List.filled_by(count, i => first + i))
@@ -1698,6 +1705,47 @@ test "a search of many short replays waits for only a few of another team's" wit
         expect time_call(:keep_best, ann, 1_000, 1ms) <= alone + long_replay * 5
       },
     )
+  })
+}
+
+// Each rival is a team that keeps this many calls open, whose replays take this many milliseconds.
+type RivalCalls = Int where 1 <= it <= 3
+type LongMs = Int where 1_250 <= it <= 2_500
+type Rivals = List<(CallKind, RivalCalls, LongMs)> where 1 <= it.size <= 8
+type ShortMs = Int where 1 <= it <= 10
+type ShortCount = Int where 1 <= it <= 120
+type ArrivalMs = Int where 0 <= it <= 10_000
+
+test "a call that's less work than a rival's replay waits for only a few of those" (
+  kind: CallKind,
+  count: ShortCount,
+  each_ms: ShortMs,
+  rivals: Rivals,
+  arrival_ms: ArrivalMs,
+  has_slow_disk: Bool,
+) with scenarios {
+  set_time_limit(120s)
+  scenarios.run(slow_main, () => {
+    (twin, ann) = (new_team("twin"), new_team("ann"))
+    teams = List.filled_by(rivals.size, i => new_team("rival-{i}"))
+    if has_slow_disk { set_disk_fault(:slow(20ms)) }
+    alone = time_call(kind, twin, count, Duration.from_ms(each_ms))
+    for i, (rivals_kind, calls, ms) in rivals {
+      for call in 0..calls {
+        first = replays.sizes_taking(Duration.from_ms(ms)) + call * 50
+        _ = send_call(rivals_kind, teams[i].member, teams[i].trace, first, 50, patience: 10ms)
+      }
+    }
+
+    wait(Duration.from_ms(arrival_ms))
+    longest = Duration.from_ms(rivals.map(((_, _, ms)) => ms).max() else panic("there's a rival"))
+    expect time_call(kind, ann, count, Duration.from_ms(each_ms)) <= alone + longest * 5
+  })
+}
+
+test "a team that's alone gets all four workers" with scenarios {
+  scenarios.run(slow_main, () => {
+    expect 10s <= time_call(each(CallKind.all), new_team("ann"), 40, 1s) < 11s
   })
 }
 
