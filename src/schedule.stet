@@ -1,0 +1,185 @@
+// Decides which replay a free worker runs next. Teams share the workers evenly, and a team's open
+// calls share its part in the same way.
+//
+// A call lists all of its replays as it opens. If it asked for each in turn, it would lose its
+// worker in between, and wait for another team's long replay every time.
+
+// It's kept under a lock, where a panic would end the server.
+must only panic explicitly
+
+import error
+import tasks { Notify }
+import ./outcome { Outcome }
+import ./reclaimer { Setting }
+
+pub data TraceVersion { team: Text, id: Text, version: Int }
+
+// A job is one setting, so a team with a large grid gives up its workers after each one.
+pub data Job { setting: Setting, trace: Frozen<TraceVersion> }
+
+// `:kept` means that the setting had a result by the time of its turn.
+pub type Answer = replayed(Outcome) | kept | failed(error.Error)
+
+// The workers can get ahead of a slow disk. This many answers are enough for the largest search,
+// and past it, a team's calls get more only as they collect the ones that they have.
+const max_uncollected = 20_000
+
+// ## Fair shares
+// The same rule applies among teams, and among a team's calls. Each group has a *level*, which is
+// how much time a member would have had by now with an even share. A newcomer starts there.
+
+// The workers' time that a member has had, and how much of it went on its last replay.
+type Share { used: Duration, last: Duration = 0s }
+
+// The lowest goes next. That's whoever has the fewest workers, and then whoever would have had the
+// least time after one more replay, so a run of short replays goes ahead of a long one.
+fn Share.rank(self, workers: Int) -> (Int, Duration) { (workers, @used + @last) }
+
+fn Share.charge(edit self, took: Duration) {
+  @used += took
+  @last = took
+}
+
+// A member who has no use for a worker can't save up its share for later.
+fn Share.keep_up(edit self, level: Duration) { @used = max(@used, level) }
+
+// `ready` has the time that's been used by each member who wants a worker.
+fn level_after(level: Duration, took: Duration, ready: [Duration]) -> Duration {
+  least = ready.min() else return level + took
+  max(level + took / ready.size, least)
+}
+
+// ## Calls and teams
+
+type Call {
+  key: Notify,
+  share: Share,
+  waiting: Deque<Job>,
+  answers: Map<(Text, Setting), Answer> = Map(),  // by trace id
+}
+
+// Its calls are oldest first.
+type Team { share: Share, level: Duration = 0s, calls: List<Call> = [], uncollected: Int = 0 }
+
+fn Team.can_run(self, call: Call) -> Bool {
+  not call.waiting.is_empty() and (call.answers.is_empty() or @uncollected < max_uncollected)
+}
+
+fn Team.is_ready(self) -> Bool { @calls.any(call => @can_run(call)) }
+
+// Takes this job from each call that would run it next, and returns their keys. So calls that ask
+// for the same settings share their replays.
+fn Team.take_job(edit self, job: Job) -> List<Notify> {
+  var keys = List<Notify>()
+  for at in 0..@calls.size {
+    if @can_run(@calls[at]) and @calls[at].waiting[0] == job {
+      @calls[at].waiting.pop_front()
+      keys.push(@calls[at].key)
+    }
+  }
+
+  keys
+}
+
+fn Team.finish(edit self, run: Run, answer: Answer, took: Duration) {
+  @share.charge(took)
+  for edit call in @calls {
+    if not run.calls.has(call.key) { continue }
+    call.share.charge(took)
+    call.answers[(run.job.trace.id, run.job.setting)] = answer
+    @uncollected += 1
+  }
+
+  ready = @calls.filter_map(call => if @can_run(call) { call.share.used } else { none })
+  @level = level_after(@level, took, ready)
+  for at in 0..@calls.size {
+    if not @can_run(@calls[at]) { @calls[at].share.keep_up(@level) }
+  }
+}
+
+// ## The schedule
+
+// A job that a worker has, and the keys of the calls that want its answer.
+type Run { key: Notify, job: Job, calls: List<Notify> }
+
+// It has just the teams that have a call open.
+pub port type Schedule {
+  teams: Map<Text, Team> = Map(),
+  level: Duration = 0s,
+  runs: List<Run> = [],
+}
+
+pub fn Schedule.new() -> Schedule { Schedule {} }
+
+// A call's jobs are started in order, and have to be different from one another.
+pub fn Schedule.open(edit self, team_id: Str, key: Notify, take jobs: List<Job>) {
+  edit team = @teams.get_or_insert(team_id, Team { share: Share { used: @level } })
+  team.calls.push(Call { key, share: Share { used: team.level }, waiting: Deque.of(jobs) })
+}
+
+// Drops the jobs of this call's that haven't started, and any answers that it hasn't collected.
+pub fn Schedule.close(edit self, team_id: Str, key: Notify) {
+  edit team = @teams.get(team_id) else return
+  team.calls.retain(call => call.key != key)
+  team.uncollected = team.calls.sum(call => call.answers.size)
+  if team.calls.is_empty() { @teams.swap_remove(team_id) }
+}
+
+// Returns the answer to one of this call's jobs, once, if it's ready.
+pub fn Schedule.collect(
+  edit self,
+  team_id: Str,
+  key: Notify,
+  id: Str,
+  setting: Setting,
+) -> Answer? {
+  edit team = try @teams.get(team_id)
+  edit call = try team.calls.first_where(call => call.key == key)
+  answer = try call.answers.swap_remove((id, setting))
+  team.uncollected -= 1
+  answer
+}
+
+// Returns the job whose turn it is, if there's any. `key` names this run of it, for `finish`.
+pub fn Schedule.start(edit self, key: Notify) -> Job? {
+  loop {
+    job = try @next_job()
+    edit team = try @teams.get(job.trace.team)
+    calls = team.take_job(job)
+    edit same = @runs.first_where(run => run.job == job) else {
+      @runs.push(Run { key, job, calls })
+      return job
+    }
+
+    same.calls.append(calls)
+  }
+}
+
+fn Schedule.next_job(self) -> Job? {
+  teams = @teams.filter_map((id, team) => {
+    if not team.is_ready() { return none }
+    (team.share.rank(@runs.count(run => run.job.trace.team == id)), id[..])
+  })
+
+  team = try @teams.get((try teams.min_by(((rank, _)) => rank)).1)
+  call = try team.calls.min_by(call => {
+    (not team.can_run(call), call.share.rank(@runs.count(run => run.calls.has(call.key))))
+  })
+
+  copy try call.waiting.first()
+}
+
+// Gives a run's answer to the calls that want it, and returns their keys. It does nothing if that
+// run has finished already.
+pub fn Schedule.finish(edit self, key: Notify, answer: Answer, took: Duration) -> List<Notify> {
+  run = @runs.remove(@runs.find_where(run => run.key == key) else return [])
+  if edit @teams.get(run.job.trace.team) is some(team) { team.finish(run, answer, took) }
+
+  ready = @teams.filter_map((_, team) => if team.is_ready() { team.share.used } else { none })
+  @level = level_after(@level, took, ready)
+  for _, edit team in @teams {
+    if not team.is_ready() { team.share.keep_up(@level) }
+  }
+
+  take run.calls
+}
