@@ -48,6 +48,8 @@
   when its next replay is done.
 - A grid's session outlasts 10,000 later logins, unless 10,000 or more of the account's earlier
   sessions are used meanwhile too.
+- A team's open grids share its part of the workers' time evenly, whoever sent them. Work is measured
+  by the time that replays take, and not by their accesses.
 - A grid gets two hours, and then a 5xx. What it had finished by then is kept.
 - A grid is open from when its settings have been read and accepted until its last result is saved.
   So 400, 404 and 409 come before 429 `too_many_grids`, and that before 503 `busy`. A grid that's

@@ -11,9 +11,13 @@ across several traces.
     tmp/main
 
 It listens on `HOST` (127.0.0.1) and `PORT` (8080), and keeps everything in the folder `DATA`
-(./data). Four replays run at once, and teams take turns at them. A trace of the largest size takes
-up to about 4 seconds for each setting, and up to about 400 MB, so give the server 2 GB. With
-that much, several of the largest uploads at once may get 500 or 503 while such replays run.
+(./data). A trace of the largest size takes up to about 4 seconds for each setting, and up to about
+400 MB, so give the server 2 GB. With that much, several of the largest uploads at once may get 500
+or 503 while such replays run.
+
+Four replays run at once. A team that's alone gets all four workers, and busy teams share their time
+evenly. A grid or search that's less work in all than one of another team's replays waits for only a
+few of those, however many settings it has.
 
 The service is for a network whose users you trust. Anyone who can reach it may sign up and ask to
 join a team, and its limits on what's stored are for each team, with none on the total.

@@ -10,12 +10,12 @@ import server/members
 import server/private_rows
 import server/saved_state
 import server/saved_state_disk
-import server/work_queue
 import ./access
 import ./accounts
 import ./packing
 import ./replays
 import ./results
+import ./schedule
 import ./state { database }
 import ./teams
 import ./traces
@@ -68,7 +68,7 @@ fn main() {
   // Check the settings first, since opening the data may upgrade it, and that can't be undone.
   http_config.validate(host)
   with saved_state.Store = saved_state_disk.open(database, store_options),
-      replays.Queue = work_queue.new(system.no_limit) {
+      replays.Queue = schedule.Schedule() {
     upgrade.forget_outdated_results()
     cores.each(config.core_count(port), _ => {
       http.serve(

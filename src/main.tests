@@ -531,7 +531,7 @@ test "a grid gives up its place however it ends" with scenarios {
 // turn.
 fn stand_in_server(has_workers: Bool, serving: http.Config = http_config) {
   with saved_state.Store = saved_state_disk.open(database, store_options),
-      replays.Queue = work_queue.new(system.no_limit) {
+      replays.Queue = schedule.Schedule() {
     http.serve("127.0.0.1", scenarios.port, serving, sign_in, http.coded_errors, router => {
       accounts.add_routes(edit router)
       teams.add_routes(edit router)
@@ -1973,7 +1973,7 @@ fn put_file(caller: SignedIn<Text>, id: Str, body: http.Body) {
 // CR. It doesn't upgrade its data, and it's told what to keep, since today's code can't get that
 // wrong for it.
 fn earlier_release() {
-  with saved_state.Store = saved_state_disk.open(database), replays.Queue = work_queue.new(10) {
+  with saved_state.Store = saved_state_disk.open(database), replays.Queue = schedule.Schedule() {
     http.serve(
       "127.0.0.1",
       scenarios.port,

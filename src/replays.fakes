@@ -2,11 +2,11 @@
 
 // With these four workers, a replay takes a second, unless its memory size is from `sizes_taking`.
 pub fn add_slow_workers(edit router: http.Router<Text>) {
-  router.background(() => tasks.each_index(worker_count, _ => work_queue.worker(Queue, job => {
+  router.background(() => run_workers(job => {
     ms = job.setting.memory / sizes_per_ms
     _ = tasks.sleep(if ms > 0 { Duration.from_ms(ms) } else { 1s })
     work(job)
-  })))
+  }))
 }
 
 const sizes_per_ms = 1_000_000

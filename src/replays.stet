@@ -1,26 +1,23 @@
 // Replays stored traces on a few background workers, at which teams take turns.
 import cores
 import error
-import tasks
+import tasks { Notify }
 import server/http
 import server/slots
 import server/store
-import server/work_queue
 import ./access
 import ./outcome { Outcome }
 import ./reclaimer { Setting }
+import ./schedule { Answer, Job, Schedule, TraceVersion }
 import ./state { database }
 
 pub const worker_count = 4
 
-// A job is one setting, so a team with a large grid gives up its workers after each one.
-pub data Job { team: Text, id: Text, version: Int, setting: Setting }
+pub locked port Queue = Schedule
 
-pub locked port Queue = work_queue.Queue<Job, Outcome>
+const may_have_job = Notify.new()
 
-pub fn add_workers(edit router: http.Router<Text>) {
-  router.background(() => tasks.each_index(worker_count, _ => work_queue.worker(Queue, work)))
-}
+// ## Open calls
 
 // A grid keeps one of its team's 200 calls until it ends, even if its caller has hung up. This
 // leaves the team half of them for everything else.
@@ -36,15 +33,19 @@ fn shared_places() -> slots.Limit {
   slots.Limit { name: "all grids", max_per_key: capacity.max_long_running / 2 }
 }
 
-// One of a team's places for open grids. No call can wait for a replay without one.
-pub check Place { team: Text }
+// The settings that a call wants replayed on one version of a trace.
+pub data Wanted { id: Str, version: Int, settings: [Setting] }
 
-// Holds a place for as long as `replay` runs, or fails at once if the team or the server has none
-// free. That's the only time that a call is refused for what else is open.
-pub fn with_place(team: Str, replay: fn(Place) fails error.Error) {
+// One of a team's places for open grids. No call can wait for a replay without one.
+pub unique type Place { team: Text, key: Notify } cleanup close(team, key)
+
+// Holds a place for as long as `collect` runs, and has the workers replay what's wanted meanwhile,
+// in order. Fails at once if the team or the server has no place free. That's the only time that a
+// call is refused for what else is open.
+pub fn with_place(team: Str, wanted: [Wanted], collect: fn(Place) fails error.Error) {
   slots.try_run(places, team, () => {
-    slots.try_run(shared_places(), "", () => replay(Place { team }))
-      else slots.try_run(spare_place, team, () => replay(Place { team }))
+    slots.try_run(shared_places(), "", () => collect(open(team, wanted)))
+      else slots.try_run(spare_place, team, () => collect(open(team, wanted)))
       else fail error.unavailable("the server has all the grids that it can take", code: "busy")
   })
     else fail error.new(
@@ -54,16 +55,82 @@ pub fn with_place(team: Str, replay: fn(Place) fails error.Error) {
     )
 }
 
-// Waits for the current team's turn, and returns the result. Callers who ask for the same version
-// and setting meanwhile share one replay.
-pub fn run(place: Place, id: Str, version: Int, setting: Setting) -> Outcome {
-  job = Job { team: place.team, id, version, setting }
-  work_queue.call(Queue, job, key: "{job.id} {job.version} {job.setting}")
+fn open(team: Str, wanted: [Wanted]) -> Place {
+  jobs = wanted.flat_map(one => {
+    trace = Frozen.of(TraceVersion { team, id: one.id, version: one.version })
+    one.settings.map(setting => Job { setting, trace })
+  })
+
+  place = Place { team, key: Notify.new() }
+  Queue.open(team, place.key, jobs)
+  may_have_job.wake_all()
+  place
+}
+
+fn close(team: Str, key: Notify) {
+  Queue.close(team, key)
+  may_have_job.wake_all()
+}
+
+// Waits for one of the replays that this call wanted, which it can ask for only once. Returns none
+// if the setting had a result by its turn, since a teammate's grid may have got there first.
+pub fn Place.wait_for(self, id: Str, setting: Setting) -> Outcome? {
+  :ok(answer) =
+    @key.wait_for_item(() => Queue.collect(@team, @key, id, setting)) else fail stopped()
+  may_have_job.wake_all()
+  match take answer {
+    :replayed(replayed) => replayed
+    :kept => none
+    :failed(failure) => fail failure
+  }
+}
+
+fn stopped() -> error.Error { error.unavailable("the replay was stopped") }
+
+// ## Workers
+
+pub fn add_workers(edit router: http.Router<Text>) { router.background(() => run_workers(work)) }
+
+// The cleanup answers the job's callers if its worker panics or runs out of memory.
+unique type Turn { key: Notify, job: Job }
+  cleanup finish(key, :failed(error.other("a replay's worker was stopped")), 0s)
+
+fn run_workers(replay: concurrent fn(Job) -> Outcome fails error.Error) {
+  tasks.workers(
+    max_tasks: worker_count,
+    () => may_have_job.wait_for_item(next_turn),
+    turn => {
+      began = Clock.monotonic()
+      answer: Answer = if is_kept(turn.job) {
+        :kept
+      } else {
+        Answer.replayed(replay(turn.job)) catch failure { :failed(failure) }
+      }
+
+      finish(turn.key, answer, Clock.monotonic() - began)
+      turn.cancel_cleanup()
+    },
+  )
+}
+
+fn next_turn() -> Turn? {
+  key = Notify.new()
+  Turn { key, job: try Queue.start(key) }
+}
+
+fn finish(key: Notify, answer: Answer, took: Duration) {
+  for call in Queue.finish(key, answer, took) { call.wake_all() }
+}
+
+fn is_kept(job: Job) -> Bool {
+  database.state().results.has((job.trace.team, job.trace.id, job.setting))
 }
 
 fn work(job: Job) -> Outcome {
   claim if succeeds {
-    result.team == job.team and result.id == job.id and result.version == job.version
+    result.team == job.trace.team
+      and result.id == job.trace.id
+      and result.version == job.trace.version
   }
 
   claim if succeeds { result.setting == job.setting }
@@ -74,12 +141,12 @@ fn work(job: Job) -> Outcome {
   }
 
   source = store.read_state(database.state(), state => {
-    access.packed_parts(state, job.team, job.id, job.version)
+    access.packed_parts(state, job.trace.team, job.trace.id, job.trace.version)
   })
 
   finished = cores.compute(() => outcome.work_out(source, job.setting)) catch damage {
     fail error.other("a stored trace is damaged: {damage}")
   }
 
-  finished else fail error.unavailable("the replay was stopped")
+  finished else fail stopped()
 }

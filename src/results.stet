@@ -192,7 +192,7 @@ fn carry_out(caller: SignedIn<Text>, plans: [Plan]) {
     plans,
     place => for plan in plans {
       tasks.each_index(plan.missing.size, replays.worker_count, at => {
-        outcome = work_out(caller, place, plan, plan.missing[at]) else return
+        outcome = place.wait_for(plan.id, plan.missing[at]) else return
         database.change(rules.caller(caller), (state, tx) => keep(edit state, tx, outcome))
       })
     },
@@ -202,7 +202,17 @@ fn carry_out(caller: SignedIn<Text>, plans: [Plan]) {
 // Runs `work` in the single place that one call's plans take, unless they have nothing to replay.
 fn while_open(caller: SignedIn<Text>, plans: [Plan], work: fn(Place) fails error.Error) {
   if count_missing(plans) == 0 { return }
-  replays.with_place(plans[0].team, place => until_overtaken(caller, plans, () => work(place)))
+  wanted = plans.map(plan => replays.Wanted {
+    id: plan.id,
+    version: plan.trace.version,
+    settings: plan.missing,
+  })
+
+  replays.with_place(
+    plans[0].team,
+    wanted,
+    place => until_overtaken(caller, plans, () => work(place)),
+  )
 }
 
 // This ends at once if any of the plans is overtaken, even one that has nothing left to replay.
@@ -230,15 +240,6 @@ fn fail_once_overtaken(caller: SignedIn<Text>, plans: [Plan]) {
 
     if not news.key.wait_until(forever, () => news.is_due()) { return }
   }
-}
-
-// Replays this setting, or returns none if it has a result by now. A teammate's grid may have got
-// there first, so this looks at the state again each time.
-fn work_out(caller: SignedIn<Text>, place: Place, plan: Plan, setting: Setting) -> Outcome? {
-  Plan { team, id, trace, .. } = plan
-  fail_if_overtaken(database.state(), caller, plan)
-  if database.state().results.has((team, id, setting)) { return none }
-  replays.run(place, id, trace.version, setting)
 }
 
 fn keep(edit state: State, tx: Tx, outcome: Outcome) {

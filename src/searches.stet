@@ -83,7 +83,7 @@ fn run_search(caller: SignedIn<Text>, request: Request, search: Search) -> Searc
 // Replays what's missing from this plan, and saves none of it.
 fn replay_and_hold(caller: SignedIn<Text>, place: Place, plan: Plan) -> Outcomes {
   replayed = tasks.map(plan.missing, replays.worker_count, setting => {
-    outcome = try work_out(caller, place, plan, setting)
+    outcome = try place.wait_for(plan.id, setting)
 
     // A change is refused once its caller's session has ended, so this stops where a grid would.
     database.change(rules.caller(caller), (_, _) => {})
