@@ -1749,6 +1749,24 @@ test "a team that's alone gets all four workers" with scenarios {
   })
 }
 
+// ## Large searches for the best, one at a time
+
+test "twelve searches that are sent together are answered one by one" with scenarios {
+  scenarios.run(slow_main, () => {
+    ann = new_team("ann")
+    began = Clock.monotonic()
+    ends = tasks.map_index(12, i => {
+      wait(100ms * i)
+      expect send_call(:keep_best, ann.member, ann.trace, 100 * (i + 1), 100).int_at("replayed")
+        == 100
+      Clock.monotonic() - began
+    })
+
+    expect ends[0] < 50s  // It takes 25 s alone.
+    expect ends.is_sorted() and count_results(ann.member, ann.trace) == 120
+  })
+}
+
 // ## The server against a plain model
 // The model keeps no results. It holds the trace's current contents, and replays them every time.
 
