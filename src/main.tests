@@ -1767,6 +1767,118 @@ test "twelve searches that are sent together are answered one by one" with scena
   })
 }
 
+type Sender = ann | bo | cy
+type Replays = Int where 49 <= it <= 52
+type Arrivals = List<(Sender, CallKind, Replays)> where it.size <= 5
+
+test "a team's large searches for the best run oldest first, and nothing else waits for them" (
+  arrivals: Arrivals,
+) with scenarios {
+  set_time_limit(120s)
+
+  // The first takes longer than all the rest, and at least the last has to wait for it.
+  var calls: List<(Sender, CallKind, Int)> = [(:ann, :keep_best, 300)]
+  for (sender, kind, count) in arrivals { calls.push((sender, kind, count)) }
+  calls.push((:bo, :keep_best, 51))
+  scenarios.run(slow_main, () => {
+    (ann, cy) = (new_team("ann"), new_team("cy"))
+    bo = Team { ..ann, member: teammate("bo", ann.member).0 }
+    ends = tasks.map_index(calls.size, i => {
+      (sender, kind, count) = calls[i]
+      team = match sender {
+        :ann => ann
+        :bo => bo
+        :cy => cy
+      }
+
+      wait(100ms * i)
+      expect send_call(kind, team.member, team.trace, 1 + 1_000 * i, count).status() == 200
+      Clock.monotonic()
+    })
+
+    var last_in_line = Map<Bool, MonotonicTime>()  // by whether it's Cy's team
+    for i, (sender, kind, count) in calls {
+      is_in_line = kind is :keep_best and count > 50
+      if not is_in_line or sender is :cy { expect ends[i] < ends[0] }
+      if not is_in_line { continue }
+
+      // Its replays can't have begun before the one ahead ended.
+      if last_in_line.get(sender is :cy) is some(ahead) { expect ends[i] - ahead >= 1s * count / 4 }
+      last_in_line[sender is :cy] = ends[i]
+    }
+  })
+}
+
+test "a search waits if its traces together are missing more than 50 results" with scenarios {
+  with_slow_p_and_q((ann, p, q) => {
+    expect try_sizes(ann, p, [1, 2]).status() == 200
+    expect send_call(:keep_best, ann, q, 1_000, 1_000, patience: 1s).end is :gave_up
+    expect search_best(ann, [p, q], sizes_only(span(2, 27))).end is :gave_up
+    expect search_best(ann, [p, q], sizes_only(span(1, 26))).int_at("replayed") == 50
+  })
+}
+
+type SearchsEnd = amended | deleted | removed | logged_out | account_deleted
+
+test "a search in line can be stopped like any other, and then the next begins" with scenarios {
+  with_slow_p_and_q((ann, p, q) => {
+    (bo, membership) = teammate("bo", ann)
+    (interruption, status) = match each(SearchsEnd.all) {
+      :amended => (ann.new_request("PUT", "{p}/file?replaces=1", one_read, :text), 409)
+      :deleted => (ann.new_request("DELETE", p, ""), 404)
+      :removed => (ann.new_request("DELETE", membership, ""), 403)
+      :logged_out => (bo.new_request("POST", "/logout", ""), 401)
+      :account_deleted => (bo.new_request("DELETE", "/me", ""), 401)
+    }
+
+    // Bo's is running if it's first in line, and otherwise waits behind one that takes 25 s.
+    is_first = each(true, false)
+    if not is_first {
+      _ = send_call(:keep_best, ann, q, 1_000, 100, patience: 100ms)
+    }
+
+    (stopped, next, _) = tasks.all(
+      () => send_call(:keep_best, bo, p, 1, 1_000, patience: 7s),
+      () => {
+        wait(100ms)
+        send_call(:keep_best, ann, q, 1, 100, patience: if is_first { 33s } else { 52s })
+      },
+      () => {
+        wait(4_500ms)
+        expect interruption.send().status() < 300
+      },
+    )
+
+    // A deleted account loses both its session and its membership.
+    expect stopped.status() == status or (interruption.path == "/me" and stopped.status() == 403)
+    expect next.int_at("replayed") == 100
+    expect count_results(ann, q) == if is_first { 10 } else { 20 }
+    if status != 404 { expect count_results(ann, p) == 0 }
+  })
+}
+
+test "a search in line holds a place, and its two hours count from its arrival" with scenarios {
+  set_time_limit(120s)
+  with_slow_p_and_q((ann, p, q) => {
+    // Each takes 78 minutes, so the second begins in time, but can't finish.
+    first = replays.sizes_taking(6m)
+    _ = send_call(:keep_best, ann, p, first, 52, patience: 1s)
+    (second, _) = tasks.all(
+      () => send_call(:keep_best, ann, q, first, 52, patience: 121m),
+      () => {
+        wait(1s)
+        (bo, membership) = teammate("bo", ann)
+        tasks.each_index(98, _ => { _ = send_call(:keep_best, bo, q, 1, 51, patience: 1s) })
+        expect_no_place(try_sizes(ann, p, [2]))
+        expect ann.delete(membership).status() == 204
+      },
+    )
+
+    expect second.status() >= 500
+    expect count_results(ann, p) == 10 and count_results(ann, q) == 0
+  })
+}
+
 // ## The server against a plain model
 // The model keeps no results. It holds the trace's current contents, and replays them every time.
 
