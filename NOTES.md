@@ -1,9 +1,7 @@
 # Notes
 
 ## Open questions about the spec
-- Should a search with `"keep":"best"` remove results that its losing candidates already had? Its
-  ticket says that they "have none there", but rule 5 says that a result stays. So it removes
-  nothing, and just doesn't add theirs. It also leaves any that another call saves meanwhile.
+None.
 
 ## Rules that must always hold
 1. A setting is accepted only if min ≤ low ≤ high ≤ memory size.
@@ -64,6 +62,8 @@
   before then, even by its two hours, keeps nothing. If its room was taken meanwhile, it gets its 409
   `conflict` only then. It saves its best on as many traces at once as come to 1,000 results, so a
   larger one that's stopped while it saves may leave them on just its first traces.
+- A search that's waiting in line stops within about a second if its session ends. Whether it has to
+  wait, its `replayed` and the room that it needs are all settled on arrival.
 - A search replays its traces in the order asked, so one that keeps all and is stopped has got
   furthest with the first.
 - A search's numbers go up to 2^56, as a grid's do, and that includes a range's `to` and `step`. A

@@ -102,6 +102,11 @@ that's fewer. It saves nothing until its replays are done. If it's stopped befor
 amendment, a restart or its limit of two hours, it starts its replays over when you send it again. If
 you only hang up, it goes on, and its best are kept. While it runs, the largest takes about 4 MB.
 
+A team's `"best"` searches that have more than 50 replays to do on arrival run one at a time, oldest
+first. One that's waiting is open like any other: it holds a place, its two hours count from its
+arrival, and it's stopped in the same ways. Smaller ones, grids, searches that keep all, and other
+teams' calls don't wait for these to end.
+
 Before anything is replayed, a search gets 400 if it's malformed, then 404 for an unknown id, 409
 `too_many_results` if its results wouldn't fit, and 429 or 503 as a grid would. It ends with 409 `amended` if
 any of its traces is amended while it runs, or 404 if one is deleted.

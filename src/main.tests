@@ -1809,6 +1809,21 @@ test "a team's large searches for the best run oldest first, and nothing else wa
   })
 }
 
+test "small searches, grids and other teams don't wait for three large searches" with scenarios {
+  with_slow_p_and_q((ann, p, q) => {
+    ((bo, _), cy) = (teammate("bo", ann), new_team("cy"))
+    for first in [1_000, 2_000, 3_000] {
+      _ = send_call(:keep_best, ann, q, first, 1_000, patience: 100ms)
+    }
+
+    expect try_sample_setting(bo, p).status() == 200
+    expect send_call(:keep_best, bo, p, 100, 50).status() == 200
+    expect send_call(:keep_all, bo, p, 200, 100).status() == 200
+    expect send_call(:keep_best, cy.member, cy.trace, 200, 100).status() == 200
+    expect count_results(ann, q) == 0
+  })
+}
+
 test "a search waits if its traces together are missing more than 50 results" with scenarios {
   with_slow_p_and_q((ann, p, q) => {
     expect try_sizes(ann, p, [1, 2]).status() == 200

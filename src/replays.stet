@@ -8,7 +8,7 @@ import server/store
 import ./access
 import ./outcome { Outcome }
 import ./reclaimer { Setting }
-import ./schedule { Answer, Job, Schedule, TraceVersion }
+import ./schedule { Answer, Job, Order, Schedule, TraceVersion }
 import ./state { database }
 
 pub const worker_count = 4
@@ -39,14 +39,12 @@ pub data Wanted { id: Str, version: Int, settings: [Setting] }
 // One of a team's places for open grids. No call can wait for a replay without one.
 pub unique type Place { team: Text, key: Notify } cleanup close(team, key)
 
-// Holds a place for as long as `collect` runs, and has the workers replay what's wanted meanwhile,
-// in order. Fails at once if the team or the server has no place free. That's the only time that a
-// call is refused for what else is open.
-pub fn with_place(team: Str, wanted: [Wanted], collect: fn(Place) fails error.Error) {
+// Holds a place for as long as `collect` runs, and has the workers replay what's wanted meanwhile.
+// Fails at once if the team or the server has no place free. That's the only time that a call is
+// refused for what else is open.
+pub fn with_place(team: Str, order: Order, wanted: [Wanted], collect: fn(Place) fails error.Error) {
   slots.try_run(places, team, () => {
-    slots.try_run(shared_places(), "", () => collect(open(team, wanted)))
-      else slots.try_run(spare_place, team, () => collect(open(team, wanted)))
-      else fail error.unavailable("the server has all the grids that it can take", code: "busy")
+    with_shared_or_spare_place(team, () => collect(open(team, order, wanted)))
   })
     else fail error.new(
       429,
@@ -55,14 +53,20 @@ pub fn with_place(team: Str, wanted: [Wanted], collect: fn(Place) fails error.Er
     )
 }
 
-fn open(team: Str, wanted: [Wanted]) -> Place {
+fn with_shared_or_spare_place(team: Str, run: fn() fails error.Error) {
+  slots.try_run(shared_places(), "", run)
+    else slots.try_run(spare_place, team, run)
+    else fail error.unavailable("the server has all the grids that it can take", code: "busy")
+}
+
+fn open(team: Str, order: Order, wanted: [Wanted]) -> Place {
   jobs = wanted.flat_map(one => {
     trace = Frozen.of(TraceVersion { team, id: one.id, version: one.version })
     one.settings.map(setting => Job { setting, trace })
   })
 
   place = Place { team, key: Notify.new() }
-  Queue.open(team, place.key, jobs)
+  Queue.open(team, place.key, order, jobs)
   may_have_job.wake_all()
   place
 }
@@ -70,6 +74,14 @@ fn open(team: Str, wanted: [Wanted]) -> Place {
 fn close(team: Str, key: Notify) {
   Queue.close(team, key)
   may_have_job.wake_all()
+}
+
+// Waits until no older call is ahead of this one, and calls `check` once a second meanwhile.
+pub fn Place.wait_in_line(self, check: fn() fails error.Error) {
+  while not @key.wait_until(1s, () => not Queue.is_behind(@team, @key)) {
+    if not tasks.may_wait() { fail stopped() }
+    check()
+  }
 }
 
 // Waits for one of the replays that this call wanted, which it can ask for only once. Returns none

@@ -14,6 +14,7 @@ import ./outcome { are_right, Outcome, Outcomes }
 import ./ranking { Budget, Choice, is_ahead, Measure, qualifies, Trial }
 import ./reclaimer { Counts, Setting }
 import ./replays { Place }
+import ./schedule { Order }
 import ./state { database, max_results_per_team, max_results_per_trace, row_in, State, Trace }
 
 pub fn add_routes(edit router: http.Router<Text>) {
@@ -190,6 +191,7 @@ fn carry_out(caller: SignedIn<Text>, plans: [Plan]) {
   while_open(
     caller,
     plans,
+    :at_once,
     place => for plan in plans {
       tasks.each_index(plan.missing.size, replays.worker_count, at => {
         outcome = place.wait_for(plan.id, plan.missing[at]) else return
@@ -200,7 +202,12 @@ fn carry_out(caller: SignedIn<Text>, plans: [Plan]) {
 }
 
 // Runs `work` in the single place that one call's plans take, unless they have nothing to replay.
-fn while_open(caller: SignedIn<Text>, plans: [Plan], work: fn(Place) fails error.Error) {
+fn while_open(
+  caller: SignedIn<Text>,
+  plans: [Plan],
+  order: Order,
+  work: fn(Place) fails error.Error,
+) {
   if count_missing(plans) == 0 { return }
   wanted = plans.map(plan => replays.Wanted {
     id: plan.id,
@@ -210,6 +217,7 @@ fn while_open(caller: SignedIn<Text>, plans: [Plan], work: fn(Place) fails error
 
   replays.with_place(
     plans[0].team,
+    order,
     wanted,
     place => until_overtaken(caller, plans, () => work(place)),
   )

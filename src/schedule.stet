@@ -20,6 +20,10 @@ pub data Job { setting: Setting, trace: Frozen<TraceVersion> }
 // `:kept` means that the setting had a result by the time of its turn.
 pub type Answer = replayed(Outcome) | kept | failed(error.Error)
 
+// A team's calls that are `:in_line` run one at a time, oldest first, and its others run beside
+// them.
+pub type Order = in_line | at_once
+
 // The workers can get ahead of a slow disk. This many answers are enough for the largest search,
 // and past it, a team's calls get more only as they collect the ones that they have.
 const max_uncollected = 20_000
@@ -53,16 +57,28 @@ fn level_after(level: Duration, took: Duration, ready: [Duration]) -> Duration {
 
 type Call {
   key: Notify,
+  order: Order,
   share: Share,
   waiting: Deque<Job>,
   answers: Map<(Text, Setting), Answer> = Map(),  // by trace id
 }
 
-// Its calls are oldest first.
-type Team { share: Share, level: Duration = 0s, calls: List<Call> = [], uncollected: Int = 0 }
+type Team {
+  share: Share,
+  level: Duration = 0s,
+  calls: List<Call> = [],   // oldest first
+  line: List<Notify> = [],  // the keys of those that are in line, in the same order
+  uncollected: Int = 0,
+}
+
+fn Team.is_behind(self, call: Call) -> Bool {
+  call.order is :in_line and @line.first() != some(call.key)
+}
 
 fn Team.can_run(self, call: Call) -> Bool {
-  not call.waiting.is_empty() and (call.answers.is_empty() or @uncollected < max_uncollected)
+  not call.waiting.is_empty()
+    and not @is_behind(call)
+    and (call.answers.is_empty() or @uncollected < max_uncollected)
 }
 
 fn Team.is_ready(self) -> Bool { @calls.any(call => @can_run(call)) }
@@ -112,17 +128,25 @@ pub port type Schedule {
 pub fn Schedule.new() -> Schedule { Schedule {} }
 
 // A call's jobs are started in order, and have to be different from one another.
-pub fn Schedule.open(edit self, team_id: Str, key: Notify, take jobs: List<Job>) {
+pub fn Schedule.open(edit self, team_id: Str, key: Notify, order: Order, take jobs: List<Job>) {
   edit team = @teams.get_or_insert(team_id, Team { share: Share { used: @level } })
-  team.calls.push(Call { key, share: Share { used: team.level }, waiting: Deque.of(jobs) })
+  team.calls.push(Call { key, order, share: Share { used: team.level }, waiting: Deque.of(jobs) })
+  if order is :in_line { team.line.push(key) }
 }
 
 // Drops the jobs of this call's that haven't started, and any answers that it hasn't collected.
 pub fn Schedule.close(edit self, team_id: Str, key: Notify) {
   edit team = @teams.get(team_id) else return
   team.calls.retain(call => call.key != key)
+  team.line.retain(other => other != key)
   team.uncollected = team.calls.sum(call => call.answers.size)
   if team.calls.is_empty() { @teams.swap_remove(team_id) }
+}
+
+// Whether this call is waiting for an older one to close.
+pub fn Schedule.is_behind(self, team_id: Str, key: Notify) -> Bool {
+  team = @teams.get(team_id) else return false
+  team.calls.any(call => call.key == key and team.is_behind(call))
 }
 
 // Returns the answer to one of this call's jobs, once, if it's ready.

@@ -30,9 +30,15 @@ fn Workers.step(edit self, edit schedule: Schedule) -> Working? {
 
 const million = 1_000_000
 
-fn open_call(edit schedule: Schedule, team: Str, first: Int, count: Int) -> Notify {
+fn open_call(
+  edit schedule: Schedule,
+  team: Str,
+  first: Int,
+  count: Int,
+  order: Order = :at_once,
+) -> Notify {
   key = Notify.new()
-  schedule.open(team, key, jobs_for(team, first, count))
+  schedule.open(team, key, order, jobs_for(team, first, count))
   key
 }
 
@@ -76,6 +82,18 @@ test "calls for the same settings share their replays" {
   for _ in 0..100 { _ = open_call(edit schedule, "red", million, 50) }
   while workers.step(edit schedule) is not none {}
   expect workers.started == 50
+}
+
+test "a call in line shares no replay until the one ahead has closed" {
+  var schedule = Schedule(), workers = Workers {}
+  ahead = open_call(edit schedule, "red", 1, 3, :in_line)
+  behind = open_call(edit schedule, "red", 1, 3, :in_line)
+  while workers.step(edit schedule) is not none {}
+  expect workers.started == 3 and schedule.is_behind("red", behind)
+
+  schedule.close("red", ahead)
+  while workers.step(edit schedule) is not none {}
+  expect workers.started == 6 and not schedule.is_behind("red", behind)
 }
 
 // Each team has this many calls open, whose replays take this many milliseconds.

@@ -67,7 +67,8 @@ fn run_search(caller: SignedIn<Text>, request: Request, search: Search) -> Searc
   var held = Held()
   match search.keep {
     :all => carry_out(caller, plans)
-    :best => while_open(caller, plans, place => {
+    :best => while_open(caller, plans, order_for_best(plans), place => {
+      place.wait_in_line(() => fail_if_logged_out(caller))
       for plan in plans { held[plan.id] = replay_and_hold(caller, place, plan) }
 
       best = best_settings(database.state(), caller, plans, held, grid, search)
@@ -80,13 +81,24 @@ fn run_search(caller: SignedIn<Text>, request: Request, search: Search) -> Searc
   search_response(state, access.viewer_for(state, caller), plans, held, grid, search)
 }
 
+const max_replays_out_of_line = 50
+
+// A search for the best keeps nothing until it ends, so large ones that shared the workers could
+// all run out of time together.
+fn order_for_best(plans: [Plan]) -> Order {
+  if count_missing(plans) > max_replays_out_of_line { :in_line } else { :at_once }
+}
+
+// A change is refused once its caller's session has ended, which is what stops a grid.
+fn fail_if_logged_out(caller: SignedIn<Text>) {
+  database.change(rules.caller(caller), (_, _) => {})
+}
+
 // Replays what's missing from this plan, and saves none of it.
 fn replay_and_hold(caller: SignedIn<Text>, place: Place, plan: Plan) -> Outcomes {
   replayed = tasks.map(plan.missing, replays.worker_count, setting => {
     outcome = try place.wait_for(plan.id, setting)
-
-    // A change is refused once its caller's session has ended, so this stops where a grid would.
-    database.change(rules.caller(caller), (_, _) => {})
+    fail_if_logged_out(caller)
     some(outcome)
   })
 
