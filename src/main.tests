@@ -1894,6 +1894,45 @@ test "a search in line holds a place, and its two hours count from its arrival" 
   })
 }
 
+// ## Stalled requests
+
+// Opens this many requests that send their headers, and never their bodies.
+fn stall(client: TestClient, method: Str, path: Str, count: Int) {
+  var head = "{method} {path} HTTP/1.1\r\nHost: 127.0.0.1\r\nContent-Length: 100\r\n"
+  for (name, value) in client.headers { head.add("{name}: {value}\r\n") }
+  batch = Random.below(1 << 40)
+  for i in 0..count {
+    _ = scenarios.write("{batch}-{i}", "{head}Content-Type: application/json\r\n\r\n", 1ms)
+  }
+}
+
+// Bo opens some grids and then does as he likes. None of Ann's calls may be refused, or wait.
+fn expect_no_lockout(open_grids: Int, as_bo: fn(TestClient, Text, Text)) {
+  with_slow_p_and_q((ann, p, q) => {
+    (bo, membership) = teammate("bo", ann)
+    abandon_grids(bo, q, open_grids)
+    as_bo(bo, p, membership)
+
+    hurried = ann.with_timeout(1s)
+    expect hurried.get("/traces").status() == 200 and hurried.get("{p}/file").body == trace_p
+    expect amend(hurried, p, 1, one_read).status() == 200
+    expect hurried.delete(p).status() == 204 and hurried.delete(membership).status() == 204
+  })
+}
+
+test "a member's stalled requests don't lock the team out" with scenarios {
+  set_time_limit(120s)
+  expect_no_lockout(each(0, 100), (bo, p, membership) => {
+    match each(0..5) {
+      0 => stall(bo, "POST", "/searches", 205)
+      1 => stall(bo, "POST", "{p}/replays", 205)
+      2 => stall(bo, "POST", "/traces?name=stalled", 205)
+      3 => stall(bo, "PUT", "{p}/file?replaces=1", 205)
+      else => stall(bo, "DELETE", membership, 205)
+    }
+  })
+}
+
 // ## The server against a plain model
 // The model keeps no results. It holds the trace's current contents, and replays them every time.
 
