@@ -1933,6 +1933,38 @@ test "a member's stalled requests don't lock the team out" with scenarios {
   })
 }
 
+// Each is so many requests from a new session, to the route that the first number picks.
+type Stalled = Int where 100 <= it <= 250
+type Stalls = List<(u8, Stalled)> where 2 <= it.size <= 4
+type OpenGrids = Int where 0 <= it <= 100
+
+test "whichever requests one member stalls, a teammate's calls are answered" (
+  stalls: Stalls,
+  open_grids: OpenGrids,
+) with scenarios {
+  set_time_limit(120s)
+  expect_no_lockout(open_grids, (_, p, _) => {
+    routes = scenarios.served_routes()
+    for (which, count) in stalls {
+      (method, pattern) = routes[Int(which) % routes.size]
+      stall(log_in("bo"), method, pattern.replace(":id", id_in(p)), count)
+    }
+  })
+}
+
+test "a team has one share of the workers, however many members it has" with scenarios {
+  scenarios.run(slow_main, () => {
+    (ann, cy) = (new_team("ann"), new_team("cy"))
+    for i in 1..=7 {
+      (member, _) = teammate("member-{i}", ann.member)
+      _ = send_call(:grid, member, ann.trace, 100 * i, 100, patience: 10ms)
+    }
+
+    // Cy gets two of the four.
+    expect 20s <= time_call(:grid, cy, 40, 1s) < 22s
+  })
+}
+
 // ## The server against a plain model
 // The model keeps no results. It holds the trace's current contents, and replays them every time.
 
