@@ -28,6 +28,8 @@ None.
     trace.
 18. Short of running out of memory, nothing that another team sends makes my grid or search fail once
     it has begun, except by using up its two hours.
+19. A single teammate's calls never keep me from reading, amending and deleting our traces, or
+    removing that teammate.
 
 ## Other rules
 - The watermarks count free pages, so "below low" means that fewer than `low` pages are free.
@@ -51,7 +53,7 @@ None.
 - A grid gets two hours, and then a 5xx. What it had finished by then is kept.
 - A grid is open from when its settings have been read and accepted until its last result is saved.
   So 400, 404 and 409 come before 429 `too_many_grids`, and that before 503 `busy`. A grid that's
-  still being sent or answered counts only toward the team's 200 calls.
+  still being sent or answered counts only toward its caller's 200 calls.
 - A grid doesn't reserve room for its results. One that would go over a limit gets 409
   `too_many_results` before any of it is replayed, or 409 `conflict` partway if another call takes the
   room meanwhile. So two that don't fit together can both be refused. Amending or deleting a trace

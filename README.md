@@ -138,10 +138,13 @@ it again, and only the missing settings are replayed. But a search with `"keep":
 nothing until its replays are done, and starts them over.
 
 A trace may have 64 MiB and 10,000 results. A team may have 1,000 traces, 1 GiB of them, 100,000
-results, 1,000 members and requests to join, and 200 calls open at once. At most 100 of those
-may be grids or searches, counting any whose caller has hung up. A further one gets 429
+results, and 1,000 members and requests to join. However many members it has, it has 100 places for
+open grids and searches, counting any whose caller has hung up. A further one gets 429
 `too_many_grids` and nothing is replayed for it, unless all of its settings have results, when it's
 answered as usual.
+
+Each account may have 200 calls open at once, counting its grids and searches, and requests that are
+still being sent. Past that it gets 429, and its teammates aren't affected.
 
 All teams together may have about 1,500 grids and searches open for each GB of the server's memory,
 or fewer if its limit on open files is low. Past that, each team may still open one, and any more get
@@ -283,4 +286,4 @@ that keeps all, every result that it's missing; that a trace goes only when it's
 team's last account; that a trace with no accesses is refused; that the pages of results leave none
 out; that results survive crashes and disk faults; that rosters don't leak between teams; fair turns;
 and that open grids and searches are limited to 100, give up their places, and never lock their team
-out. But 200 requests that stall while they're being sent do lock it out, until they time out.
+out.

@@ -37,6 +37,7 @@ claim never uses state.State.save_trace except [traces.create, traces.amend]
 // Saving a trace takes its packed accesses, so every file goes through that check.
 claim never uses packing.pack except [traces.check_upload]
 
+// Each account is a tenant. If a team were, one member's stalled requests could take all its calls.
 const http_config = http.Config { max_body: 65_536, logged_params: ["id"], calls_per_tenant: 200 }
 
 // Past this limit, the least recently used session ends. An open grid or search doesn't keep its
@@ -54,10 +55,8 @@ fn add_routes(edit router: http.Router<Text>) {
   router.health("/healthz", () => true)
 }
 
-// A team gets one share of the server and of the workers, however many members it has.
 fn sign_in(request: http.SignInRequest) -> auth.SignIn<Text> {
   members.identify_caller(request, database.members())
-    .limit_by_tenant(account_id => database.state().team_of(account_id) else "")
 }
 
 fn main() {

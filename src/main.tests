@@ -482,7 +482,7 @@ test "however many grids are open, the team can still use every route" (bursts: 
       abandon_grids(if is_anns { ann } else { bo }, if is_on_boot { boot } else { build }, count)
     }
 
-    // Ann needs her session until the end, or her calls wouldn't count as the team's.
+    // Ann needs her session until the end, or her calls wouldn't count as hers.
     for (method, pattern) in scenarios.served_routes() {
       if (method, pattern) == ("DELETE", "/me") or pattern == "/logout" { continue }
       path = pattern.replace(":id", "missing")

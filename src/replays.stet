@@ -19,8 +19,8 @@ const may_have_job = Notify.new()
 
 // ## Open calls
 
-// A grid keeps one of its team's 200 calls until it ends, even if its caller has hung up. This
-// leaves the team half of them for everything else.
+// A grid keeps one of its caller's 200 calls until it ends, even if they've hung up. This leaves
+// each member at least half of theirs for everything else.
 const places = slots.Limit { name: "grids", max_per_key: 100 }
 
 // Once the shared places are taken, a team can still have one call open.
