@@ -56,7 +56,11 @@ pub fn with_place(team: Str, order: Order, wanted: [Wanted], collect: fn(Place) 
 fn with_shared_or_spare_place(team: Str, run: fn() fails error.Error) {
   slots.try_run(shared_places(), "", run)
     else slots.try_run(spare_place, team, run)
-    else fail error.unavailable("the server has all the grids that it can take", code: "busy")
+    else fail busy()
+}
+
+pub fn busy() -> error.Error {
+  error.unavailable("the server has all the grids that it can take", code: "busy")
 }
 
 fn open(team: Str, order: Order, wanted: [Wanted]) -> Place {

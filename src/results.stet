@@ -7,6 +7,7 @@ import tasks
 import server/http { Request, SignedIn }
 import server/rules
 import server/saved_state { Tx }
+import server/slots
 import server/verbs { Verbs }
 import ./access { Viewer }
 import ./candidates { Space, Values }
@@ -125,6 +126,10 @@ fn grid_response(state: State, viewer: Viewer, plan: Plan, grid: Grid) -> GridRe
   GridResponse { name, version, replayed: plan.missing.size, results }
 }
 
+// Planning a large search is a long read, and the library cancels those with 504 if many are
+// waiting.
+const max_plans_at_once = 4
+
 fn read_plans(
   caller: SignedIn<Text>,
   request: Request,
@@ -136,10 +141,12 @@ fn read_plans(
     result.size == ids.size and every i, plan in result { plan.id == ids[i] }
   }
 
-  database.read(
-    request,
-    state => make_plans(state, access.viewer_for(state, caller), ids, grid, most_kept),
-  )
+  slots.run_when_free("plans", () => max_plans_at_once, 30s, () => {
+    database.read(
+      request,
+      state => make_plans(state, access.viewer_for(state, caller), ids, grid, most_kept),
+    )
+  }) else fail replays.busy()
 }
 
 // Plans the same grid on each of these traces, or fails if their results wouldn't fit. The call
