@@ -8,7 +8,7 @@ import server/store
 import ./access
 import ./outcome { Outcome }
 import ./reclaimer { Setting }
-import ./schedule { Answer, Job, Order, Schedule, TraceVersion }
+import ./schedule { Answer, Job, Order, Schedule, Wanted }
 import ./state { database }
 
 pub const worker_count = 4
@@ -32,9 +32,6 @@ fn shared_places() -> slots.Limit {
   capacity = http.capacity() else panic("a handler runs once the server has started")
   slots.Limit { name: "all grids", max_per_key: capacity.max_long_running / 2 }
 }
-
-// The settings that a call wants replayed on one version of a trace.
-pub data Wanted { id: Str, version: Int, settings: [Setting] }
 
 // One of a team's places for open grids. No call can wait for a replay without one.
 pub unique type Place { team: Text, key: Notify } cleanup close(team, key)
@@ -64,13 +61,8 @@ pub fn busy() -> error.Error {
 }
 
 fn open(team: Str, order: Order, wanted: [Wanted]) -> Place {
-  jobs = wanted.flat_map(one => {
-    trace = Frozen.of(TraceVersion { team, id: one.id, version: one.version })
-    one.settings.map(setting => Job { setting, trace })
-  })
-
   place = Place { team, key: Notify.new() }
-  Queue.open(team, place.key, order, jobs)
+  Queue.open(team, place.key, order, wanted)
   may_have_job.wake_all()
   place
 }

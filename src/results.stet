@@ -15,7 +15,7 @@ import ./outcome { are_right, Outcome, Outcomes }
 import ./ranking { Budget, Choice, is_ahead, Measure, qualifies, Trial }
 import ./reclaimer { Counts, Setting }
 import ./replays { Place }
-import ./schedule { Order }
+import ./schedule { Order, TraceVersion }
 import ./state { database, max_results_per_team, max_results_per_trace, row_in, State, Trace }
 
 pub fn add_routes(edit router: http.Router<Text>) {
@@ -90,7 +90,7 @@ data Grid is Json { settings: Settings }
 data GridResponse is Json { name: Text, version: Int, replayed: Int, results: List<ResultResponse> }
 
 // The version of a trace that a request began with, and the settings that it had no results for.
-data Plan { team: Text, id: Text, trace: Trace, missing: List<Setting> }
+data Plan { team: Text, id: Text, trace: Trace, missing: Frozen<List<Setting>> }
 
 // This doesn't use `database.write`, which would store the response for an idempotency key, and
 // send it again after an amendment. Each result is saved as it's ready, so a retry carries on.
@@ -190,7 +190,7 @@ fn make_plan(state: State, viewer: Viewer, id: Str, grid: Grid) -> Plan {
   team = viewer.team()
   missing =
     Set.of(grid.settings).keys().filter(setting => not state.results.has((team, id, setting)))
-  Plan { team, id, trace, missing }
+  Plan { team, id, trace, missing: Frozen.of(missing) }
 }
 
 // Replays what's missing from one call's plans, and saves each result as it's ready.
@@ -216,9 +216,8 @@ fn while_open(
   work: fn(Place) fails error.Error,
 ) {
   if count_missing(plans) == 0 { return }
-  wanted = plans.map(plan => replays.Wanted {
-    id: plan.id,
-    version: plan.trace.version,
+  wanted = plans.map(plan => schedule.Wanted {
+    trace: Frozen.of(TraceVersion { team: plan.team, id: plan.id, version: plan.trace.version }),
     settings: plan.missing,
   })
 

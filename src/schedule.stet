@@ -14,6 +14,10 @@ import ./reclaimer { Setting }
 
 pub data TraceVersion { team: Text, id: Text, version: Int }
 
+// The settings that a call wants replayed on one trace. They're shared with the call's own plan,
+// since thousands of calls may be open, with 20,000 settings each.
+pub data Wanted { trace: Frozen<TraceVersion>, settings: Frozen<List<Setting>> }
+
 // A job is one setting, so a team with a large grid gives up its workers after each one.
 pub data Job { setting: Setting, trace: Frozen<TraceVersion> }
 
@@ -59,8 +63,28 @@ type Call {
   key: Notify,
   order: Order,
   share: Share,
-  waiting: Deque<Job>,
+  waiting: Deque<Wanted>,
+  started: Int = 0,                               // how many of the first's settings
   answers: Map<(Text, Setting), Answer> = Map(),  // by trace id
+}
+
+fn Call.next_job(self) -> Job? {
+  wanted = try @waiting.first()
+  Job { setting: try wanted.settings.get(@started), trace: wanted.trace }
+}
+
+fn Call.is_next(self, job: Job) -> Bool {
+  @waiting.first() is some(wanted)
+    and wanted.settings.get(@started) == some(job.setting)
+    and wanted.trace == job.trace
+}
+
+fn Call.advance(edit self) {
+  @started += 1
+  if @waiting.first()?.settings.size == some(@started) {
+    @waiting.pop_front()
+    @started = 0
+  }
 }
 
 type Team {
@@ -88,8 +112,8 @@ fn Team.is_ready(self) -> Bool { @calls.any(call => @can_run(call)) }
 fn Team.take_job(edit self, job: Job) -> List<Notify> {
   var keys = List<Notify>()
   for at in 0..@calls.size {
-    if @can_run(@calls[at]) and @calls[at].waiting[0] == job {
-      @calls[at].waiting.pop_front()
+    if @can_run(@calls[at]) and @calls[at].is_next(job) {
+      @calls[at].advance()
       keys.push(@calls[at].key)
     }
   }
@@ -128,9 +152,10 @@ pub port type Schedule {
 pub fn Schedule.new() -> Schedule { Schedule {} }
 
 // A call's jobs are started in order, and have to be different from one another.
-pub fn Schedule.open(edit self, team_id: Str, key: Notify, order: Order, take jobs: List<Job>) {
+pub fn Schedule.open(edit self, team_id: Str, key: Notify, order: Order, wanted: [Wanted]) {
   edit team = @teams.get_or_insert(team_id, Team { share: Share { used: @level } })
-  team.calls.push(Call { key, order, share: Share { used: team.level }, waiting: Deque.of(jobs) })
+  waiting = Deque.of(wanted.filter(one => not one.settings.is_empty()))
+  team.calls.push(Call { key, order, share: Share { used: team.level }, waiting })
   if order is :in_line { team.line.push(key) }
 }
 
@@ -190,7 +215,7 @@ fn Schedule.next_job(self) -> Job? {
     (not team.can_run(call), call.share.rank(@runs.count(run => run.calls.has(call.key))))
   })
 
-  copy try call.waiting.first()
+  call.next_job()
 }
 
 // Gives a run's answer to the calls that want it, and returns their keys. It does nothing if that

@@ -38,7 +38,14 @@ fn open_call(
   order: Order = :at_once,
 ) -> Notify {
   key = Notify.new()
-  schedule.open(team, key, order, jobs_for(team, first, count))
+  jobs = jobs_for(team, first, count)
+
+  // A call's jobs come in several lists, and some may be empty.
+  wanted = [jobs[..0], jobs[..count / 2], jobs[count / 2..]].map(part => {
+    Wanted { trace: jobs[0].trace, settings: Frozen.of(part.map(job => job.setting)) }
+  })
+
+  schedule.open(team, key, order, wanted)
   key
 }
 
