@@ -162,9 +162,10 @@ pub fn Schedule.open(edit self, team_id: Str, key: Notify, order: Order, wanted:
 // Drops the jobs of this call's that haven't started, and any answers that it hasn't collected.
 pub fn Schedule.close(edit self, team_id: Str, key: Notify) {
   edit team = @teams.get(team_id) else return
-  team.calls.retain(call => call.key != key)
+  call = team.calls.remove(team.calls.find_where(it => it.key == key) else return)
   team.line.retain(other => other != key)
-  team.uncollected = team.calls.sum(call => call.answers.size)
+  team.uncollected =
+    team.uncollected.checked_sub(call.answers.size) else panic("each answer was counted")
   if team.calls.is_empty() { @teams.swap_remove(team_id) }
 }
 
