@@ -1,5 +1,6 @@
 // These tests run the real server on a simulated network, disk and clock.
 import json { Json }
+import sim
 import tasks
 import server/access_test { Customer }
 import server/attachments
@@ -1746,6 +1747,21 @@ test "a call that's less work than a rival's replay waits for only a few of thos
 test "a team that's alone gets all four workers" with scenarios {
   scenarios.run(slow_main, () => {
     expect 10s <= time_call(each(CallKind.all), new_team("ann"), 40, 1s) < 11s
+  })
+}
+
+test "a replay that panics fails only its own call, and costs no worker" with scenarios {
+  sim.allow_panics(5)
+  scenarios.run(slow_main, () => {
+    (ann, cy) = (new_team("ann"), new_team("cy"))
+    _ = tasks.all(
+      () => time_call(:grid, cy, 20, 1s),
+      () => for _ in 0..5 {
+        expect try_sizes(ann.member, ann.trace, [replays.size_that_panics]).status() == 500
+      },
+    )
+
+    expect time_call(:grid, ann, 40, 1s) < 11s
   })
 }
 

@@ -138,6 +138,30 @@ fn check_turns(alone: web.Client) {
   if done_meanwhile > 60 { panic("the teams didn't get equal turns") }
 }
 
+// While one team's long replays have every worker, another sends searches of 1,000 short ones. In
+// the time that five long replays take, the four workers would finish 20.
+fn check_short_turns() {
+  (ann, cy) = (new_team(["s0"])[0], new_team(["s1"])[0])
+  (short, long) = (upload(ann, "P", trace_p), upload(cy, "long", distinct_pages(3_000_000)))
+  grid = json.encode(Grid { settings: List.filled_by(1_000, i => Setting { memory: 1_000 + i }) })
+  _ = tasks.all(
+    () => {
+      reply = cy.send("/traces/{long}/replays", web.Request { method: "POST", body: :json(grid) })
+      if reply.status() != some(409) { panic("the long grid didn't last until its amendment") }
+    },
+    () => {
+      while kept_results(cy, long) == 0 { _ = tasks.sleep(10ms) }
+      for memory in 8_192..8_197 {
+        before = kept_results(cy, long)
+        search_thousand(ann, short, memory)
+        if kept_results(cy, long) - before > 20 { panic("short replays waited again and again") }
+      }
+
+      amend(cy, long, "r 1\n")
+    },
+  )
+}
+
 // One member sends 101 long grids at once, over connections that reach every core. When one of them
 // is refused, a teammate amends the trace, which ends the rest.
 fn check_open_grids() {
@@ -221,24 +245,26 @@ fn check_largest_search(keep: Str) {
   }
 }
 
+// Keeps the best 10 of 1,000 candidates.
+fn search_thousand(api: web.Client, trace: Text, memory: Int) {
+  search = json.object()
+    .put("traces", [trace])
+    .put("memory", [memory])
+    .put("min", List.filled_by(10, i => i))
+    .put("low", List.filled_by(10, i => 10 + i))
+    .put("high", List.filled_by(10, i => 20 + i))
+    .put("minimize", ["faults"])
+    .put("keep", "best")
+    .finish()
+  found = api.post_json<Found>("/searches", search)
+  if (found.candidates, found.replayed) != (1_000, 1_000) { panic("wrong numbers") }
+}
+
 // With every candidate's result kept, the eleventh of these wouldn't fit.
 fn check_many_searches() {
   api = new_team(["m0"])[0]
   trace = upload(api, "P", trace_p)
-  for memory in 8_192..8_204 {
-    search = json.object()
-      .put("traces", [trace])
-      .put("memory", [memory])
-      .put("min", List.filled_by(10, i => i))
-      .put("low", List.filled_by(10, i => 10 + i))
-      .put("high", List.filled_by(10, i => 20 + i))
-      .put("minimize", ["faults"])
-      .put("keep", "best")
-      .finish()
-    found = api.post_json<Found>("/searches", search)
-    if (found.candidates, found.replayed) != (1_000, 1_000) { panic("wrong numbers") }
-  }
-
+  for memory in 8_192..8_204 { search_thousand(api, trace, memory) }
   if kept_results(api, trace) != 120 { panic("the searches didn't keep just their best") }
 }
 
@@ -248,6 +274,7 @@ fn main() {
   largest = check_largest_trace(ann)
   check_most_results(ann)
   check_turns(ann)
+  check_short_turns()
   check_open_grids()
   check_backlogs()
   for keep in ["all", "best"] { check_largest_search(keep) }
