@@ -1,7 +1,10 @@
 # Notes
 
 ## Open questions about the spec
-None.
+- Rule 18 excepts only memory, but what all teams store has no limit on its total. If their uploads
+  fill the disk, a grid or search that has begun fails when it next saves. Should there be a limit?
+- Rule 19 is taken to be about calls that crowd mine out. A teammate still has a member's rights, so
+  they can remove me first, or fill our 1 GiB so that an amendment doesn't fit until I delete a trace.
 
 ## Rules that must always hold
 1. A setting is accepted only if min ≤ low ≤ high ≤ memory size.
@@ -53,12 +56,13 @@ None.
 - A grid gets two hours, and then a 5xx. What it had finished by then is kept.
 - A grid is open from when its settings have been read and accepted until its last result is saved.
   So 400, 404 and 409 come before 429 `too_many_grids`, and that before 503 `busy`. A grid that's
-  still being sent or answered counts only toward its caller's 200 calls.
+  still being sent or answered counts only toward its caller's 200 calls. But one that the server is
+  too busy to look at for 30 seconds gets 503 `busy`, whatever else it would have got.
 - A grid doesn't reserve room for its results. One that would go over a limit gets 409
   `too_many_results` before any of it is replayed, or 409 `conflict` partway if another call takes the
   room meanwhile. So two that don't fit together can both be refused. Amending or deleting a trace
   makes room.
-- The four rules above hold for a search too, which any one of its traces can stop. If one is
+- The six rules above hold for a search too, which any one of its traces can stop. If one is
   amended and another deleted at the same moment, it may get either 409 or 404.
 - But a search with `"keep":"best"` saves nothing until its replays are done, so one that's stopped
   before then, even by its two hours, keeps nothing. If its room was taken meanwhile, it gets its 409

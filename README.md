@@ -13,7 +13,7 @@ across several traces.
 It listens on `HOST` (127.0.0.1) and `PORT` (8080), and keeps everything in the folder `DATA`
 (./data). A trace of the largest size takes up to about 4 seconds for each setting, and up to about
 400 MB, so give the server 2 GB. With that much, several of the largest uploads at once may get 500
-or 503 while such replays run.
+or 503 while such replays run. With less, a large amendment may have to wait behind stalled uploads.
 
 Four replays run at once. A team that's alone gets all four workers, and busy teams share their time
 evenly. A grid or search that's less work in all than one of another team's replays waits for only a
@@ -108,8 +108,8 @@ arrival, and it's stopped in the same ways. Smaller ones, grids, searches that k
 teams' calls don't wait for these to end.
 
 Before anything is replayed, a search gets 400 if it's malformed, then 404 for an unknown id, 409
-`too_many_results` if its results wouldn't fit, and 429 or 503 as a grid would. It ends with 409 `amended` if
-any of its traces is amended while it runs, or 404 if one is deleted.
+`too_many_results` if its results wouldn't fit, and 429 or 503 as a grid would. It ends with 409
+`amended` if any of its traces is amended while it runs, or 404 if one is deleted.
 
 ## Routes
 
@@ -147,11 +147,12 @@ Each account may have 200 calls open at once, counting its grids and searches, a
 still being sent. Past that it gets 429, and its teammates aren't affected.
 
 All teams together may have about 1,500 grids and searches open for each GB of the server's memory,
-or fewer if its limit on open files is low. Past that, each team may still open one, and any more get
-503 `busy` before anything is replayed for them.
+or a seventh of its limit on open files if that's fewer. Past that, each team may still open one, and
+any more get 503 `busy` before anything is replayed for them. Nothing that another team sends ends
+one that has begun, short of filling the server's memory or disk, or using up its two hours.
 
 An account may have 20,000 sessions. A login past that ends the one that was least recently used. A
-grid or search uses its session when it's sent, and stops with 401 if that session ends.
+grid or search uses its session only as it's sent, and stops with 401 if that session ends.
 
 ## The trace format
 
@@ -263,6 +264,13 @@ Proved:
   search, and for lists, pages, quotas and writes, that's only tested.
 - Nobody joins an existing team without asking and being admitted.
 
+### Other calls
+Only tested: that teams share the workers evenly, and short replays don't wait again and again; that
+large `"best"` searches run in line, and nothing else waits for them; that a call outlasts other
+teams' backlogs, and 10,000 logins; that a full server still gives each team a place; that open grids
+and searches are limited to 100 and give up their places; and that neither they nor one member's
+stalled requests lock a team out.
+
 ### The upgrade
 The first start on an earlier release's data forgets the results of outdated settings. That's the one
 exception to results being kept, and to only their team changing them. Proved:
@@ -284,6 +292,4 @@ file's SHA-256, and a result only if the file that was replayed has the current 
 Only tested: that an upload or an amendment saves the file that was sent, and a grid, or a search
 that keeps all, every result that it's missing; that a trace goes only when it's deleted, or with its
 team's last account; that a trace with no accesses is refused; that the pages of results leave none
-out; that results survive crashes and disk faults; that rosters don't leak between teams; fair turns;
-and that open grids and searches are limited to 100, give up their places, and never lock their team
-out.
+out; that results survive crashes and disk faults; and that rosters don't leak between teams.
