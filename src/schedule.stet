@@ -51,10 +51,11 @@ fn Share.charge(edit self, took: Duration) {
 // A member who has no use for a worker can't save up its share for later.
 fn Share.keep_up(edit self, level: Duration) { @used = max(@used, level) }
 
-// `ready` has the time that's been used by each member who wants a worker.
-fn level_after(level: Duration, took: Duration, ready: [Duration]) -> Duration {
-  least = ready.min() else return level + took
-  max(level + took / ready.size, least)
+// A replay's time is shared among the `busy` members, who have a worker or want one. `ready` has
+// the time that's been used by each who wants one.
+fn level_after(level: Duration, took: Duration, busy: Size, ready: [Duration]) -> Duration {
+  even = level + took / max(busy, 1)
+  max(even, ready.min() else even)
 }
 
 // ## Calls and teams
@@ -121,7 +122,7 @@ fn Team.take_job(edit self, job: Job) -> List<Notify> {
   keys
 }
 
-fn Team.finish(edit self, run: Run, answer: Answer, took: Duration) {
+fn Team.finish(edit self, run: Run, runs: [Run], answer: Answer, took: Duration) {
   @share.charge(took)
   for edit call in @calls {
     if not run.calls.has(call.key) { continue }
@@ -131,7 +132,8 @@ fn Team.finish(edit self, run: Run, answer: Answer, took: Duration) {
   }
 
   ready = @calls.filter_map(call => if @can_run(call) { call.share.used } else { none })
-  @level = level_after(@level, took, ready)
+  busy = @calls.count(call => @can_run(call) or workers_for_call(runs, call.key) > 0)
+  @level = level_after(@level, took, busy, ready)
   for at in 0..@calls.size {
     if not @can_run(@calls[at]) { @calls[at].share.keep_up(@level) }
   }
@@ -141,6 +143,10 @@ fn Team.finish(edit self, run: Run, answer: Answer, took: Duration) {
 
 // A job that a worker has, and the keys of the calls that want its answer.
 type Run { key: Notify, job: Job, calls: List<Notify> }
+
+fn workers_for_call(runs: [Run], key: Notify) -> Int { runs.count(run => run.calls.has(key)) }
+
+fn workers_for_team(runs: [Run], id: Str) -> Int { runs.count(run => run.job.trace.team == id) }
 
 // It has just the teams that have a call open.
 pub port type Schedule {
@@ -208,12 +214,12 @@ pub fn Schedule.start(edit self, key: Notify) -> Job? {
 fn Schedule.next_job(self) -> Job? {
   teams = @teams.filter_map((id, team) => {
     if not team.is_ready() { return none }
-    (team.share.rank(@runs.count(run => run.job.trace.team == id)), id[..])
+    (team.share.rank(workers_for_team(@runs, id)), id[..])
   })
 
   team = try @teams.get((try teams.min_by(((rank, _)) => rank)).1)
   call = try team.calls.min_by(call => {
-    (not team.can_run(call), call.share.rank(@runs.count(run => run.calls.has(call.key))))
+    (not team.can_run(call), call.share.rank(workers_for_call(@runs, call.key)))
   })
 
   call.next_job()
@@ -222,14 +228,17 @@ fn Schedule.next_job(self) -> Job? {
 // Gives a run's answer to the calls that want it, and returns their keys. It does nothing if that
 // run has finished already.
 pub fn Schedule.finish(edit self, key: Notify, answer: Answer, took: Duration) -> List<Notify> {
-  run = @runs.remove(@runs.find_where(run => run.key == key) else return [])
-  if edit @teams.get(run.job.trace.team) is some(team) { team.finish(run, answer, took) }
+  at = @runs.find_where(run => run.key == key) else return []
+  if edit @teams.get(@runs[at].job.trace.team) is some(team) {
+    team.finish(@runs[at], @runs, answer, took)
+  }
 
   ready = @teams.filter_map((_, team) => if team.is_ready() { team.share.used } else { none })
-  @level = level_after(@level, took, ready)
+  busy = @teams.count((id, team) => team.is_ready() or workers_for_team(@runs, id) > 0)
+  @level = level_after(@level, took, busy, ready)
   for _, edit team in @teams {
     if not team.is_ready() { team.share.keep_up(@level) }
   }
 
-  take run.calls
+  @runs.remove(at).calls
 }

@@ -148,6 +148,35 @@ test "a stream of new calls doesn't starve an old one" {
   expect old_done >= 90  // An even share would be 100.
 }
 
+test "backlogs gain no head start while a stream of small calls has the last worker" {
+  is_same_team = each(true, false)
+  var schedule = Schedule(), workers = Workers {}
+  teams = List.filled_by(9, i => if is_same_team { Text("red") } else { "{i}" })
+  for i in 0..3 {
+    _ = open_call(edit schedule, teams[i], (10 + i) * million, 2_000)
+  }
+
+  for i in 0..500 {
+    key = open_call(edit schedule, teams[8], 20 * million + i, 1)
+    while workers.step(edit schedule)?.job.setting.memory != some(20 * million + i) {}
+    schedule.close(teams[8], key)
+  }
+
+  // Five more backlogs arrive, so the first three should get 3/8 of the next 4 s of work.
+  for i in 3..8 {
+    _ = open_call(edit schedule, teams[i], (10 + i) * million, 2_000)
+  }
+
+  var by_first_three = 0s
+  until = workers.now + 1s
+  while workers.now < until {
+    done = workers.step(edit schedule) else panic("the backlogs aren't done")
+    if done.took < 13ms { by_first_three += done.took }
+  }
+
+  expect (by_first_three - 1_500ms).abs() <= 100ms
+}
+
 test "a team's uncollected answers are limited, but don't hold up its other calls" {
   var schedule = Schedule(), workers = Workers {}
   large = open_call(edit schedule, "red", 1, max_uncollected + 100)
