@@ -1,6 +1,7 @@
 // A service that replays page-access traces through a simulated memory reclaimer.
 
 import cores
+import net
 import settings
 import system
 import server/auth
@@ -51,12 +52,24 @@ fn add_routes(edit router: http.Router<Text>) {
   teams.add_routes(edit router)
   traces.add_routes(edit router)
   results.add_routes(edit router)
-  replays.add_workers(edit router)
   router.health("/healthz", () => true)
 }
 
 fn sign_in(request: http.SignInRequest) -> auth.SignIn<Text> {
   members.identify_caller(request, database.members())
+}
+
+// Serves every route on one core. The tests' stand-ins pass other limits, or other workers.
+fn serve(
+  host: net.Host,
+  port: net.Port,
+  limits: http.Config,
+  add_workers: fn(edit http.Router<Text>),
+) {
+  http.serve(host, port, limits, sign_in, http.coded_errors, router => {
+    add_routes(edit router)
+    add_workers(edit router)
+  }, store: database.upkeep())
 }
 
 fn main() {
@@ -69,16 +82,6 @@ fn main() {
   with saved_state.Store = saved_state_disk.open(database, store_options),
       replays.Queue = schedule.Schedule() {
     upgrade.forget_outdated_results()
-    cores.each(config.core_count(port), _ => {
-      http.serve(
-        host,
-        port,
-        http_config,
-        sign_in,
-        http.coded_errors,
-        add_routes,
-        store: database.upkeep(),
-      )
-    })
+    cores.each(config.core_count(port), _ => serve(host, port, http_config, replays.add_workers))
   }
 }

@@ -1,23 +1,16 @@
 // These tests run the real server on a simulated network, disk and clock.
-import json { Json }
+import json
 import sim
 import tasks
 import server/access_test { Customer }
-import server/attachments
-import server/http { Request, Response, SignedIn }
 import server/request_search
-import server/rules
 import server/scenarios {
   Reply, TestClient, anonymous, as_user, becomes_true, checkpoint, count_files_containing, day,
   kill, power_loss, send_sigterm, set_disk_fault, start, wait,
 }
 import server/two_worlds
-import server/verbs { Verbs }
 import ./ranking { Measure }
 import ./reclaimer { Access, Counts, Reclaimer, Setting }
-import ./state { put_unchecked_result, put_unchecked_trace, Result, Trace }
-
-fn with_server(scene: fn()) { scenarios.run(main, scene) }
 
 fn sign_up(name: Str) -> TestClient {
   as_user(name).with_login(anonymous().post("/join", "name={name}&password={name}+password", :form))
@@ -528,33 +521,8 @@ test "a grid gives up its place however it ends" with scenarios {
   })
 }
 
-// Stands in for a server with long replays. Without workers, it's so busy that no grid gets its
-// turn.
-fn stand_in_server(has_workers: Bool, serving: http.Config = http_config) {
-  with saved_state.Store = saved_state_disk.open(database, store_options),
-      replays.Queue = schedule.Schedule() {
-    http.serve("127.0.0.1", scenarios.port, serving, sign_in, http.coded_errors, router => {
-      accounts.add_routes(edit router)
-      teams.add_routes(edit router)
-      traces.add_routes(edit router)
-      results.add_routes(edit router)
-      if has_workers { replays.add_slow_workers(edit router) }
-    }, store: database.upkeep())
-  }
-}
-
-fn busy_main() -> u8 {
-  stand_in_server(has_workers: false) catch _ { return 1 }
-  0
-}
-
-fn slow_main() -> u8 {
-  stand_in_server(has_workers: true) catch _ { return 1 }
-  0
-}
-
 test "a grid that's overtaken ends without waiting for a worker" with scenarios {
-  scenarios.run(busy_main, () => {
+  with_server(:no_workers, () => {
     ann = founder("ann")
     (bo, membership) = teammate("bo", ann)
     (boot, build) = (upload(ann, "boot", three_pages_twice), upload(ann, "build", one_page))
@@ -914,8 +882,8 @@ fn count_results(client: TestClient, trace: Str) -> Int {
 }
 
 // Runs a scene with Ann, and her traces P and Q.
-fn with_p_and_q(scene: fn(TestClient, Text, Text)) {
-  with_server(() => {
+fn with_p_and_q(server: ServerKind = :real, scene: fn(TestClient, Text, Text)) {
+  with_server(server, () => {
     ann = founder("ann")
     scene(ann, upload(ann, "P", trace_p), upload(ann, "Q", trace_q))
   })
@@ -1069,8 +1037,8 @@ test "a search of another team's trace gets the same 404 as one of no trace" wit
   })
 }
 
-// Gives a trace this many results, at memory sizes that the searches here don't try. It needs the
-// earlier release, which is much quicker than replaying them.
+// Gives a trace this many results, at memory sizes that the searches here don't try. It needs a
+// `:fillable` server, and is much quicker than replaying them.
 fn fill(client: TestClient, trace: Str, count: Int) {
   keep_results(client, trace, List.filled_by(count, i => {
     setting = Setting { memory: 1_000 + i, min: 0, low: 0, high: 0 }
@@ -1084,9 +1052,7 @@ fn expect_no_room(reply: Reply) {
 
 test "a search's results have to fit in each of its traces" with scenarios {
   set_time_limit(120s)
-  with_earlier_release(() => {
-    ann = founder("ann")
-    (full, empty) = (upload(ann, "P", trace_p), upload(ann, "Q", trace_q))
+  with_p_and_q(:fillable, (ann, full, empty) => {
     fill(ann, full, 9_995)
     expect_no_room(search(ann, [full, empty]))
     expect_no_room(search(ann, [empty, full]))
@@ -1103,10 +1069,8 @@ test "a search's results have to fit in each of its traces" with scenarios {
 
 test "a search's results have to fit in its team all together" with scenarios {
   set_time_limit(5m)
-  with_earlier_release(() => {
-    ann = founder("ann")
+  with_p_and_q(:fillable, (ann, p, q) => {
     for i in 0..10 { fill(ann, upload(ann, "full-{i}", one_read), 9_998) }
-    (p, q) = (upload(ann, "P", trace_p), upload(ann, "Q", trace_q))
     expect_no_room(search(ann, [p, q]))
     expect count_results(ann, p) == 0 and count_results(ann, q) == 0
     expect search_sizes(ann, [p, q], span(1, 10)).int_at("replayed") == 20
@@ -1120,9 +1084,7 @@ test "a search's results have to fit in its team all together" with scenarios {
 
 test "a search stops partway if a grid takes its room" with scenarios {
   set_time_limit(120s)
-  with_earlier_release(() => {
-    ann = founder("ann")
-    (p, q) = (upload(ann, "P", trace_p), upload(ann, "Q", trace_q))
+  with_p_and_q(:fillable, (ann, p, q) => {
     fill(ann, q, 9_950)
     set_disk_fault(:slow(1s))
     (reply, _) = tasks.all(
@@ -1169,7 +1131,7 @@ test "a search stops when a trace whose replays are done is amended or deleted" 
 }
 
 test "a search that's overtaken ends without waiting for a worker" with scenarios {
-  scenarios.run(busy_main, () => {
+  with_server(:no_workers, () => {
     ann = founder("ann")
     (bo, membership) = teammate("bo", ann)
     traces = ["a", "b", "c"].map(name => upload(ann, name, trace_p))
@@ -1193,7 +1155,7 @@ test "a search that's overtaken ends without waiting for a worker" with scenario
 }
 
 test "a search gets two hours" with scenarios {
-  scenarios.run(busy_main, () => {
+  with_server(:no_workers, () => {
     ann = founder("ann")
     traces = [upload(ann, "P", trace_p), upload(ann, "Q", trace_q)]
     expect search(ann.with_timeout(119m), traces).end is :gave_up
@@ -1360,9 +1322,7 @@ test "a search that keeps its best removes no result that was there" with scenar
 test "a search needs room on each trace for its best, or for what's missing if that's less"
     with scenarios {
   set_time_limit(120s)
-  with_earlier_release(() => {
-    ann = founder("ann")
-    (p, q) = (upload(ann, "P", trace_p), upload(ann, "Q", trace_q))
+  with_p_and_q(:fillable, (ann, p, q) => {
     fill(ann, p, 9_995)
     expect_no_room(search_best(ann, [p, q], [("top", "6")]))
     expect_no_room(search_best(ann, [q, p], [("top", "6")]))
@@ -1392,21 +1352,14 @@ test "a search's best reach every trace, even if they take several changes to sa
   })
 }
 
-// A search that saves nothing isn't slowed by a slow disk, so this has four replays take a second.
-fn with_slow_p_and_q(scene: fn(TestClient, Text, Text)) {
-  scenarios.run(slow_main, () => {
-    ann = founder("ann")
-    scene(ann, upload(ann, "P", trace_p), upload(ann, "Q", trace_q))
-  })
-}
-
-// It takes 10 seconds for each trace.
+// A search that saves nothing isn't slowed by a slow disk, but with slow workers this one takes 10
+// seconds for each trace.
 fn long_search(client: TestClient, traces: [Text]) -> Reply {
   search_best(client, traces, sizes_only(span(1, 40)) + [("top", "")])
 }
 
 test "a search that's stopped before its replays are done keeps nothing" with scenarios {
-  with_slow_p_and_q((ann, p, q) => {
+  with_p_and_q(:slow_workers, (ann, p, q) => {
     (bo, membership) = teammate("bo", ann)
     (interruption, status) = each(
       (ann.new_request("PUT", "{p}/file?replaces=1", one_read, :text), 409),
@@ -1434,7 +1387,7 @@ test "a search that's stopped before its replays are done keeps nothing" with sc
 }
 
 test "after a restart, a search that keeps its best starts its replays over" with scenarios {
-  with_slow_p_and_q((ann, p, q) => {
+  with_p_and_q(:slow_workers, (ann, p, q) => {
     expect search_best(ann.with_timeout(110s), [p, q], sizes_only(span(1, 400))).end is :gave_up
     if each(true, false) {
       kill()
@@ -1451,7 +1404,7 @@ test "after a restart, a search that keeps its best starts its replays over" wit
 }
 
 test "a search's best are kept after its client hangs up" with scenarios {
-  with_slow_p_and_q((ann, p, q) => {
+  with_p_and_q(:slow_workers, (ann, p, q) => {
     expect long_search(ann.with_timeout(1s), [p, q]).end is :gave_up
     wait(1m)
     kept = listed_on(ann, p)
@@ -1462,14 +1415,14 @@ test "a search's best are kept after its client hangs up" with scenarios {
 }
 
 test "a search that keeps its best replays only what's missing" with scenarios {
-  with_slow_p_and_q((ann, p, q) => {
+  with_p_and_q(:slow_workers, (ann, p, q) => {
     expect search_sizes(ann, [p, q], span(3, 40)).status() == 200
     expect long_search(ann.with_timeout(3s), [p, q]).int_at("replayed") == 4
   })
 }
 
 test "a search ranks and leaves alone the results that a teammate saves meanwhile" with scenarios {
-  with_slow_p_and_q((ann, p, q) => {
+  with_p_and_q(:slow_workers, (ann, p, q) => {
     (bo, _) = teammate("bo", ann)
 
     // The search has replayed these on P by now, and hasn't got to them on Q.
@@ -1540,9 +1493,7 @@ test "a search that keeps its best has its place until they're saved" with scena
 
 test "a search's best are refused if a grid has taken their room" with scenarios {
   set_time_limit(120s)
-  with_earlier_release(() => {
-    ann = founder("ann")
-    (p, q) = (upload(ann, "P", trace_p), upload(ann, "Q", trace_q))
+  with_p_and_q(:fillable, (ann, p, q) => {
     fill(ann, q, 9_997)
 
     // The search arrives while the grid's result is on its way to the disk.
@@ -1558,7 +1509,7 @@ test "a search's best are refused if a grid has taken their room" with scenarios
 // ## Logging in while a call is open
 
 test "a search outlasts a script that logs in each time that it polls" with scenarios {
-  with_slow_p_and_q((ann, p, _) => {
+  with_p_and_q(:slow_workers, (ann, p, _) => {
     (keep, kept) = each((`"best"`, 10), (`"all"`, 200))
     changes = sizes_only(span(1, 200)) + [("top", ""), ("keep", Text(keep))]
     (reply, _) = tasks.all(
@@ -1595,7 +1546,7 @@ fn send_call(
 
 // Ann has some earlier sessions, which she uses while the call is open, and then logs in again.
 fn expect_call_to_outlast_logins(kind: CallKind, earlier: Int, later: Int) {
-  with_slow_p_and_q((_, p, _) => {
+  with_p_and_q(:slow_workers, (_, p, _) => {
     others = List.filled_by(earlier, _ => log_in("ann"))
     own = log_in("ann")
     count = 300 + later / 15  // Logins take time too, and the call has to be open until the last.
@@ -1631,13 +1582,6 @@ test "a call outlasts 10,000 logins" with scenarios {
 
 // ## Other teams' backlogs
 
-// A server that a few teams can fill.
-fn small_main() -> u8 {
-  small = http.Config { ..http_config, max_long_running: 40, extra_slots: 4 }
-  stand_in_server(has_workers: true, small) catch _ { return 1 }
-  0
-}
-
 data Team { member: TestClient, trace: Text }
 
 fn new_team(name: Str) -> Team {
@@ -1659,7 +1603,7 @@ fn expect_backlog_to_end_well(team: Team, kind: CallKind, count: Int) {
 
 // The teams send their calls a second apart.
 fn expect_backlogs_to_end_well(backlogs: [(CallKind, Backlog)]) {
-  scenarios.run(small_main, () => {
+  with_server(:few_places, () => {
     teams = List.filled_by(backlogs.size, i => new_team("team-{i}"))
     tasks.each_index(teams.size, i => {
       wait(1s * i)
@@ -1696,7 +1640,7 @@ const long_replay = 1_250ms
 
 test "a search of many short replays waits for only a few of another team's" with scenarios {
   set_time_limit(120s)
-  scenarios.run(slow_main, () => {
+  with_server(:slow_workers, () => {
     (ann, cy) = (new_team("ann"), new_team("cy"))
     alone = time_call(:keep_best, ann, 1_000, 1ms)
     _ = tasks.all(
@@ -1726,7 +1670,7 @@ test "a call that's less work than a rival's replay waits for only a few of thos
   has_slow_disk: Bool,
 ) with scenarios {
   set_time_limit(120s)
-  scenarios.run(slow_main, () => {
+  with_server(:slow_workers, () => {
     (twin, ann) = (new_team("twin"), new_team("ann"))
     teams = List.filled_by(rivals.size, i => new_team("rival-{i}"))
     if has_slow_disk { set_disk_fault(:slow(20ms)) }
@@ -1745,14 +1689,14 @@ test "a call that's less work than a rival's replay waits for only a few of thos
 }
 
 test "a team that's alone gets all four workers" with scenarios {
-  scenarios.run(slow_main, () => {
+  with_server(:slow_workers, () => {
     expect 10s <= time_call(each(CallKind.all), new_team("ann"), 40, 1s) < 11s
   })
 }
 
 test "a replay that panics fails only its own call, and costs no worker" with scenarios {
   sim.allow_panics(5)
-  scenarios.run(slow_main, () => {
+  with_server(:slow_workers, () => {
     (ann, cy) = (new_team("ann"), new_team("cy"))
     _ = tasks.all(
       () => time_call(:grid, cy, 20, 1s),
@@ -1768,7 +1712,7 @@ test "a replay that panics fails only its own call, and costs no worker" with sc
 // ## Large searches for the best, one at a time
 
 test "twelve searches that are sent together are answered one by one" with scenarios {
-  scenarios.run(slow_main, () => {
+  with_server(:slow_workers, () => {
     ann = new_team("ann")
     began = Clock.monotonic()
     ends = tasks.map_index(12, i => {
@@ -1796,7 +1740,7 @@ test "a team's large searches for the best run oldest first, and nothing else wa
   var calls: List<(Sender, CallKind, Int)> = [(:ann, :keep_best, 300)]
   for (sender, kind, count) in arrivals { calls.push((sender, kind, count)) }
   calls.push((:bo, :keep_best, 51))
-  scenarios.run(slow_main, () => {
+  with_server(:slow_workers, () => {
     (ann, cy) = (new_team("ann"), new_team("cy"))
     bo = Team { ..ann, member: teammate("bo", ann.member).0 }
     ends = tasks.map_index(calls.size, i => {
@@ -1826,7 +1770,7 @@ test "a team's large searches for the best run oldest first, and nothing else wa
 }
 
 test "small searches, grids and other teams don't wait for three large searches" with scenarios {
-  with_slow_p_and_q((ann, p, q) => {
+  with_p_and_q(:slow_workers, (ann, p, q) => {
     ((bo, _), cy) = (teammate("bo", ann), new_team("cy"))
     for first in [1_000, 2_000, 3_000] {
       _ = send_call(:keep_best, ann, q, first, 1_000, patience: 100ms)
@@ -1841,7 +1785,7 @@ test "small searches, grids and other teams don't wait for three large searches"
 }
 
 test "a search waits if its traces together are missing more than 50 results" with scenarios {
-  with_slow_p_and_q((ann, p, q) => {
+  with_p_and_q(:slow_workers, (ann, p, q) => {
     expect try_sizes(ann, p, [1, 2]).status() == 200
     expect send_call(:keep_best, ann, q, 1_000, 1_000, patience: 1s).end is :gave_up
     expect search_best(ann, [p, q], sizes_only(span(2, 27))).end is :gave_up
@@ -1852,7 +1796,7 @@ test "a search waits if its traces together are missing more than 50 results" wi
 type SearchsEnd = amended | deleted | removed | logged_out | account_deleted
 
 test "a search in line can be stopped like any other, and then the next begins" with scenarios {
-  with_slow_p_and_q((ann, p, q) => {
+  with_p_and_q(:slow_workers, (ann, p, q) => {
     (bo, membership) = teammate("bo", ann)
     (interruption, status) = match each(SearchsEnd.all) {
       :amended => (ann.new_request("PUT", "{p}/file?replaces=1", one_read, :text), 409)
@@ -1890,7 +1834,7 @@ test "a search in line can be stopped like any other, and then the next begins" 
 
 test "a search in line holds a place, and its two hours count from its arrival" with scenarios {
   set_time_limit(120s)
-  with_slow_p_and_q((ann, p, q) => {
+  with_p_and_q(:slow_workers, (ann, p, q) => {
     // Each takes 78 minutes, so the second begins in time, but can't finish.
     first = replays.sizes_taking(6m)
     _ = send_call(:keep_best, ann, p, first, 52, patience: 1s)
@@ -1924,7 +1868,7 @@ fn stall(client: TestClient, method: Str, path: Str, count: Int) {
 
 // Bo opens some grids and then does as he likes. None of Ann's calls may be refused, or wait.
 fn expect_no_lockout(open_grids: Int, as_bo: fn(TestClient, Text, Text)) {
-  with_slow_p_and_q((ann, p, q) => {
+  with_p_and_q(:slow_workers, (ann, p, q) => {
     (bo, membership) = teammate("bo", ann)
     abandon_grids(bo, q, open_grids)
     as_bo(bo, p, membership)
@@ -1969,7 +1913,7 @@ test "whichever requests one member stalls, a teammate's calls are answered" (
 }
 
 test "a team has one share of the workers, however many members it has" with scenarios {
-  scenarios.run(slow_main, () => {
+  with_server(:slow_workers, () => {
     (ann, cy) = (new_team("ann"), new_team("cy"))
     for i in 1..=7 {
       (member, _) = teammate("member-{i}", ann.member)
@@ -2164,76 +2108,6 @@ test "a search gives what replaying every candidate and sorting would" (
 
 // ## An upgrade
 
-data Kept is Json { setting: Setting, counts: Counts }
-data KeptList is Json { results: List<Kept> }
-
-fn put_results(caller: SignedIn<Text>, request: Request, id: Str, given: KeptList) -> Response {
-  database.write(request, caller, (state, tx) => {
-    viewer = access.writer_for(state, tx)
-    version = access.trace(state, viewer, id).version
-    for kept in given.results {
-      result = Result { version, counts: kept.counts }
-      put_unchecked_result(edit state, (viewer.team(), id, kept.setting), result)
-    }
-
-    http.empty(204)
-  })
-}
-
-// Gives a trace another file, which is taken to have the same accesses.
-fn put_file(caller: SignedIn<Text>, id: Str, body: http.Body) {
-  team = Text(access.viewer_for(database.state(), caller).team())
-  folder = database.upload_folder()
-  attachments.create_many(
-    rules.caller(caller),
-    team,
-    folder,
-    [body.bytes],
-    database,
-    (state, tx, files) => {
-      current = access.trace(state, access.writer_for(state, tx), id)
-      put_unchecked_trace(edit state, (team, id), Trace {
-        ..current,
-        version: current.version + 1,
-        file: files[0],
-      })
-    },
-  )
-}
-
-// Stands in for a release in which a stall didn't wake the sweep, and a comment could hide a lone
-// CR. It doesn't upgrade its data, and it's told what to keep, since today's code can't get that
-// wrong for it.
-fn earlier_release() {
-  with saved_state.Store = saved_state_disk.open(database), replays.Queue = schedule.Schedule() {
-    http.serve(
-      "127.0.0.1",
-      scenarios.port,
-      http.Config { cpu: 60s, max_body: 10 << 20 },
-      sign_in,
-      http.coded_errors,
-      router => {
-        add_routes(edit router)
-        router.write("PUT /traces/:id/results", put_results)
-        router.write("PUT /traces/:id/unchecked-file", put_file)
-      },
-      store: database.upkeep(),
-    )
-  }
-}
-
-fn either_release() -> u8 {
-  if Env.get("RELEASE") != "earlier" { return main() }
-  earlier_release() catch _ { return 1 }
-  0
-}
-
-fn with_earlier_release(scene: fn()) {
-  scenarios.run(either_release, settings: ["RELEASE=earlier"], scene)
-}
-
-fn deploy() { start(["RELEASE=current"]) }
-
 fn keep_results(client: TestClient, trace: Str, results: List<Kept>) {
   expect client.put("{trace}/results", json.encode(KeptList { results })).status() == 204
 }
@@ -2258,7 +2132,7 @@ fn scan_result(low: Size, high: Size, stalls: Int, sweeps: Int) -> Kept {
 }
 
 test "an upgrade forgets the results that have changed, once" with scenarios {
-  with_earlier_release(() => {
+  with_server(:earlier_release, () => {
     ann = founder("ann")
     trace = upload(ann, "scan", List.filled_by(8_000, i => "r {i / 8 + 1}").join("\n"))
     unchanged = [scan_result(10, 10, 910, 0), scan_result(11, 50, 1, 13)]
@@ -2278,7 +2152,7 @@ test "an upgrade forgets the results that have changed, once" with scenarios {
 }
 
 test "a stored trace stays as it is, even if its file would now be refused" with scenarios {
-  with_earlier_release(() => {
+  with_server(:earlier_release, () => {
     ann = founder("ann")
     contents = "r 1 # c\rr 2\rr 3\r"
     trace = upload(ann, "boot", one_read)
@@ -2323,7 +2197,7 @@ fn blank_results(memory: Size) -> List<Kept> {
 test "whatever fails, an upgrade forgets every team's outdated results and nothing else"
     with scenarios {
   set_time_limit(120s)
-  with_earlier_release(() => {
+  with_server(:earlier_release, () => {
     owners = ["ann", "bo"].map(name => {
       client = founder(name)
       trace = upload(client, "boot", one_page)
@@ -2345,7 +2219,7 @@ test "whatever fails, an upgrade forgets every team's outdated results and nothi
 
 test "an upgrade makes room under the limits" with scenarios {
   set_time_limit(120s)
-  with_earlier_release(() => {
+  with_server(:earlier_release, () => {
     ann = founder("ann")
     traces = ["boot", "build"].map(name => upload(ann, name, three_pages_twice))
     outdated = List.filled_by(10_000, i => {
@@ -2367,7 +2241,7 @@ test "an upgrade makes room under the limits" with scenarios {
 }
 
 test "nothing is served until the upgrade is saved, and later starts need no room" with scenarios {
-  with_earlier_release(() => {
+  with_server(:earlier_release, () => {
     ann = founder("ann")
     trace = upload(ann, "boot", three_pages_twice)
     keep_results(ann, trace, [scan_result(10, 50, 910, 0)])
