@@ -43,13 +43,18 @@ fn ask_to_join(newcomer: TestClient, member: TestClient) -> Text {
   panic("a request to join is on the roster")
 }
 
-// Signs up an engineer who is in the member's team, and returns the path of their membership too.
-fn teammate(name: Str, member: TestClient) -> (TestClient, Text) {
+// `membership` is the path that admits or removes them.
+data Teammate { client: TestClient, membership: Text, admitted_by: TestClient }
+
+// Signs up an engineer, whom the member admits to their team.
+fn admit(name: Str, member: TestClient) -> Teammate {
   client = sign_up(name)
   membership = ask_to_join(client, member)
   expect member.put(membership, "").status() == 204
-  (client, membership)
+  Teammate { client, membership, admitted_by: member }
 }
+
+fn teammate(name: Str, member: TestClient) -> TestClient { admit(name, member).client }
 
 // Returns the path of the new trace.
 fn upload(client: TestClient, name: Str, contents: Str) -> Text {
@@ -66,6 +71,35 @@ fn amend(client: TestClient, trace: Str, replaces: Int, contents: Str) -> Reply 
 fn try_sizes(client: TestClient, trace: Str, sizes: [Int]) -> Reply {
   settings = sizes.map(memory => "\{\"memory\":{memory},\"min\":0,\"low\":0,\"high\":0}")
   client.post("{trace}/replays", "\{\"settings\":[{settings.join(",")}]}")
+}
+
+// The ways to stop an open grid or search, and what it's then answered.
+table Interruption | status: Int | code: Str {
+  amended          | 409         | "amended"
+  deleted          | 404         | "not_found"
+  removed          | 403         | "no_team"
+  logged_out       | 401         | "bad_key"
+  account_deleted  | 401         | "bad_key"
+}
+
+// These stop a call at once. The others end its session, which it notices only later.
+const overtakings: List<Interruption> = [:amended, :deleted, :removed]
+
+// Stops the caller's calls on this trace, which is at version 1.
+fn interrupt(caller: Teammate, trace: Str, how: Interruption) {
+  match how {
+    :amended => expect amend(caller.admitted_by, trace, 1, one_read).status() == 200
+    :deleted => expect caller.admitted_by.delete(trace).status() == 204
+    :removed => expect caller.admitted_by.delete(caller.membership).status() == 204
+    :logged_out => expect caller.client.post("/logout", "").status() == 204
+    :account_deleted => expect caller.client.delete("/me").status() == 204
+  }
+}
+
+fn expect_stopped(reply: Reply, how: Interruption) {
+  // A deleted account loses both its session and its membership.
+  cause = if how is :account_deleted and reply.status() == 403 { Interruption.removed } else { how }
+  expect reply.status() == cause.status and reply.text_at("error") == cause.code
 }
 
 // ## Accounts and teams
@@ -102,7 +136,7 @@ test "an engineer is in a team from being admitted until being removed" with sce
 test "a team ends with its last member, which frees those who were waiting" with scenarios {
   with_server(() => {
     (ann, wu) = (founder("ann"), sign_up("wu"))
-    (bo, _) = teammate("bo", ann)
+    bo = teammate("bo", ann)
     team = ann.get("/team").text_at("id")
     _ = ask_to_join(wu, ann)
 
@@ -118,9 +152,12 @@ test "a team ends with its last member, which frees those who were waiting" with
 test "when two members remove each other at once, one of them stays" with scenarios {
   with_server(() => {
     ann = founder("ann")
-    ((bo, of_bo), (cy, of_cy)) = (teammate("bo", ann), teammate("cy", ann))
+    (bo, cy) = (admit("bo", ann), admit("cy", ann))
     statuses = simulate(only: [], () => {
-      tasks.all(() => bo.delete(of_cy).status(), () => cy.delete(of_bo).status())
+      tasks.all(
+        () => bo.client.delete(cy.membership).status(),
+        () => cy.client.delete(bo.membership).status(),
+      )
     })
 
     expect statuses == (204, 403) or statuses == (403, 204)
@@ -143,7 +180,7 @@ test "a trace outlasts a power failure, and is shared with the team until it's d
     with scenarios {
   with_server(() => {
     ann = founder("ann")
-    (bo, _) = teammate("bo", ann)
+    bo = teammate("bo", ann)
     contents = "# first capture\nr 1\nw 2\n"
     trace = upload(ann, "boot", contents)
     power_loss()
@@ -198,7 +235,7 @@ test "a team's traces go with its last account, but not with its last member's l
     with scenarios {
   with_server(() => {
     ann = founder("ann")
-    (bo, _) = teammate("bo", ann)
+    bo = teammate("bo", ann)
     for name in ["boot", "build"] { _ = upload(ann, name, "r 1 # a private remark") }
     expect ann.delete("/me").status() == 204
     wait(1m)
@@ -218,17 +255,17 @@ test "a member whose only teammate has just deleted their account can't leave th
     with scenarios {
   with_server(() => {
     ann = founder("ann")
-    (bo, membership) = teammate("bo", ann)
-    trace = upload(bo, "boot", "r 1")
-    way_out = each("/me/team", membership)
+    bo = admit("bo", ann)
+    trace = upload(bo.client, "boot", "r 1")
+    way_out = each("/me/team", bo.membership)
     refused = simulate(only: [], () => {
       expect ann.delete("/me").status() == 204
-      bo.delete(way_out)
+      bo.client.delete(way_out)
     })
 
     expect refused.status() == 409 and refused.text_at("error") == "has_traces"
     wait(1m)
-    expect bo.get("{trace}/file").body == "r 1"
+    expect bo.client.get("{trace}/file").body == "r 1"
   })
 }
 
@@ -257,7 +294,7 @@ test "nobody can ask to join a team whose last account has just been deleted" wi
 test "when a team's last two accounts are deleted at once, its traces go with them" with scenarios {
   with_server(() => {
     ann = founder("ann")
-    (bo, _) = teammate("bo", ann)
+    bo = teammate("bo", ann)
     for name in ["boot", "build"] { _ = upload(ann, name, "r 1 # a private remark") }
     statuses = simulate(only: [], () => {
       tasks.all(() => ann.delete("/me").status(), () => bo.delete("/me").status())
@@ -288,7 +325,7 @@ test "each result is worked out once, and kept for the team through a power fail
     with scenarios {
   with_server(() => {
     ann = founder("ann")
-    (bo, _) = teammate("bo", ann)
+    bo = teammate("bo", ann)
     trace = upload(ann, "boot", three_pages_twice)
     first = try_sizes(ann, trace, [3, 2, 3])
     expect first.int_at("replayed") == 2
@@ -345,7 +382,7 @@ test "whatever fails, an acknowledged result is kept and a retry finishes the gr
 test "teammates who try overlapping grids at once all get the right counts" with scenarios {
   with_server(() => {
     ann = founder("ann")
-    clients = [ann, teammate("bo", ann).0, teammate("cy", ann).0]
+    clients = [ann, teammate("bo", ann), teammate("cy", ann)]
     trace = upload(ann, "boot", three_pages_twice)
     replies = simulate(only: [], () => {
       tasks.map_index(3, i => try_sizes(clients[i], trace, [i + 1, i + 2, i + 3]))
@@ -371,28 +408,23 @@ test "a grid is carried through after its client hangs up" with scenarios {
 test "a grid stops when its trace is amended or deleted, or its caller is removed" with scenarios {
   with_server(() => {
     ann = founder("ann")
-    (bo, membership) = teammate("bo", ann)
+    bo = admit("bo", ann)
     trace = upload(ann, "boot", three_pages_twice)
-    (interruption, code) = each(
-      (ann.new_request("PUT", "{trace}/file?replaces=1", "r 1", :text), "amended"),
-      (ann.new_request("DELETE", trace, ""), "not_found"),
-      (ann.new_request("DELETE", membership, ""), "no_team"),
-    )
-
+    how = each(overtakings)
     set_disk_fault(:slow(1s))
     (reply, _) = tasks.all(
-      () => try_sizes(bo, trace, List.filled_by(100, i => i + 1)),
+      () => try_sizes(bo.client, trace, List.filled_by(100, i => i + 1)),
       () => {
         wait(3s)
-        expect interruption.send().status() < 300
+        interrupt(bo, trace, how)
       },
     )
 
-    expect reply.text_at("error") == code
+    expect_stopped(reply, how)
     listed = ann.get("{trace}/results")
-    match code {
-      "amended" => expect listed.int_at("results.size") == 0
-      "not_found" => expect listed.status() == 404
+    match how {
+      :amended => expect listed.int_at("results.size") == 0
+      :deleted => expect listed.status() == 404
       else => expect listed.int_at("results.size") < 100
     }
   })
@@ -414,21 +446,17 @@ fn expect_no_place(reply: Reply) {
 test "a script that keeps sending a grid doesn't lock its team out" with scenarios {
   with_server(() => {
     ann = founder("ann")
-    (bo, membership) = teammate("bo", ann)
+    bo = admit("bo", ann)
     trace = upload(ann, "boot", three_pages_twice)
     set_disk_fault(:slow(1s))
-    abandon_grids(bo, trace, 205)
+    abandon_grids(bo.client, trace, 205)
 
     expect ann.get("/traces").status() == 200 and ann.get("{trace}/results").status() == 200
-    expect each(
-      ann.new_request("PUT", "{trace}/file?replaces=1", one_page, :text),
-      ann.new_request("DELETE", trace, ""),
-      ann.new_request("DELETE", membership, ""),
-      ann.new_request("POST", "/logout", ""),
-    )
-        .send()
-        .status()
-      < 300
+    if each(true, false) {
+      interrupt(bo, trace, each(overtakings))
+    } else {
+      expect ann.post("/logout", "").status() == 204
+    }
   })
 }
 
@@ -436,7 +464,7 @@ test "a team has 100 places for grids, and a grid with nothing to replay needs n
     with scenarios {
   with_server(() => {
     (ann, cy) = (founder("ann"), founder("cy"))
-    (bo, _) = teammate("bo", ann)
+    bo = teammate("bo", ann)
     traces = ["boot", "build"].map(name => upload(ann, name, three_pages_twice))
     cys_trace = upload(cy, "boot", three_pages_twice)
     set_disk_fault(:slow(1s))
@@ -469,7 +497,7 @@ test "however many grids are open, the team can still use every route" (bursts: 
   set_time_limit(5m)
   with_server(() => {
     ann = founder("ann")
-    (bo, _) = teammate("bo", ann)
+    bo = teammate("bo", ann)
     (boot, build) = (upload(ann, "boot", three_pages_twice), upload(ann, "build", one_page))
     set_disk_fault(:slow(1s), optional: true)
     for (count, is_anns, is_on_boot) in bursts {
@@ -487,23 +515,20 @@ test "however many grids are open, the team can still use every route" (bursts: 
   })
 }
 
-type GridsEnd = finish | amended | deleted | removed | logged_out | restart | crash
+type GridsEnd = finish | interruption | restart | crash
 
 test "a grid gives up its place however it ends" with scenarios {
   with_server(() => {
     ann = founder("ann")
-    (bo, membership) = teammate("bo", ann)
+    bo = admit("bo", ann)
     (boot, build) = (upload(ann, "boot", three_pages_twice), upload(ann, "build", one_page))
     set_disk_fault(:slow(1s))
-    abandon_grids(bo, boot, 100)
+    abandon_grids(bo.client, boot, 100)
     expect_no_place(try_sizes(ann, build, [2]))
 
     match each(GridsEnd.all) {
       :finish => set_disk_fault(:ok)
-      :amended => expect amend(ann, boot, 1, one_page).status() == 200
-      :deleted => expect ann.delete(boot).status() == 204
-      :removed => expect ann.delete(membership).status() == 204
-      :logged_out => expect bo.post("/logout", "").status() == 204
+      :interruption => interrupt(bo, boot, each(Interruption.all))
       :restart => send_sigterm()
       :crash => kill()
     }
@@ -524,32 +549,27 @@ test "a grid gives up its place however it ends" with scenarios {
 test "a grid that's overtaken ends without waiting for a worker" with scenarios {
   with_server(:no_workers, () => {
     ann = founder("ann")
-    (bo, membership) = teammate("bo", ann)
+    bo = admit("bo", ann)
     (boot, build) = (upload(ann, "boot", three_pages_twice), upload(ann, "build", one_page))
-    (interruption, code) = each(
-      (ann.new_request("PUT", "{boot}/file?replaces=1", one_page, :text), "amended"),
-      (ann.new_request("DELETE", boot, ""), "not_found"),
-      (ann.new_request("DELETE", membership, ""), "no_team"),
-    )
-
-    abandon_grids(bo, boot, 99)
+    how = each(overtakings)
+    abandon_grids(bo.client, boot, 99)
     (reply, _) = tasks.all(
-      () => try_sizes(bo, boot, [2]),
+      () => try_sizes(bo.client, boot, [2]),
       () => {
         // None of these overtakes a grid.
         wait(1s)
-        expect ann.put(membership, "").status() == 204
+        expect ann.put(bo.membership, "").status() == 204
         expect amend(ann, boot, 1, three_pages_twice).status() == 200
         expect amend(ann, boot, 2, one_page).status() == 409
         expect amend(ann, build, 1, three_pages_twice).status() == 200
         expect_no_place(try_sizes(ann, build, [2]))
 
-        expect interruption.send().status() < 300
+        interrupt(bo, boot, how)
         expect try_sizes(ann.with_timeout(1s), build, [2]).end is :gave_up  // It got a place.
       },
     )
 
-    expect reply.text_at("error") == code
+    expect_stopped(reply, how)
   })
 }
 
@@ -699,7 +719,7 @@ test "an amendment that's repeated succeeds, and keeps the results since the fir
 test "a late retry doesn't undo a teammate's amendment" with scenarios {
   with_server(() => {
     ann = founder("ann")
-    (bo, _) = teammate("bo", ann)
+    bo = teammate("bo", ann)
     trace = trace_at_version_3(ann, bo)
     replayed = try_sample_setting(bo, trace)
     expect replayed.json_at("results.0.counts")
@@ -734,7 +754,7 @@ test "a refused amendment's file takes up no room" with scenarios {
 test "an amendment needs a version, a good file and a trace of its own team's" with scenarios {
   with_server(() => {
     (ann, cy) = (founder("ann"), founder("cy"))
-    trace = trace_at_version_3(ann, teammate("bo", ann).0)
+    trace = trace_at_version_3(ann, teammate("bo", ann))
     for query in ["", "?replaces=", "?replaces=0", "?replaces=-1", "?replaces=x", "?replaces=2.5"] {
       for contents in [two_reads, three_reads] {
         expect ann.put("{trace}/file{query}", contents, :text).status() == 400
@@ -755,7 +775,7 @@ test "an amendment needs a version, a good file and a trace of its own team's" w
 test "when teammates amend the same version at once, just one of them does" with scenarios {
   with_server(() => {
     ann = founder("ann")
-    (bo, _) = teammate("bo", ann)
+    bo = teammate("bo", ann)
     trace = trace_at_version_3(ann, bo)
     (anns, bos) = simulate(only: [], () => {
       tasks.all(() => amend(ann, trace, 3, one_read), () => amend(bo, trace, 3, two_reads))
@@ -944,7 +964,7 @@ test "after an amendment, a search replays just that trace again" with scenarios
   with_p_and_q((ann, p, q) => {
     repeater = ann.with_header("idempotency-key", "k")
     expect search(repeater, [p, q]).status() == 200
-    expect amend(teammate("bo", ann).0, p, 1, one_read).status() == 200
+    expect amend(teammate("bo", ann), p, 1, one_read).status() == 200
 
     reply = search(repeater, [p, q])
     expect reply.int_at("traces.0.version") == 2 and reply.int_at("traces.1.version") == 1
@@ -1104,53 +1124,44 @@ test "a search stops partway if a grid takes its room" with scenarios {
 
 test "a search stops when a trace whose replays are done is amended or deleted" with scenarios {
   with_p_and_q((ann, p, q) => {
-    (bo, _) = teammate("bo", ann)
-    (interruption, status, code) = each(
-      (bo.new_request("PUT", "{p}/file?replaces=1", one_read, :text), 409, "amended"),
-      (bo.new_request("DELETE", p, ""), 404, "not_found"),
-    )
-
+    bo = admit("bo", ann)
+    how = each(Interruption.amended, :deleted)
     expect search_sizes(ann, [p], span(1, 200)).status() == 200
     set_disk_fault(:slow(1s))
     (reply, kept_before) = tasks.all(
-      () => search_sizes(ann, [p, q], span(1, 200)),
+      () => search_sizes(bo.client, [p, q], span(1, 200)),
       () => {
         wait(5s)
-        kept = results_in(bo.get("{q}/results"))
-        expect not kept.is_empty() and interruption.send().status() < 300
+        kept = results_in(ann.get("{q}/results"))
+        expect not kept.is_empty()
+        interrupt(bo, p, how)
         kept
       },
     )
 
-    expect reply.status() == status and reply.text_at("error") == code
+    expect_stopped(reply, how)
     wait(5m)
     kept_after = results_in(ann.get("{q}/results"))
     expect kept_before.all(kept => kept_after.has(kept)) and kept_after.size < 50
-    if code == "amended" { expect count_results(ann, p) == 0 }
+    if how is :amended { expect count_results(ann, p) == 0 }
   })
 }
 
 test "a search that's overtaken ends without waiting for a worker" with scenarios {
   with_server(:no_workers, () => {
     ann = founder("ann")
-    (bo, membership) = teammate("bo", ann)
+    bo = admit("bo", ann)
     traces = ["a", "b", "c"].map(name => upload(ann, name, trace_p))
-    changed = traces[each(0..3)]
-    (interruption, code) = each(
-      (ann.new_request("PUT", "{changed}/file?replaces=1", one_read, :text), "amended"),
-      (ann.new_request("DELETE", changed, ""), "not_found"),
-      (ann.new_request("DELETE", membership, ""), "no_team"),
-    )
-
+    (changed, how) = (traces[each(0..3)], each(overtakings))
     (reply, _) = tasks.all(
-      () => search(bo.with_timeout(2s), traces),
+      () => search(bo.client.with_timeout(2s), traces),
       () => {
         wait(1s)
-        expect interruption.send().status() < 300
+        interrupt(bo, changed, how)
       },
     )
 
-    expect reply.text_at("error") == code
+    expect_stopped(reply, how)
   })
 }
 
@@ -1166,7 +1177,7 @@ test "a search gets two hours" with scenarios {
 test "a search takes one place, or none if it has nothing to replay" with scenarios {
   set_time_limit(120s)
   with_p_and_q((ann, p, q) => {
-    ((bo, _), cy) = (teammate("bo", ann), founder("cy"))
+    (bo, cy) = (teammate("bo", ann), founder("cy"))
     long = ["a", "b", "c"].map(name => upload(ann, name, three_pages_twice))
     (bos_trace, cys_trace) = (upload(bo, "boot", one_page), upload(cy, "boot", one_page))
     expect search(ann, [p, q]).status() == 200
@@ -1189,14 +1200,14 @@ test "a search takes one place, or none if it has nothing to replay" with scenar
 
 test "a script that keeps sending a search doesn't lock its team out" with scenarios {
   with_p_and_q((ann, p, q) => {
-    (bo, membership) = teammate("bo", ann)
+    bo = admit("bo", ann)
     set_disk_fault(:slow(1s))
     tasks.each_index(205, 50, _ => {
-      _ = search_sizes(bo.with_timeout(100ms), [p, q], span(100, 499))
+      _ = search_sizes(bo.client.with_timeout(100ms), [p, q], span(100, 499))
     })
 
     expect_no_place(try_sizes(ann, p, [2]))
-    expect ann.get("/traces").status() == 200 and ann.delete(membership).status() == 204
+    expect ann.get("/traces").status() == 200 and ann.delete(bo.membership).status() == 204
     wait(5s)
     expect try_sizes(ann, p, [2]).int_at("replayed") == 1
   })
@@ -1219,7 +1230,7 @@ test "whatever fails, a retry finishes the search" with scenarios {
 test "searches that race with amendments each show one moment" with scenarios {
   with_server(() => {
     ann = founder("ann")
-    (bo, _) = teammate("bo", ann)
+    bo = teammate("bo", ann)
     (p, q) = (upload(ann, "P", three_pages_twice), upload(ann, "Q", three_pages_twice))
     if each(false, true) { expect search_sizes(ann, [p, q], "[1,2]").status() == 200 }
     changes = sizes_only("[1,2]") + [("keep", Text(each(`"all"`, `"best"`)))]
@@ -1360,28 +1371,23 @@ fn long_search(client: TestClient, traces: [Text]) -> Reply {
 
 test "a search that's stopped before its replays are done keeps nothing" with scenarios {
   with_p_and_q(:slow_workers, (ann, p, q) => {
-    (bo, membership) = teammate("bo", ann)
-    (interruption, status) = each(
-      (ann.new_request("PUT", "{p}/file?replaces=1", one_read, :text), 409),
-      (ann.new_request("PUT", "{q}/file?replaces=1", one_read, :text), 409),
-      (ann.new_request("DELETE", p, ""), 404),
-      (ann.new_request("DELETE", membership, ""), 403),
-      (bo.new_request("POST", "/logout", ""), 401),
-    )
+    bo = admit("bo", ann)
+    how = each(Interruption.all)
+    changed = if how is :amended { each(p, q) } else { p }
 
     // By then P's replays are done, and the reply can't wait for the rest of Q's.
     (reply, _) = tasks.all(
-      () => long_search(bo.with_timeout(14s), [p, q]),
+      () => long_search(bo.client.with_timeout(14s), [p, q]),
       () => {
         wait(12s)
-        expect count_results(ann, p) == 0 and interruption.send().status() < 300
+        expect count_results(ann, p) == 0
+        interrupt(bo, changed, how)
       },
     )
 
-    expect reply.status() == status
-    if status == 409 { expect reply.text_at("error") == "amended" }
+    expect_stopped(reply, how)
     wait(1m)
-    if status != 404 { expect count_results(ann, p) == 0 }
+    if how is not :deleted { expect count_results(ann, p) == 0 }
     expect count_results(ann, q) == 0
   })
 }
@@ -1423,7 +1429,7 @@ test "a search that keeps its best replays only what's missing" with scenarios {
 
 test "a search ranks and leaves alone the results that a teammate saves meanwhile" with scenarios {
   with_p_and_q(:slow_workers, (ann, p, q) => {
-    (bo, _) = teammate("bo", ann)
+    bo = teammate("bo", ann)
 
     // The search has replayed these on P by now, and hasn't got to them on Q.
     (reply, _) = tasks.all(
@@ -1447,7 +1453,7 @@ test "a search ranks and leaves alone the results that a teammate saves meanwhil
 
 test "teammates who search at once each keep what they chose to" with scenarios {
   with_p_and_q((ann, p, q) => {
-    (bo, _) = teammate("bo", ann)
+    bo = teammate("bo", ann)
     (anns, bos, grid) = simulate(
       only: [],
       () => tasks.all(
@@ -1742,7 +1748,7 @@ test "a team's large searches for the best run oldest first, and nothing else wa
   calls.push((:bo, :keep_best, 51))
   with_server(:slow_workers, () => {
     (ann, cy) = (new_team("ann"), new_team("cy"))
-    bo = Team { ..ann, member: teammate("bo", ann.member).0 }
+    bo = Team { ..ann, member: teammate("bo", ann.member) }
     ends = tasks.map_index(calls.size, i => {
       (sender, kind, count) = calls[i]
       team = match sender {
@@ -1771,7 +1777,7 @@ test "a team's large searches for the best run oldest first, and nothing else wa
 
 test "small searches, grids and other teams don't wait for three large searches" with scenarios {
   with_p_and_q(:slow_workers, (ann, p, q) => {
-    ((bo, _), cy) = (teammate("bo", ann), new_team("cy"))
+    (bo, cy) = (teammate("bo", ann), new_team("cy"))
     for first in [1_000, 2_000, 3_000] {
       _ = send_call(:keep_best, ann, q, first, 1_000, patience: 100ms)
     }
@@ -1793,18 +1799,10 @@ test "a search waits if its traces together are missing more than 50 results" wi
   })
 }
 
-type SearchsEnd = amended | deleted | removed | logged_out | account_deleted
-
 test "a search in line can be stopped like any other, and then the next begins" with scenarios {
   with_p_and_q(:slow_workers, (ann, p, q) => {
-    (bo, membership) = teammate("bo", ann)
-    (interruption, status) = match each(SearchsEnd.all) {
-      :amended => (ann.new_request("PUT", "{p}/file?replaces=1", one_read, :text), 409)
-      :deleted => (ann.new_request("DELETE", p, ""), 404)
-      :removed => (ann.new_request("DELETE", membership, ""), 403)
-      :logged_out => (bo.new_request("POST", "/logout", ""), 401)
-      :account_deleted => (bo.new_request("DELETE", "/me", ""), 401)
-    }
+    bo = admit("bo", ann)
+    how = each(Interruption.all)
 
     // Bo's is running if it's first in line, and otherwise waits behind one that takes 25 s.
     is_first = each(true, false)
@@ -1813,22 +1811,21 @@ test "a search in line can be stopped like any other, and then the next begins" 
     }
 
     (stopped, next, _) = tasks.all(
-      () => send_call(:keep_best, bo, p, 1, 1_000, patience: 7s),
+      () => send_call(:keep_best, bo.client, p, 1, 1_000, patience: 7s),
       () => {
         wait(100ms)
         send_call(:keep_best, ann, q, 1, 100, patience: if is_first { 33s } else { 52s })
       },
       () => {
         wait(4_500ms)
-        expect interruption.send().status() < 300
+        interrupt(bo, p, how)
       },
     )
 
-    // A deleted account loses both its session and its membership.
-    expect stopped.status() == status or (interruption.path == "/me" and stopped.status() == 403)
+    expect_stopped(stopped, how)
     expect next.int_at("replayed") == 100
     expect count_results(ann, q) == if is_first { 10 } else { 20 }
-    if status != 404 { expect count_results(ann, p) == 0 }
+    if how is not :deleted { expect count_results(ann, p) == 0 }
   })
 }
 
@@ -1842,10 +1839,10 @@ test "a search in line holds a place, and its two hours count from its arrival" 
       () => send_call(:keep_best, ann, q, first, 52, patience: 121m),
       () => {
         wait(1s)
-        (bo, membership) = teammate("bo", ann)
-        tasks.each_index(98, _ => { _ = send_call(:keep_best, bo, q, 1, 51, patience: 1s) })
+        bo = admit("bo", ann)
+        tasks.each_index(98, _ => { _ = send_call(:keep_best, bo.client, q, 1, 51, patience: 1s) })
         expect_no_place(try_sizes(ann, p, [2]))
-        expect ann.delete(membership).status() == 204
+        expect ann.delete(bo.membership).status() == 204
       },
     )
 
@@ -1869,14 +1866,14 @@ fn stall(client: TestClient, method: Str, path: Str, count: Int) {
 // Bo opens some grids and then does as he likes. None of Ann's calls may be refused, or wait.
 fn expect_no_lockout(open_grids: Int, as_bo: fn(TestClient, Text, Text)) {
   with_p_and_q(:slow_workers, (ann, p, q) => {
-    (bo, membership) = teammate("bo", ann)
-    abandon_grids(bo, q, open_grids)
-    as_bo(bo, p, membership)
+    bo = admit("bo", ann)
+    abandon_grids(bo.client, q, open_grids)
+    as_bo(bo.client, p, bo.membership)
 
     hurried = ann.with_timeout(1s)
     expect hurried.get("/traces").status() == 200 and hurried.get("{p}/file").body == trace_p
     expect amend(hurried, p, 1, one_read).status() == 200
-    expect hurried.delete(p).status() == 204 and hurried.delete(membership).status() == 204
+    expect hurried.delete(p).status() == 204 and hurried.delete(bo.membership).status() == 204
   })
 }
 
@@ -1916,7 +1913,7 @@ test "a team has one share of the workers, however many members it has" with sce
   with_server(:slow_workers, () => {
     (ann, cy) = (new_team("ann"), new_team("cy"))
     for i in 1..=7 {
-      (member, _) = teammate("member-{i}", ann.member)
+      member = teammate("member-{i}", ann.member)
       _ = send_call(:grid, member, ann.trace, 100 * i, 100, patience: 10ms)
     }
 
@@ -2291,14 +2288,14 @@ test "another team can't tell that we've uploaded, replayed, searched or amended
 
 fn set_up_team(name: Str) -> Customer {
   first = founder(name)
-  (spare, membership) = teammate("{name}-spare", first)
+  spare = admit("{name}-spare", first)
   trace = upload(first, "{name}-boot", "# {name}\nr 1\nw 2\nr 3\nr 1\n")
   expect amend(first, trace, 1, "# {name}\nr 1\nw 2\n").status() == 200
   expect try_sizes(first, trace, [2]).status() == 200
   expect search_sizes(first, [trace], "[2,3]").status() == 200
   Customer {
     people: [first, sign_up("{name}-teamless")],
-    leavers: [(spare, first.new_request("DELETE", membership, ""))],
+    leavers: [(spare.client, first.new_request("DELETE", spare.membership, ""))],
   }
 }
 
