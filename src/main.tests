@@ -67,10 +67,11 @@ fn amend(client: TestClient, trace: Str, replaces: Int, contents: Str) -> Reply 
   client.put("{trace}/file?replaces={replaces}", contents, :text)
 }
 
-// Asks for a trace's results at these memory sizes, with all three watermarks at 0.
+// A setting with all three watermarks at 0.
+fn with_memory(memory: Size) -> Setting { Setting { memory, min: 0, low: 0, high: 0 } }
+
 fn try_sizes(client: TestClient, trace: Str, sizes: [Int]) -> Reply {
-  settings = sizes.map(memory => "\{\"memory\":{memory},\"min\":0,\"low\":0,\"high\":0}")
-  client.post("{trace}/replays", "\{\"settings\":[{settings.join(",")}]}")
+  try_settings(client, trace, sizes.map(memory => with_memory(memory)))
 }
 
 // The ways to stop an open grid or search, and what it's then answered.
@@ -1061,7 +1062,7 @@ test "a search of another team's trace gets the same 404 as one of no trace" wit
 // `:fillable` server, and is much quicker than replaying them.
 fn fill(client: TestClient, trace: Str, count: Int) {
   keep_results(client, trace, List.filled_by(count, i => {
-    setting = Setting { memory: 1_000 + i, min: 0, low: 0, high: 0 }
+    setting = with_memory(1_000 + i)
     Kept { setting, counts: Reclaimer(setting).counts }
   }))
 }
@@ -1588,18 +1589,21 @@ test "a call outlasts 10,000 logins" with scenarios {
 
 // ## Other teams' backlogs
 
-data Team { member: TestClient, trace: Text }
+// An engineer, and the trace that they send their calls for.
+data Caller { client: TestClient, trace: Text }
 
-fn new_team(name: Str) -> Team {
-  member = founder(name)
-  Team { member, trace: upload(member, "P", trace_p) }
+// Signs up an engineer in a new team, who uploads P.
+fn new_caller(name: Str) -> Caller {
+  client = founder(name)
+  Caller { client, trace: upload(client, "P", trace_p) }
 }
 
 // Sends this many calls at once, each with 8 settings of its own. Each has to be answered in full,
 // or else refused with nothing kept. The team had nothing open, so they can't all be refused.
-fn expect_backlog_to_end_well(team: Team, kind: CallKind, count: Int) {
-  replies = tasks.map_index(count, i => send_call(kind, team.member, team.trace, 8 * (i + 1), 8))
-  kept = results_in(team.member.get("{team.trace}/results?limit=1000"))
+fn expect_backlog_to_end_well(caller: Caller, kind: CallKind, count: Int) {
+  replies =
+    tasks.map_index(count, i => send_call(kind, caller.client, caller.trace, 8 * (i + 1), 8))
+  kept = results_in(caller.client.get("{caller.trace}/results?limit=1000"))
   for i, reply in replies {
     expect (reply.status(), kept.count(it => it.setting.memory / 8 == i + 1)) is (200, 8) | (503, 0)
   }
@@ -1610,11 +1614,11 @@ fn expect_backlog_to_end_well(team: Team, kind: CallKind, count: Int) {
 // The teams send their calls a second apart.
 fn expect_backlogs_to_end_well(backlogs: [(CallKind, Backlog)]) {
   with_server(:few_places, () => {
-    teams = List.filled_by(backlogs.size, i => new_team("team-{i}"))
-    tasks.each_index(teams.size, i => {
+    callers = List.filled_by(backlogs.size, i => new_caller("team-{i}"))
+    tasks.each_index(callers.size, i => {
       wait(1s * i)
       (kind, count) = backlogs[i]
-      expect_backlog_to_end_well(teams[i], kind, count)
+      expect_backlog_to_end_well(callers[i], kind, count)
     })
   })
 }
@@ -1635,9 +1639,9 @@ test "each team with nothing open gets its turn on a full server" with scenarios
 // ## Turns at the workers
 
 // Returns how long a call of this many replays took to be answered, if each takes `each_takes`.
-fn time_call(kind: CallKind, team: Team, count: Int, each_takes: Duration) -> Duration {
+fn time_call(kind: CallKind, caller: Caller, count: Int, each_takes: Duration) -> Duration {
   began = Clock.monotonic()
-  reply = send_call(kind, team.member, team.trace, replays.sizes_taking(each_takes), count)
+  reply = send_call(kind, caller.client, caller.trace, replays.sizes_taking(each_takes), count)
   expect reply.status() == 200
   Clock.monotonic() - began
 }
@@ -1647,7 +1651,7 @@ const long_replay = 1_250ms
 test "a search of many short replays waits for only a few of another team's" with scenarios {
   set_time_limit(120s)
   with_server(:slow_workers, () => {
-    (ann, cy) = (new_team("ann"), new_team("cy"))
+    (ann, cy) = (new_caller("ann"), new_caller("cy"))
     alone = time_call(:keep_best, ann, 1_000, 1ms)
     _ = tasks.all(
       () => time_call(:keep_best, cy, 1_000, long_replay),
@@ -1677,14 +1681,14 @@ test "a call that's less work than a rival's replay waits for only a few of thos
 ) with scenarios {
   set_time_limit(120s)
   with_server(:slow_workers, () => {
-    (twin, ann) = (new_team("twin"), new_team("ann"))
-    teams = List.filled_by(rivals.size, i => new_team("rival-{i}"))
+    (twin, ann) = (new_caller("twin"), new_caller("ann"))
+    callers = List.filled_by(rivals.size, i => new_caller("rival-{i}"))
     if has_slow_disk { set_disk_fault(:slow(20ms)) }
     alone = time_call(kind, twin, count, Duration.from_ms(each_ms))
     for i, (rivals_kind, calls, ms) in rivals {
       for call in 0..calls {
         first = replays.sizes_taking(Duration.from_ms(ms)) + call * 50
-        _ = send_call(rivals_kind, teams[i].member, teams[i].trace, first, 50, patience: 10ms)
+        _ = send_call(rivals_kind, callers[i].client, callers[i].trace, first, 50, patience: 10ms)
       }
     }
 
@@ -1696,18 +1700,18 @@ test "a call that's less work than a rival's replay waits for only a few of thos
 
 test "a team that's alone gets all four workers" with scenarios {
   with_server(:slow_workers, () => {
-    expect 10s <= time_call(each(CallKind.all), new_team("ann"), 40, 1s) < 11s
+    expect 10s <= time_call(each(CallKind.all), new_caller("ann"), 40, 1s) < 11s
   })
 }
 
 test "a replay that panics fails only its own call, and costs no worker" with scenarios {
   sim.allow_panics(5)
   with_server(:slow_workers, () => {
-    (ann, cy) = (new_team("ann"), new_team("cy"))
+    (ann, cy) = (new_caller("ann"), new_caller("cy"))
     _ = tasks.all(
       () => time_call(:grid, cy, 20, 1s),
       () => for _ in 0..5 {
-        expect try_sizes(ann.member, ann.trace, [replays.size_that_panics]).status() == 500
+        expect try_sizes(ann.client, ann.trace, [replays.size_that_panics]).status() == 500
       },
     )
 
@@ -1719,17 +1723,17 @@ test "a replay that panics fails only its own call, and costs no worker" with sc
 
 test "twelve searches that are sent together are answered one by one" with scenarios {
   with_server(:slow_workers, () => {
-    ann = new_team("ann")
+    ann = new_caller("ann")
     began = Clock.monotonic()
     ends = tasks.map_index(12, i => {
       wait(100ms * i)
-      expect send_call(:keep_best, ann.member, ann.trace, 100 * (i + 1), 100).int_at("replayed")
+      expect send_call(:keep_best, ann.client, ann.trace, 100 * (i + 1), 100).int_at("replayed")
         == 100
       Clock.monotonic() - began
     })
 
     expect ends[0] < 50s  // It takes 25 s alone.
-    expect ends.is_sorted() and count_results(ann.member, ann.trace) == 120
+    expect ends.is_sorted() and count_results(ann.client, ann.trace) == 120
   })
 }
 
@@ -1747,18 +1751,18 @@ test "a team's large searches for the best run oldest first, and nothing else wa
   for (sender, kind, count) in arrivals { calls.push((sender, kind, count)) }
   calls.push((:bo, :keep_best, 51))
   with_server(:slow_workers, () => {
-    (ann, cy) = (new_team("ann"), new_team("cy"))
-    bo = Team { ..ann, member: teammate("bo", ann.member) }
+    (ann, cy) = (new_caller("ann"), new_caller("cy"))
+    bo = Caller { ..ann, client: teammate("bo", ann.client) }
     ends = tasks.map_index(calls.size, i => {
       (sender, kind, count) = calls[i]
-      team = match sender {
+      caller = match sender {
         :ann => ann
         :bo => bo
         :cy => cy
       }
 
       wait(100ms * i)
-      expect send_call(kind, team.member, team.trace, 1 + 1_000 * i, count).status() == 200
+      expect send_call(kind, caller.client, caller.trace, 1 + 1_000 * i, count).status() == 200
       Clock.monotonic()
     })
 
@@ -1777,7 +1781,7 @@ test "a team's large searches for the best run oldest first, and nothing else wa
 
 test "small searches, grids and other teams don't wait for three large searches" with scenarios {
   with_p_and_q(:slow_workers, (ann, p, q) => {
-    (bo, cy) = (teammate("bo", ann), new_team("cy"))
+    (bo, cy) = (teammate("bo", ann), new_caller("cy"))
     for first in [1_000, 2_000, 3_000] {
       _ = send_call(:keep_best, ann, q, first, 1_000, patience: 100ms)
     }
@@ -1785,7 +1789,7 @@ test "small searches, grids and other teams don't wait for three large searches"
     expect try_sample_setting(bo, p).status() == 200
     expect send_call(:keep_best, bo, p, 100, 50).status() == 200
     expect send_call(:keep_all, bo, p, 200, 100).status() == 200
-    expect send_call(:keep_best, cy.member, cy.trace, 200, 100).status() == 200
+    expect send_call(:keep_best, cy.client, cy.trace, 200, 100).status() == 200
     expect count_results(ann, q) == 0
   })
 }
@@ -1911,9 +1915,9 @@ test "whichever requests one member stalls, a teammate's calls are answered" (
 
 test "a team has one share of the workers, however many members it has" with scenarios {
   with_server(:slow_workers, () => {
-    (ann, cy) = (new_team("ann"), new_team("cy"))
+    (ann, cy) = (new_caller("ann"), new_caller("cy"))
     for i in 1..=7 {
-      member = teammate("member-{i}", ann.member)
+      member = teammate("member-{i}", ann.client)
       _ = send_call(:grid, member, ann.trace, 100 * i, 100, patience: 10ms)
     }
 
