@@ -5,102 +5,19 @@ import tasks
 import server/access_test { Customer }
 import server/request_search
 import server/scenarios {
-  Reply, TestClient, anonymous, as_user, becomes_true, checkpoint, count_files_containing, day,
-  kill, power_loss, send_sigterm, set_disk_fault, start, wait,
+  Reply, TestClient, anonymous, becomes_true, checkpoint, count_files_containing, day, kill,
+  power_loss, send_sigterm, set_disk_fault, start, wait,
 }
 import server/two_worlds
 import ./ranking { Measure }
 import ./reclaimer { Access, Counts, Reclaimer, Setting }
-
-fn sign_up(name: Str) -> TestClient {
-  as_user(name).with_login(anonymous().post("/join", "name={name}&password={name}+password", :form))
-}
-
-// Starts another session of the same account.
-fn log_in(name: Str) -> TestClient {
-  as_user(name)
-    .with_login(anonymous().post("/login", "name={name}&password={name}+password", :form))
-}
-
-// Signs up an engineer, who is in a new team.
-fn founder(name: Str) -> TestClient {
-  client = sign_up(name)
-  expect client.post("/teams", "").status() == 201
-  client
-}
-
-// Has the newcomer ask to join the member's team, and returns the path of their membership.
-fn ask_to_join(newcomer: TestClient, member: TestClient) -> Text {
-  team = member.get("/team").text_at("id")
-  expect newcomer.post("/teams/{team}/requests", "").status() == 204
-  roster = member.get("/team")
-  for i in 0..roster.int_at("members.size") {
-    if roster.text_at("members.{i}.name") == newcomer.name {
-      return "/team/members/{roster.text_at("members.{i}.id")}"
-    }
-  }
-
-  panic("a request to join is on the roster")
-}
-
-// `membership` is the path that admits or removes them.
-data Teammate { client: TestClient, membership: Text, admitted_by: TestClient }
-
-// Signs up an engineer, whom the member admits to their team.
-fn admit(name: Str, member: TestClient) -> Teammate {
-  client = sign_up(name)
-  membership = ask_to_join(client, member)
-  expect member.put(membership, "").status() == 204
-  Teammate { client, membership, admitted_by: member }
-}
-
-fn teammate(name: Str, member: TestClient) -> TestClient { admit(name, member).client }
-
-// Returns the path of the new trace.
-fn upload(client: TestClient, name: Str, contents: Str) -> Text {
-  reply = client.post("/traces?name={name}", contents, :text)
-  expect reply.status() == 201
-  "/traces/{reply.text_at("id")}"
-}
-
-fn amend(client: TestClient, trace: Str, replaces: Int, contents: Str) -> Reply {
-  client.put("{trace}/file?replaces={replaces}", contents, :text)
-}
-
-// A setting with all three watermarks at 0.
-fn with_memory(memory: Size) -> Setting { Setting { memory, min: 0, low: 0, high: 0 } }
-
-fn try_sizes(client: TestClient, trace: Str, sizes: [Int]) -> Reply {
-  try_settings(client, trace, sizes.map(memory => with_memory(memory)))
-}
-
-// The ways to stop an open grid or search, and what it's then answered.
-table Interruption | status: Int | code: Str {
-  amended          | 409         | "amended"
-  deleted          | 404         | "not_found"
-  removed          | 403         | "no_team"
-  logged_out       | 401         | "bad_key"
-  account_deleted  | 401         | "bad_key"
-}
-
-// These stop a call at once. The others end its session, which it notices only later.
-const overtakings: List<Interruption> = [:amended, :deleted, :removed]
-
-// Stops the caller's calls on this trace, which is at version 1.
-fn interrupt(caller: Teammate, trace: Str, how: Interruption) {
-  match how {
-    :amended => expect amend(caller.admitted_by, trace, 1, one_read).status() == 200
-    :deleted => expect caller.admitted_by.delete(trace).status() == 204
-    :removed => expect caller.admitted_by.delete(caller.membership).status() == 204
-    :logged_out => expect caller.client.post("/logout", "").status() == 204
-    :account_deleted => expect caller.client.delete("/me").status() == 204
-  }
-}
-
-fn expect_stopped(reply: Reply, how: Interruption) {
-  // A deleted account loses both its session and its membership.
-  cause = if how is :account_deleted and reply.status() == 403 { Interruption.removed } else { how }
-  expect reply.status() == cause.status and reply.text_at("error") == cause.code
+import ./scenes/helpers {
+  abandon_grids, admit, amend, ask_to_join, best_in, Caller, CallKind, count_results,
+  expect_no_place, expect_stopped, founder, id_in, interrupt, Interruption, keep_results, listed_on,
+  log_in, long_search, new_caller, one_page, one_read, overtakings, results_in, search, search_best,
+  search_sizes, send_call, sign_up, sizes_only, span, teammate, three_pages_twice, three_reads,
+  trace_p, trace_q, try_sample_setting, try_settings, try_sizes, two_reads, upload, usual_best,
+  with_memory, with_p_and_q, written,
 }
 
 // ## Accounts and teams
@@ -308,9 +225,6 @@ test "when a team's last two accounts are deleted at once, its traces go with th
 
 // ## Results
 
-// It faults 6 times in a memory of 1 or 2 pages, and 3 times in a larger one.
-const three_pages_twice = "r 1\nr 2\nr 3\nr 1\nr 2\nr 3\n"
-
 test "a replay reports its counts" with scenarios {
   with_server(() => {
     ann = founder("ann")
@@ -432,17 +346,6 @@ test "a grid stops when its trace is amended or deleted, or its caller is remove
 }
 
 // ## Open grids
-
-// Sends this many grids that take over a minute on a slow disk, and hangs up on them all.
-fn abandon_grids(client: TestClient, trace: Str, count: Int) {
-  tasks.each_index(count, 50, _ => {
-    _ = try_sizes(client.with_timeout(100ms), trace, List.filled_by(400, i => 100 + i))
-  })
-}
-
-fn expect_no_place(reply: Reply) {
-  expect reply.status() == 429 and reply.text_at("error") == "too_many_grids"
-}
 
 test "a script that keeps sending a grid doesn't lock its team out" with scenarios {
   with_server(() => {
@@ -576,9 +479,6 @@ test "a grid that's overtaken ends without waiting for a worker" with scenarios 
 
 // ## Amendments
 
-// It faults once in any memory, so its results can be told from those of `three_pages_twice`.
-const one_page = "r 1\nr 1\n"
-
 // Fails if any of the reply's results came from another version than the one that it names.
 fn expect_results_match_version(reply: Reply) {
   for i in 0..reply.int_at("results.size") {
@@ -680,14 +580,6 @@ test "whatever fails, the file and the results change together" with scenarios {
     expect ann.get("{trace}/file").body == if is_amended { one_page } else { three_pages_twice }
     expect amend(ann, trace, 1, one_page).int_at("version") == 2
   })
-}
-
-const one_read = "r 1\n"
-const two_reads = "r 1\nr 2\n"
-const three_reads = "r 1\nr 2\nr 3\n"
-
-fn try_sample_setting(client: TestClient, trace: Str) -> Reply {
-  try_settings(client, trace, [Setting { memory: 5, min: 1, low: 2, high: 4 }])
 }
 
 // Returns a trace of Ann's that she amended to `two_reads`, and Bo then to `three_reads`.
@@ -850,65 +742,6 @@ test "a comment can't hide the lines after a lone carriage return" with scenario
 }
 
 // ## Searches
-
-const trace_p = "r 1\nr 2\nr 3\nr 4\nr 5\nr 6\nr 1\n"
-const trace_q = "r 1\nr 2\nr 3\nr 1\nr 2\nr 3\nr 4\nr 1\nr 2\nr 3\n"
-
-fn id_in(trace: Str) -> Text { Text(trace.trim_prefix("/traces/")) }
-
-// Sends the usual search of 12 candidates, with some of its fields changed. An empty value leaves
-// that field out.
-fn search(client: TestClient, traces: [Text], changes: [(Text, Text)] = []) -> Reply {
-  var fields = Map<Text, Text>()
-  fields["traces"] = json.encode(traces.map(id_in))
-  fields["memory"] = "[5,4,5]"
-  fields["min"] = "[0,1]"
-  fields["low"] = "[1,2]"
-  fields["high"] = `{"from":1,"to":4,"step":2}`
-  fields["minimize"] = `["stalls","sweeps"]`
-  fields["top"] = "3"
-  for (name, value) in changes { fields[name] = value }
-
-  var members = List<Text>()
-  for name, value in fields {
-    if not value.is_empty() { members.push("\"{name}\":{value}") }
-  }
-
-  client.post("/searches", "\{{members.join(",")}}")
-}
-
-fn span(from: Int, to: Int) -> Text { "\{\"from\":{from},\"to\":{to},\"step\":1}" }
-
-// A list or a range of memory sizes, with all three watermarks at 0.
-fn sizes_only(sizes: Str) -> List<(Text, Text)> {
-  [("memory", sizes), ("min", "[0]"), ("low", "[0]"), ("high", "[0]")]
-}
-
-fn search_sizes(client: TestClient, traces: [Text], sizes: Str) -> Reply {
-  search(client, traces, sizes_only(sizes))
-}
-
-fn written(setting: Setting) -> Text {
-  "{setting.memory},{setting.min},{setting.low},{setting.high}"
-}
-
-fn best_in(reply: Reply) -> List<Text> {
-  List.filled_by(reply.int_at("best.size"), i => {
-    written(json.decode<Setting>(reply.json_at("best.{i}.setting")))
-  })
-}
-
-fn count_results(client: TestClient, trace: Str) -> Int {
-  client.get("{trace}/results?limit=1000").int_at("results.size")
-}
-
-// Runs a scene with Ann, and her traces P and Q.
-fn with_p_and_q(server: ServerKind = :real, scene: fn(TestClient, Text, Text)) {
-  with_server(server, () => {
-    ann = founder("ann")
-    scene(ann, upload(ann, "P", trace_p), upload(ann, "Q", trace_q))
-  })
-}
 
 test "a search ranks its candidates, and shares kept results with grids" with scenarios {
   with_p_and_q((ann, p, q) => {
@@ -1263,22 +1096,9 @@ test "searches that race with amendments each show one moment" with scenarios {
 
 // ## Searches that keep only their best
 
-fn search_best(client: TestClient, traces: [Text], changes: [(Text, Text)] = []) -> Reply {
-  keep_best: List<(Text, Text)> = [("keep", `"best"`)]
-  search(client, traces, keep_best + changes)
-}
-
-// Returns the first 1,000 settings that have a result.
-fn listed_on(client: TestClient, trace: Str) -> List<Text> {
-  results_in(client.get("{trace}/results?limit=1000")).map(kept => written(kept.setting))
-}
-
 fn numbers_in(reply: Reply) -> List<Int> {
   ["candidates", "qualified", "replayed"].map(name => reply.int_at(name))
 }
-
-// These are in the order that they're listed.
-const usual_best: List<Text> = ["4,0,1,3", "5,0,1,3", "5,0,2,3"]
 
 test "a search can keep only its best, and replays the rest when they're next asked for"
     with scenarios {
@@ -1362,12 +1182,6 @@ test "a search's best reach every trace, even if they take several changes to sa
       expect listed_on(ann, trace).sorted() == best_in(reply).sorted()
     }
   })
-}
-
-// A search that saves nothing isn't slowed by a slow disk, but with slow workers this one takes 10
-// seconds for each trace.
-fn long_search(client: TestClient, traces: [Text]) -> Reply {
-  search_best(client, traces, sizes_only(span(1, 40)) + [("top", "")])
 }
 
 test "a search that's stopped before its replays are done keeps nothing" with scenarios {
@@ -1531,26 +1345,6 @@ test "a search outlasts a script that logs in each time that it polls" with scen
   })
 }
 
-type CallKind = grid | keep_all | keep_best
-
-// Asks for this many memory sizes, starting at `first`, and hangs up after `patience`.
-fn send_call(
-  kind: CallKind,
-  client: TestClient,
-  trace: Text,
-  first: Int,
-  count: Int,
-  patience: Duration = 3h,
-) -> Reply {
-  patient = client.with_timeout(patience)
-  sizes = sizes_only(span(first, first + count - 1)) + [("top", "")]
-  match kind {
-    :grid => try_sizes(patient, trace, List.filled_by(count, i => first + i))
-    :keep_all => search(patient, [trace], sizes)
-    :keep_best => search_best(patient, [trace], sizes)
-  }
-}
-
 // Ann has some earlier sessions, which she uses while the call is open, and then logs in again.
 fn expect_call_to_outlast_logins(kind: CallKind, earlier: Int, later: Int) {
   with_p_and_q(:slow_workers, (_, p, _) => {
@@ -1588,15 +1382,6 @@ test "a call outlasts 10,000 logins" with scenarios {
 }
 
 // ## Other teams' backlogs
-
-// An engineer, and the trace that they send their calls for.
-data Caller { client: TestClient, trace: Text }
-
-// Signs up an engineer in a new team, who uploads P.
-fn new_caller(name: Str) -> Caller {
-  client = founder(name)
-  Caller { client, trace: upload(client, "P", trace_p) }
-}
 
 // Sends this many calls at once, each with 8 settings of its own. Each has to be answered in full,
 // or else refused with nothing kept. The team had nothing open, so they can't all be refused.
@@ -2108,16 +1893,6 @@ test "a search gives what replaying every candidate and sorting would" (
 }
 
 // ## An upgrade
-
-fn keep_results(client: TestClient, trace: Str, results: List<Kept>) {
-  expect client.put("{trace}/results", json.encode(KeptList { results })).status() == 204
-}
-
-fn results_in(reply: Reply) -> List<Kept> { json.decode<KeptList>(reply.body).results }
-
-fn try_settings(client: TestClient, trace: Str, settings: List<Setting>) -> Reply {
-  client.post("{trace}/replays", json.object().put("settings", settings).finish())
-}
 
 // A result for pages 1 to 1,000 in order, each read eight times in a row, at memory 100 and min 10.
 fn scan_result(low: Size, high: Size, stalls: Int, sweeps: Int) -> Kept {
