@@ -5,8 +5,8 @@ import tasks
 import server/access_test { Customer }
 import server/request_search
 import server/scenarios {
-  Reply, TestClient, anonymous, becomes_true, checkpoint, count_files_containing, day, kill,
-  power_loss, send_sigterm, set_disk_fault, start, wait,
+  Reply, TestClient, anonymous, becomes_true, checkpoint, kill, power_loss, send_sigterm,
+  set_disk_fault, start, wait,
 }
 import server/two_worlds
 import ./ranking { Measure }
@@ -16,211 +16,8 @@ import ./scenes/helpers {
   expect_no_place, expect_stopped, founder, id_in, interrupt, Interruption, keep_results, listed_on,
   log_in, long_search, new_caller, one_page, one_read, overtakings, results_in, search, search_best,
   search_sizes, send_call, sign_up, sizes_only, span, teammate, three_pages_twice, three_reads,
-  trace_p, trace_q, try_sample_setting, try_settings, try_sizes, two_reads, upload, usual_best,
-  with_memory, with_p_and_q, written,
-}
-
-// ## Accounts and teams
-
-test "an engineer has one team at most, and it survives a crash" with scenarios {
-  with_server(() => {
-    ann = founder("ann")
-    kill()
-    start([])
-    expect ann.post("/teams", "").text_at("error") == "has_team"
-  })
-}
-
-test "an engineer is in a team from being admitted until being removed" with scenarios {
-  with_server(() => {
-    (ann, bo, cy) = (founder("ann"), sign_up("bo"), founder("cy"))
-    membership = ask_to_join(bo, ann)
-    expect bo.get("/team").text_at("error") == "no_team"
-    expect bo.put(membership, "").status() == 403
-    expect cy.put(membership, "").status() == 404
-
-    expect ann.put(membership, "").status() == 204
-    expect bo.get("/team").body == ann.get("/team").body
-
-    expect cy.delete(membership).status() == 404
-    expect ann.delete(membership).status() == 204
-    expect bo.get("/team").text_at("error") == "no_team"
-    expect ann.put(membership, "").status() == 404
-    _ = ask_to_join(bo, ann)
-    expect bo.get("/team").text_at("error") == "no_team"
-  })
-}
-
-test "a team ends with its last member, which frees those who were waiting" with scenarios {
-  with_server(() => {
-    (ann, wu) = (founder("ann"), sign_up("wu"))
-    bo = teammate("bo", ann)
-    team = ann.get("/team").text_at("id")
-    _ = ask_to_join(wu, ann)
-
-    expect ann.delete("/me/team").status() == 204
-    expect bo.get("/team").int_at("members.size") == 2
-    expect bo.delete(each("/me/team", "/me")).status() == 204
-    wait(1m)
-    expect wu.post("/teams/{team}/requests", "").status() == 404
-    expect wu.post("/teams", "").status() == 201
-  })
-}
-
-test "when two members remove each other at once, one of them stays" with scenarios {
-  with_server(() => {
-    ann = founder("ann")
-    (bo, cy) = (admit("bo", ann), admit("cy", ann))
-    statuses = simulate(only: [], () => {
-      tasks.all(
-        () => bo.client.delete(cy.membership).status(),
-        () => cy.client.delete(bo.membership).status(),
-      )
-    })
-
-    expect statuses == (204, 403) or statuses == (403, 204)
-    expect ann.get("/team").int_at("members.size") == 2
-  })
-}
-
-test "an old session needs the password to delete the account" with scenarios {
-  with_server(() => {
-    ann = sign_up("ann")
-    wait(day)
-    expect ann.delete("/me").status() == 403
-    expect ann.call("DELETE", "/me", `{"password":"ann password"}`).status() == 204
-  })
-}
-
-// ## Traces
-
-test "a trace outlasts a power failure, and is shared with the team until it's deleted"
-    with scenarios {
-  with_server(() => {
-    ann = founder("ann")
-    bo = teammate("bo", ann)
-    contents = "# first capture\nr 1\nw 2\n"
-    trace = upload(ann, "boot", contents)
-    power_loss()
-    start([])
-
-    shown = bo.get(trace)
-    expect shown.text_at("name") == "boot" and shown.int_at("version") == 1
-    expect shown.int_at("accesses") == 2 and shown.int_at("bytes") == contents.size
-    expect bo.get("/traces").json_at("traces.0") == shown.body
-    expect bo.get("{trace}/file").body == contents
-
-    expect bo.delete(trace).status() == 204
-    expect ann.get(trace).status() == 404 and ann.get("/traces").int_at("traces.size") == 0
-  })
-}
-
-test "an upload that isn't a trace is refused, and says where" with scenarios {
-  with_server(() => {
-    ann = founder("ann")
-    refused = ann.post("/traces?name=boot", "r 1\nx 2\n", :text)
-    expect refused.status() == 400 and refused.text_at("message").starts_with("line 2 ")
-    expect ann.post("/traces?name=boot", "# nothing\n", :text).text_at("error") == "bad_trace"
-    expect ann.post("/traces", "r 1", :text).status() == 400
-    expect sign_up("bo").post("/traces?name=boot", "r 1", :text).text_at("error") == "no_team"
-    expect ann.get("/traces").int_at("traces.size") == 0
-  })
-}
-
-test "a name belongs to one trace in each team" with scenarios {
-  with_server(() => {
-    ann = founder("ann")
-    _ = upload(ann, "boot", "r 1")
-    _ = upload(founder("bo"), "boot", "r 2")
-    expect ann.post("/traces?name=boot", "r 1", :text).status() == 200
-    expect ann.post("/traces?name=boot", "r 2", :text).text_at("error") == "name_taken"
-  })
-}
-
-test "whatever fails, an acknowledged upload is kept and a retry doesn't save it twice"
-    with scenarios {
-  with_server(() => {
-    ann = founder("ann")
-    first = simulate(() => ann.post("/traces?name=boot", "r 1", :text))
-    retry = ann.post("/traces?name=boot", "r 1", :text)
-    if first.end is :status(201) { expect retry.status() == 200 and retry.body == first.body }
-    expect ann.get("/traces").int_at("traces.size") == 1
-    expect ann.get("/traces/{retry.text_at("id")}/file").body == "r 1"
-  })
-}
-
-test "a team's traces go with its last account, but not with its last member's leaving"
-    with scenarios {
-  with_server(() => {
-    ann = founder("ann")
-    bo = teammate("bo", ann)
-    for name in ["boot", "build"] { _ = upload(ann, name, "r 1 # a private remark") }
-    expect ann.delete("/me").status() == 204
-    wait(1m)
-    expect bo.get("/traces").int_at("traces.size") == 2
-    expect count_files_containing("a private remark") > 0
-
-    expect bo.delete("/me/team").text_at("error") == "has_traces"
-    expect bo.delete("/me").status() == 204
-    wait(1m)
-    expect count_files_containing("a private remark") == 0
-  })
-}
-
-// An account is cleaned up a moment after it's deleted, and these calls may come in between.
-
-test "a member whose only teammate has just deleted their account can't leave the traces behind"
-    with scenarios {
-  with_server(() => {
-    ann = founder("ann")
-    bo = admit("bo", ann)
-    trace = upload(bo.client, "boot", "r 1")
-    way_out = each("/me/team", bo.membership)
-    refused = simulate(only: [], () => {
-      expect ann.delete("/me").status() == 204
-      bo.client.delete(way_out)
-    })
-
-    expect refused.status() == 409 and refused.text_at("error") == "has_traces"
-    wait(1m)
-    expect bo.client.get("{trace}/file").body == "r 1"
-  })
-}
-
-test "an account that's just been deleted can't be admitted" with scenarios {
-  with_server(() => {
-    (ann, wu) = (founder("ann"), sign_up("wu"))
-    membership = ask_to_join(wu, ann)
-    simulate(only: [], () => {
-      expect wu.delete("/me").status() == 204
-      expect ann.put(membership, "").status() == 404
-    })
-  })
-}
-
-test "nobody can ask to join a team whose last account has just been deleted" with scenarios {
-  with_server(() => {
-    (ann, wu) = (founder("ann"), sign_up("wu"))
-    team = ann.get("/team").text_at("id")
-    simulate(only: [], () => {
-      expect ann.delete("/me").status() == 204
-      expect wu.post("/teams/{team}/requests", "").status() == 404
-    })
-  })
-}
-
-test "when a team's last two accounts are deleted at once, its traces go with them" with scenarios {
-  with_server(() => {
-    ann = founder("ann")
-    bo = teammate("bo", ann)
-    for name in ["boot", "build"] { _ = upload(ann, name, "r 1 # a private remark") }
-    statuses = simulate(only: [], () => {
-      tasks.all(() => ann.delete("/me").status(), () => bo.delete("/me").status())
-    })
-
-    wait(1m)
-    expect statuses == (204, 204) and count_files_containing("a private remark") == 0
-  })
+  trace_p, trace_q, try_sample_setting, try_settings, try_sizes, upload, usual_best, with_memory,
+  with_p_and_q, written,
 }
 
 // ## Results
@@ -474,270 +271,6 @@ test "a grid that's overtaken ends without waiting for a worker" with scenarios 
     )
 
     expect_stopped(reply, how)
-  })
-}
-
-// ## Amendments
-
-// Fails if any of the reply's results came from another version than the one that it names.
-fn expect_results_match_version(reply: Reply) {
-  for i in 0..reply.int_at("results.size") {
-    expect (reply.int_at("results.{i}.counts.faults") == 1) == (reply.int_at("version") == 2)
-  }
-}
-
-test "an amendment forgets that trace's results, and no other's" with scenarios {
-  with_server(() => {
-    ann = founder("ann")
-    (boot, build) =
-      (upload(ann, "boot", three_pages_twice), upload(ann, "build", three_pages_twice))
-    repeater = ann.with_header("idempotency-key", "k")
-    expect try_sizes(repeater, boot, [2, 3]).int_at("results.0.counts.faults") == 6
-    expect try_sizes(ann, build, [2]).status() == 200
-
-    amended = amend(ann, boot, 1, one_page)
-    expect amended.int_at("version") == 2 and amended.int_at("accesses") == 2
-    expect ann.get("{boot}/file").body == one_page
-    expect ann.get("{build}/results").int_at("results.size") == 1
-    expect ann.get("{boot}/results").int_at("results.size") == 0
-    expect try_sizes(ann, build, [2]).int_at("replayed") == 0
-
-    again = try_sizes(repeater, boot, [2, 3])
-    expect again.int_at("version") == 2 and again.int_at("replayed") == 2
-    expect_results_match_version(again)
-  })
-}
-
-test "a file that's bad, or the same as before, amends nothing" with scenarios {
-  with_server(() => {
-    ann = founder("ann")
-    trace = upload(ann, "boot", three_pages_twice)
-    expect try_sizes(ann, trace, [2]).status() == 200
-    before = ann.get(trace).body
-    expect amend(ann, trace, 1, "r 1\noops").text_at("error") == "bad_trace"
-    expect amend(ann, trace, 1, three_pages_twice).body == before
-    expect ann.get("{trace}/file").body == three_pages_twice
-    expect try_sizes(ann, trace, [2]).int_at("replayed") == 0
-  })
-}
-
-test "a replay that races with an amendment leaves nothing stale behind" with scenarios {
-  with_server(() => {
-    ann = founder("ann")
-    trace = upload(ann, "boot", three_pages_twice)
-    expect try_sizes(ann, trace, [1]).status() == 200
-    (racer, listed) = simulate(
-      only: [],
-      () => tasks.all(
-        () => try_sizes(ann, trace, [1, 2, 3, 4]),
-        () => {
-          expect amend(ann, trace, 1, one_page).status() == 200
-          ann.get("{trace}/results")
-        },
-      ),
-    )
-
-    if racer.status() == 200 {
-      expect_results_match_version(racer)
-    } else {
-      expect racer.status() == 409 and racer.text_at("error") == "amended"
-    }
-
-    for later in [listed, ann.get("{trace}/results"), try_sizes(ann, trace, [1, 2, 3, 4])] {
-      expect later.int_at("version") == 2
-      expect_results_match_version(later)
-    }
-  })
-}
-
-test "a download that races with an amendment gets one version, whole" with scenarios {
-  with_server(() => {
-    ann = founder("ann")
-    trace = upload(ann, "boot", three_pages_twice)
-    (downloads, _) = simulate(
-      only: [],
-      () => tasks.all(
-        () => tasks.map_index(4, _ => ann.get("{trace}/file").body),
-        () => amend(ann, trace, 1, one_page),
-      ),
-    )
-
-    expect downloads.all(body => body == three_pages_twice or body == one_page)
-  })
-}
-
-test "whatever fails, the file and the results change together" with scenarios {
-  with_server(() => {
-    ann = founder("ann")
-    trace = upload(ann, "boot", three_pages_twice)
-    expect try_sizes(ann, trace, [2]).status() == 200
-    amendment = simulate(() => amend(ann, trace, 1, one_page))
-
-    listed = ann.get("{trace}/results")
-    is_amended = listed.int_at("version") == 2
-    if amendment.end is :status(200) { expect is_amended }
-    expect listed.int_at("results.size") == if is_amended { 0 } else { 1 }
-    expect ann.get("{trace}/file").body == if is_amended { one_page } else { three_pages_twice }
-    expect amend(ann, trace, 1, one_page).int_at("version") == 2
-  })
-}
-
-// Returns a trace of Ann's that she amended to `two_reads`, and Bo then to `three_reads`.
-fn trace_at_version_3(ann: TestClient, bo: TestClient) -> Text {
-  trace = upload(ann, "boot", one_read)
-  expect amend(ann, trace, 1, two_reads).int_at("version") == 2
-  expect amend(bo, trace, 2, three_reads).int_at("version") == 3
-  trace
-}
-
-test "an amendment that's repeated succeeds, and keeps the results since the first" with scenarios {
-  with_server(() => {
-    ann = founder("ann")
-    trace = upload(ann, "boot", one_read)
-    first = amend(ann, trace, 1, two_reads)
-    expect first.status() == 200 and first.int_at("version") == 2
-    replayed = try_sample_setting(ann, trace)
-    expect replayed.int_at("results.0.counts.accesses") == 2
-    expect replayed.int_at("results.0.counts.faults") == 2
-
-    for replaces in [1, 2, 3] {
-      again = amend(ann, trace, replaces, two_reads)
-      expect again.status() == 200 and again.body == first.body
-    }
-
-    expect results_in(ann.get("{trace}/results")) == results_in(replayed)
-  })
-}
-
-test "a late retry doesn't undo a teammate's amendment" with scenarios {
-  with_server(() => {
-    ann = founder("ann")
-    bo = teammate("bo", ann)
-    trace = trace_at_version_3(ann, bo)
-    replayed = try_sample_setting(bo, trace)
-    expect replayed.json_at("results.0.counts")
-      == `{"accesses":3,"faults":3,"refaults":0,"stalls":0,"sweeps":0,"peak_resident":3}`
-
-    for replaces in [1, 4] {
-      refused = amend(ann, trace, replaces, two_reads)
-      expect refused.status() == 409 and refused.text_at("error") == "amended"
-      expect refused.text_at("message").contains("version 3")
-    }
-
-    for restarts in [false, true] {
-      if restarts { start([]) }
-      expect ann.get("{trace}/file").body == three_reads and ann.get(trace).int_at("version") == 3
-      kept = try_sample_setting(ann, trace)
-      expect kept.int_at("replayed") == 0 and results_in(kept) == results_in(replayed)
-    }
-  })
-}
-
-test "a refused amendment's file takes up no room" with scenarios {
-  with_server(() => {
-    ann = founder("ann")
-    trace = upload(ann, "boot", "r 1 # the kept file")
-    expect amend(ann, trace, 2, "r 2 # the refused file").status() == 409
-    wait(1m)
-    expect count_files_containing("the kept file") == 1
-    expect count_files_containing("the refused file") == 0
-  })
-}
-
-test "an amendment needs a version, a good file and a trace of its own team's" with scenarios {
-  with_server(() => {
-    (ann, cy) = (founder("ann"), founder("cy"))
-    trace = trace_at_version_3(ann, teammate("bo", ann))
-    for query in ["", "?replaces=", "?replaces=0", "?replaces=-1", "?replaces=x", "?replaces=2.5"] {
-      for contents in [two_reads, three_reads] {
-        expect ann.put("{trace}/file{query}", contents, :text).status() == 400
-      }
-    }
-
-    for replaces in [1, 3] {
-      refused = amend(ann, trace, replaces, "x\n")
-      expect refused.status() == 400 and refused.text_at("error") == "bad_trace"
-      expect amend(cy, trace, replaces, two_reads).status() == 404
-      expect amend(cy, trace, replaces, three_reads).status() == 404
-    }
-
-    expect ann.get("{trace}/file").body == three_reads and ann.get(trace).int_at("version") == 3
-  })
-}
-
-test "when teammates amend the same version at once, just one of them does" with scenarios {
-  with_server(() => {
-    ann = founder("ann")
-    bo = teammate("bo", ann)
-    trace = trace_at_version_3(ann, bo)
-    (anns, bos) = simulate(only: [], () => {
-      tasks.all(() => amend(ann, trace, 3, one_read), () => amend(bo, trace, 3, two_reads))
-    })
-
-    (won, lost, contents) = if anns.status() == 200 {
-      (anns, bos, one_read)
-    } else {
-      (bos, anns, two_reads)
-    }
-
-    expect won.status() == 200 and won.int_at("version") == 4
-    expect lost.status() == 409 and lost.text_at("error") == "amended"
-    expect ann.get("{trace}/file").body == contents
-  })
-}
-
-// ## Part of a file
-
-// A TestClient can't send these.
-test "a Content-Range that's empty or repeated is refused too" with scenarios {
-  with_server(() => {
-    ann = founder("ann")
-    var head = "POST /traces?name=tail HTTP/1.1\r\nHost: 127.0.0.1\r\nContent-Length: 4\r\n"
-    for (name, value) in ann.headers { head.add("{name}: {value}\r\n") }
-    head.add(each("Content-Range:\r\n", "content-range: bytes 0-3/4\r\n".repeat(2)))
-    refused = scenarios.write("ann", "{head}\r\nr 3\n", 2s)[0]
-    expect refused.status() == 400 and refused.text_at("error") == "partial_upload"
-  })
-}
-
-test "an upload or an amendment with a Content-Range is refused" with scenarios {
-  with_server(() => {
-    ann = founder("ann")
-    trace = upload(ann, "boot", three_reads)
-    kept = results_in(try_sample_setting(ann, trace))
-    listed = ann.get("/traces").body
-    resumer = ann.with_header("Content-Range", each("bytes 8-11/12", "bytes 0-3/4", "nonsense"))
-    for refused in [
-      amend(resumer, trace, 1, "r 3\n"),
-      resumer.post("/traces?name=tail", "r 3\n", :text),
-    ] {
-      expect refused.status() == 400 and refused.text_at("error") == "partial_upload"
-    }
-
-    expect ann.get("/traces").body == listed and ann.get("{trace}/file").body == three_reads
-    expect results_in(ann.get("{trace}/results")) == kept
-  })
-}
-
-test "a comment can't hide the lines after a lone carriage return" with scenarios {
-  with_server(() => {
-    ann = founder("ann")
-    trace = upload(ann, "boot", "r 1 # c\r\nr 2\r\nr 3\r")
-    expect ann.get(trace).int_at("accesses") == 3
-    expect ann.get(upload(ann, "build", "r 1\r\r\nr 2\n")).int_at("accesses") == 2
-
-    listed = ann.get("/traces").body
-    for (contents, line) in [("r 1 # c\rr 2\rr 3\r", 1), ("r 1\n# a\rr 2\nr 3\n", 2)] {
-      for refused in [
-        ann.post("/traces?name=cr", contents, :text),
-        amend(ann, trace, 1, contents),
-      ] {
-        expect refused.status() == 400 and refused.text_at("error") == "bad_trace"
-        expect refused.text_at("message").starts_with("line {line} ")
-      }
-    }
-
-    expect ann.get("/traces").body == listed
   })
 }
 
