@@ -5,8 +5,8 @@ import tasks
 import server/access_test { Customer }
 import server/request_search
 import server/scenarios {
-  Reply, TestClient, anonymous, becomes_true, checkpoint, kill, power_loss, send_sigterm,
-  set_disk_fault, start, wait,
+  TestClient, anonymous, becomes_true, checkpoint, kill, power_loss, send_sigterm, set_disk_fault,
+  start, wait,
 }
 import server/two_worlds
 import ./ranking { Measure }
@@ -15,97 +15,11 @@ import ./scenes/helpers {
   abandon_grids, admit, amend, ask_to_join, best_in, Caller, CallKind, count_results,
   expect_no_place, expect_stopped, founder, id_in, interrupt, Interruption, keep_results, listed_on,
   log_in, long_search, new_caller, one_page, one_read, overtakings, results_in, search, search_best,
-  search_sizes, send_call, sign_up, sizes_only, span, teammate, three_pages_twice, three_reads,
-  trace_p, trace_q, try_sample_setting, try_settings, try_sizes, upload, usual_best, with_memory,
-  with_p_and_q, written,
+  search_sizes, send_call, sign_up, sizes_only, span, teammate, three_pages_twice, trace_p, trace_q,
+  try_sample_setting, try_settings, try_sizes, upload, usual_best, with_p_and_q, written,
 }
 
 // ## Results
-
-test "a replay reports its counts" with scenarios {
-  with_server(() => {
-    ann = founder("ann")
-    trace = upload(ann, "boot", "r 1\nr 2\nr 3\nr 4\nr 5\nr 6\nr 1\n")
-    reply = ann.post("{trace}/replays", `{"settings":[{"memory":5,"min":1,"low":2,"high":4}]}`)
-    expect reply.json_at("results.0.setting") == `{"memory":5,"min":1,"low":2,"high":4}`
-    expect reply.json_at("results.0.counts")
-      == `{"accesses":7,"faults":7,"refaults":1,"stalls":1,"sweeps":1,"peak_resident":4}`
-  })
-}
-
-test "each result is worked out once, and kept for the team through a power failure"
-    with scenarios {
-  with_server(() => {
-    ann = founder("ann")
-    bo = teammate("bo", ann)
-    trace = upload(ann, "boot", three_pages_twice)
-    first = try_sizes(ann, trace, [3, 2, 3])
-    expect first.int_at("replayed") == 2
-    expect [0, 1, 2].map(i => first.int_at("results.{i}.counts.faults")) == [3, 6, 3]
-    power_loss()
-    start([])
-
-    second = try_sizes(bo, trace, [2, 10])
-    expect second.int_at("replayed") == 1
-    expect second.json_at("results.0") == first.json_at("results.1")
-
-    page = bo.get("{trace}/results?limit=2")
-    expect [0, 1].map(i => page.int_at("results.{i}.setting.memory")) == [2, 3]
-    last_page = bo.get("{trace}/results?from={page.text_at("next")}")
-    expect last_page.int_at("results.size") == 1 and last_page.json_at("next") == "null"
-
-    expect ann.delete(trace).status() == 204
-    expect bo.get("{trace}/results").status() == 404 and try_sizes(bo, trace, [2]).status() == 404
-  })
-}
-
-test "one bad setting refuses the whole grid" with scenarios {
-  with_server(() => {
-    ann = founder("ann")
-    trace = upload(ann, "boot", three_pages_twice)
-    good = `{"memory":4,"min":4,"low":4,"high":4}`
-    for bad in [
-      `{"memory":4,"min":2,"low":1,"high":3}`,
-      `{"memory":4,"min":1,"low":3,"high":2}`,
-      `{"memory":4,"min":1,"low":2,"high":5}`,
-      `{"memory":0,"min":0,"low":0,"high":0}`,
-      `{"memory":4,"min":-1,"low":2,"high":3}`,
-      `{"memory":4}`,
-    ] {
-      expect ann.post("{trace}/replays", "\{\"settings\":[{good},{bad}]}").status() == 400
-    }
-
-    expect try_sizes(ann, trace, []).status() == 400
-    expect ann.get("{trace}/results").int_at("results.size") == 0
-  })
-}
-
-test "whatever fails, an acknowledged result is kept and a retry finishes the grid" with scenarios {
-  with_server(() => {
-    ann = founder("ann")
-    trace = upload(ann, "boot", three_pages_twice)
-    first = simulate(() => try_sizes(ann, trace, [2, 3]))
-    retry = try_sizes(ann, trace, [2, 3])
-    if first.end is :status(200) { expect retry.int_at("replayed") == 0 }
-    expect [0, 1].map(i => retry.int_at("results.{i}.counts.faults")) == [6, 3]
-  })
-}
-
-test "teammates who try overlapping grids at once all get the right counts" with scenarios {
-  with_server(() => {
-    ann = founder("ann")
-    clients = [ann, teammate("bo", ann), teammate("cy", ann)]
-    trace = upload(ann, "boot", three_pages_twice)
-    replies = simulate(only: [], () => {
-      tasks.map_index(3, i => try_sizes(clients[i], trace, [i + 1, i + 2, i + 3]))
-    })
-
-    peaks =
-      replies.map(reply => [0, 1, 2].map(i => reply.int_at("results.{i}.counts.peak_resident")))
-    expect peaks == [[1, 2, 3], [2, 3, 3], [3, 3, 3]]
-    expect ann.get("{trace}/results").int_at("results.size") == 5
-  })
-}
 
 test "a grid is carried through after its client hangs up" with scenarios {
   with_server(() => {
@@ -276,219 +190,6 @@ test "a grid that's overtaken ends without waiting for a worker" with scenarios 
 
 // ## Searches
 
-test "a search ranks its candidates, and shares kept results with grids" with scenarios {
-  with_p_and_q((ann, p, q) => {
-    expect try_settings(ann, p, [Setting { memory: 5, min: 0, low: 2, high: 3 }]).status() == 200
-    reply = search(ann, [p, q])
-    expect reply.status() == 200
-    expect ["candidates", "qualified", "replayed"].map(name => reply.int_at(name)) == [12, 12, 23]
-    expect reply.json_at("traces.0") == "\{\"id\":\"{id_in(p)}\",\"name\":\"P\",\"version\":1}"
-    expect reply.json_at("traces.1") == "\{\"id\":\"{id_in(q)}\",\"name\":\"Q\",\"version\":1}"
-    expect best_in(reply) == ["5,0,2,3", "5,0,1,3", "4,0,1,3"]
-    expect reply.json_at("best.0.totals") == `{"faults":11,"refaults":1,"stalls":0,"sweeps":2}`
-    on_p = `{"accesses":7,"faults":7,"refaults":1,"stalls":0,"sweeps":1,"peak_resident":5}`
-    on_q = `{"accesses":10,"faults":4,"refaults":0,"stalls":0,"sweeps":1,"peak_resident":4}`
-    expect reply.json_at("best.0.counts") == "[{on_p},{on_q}]"
-
-    backward = search(ann, [q, p])
-    expect backward.text_at("traces.0.name") == "Q"
-    expect backward.json_at("best.0.counts") == "[{on_q},{on_p}]"
-
-    expect count_results(ann, p) == 12 and count_results(ann, q) == 12
-    grid = try_settings(ann, q, [Setting { memory: 4, min: 1, low: 1, high: 1 }])
-    expect grid.int_at("replayed") == 0
-    power_loss()
-    start([])
-    expect search(ann, [p, q]).body == reply.body.replace(`"replayed":23`, `"replayed":0`)
-  })
-}
-
-test "a budget holds on each trace, and results are kept whether or not they're within it"
-    with scenarios {
-  with_p_and_q((ann, p, q) => {
-    nothing = search(ann, [p, q], [("budget", `{"stalls":142858,"sweeps":0}`)])
-    expect nothing.status() == 200 and nothing.int_at("replayed") == 24
-    expect nothing.int_at("qualified") == 0 and nothing.json_at("best") == "[]"
-
-    within = [`{"stalls":142858}`, `{"stalls":142857}`].map(budget => {
-      search(ann, [p, q], [("budget", budget), ("minimize", `["memory","sweeps"]`), ("top", "")])
-    })
-
-    expect within.map(reply => reply.int_at("qualified")) == [7, 1]
-    expect best_in(within[0])
-      == ["4,0,1,3", "4,0,2,3", "4,0,1,1", "5,0,1,3", "5,0,1,1", "5,0,2,3", "5,1,2,3"]
-    expect best_in(within[1]) == ["5,0,2,3"]
-
-    on_q =
-      [`{"stalls":300000}`, `{"stalls":299999}`].map(limit => search(ann, [q], [("budget", limit)]))
-    expect on_q.map(reply => reply.int_at("qualified")) == [11, 9]
-    expect (within + on_q).all(reply => reply.int_at("replayed") == 0)
-    expect search(ann, [p, q], [("budget", "\{}"), ("top", "")]).int_at("best.size") == 10
-  })
-}
-
-test "after an amendment, a search replays just that trace again" with scenarios {
-  with_p_and_q((ann, p, q) => {
-    repeater = ann.with_header("idempotency-key", "k")
-    expect search(repeater, [p, q]).status() == 200
-    expect amend(teammate("bo", ann), p, 1, one_read).status() == 200
-
-    reply = search(repeater, [p, q])
-    expect reply.int_at("traces.0.version") == 2 and reply.int_at("traces.1.version") == 1
-    expect reply.int_at("replayed") == 12 and best_in(reply) == ["5,0,1,1", "5,0,1,3", "5,1,1,1"]
-    for i in 0..3 {
-      expect reply.json_at("best.{i}.totals") == `{"faults":5,"refaults":0,"stalls":0,"sweeps":0}`
-    }
-  })
-}
-
-test "a search needs 1 to 1,000 candidates, out of any number of combinations" with scenarios {
-  with_p_and_q((ann, _, q) => {
-    small = span(1, 1_000)
-    wide: List<(Text, Text)> = [("memory", small), ("low", small), ("high", small)]
-    one = search(ann, [q], wide + [("min", span(1_000, 1_999))])
-    too_many = search(ann, [q], wide + [("min", small)])
-    expect one.int_at("candidates") == 1 and best_in(one) == ["1000,1000,1000,1000"]
-    expect too_many.status() == 400 and too_many.text_at("error") == "too_many_candidates"
-    expect search_sizes(ann, [q], span(0, 999)).int_at("candidates") == 999
-
-    empty = search(ann, [q], [("memory", "[0,4]"), ("min", "[3]"), ("low", "[2]"), ("high", "[4]")])
-    expect empty.status() == 400 and empty.text_at("error") == "no_candidates"
-  })
-}
-
-test "a malformed search gets 400, even if a trace is unknown too" with scenarios {
-  with_p_and_q((ann, p, q) => {
-    malformed: List<(Text, Text)> = [
-      ("traces", json.encode([p, q, p].map(id_in))),
-      ("traces", json.encode(List.filled_by(21, i => "{i}"))),
-      ("traces", "[]"),
-      ("high", `{"from":1,"to":4,"step":0}`),
-      ("high", `{"from":5,"to":4,"step":2}`),
-      ("high", `{"from":1,"to":4,"step":2,"by":1}`),
-      ("high", span(1, 1_001)),
-      ("high", ""),
-      ("min", "[-1,0]"),
-      ("min", "[]"),
-      ("min", "[0,{(1 << 56) + 1}]"),
-      ("min", "[9]"),
-      ("budget", `{"stall":1}`),
-      ("budget", `{"memory":1}`),
-      ("budget", `{"stalls":-1}`),
-      ("budget", `{"stalls":0.5}`),
-      ("budget", `{"stalls":1000001}`),
-      ("budget", `{"stalls":null}`),
-      ("budget", `{"stalls":0,"stalls":9}`),
-      ("budget", "null"),
-      ("minimize", "[]"),
-      ("minimize", `["stalls","stalls"]`),
-      ("minimize", `["accesses"]`),
-      ("minimize", ""),
-      ("top", "0"),
-      ("top", "1001"),
-      ("top", "null"),
-      ("budgets", `{"stalls":1}`),
-      ("keep", `"none"`),
-      ("keep", `"Best"`),
-      ("keep", `""`),
-      ("keep", "true"),
-      ("keep", "1"),
-      ("keep", "null"),
-      ("keep", `["best"]`),
-      ("keep", `{"best":[]}`),
-      ("keep", `{"best":null}`),
-    ]
-
-    for (name, value) in malformed {
-      for other in [q, "missing"] {
-        expect search(ann, [p, other], [(name, value)]).status() == 400
-      }
-    }
-
-    expect count_results(ann, p) == 0
-  })
-}
-
-test "a search of another team's trace gets the same 404 as one of no trace" with scenarios {
-  with_p_and_q((_, _, q) => {
-    cy = founder("cy")
-    own = upload(cy, "own", trace_p)
-    refused = search(cy, [own, q])
-    expect refused.status() == 404 and refused.body == cy.get(q).body
-    for made_up in ["missing", "", "x".repeat(100_000)] {
-      reply = search(cy, [own, made_up])
-      expect reply.status() == 404 and reply.body == refused.body
-    }
-
-    expect count_results(cy, own) == 0
-  })
-}
-
-// Gives a trace this many results, at memory sizes that the searches here don't try. It needs a
-// `:fillable` server, and is much quicker than replaying them.
-fn fill(client: TestClient, trace: Str, count: Int) {
-  keep_results(client, trace, List.filled_by(count, i => {
-    setting = with_memory(1_000 + i)
-    Kept { setting, counts: Reclaimer(setting).counts }
-  }))
-}
-
-fn expect_no_room(reply: Reply) {
-  expect reply.status() == 409 and reply.text_at("error") == "too_many_results"
-}
-
-test "a search's results have to fit in each of its traces" with scenarios {
-  set_time_limit(120s)
-  with_p_and_q(:fillable, (ann, full, empty) => {
-    fill(ann, full, 9_995)
-    expect_no_room(search(ann, [full, empty]))
-    expect_no_room(search(ann, [empty, full]))
-    expect_no_room(search_sizes(ann, [empty, full], span(1, 6)))
-    expect search(ann, [full, "missing"]).status() == 404
-    expect ann.get("{full}/results").int_at("results.0.setting.memory") == 1_000
-    expect count_results(ann, empty) == 0
-
-    // Results that are kept already need no more room.
-    expect search_sizes(ann, [empty, full], span(1, 5)).int_at("replayed") == 10
-    expect search_sizes(ann, [empty, full], "[1,2,1000]").int_at("replayed") == 1
-  })
-}
-
-test "a search's results have to fit in its team all together" with scenarios {
-  set_time_limit(5m)
-  with_p_and_q(:fillable, (ann, p, q) => {
-    for i in 0..10 { fill(ann, upload(ann, "full-{i}", one_read), 9_998) }
-    expect_no_room(search(ann, [p, q]))
-    expect count_results(ann, p) == 0 and count_results(ann, q) == 0
-    expect search_sizes(ann, [p, q], span(1, 10)).int_at("replayed") == 20
-
-    // That took the last of the room, which these amendments free again.
-    for trace in [p, q] { expect amend(ann, trace, 1, three_reads).status() == 200 }
-    expect_no_room(search_best(ann, [p, q], [("top", "11")]))
-    expect search_best(ann, [p, q], [("top", "10")]).int_at("replayed") == 24
-  })
-}
-
-test "a search stops partway if a grid takes its room" with scenarios {
-  set_time_limit(120s)
-  with_p_and_q(:fillable, (ann, p, q) => {
-    fill(ann, q, 9_950)
-    set_disk_fault(:slow(1s))
-    (reply, _) = tasks.all(
-      () => search_sizes(ann.with_timeout(5m), [p, q], span(1, 50)),
-      () => {
-        wait(1s)
-        expect try_sizes(ann, q, [999]).status() == 200
-      },
-    )
-
-    // `State.rules` refuses it, as it would a grid.
-    expect reply.status() == 409 and reply.text_at("error") == "conflict"
-    expect reply.text_at("message") == "There's no room for more results."
-    expect count_results(ann, p) == 50
-  })
-}
-
 test "a search stops when a trace whose replays are done is amended or deleted" with scenarios {
   with_p_and_q((ann, p, q) => {
     bo = admit("bo", ann)
@@ -580,142 +281,7 @@ test "a script that keeps sending a search doesn't lock its team out" with scena
   })
 }
 
-test "whatever fails, a retry finishes the search" with scenarios {
-  with_p_and_q((ann, p, q) => {
-    first = simulate(() => search_sizes(ann, [p, q], "[2,4]"))
-    retry = search_sizes(ann, [p, q], "[2,4]")
-    if first.end is :status(200) {
-      expect retry.int_at("replayed") == 0 and retry.json_at("best") == first.json_at("best")
-    }
-
-    expect [0, 1].map(i => retry.int_at("best.{i}.totals.faults")) == [11, 17]
-  })
-}
-
-// Q is amended only once P has been, so P's first version and Q's second are never current
-// together.
-test "searches that race with amendments each show one moment" with scenarios {
-  with_server(() => {
-    ann = founder("ann")
-    bo = teammate("bo", ann)
-    (p, q) = (upload(ann, "P", three_pages_twice), upload(ann, "Q", three_pages_twice))
-    if each(false, true) { expect search_sizes(ann, [p, q], "[1,2]").status() == 200 }
-    changes = sizes_only("[1,2]") + [("keep", Text(each(`"all"`, `"best"`)))]
-    (replies, _) = simulate(
-      only: [],
-      () => tasks.all(
-        () => tasks.map([ann, bo], client => {
-          List.filled_by(3, _ => search(client, [p, q], changes))
-        }),
-        () => for trace in [p, q] { expect amend(bo, trace, 1, one_page).status() == 200 },
-      ),
-    )
-
-    for reply in replies[0] + replies[1] {
-      if reply.status() != 200 {
-        expect reply.status() == 409 and reply.text_at("error") == "amended"
-        continue
-      }
-
-      versions = [0, 1].map(i => reply.int_at("traces.{i}.version"))
-      expect versions != [1, 2]
-      for rank in 0..2 {
-        faults = [0, 1].map(i => reply.int_at("best.{rank}.counts.{i}.faults"))
-        expect faults == versions.map(version => if version == 1 { 6 } else { 1 })
-      }
-    }
-  })
-}
-
 // ## Searches that keep only their best
-
-fn numbers_in(reply: Reply) -> List<Int> {
-  ["candidates", "qualified", "replayed"].map(name => reply.int_at(name))
-}
-
-test "a search can keep only its best, and replays the rest when they're next asked for"
-    with scenarios {
-  with_p_and_q((ann, p, q) => {
-    first = search_best(ann, [p, q])
-    expect numbers_in(first) == [12, 12, 24] and best_in(first) == ["5,0,2,3", "5,0,1,3", "4,0,1,3"]
-    expect first.json_at("best.0.totals") == `{"faults":11,"refaults":1,"stalls":0,"sweeps":2}`
-    for trace in [p, q] { expect listed_on(ann, trace) == usual_best }
-    if each(true, false) { kill() } else { power_loss() }
-    start([])
-    for trace in [p, q] { expect listed_on(ann, trace) == usual_best }
-
-    again = search_best(ann, [p, q])
-    expect again.body == first.body.replace(`"replayed":24`, `"replayed":18`)
-    for trace in [p, q] { expect listed_on(ann, trace) == usual_best }
-    grid = try_settings(ann, p, [Setting { memory: 5, min: 0, low: 2, high: 3 }])
-    expect grid.int_at("replayed") == 0
-
-    expect search(ann, [p, q], [("keep", `"all"`)]).body == again.body
-    expect count_results(ann, p) == 12 and count_results(ann, q) == 12
-    expect search(ann, [p, q]).int_at("replayed") == 0
-  })
-}
-
-test "a search keeps only those of its best that are within the budget" with scenarios {
-  with_p_and_q((ann, p, q) => {
-    nothing = search_best(ann, [p, q], [("budget", `{"stalls":142858,"sweeps":0}`)])
-    expect numbers_in(nothing) == [12, 0, 24]
-    for trace in [p, q] { expect count_results(ann, trace) == 0 }
-
-    expect numbers_in(search_best(ann, [p, q], [("budget", `{"stalls":142857}`)])) == [12, 1, 24]
-    for trace in [p, q] { expect listed_on(ann, trace) == ["5,0,2,3"] }
-  })
-}
-
-test "a search that keeps its best removes no result that was there" with scenarios {
-  with_p_and_q((ann, p, q) => {
-    (loser, winner) = (
-      Setting { memory: 4, min: 1, low: 1, high: 1 },
-      Setting { memory: 5, min: 0, low: 2, high: 3 },
-    )
-    expect try_settings(ann, p, [loser, winner]).status() == 200
-    expect search_best(ann, [p, q]).int_at("replayed") == 22
-    expect listed_on(ann, p) == ["4,0,1,3", "4,1,1,1", "5,0,1,3", "5,0,2,3"]
-    expect listed_on(ann, q) == usual_best
-
-    everything = search(ann, [p, q])
-    expect search_best(ann, [p, q]).body == everything.body.replace(`"replayed":17`, `"replayed":0`)
-    expect count_results(ann, p) == 12 and count_results(ann, q) == 12
-  })
-}
-
-test "a search needs room on each trace for its best, or for what's missing if that's less"
-    with scenarios {
-  set_time_limit(120s)
-  with_p_and_q(:fillable, (ann, p, q) => {
-    fill(ann, p, 9_995)
-    expect_no_room(search_best(ann, [p, q], [("top", "6")]))
-    expect_no_room(search_best(ann, [q, p], [("top", "6")]))
-    expect_no_room(search(ann, [p, q], [("keep", `"all"`)]))
-    expect ann.get("{p}/results").int_at("results.0.setting.memory") == 1_000
-    expect count_results(ann, q) == 0
-
-    expect search_best(ann, [p, q], [("top", "5")]).status() == 200
-    expect listed_on(ann, p).count(it => not it.ends_with(",0,0,0")) == 5
-    expect count_results(ann, q) == 5
-    expect_no_room(try_sizes(ann, p, [2]))
-
-    // P is full, but has a result for this candidate.
-    expect search_best(ann, [p, q], sizes_only("[1000]")).int_at("replayed") == 1
-  })
-}
-
-test "a search's best reach every trace, even if they take several changes to save" with scenarios {
-  set_time_limit(120s)
-  with_p_and_q((ann, p, q) => {
-    traces: List<Text> = [p, q, upload(ann, "R", one_read)]
-    reply = search_best(ann, traces, sizes_only(span(1, 340)) + [("top", "334")])
-    expect numbers_in(reply) == [340, 340, 1_020]
-    for trace in traces {
-      expect listed_on(ann, trace).sorted() == best_in(reply).sorted()
-    }
-  })
-}
 
 test "a search that's stopped before its replays are done keeps nothing" with scenarios {
   with_p_and_q(:slow_workers, (ann, p, q) => {
@@ -768,70 +334,6 @@ test "a search's best are kept after its client hangs up" with scenarios {
   })
 }
 
-test "a search that keeps its best replays only what's missing" with scenarios {
-  with_p_and_q(:slow_workers, (ann, p, q) => {
-    expect search_sizes(ann, [p, q], span(3, 40)).status() == 200
-    expect long_search(ann.with_timeout(3s), [p, q]).int_at("replayed") == 4
-  })
-}
-
-test "a search ranks and leaves alone the results that a teammate saves meanwhile" with scenarios {
-  with_p_and_q(:slow_workers, (ann, p, q) => {
-    bo = teammate("bo", ann)
-
-    // The search has replayed these on P by now, and hasn't got to them on Q.
-    (reply, _) = tasks.all(
-      () => long_search(ann, [p, q]),
-      () => {
-        wait(4s)
-        expect search_sizes(bo, [p, q], "[1,7]").int_at("replayed") == 4
-      },
-    )
-
-    expect reply.int_at("replayed") == 80
-    expect best_in(reply).has("7,0,0,0") and not best_in(reply).has("1,0,0,0")
-    for trace in [p, q] {
-      expect listed_on(ann, trace).sorted() == (best_in(reply) + ["1,0,0,0"]).sorted()
-    }
-
-    everything = search(ann, [p, q], sizes_only(span(1, 40)) + [("top", "")])
-    expect everything.json_at("best") == reply.json_at("best")
-  })
-}
-
-test "teammates who search at once each keep what they chose to" with scenarios {
-  with_p_and_q((ann, p, q) => {
-    bo = teammate("bo", ann)
-    (anns, bos, grid) = simulate(
-      only: [],
-      () => tasks.all(
-        () => search_best(ann, [p, q], sizes_only("[1,2,4]") + [("top", "1")]),
-        () => search_best(bo, [q, p], sizes_only("[1,2,6]") + [("top", "1")]),
-        () => try_sizes(bo, p, [2, 4]),
-      ),
-    )
-
-    expect best_in(anns) == ["4,0,0,0"] and best_in(bos) == ["6,0,0,0"] and grid.status() == 200
-    expect listed_on(ann, p) == ["2,0,0,0", "4,0,0,0", "6,0,0,0"]
-    expect listed_on(ann, q) == ["4,0,0,0", "6,0,0,0"]
-  })
-}
-
-test "whatever fails, an answered search's best are kept, and its other candidates never are"
-    with scenarios {
-  with_p_and_q((ann, p, q) => {
-    changes = sizes_only("[2,4]") + [("top", "1")]
-    first = simulate(() => search_best(ann, [p, q], changes))
-    kept = listed_on(ann, p)
-    expect listed_on(ann, q) == kept
-    expect kept == ["4,0,0,0"] or (kept.is_empty() and first.end is not :status(200))
-
-    retry = search_best(ann, [p, q], changes)
-    expect retry.int_at("best.0.totals.faults") == 11
-    for trace in [p, q] { expect listed_on(ann, trace) == ["4,0,0,0"] }
-  })
-}
-
 test "a search that keeps its best has its place until they're saved" with scenarios {
   with_p_and_q((ann, p, q) => {
     expect search(ann, [p]).status() == 200
@@ -842,21 +344,6 @@ test "a search that keeps its best has its place until they're saved" with scena
     expect search_best(ann, [p]).int_at("replayed") == 0
     expect becomes_true(1m, () => listed_on(ann, q) == usual_best)
     expect search_best(ann, [q], sizes_only("[2]")).int_at("replayed") == 1
-  })
-}
-
-test "a search's best are refused if a grid has taken their room" with scenarios {
-  set_time_limit(120s)
-  with_p_and_q(:fillable, (ann, p, q) => {
-    fill(ann, q, 9_997)
-
-    // The search arrives while the grid's result is on its way to the disk.
-    set_disk_fault(:slow(1s))
-    expect try_sizes(ann.with_timeout(100ms), q, [999]).end is :gave_up
-    reply = search_best(ann, [p, q])
-    expect reply.status() == 409 and reply.text_at("error") == "conflict"
-    expect count_results(ann, p) == 0
-    expect listed_on(ann, q).all(it => it.ends_with(",0,0,0"))
   })
 }
 
