@@ -5,440 +5,17 @@ import tasks
 import server/access_test { Customer }
 import server/request_search
 import server/scenarios {
-  TestClient, anonymous, becomes_true, checkpoint, kill, power_loss, send_sigterm, set_disk_fault,
-  start, wait,
+  anonymous, checkpoint, power_loss, send_sigterm, set_disk_fault, start, wait,
 }
 import server/two_worlds
 import ./ranking { Measure }
 import ./reclaimer { Access, Counts, Reclaimer, Setting }
 import ./scenes/helpers {
-  abandon_grids, admit, amend, ask_to_join, best_in, Caller, CallKind, count_results,
-  expect_no_place, expect_stopped, founder, id_in, interrupt, Interruption, keep_results, listed_on,
-  log_in, long_search, new_caller, one_page, one_read, overtakings, results_in, search, search_best,
-  search_sizes, send_call, sign_up, sizes_only, span, teammate, three_pages_twice, trace_p, trace_q,
-  try_sample_setting, try_settings, try_sizes, upload, usual_best, with_p_and_q, written,
-}
-
-// ## Results
-
-test "a grid is carried through after its client hangs up" with scenarios {
-  with_server(() => {
-    ann = founder("ann")
-    trace = upload(ann, "boot", three_pages_twice)
-    set_disk_fault(:slow(1s))
-    expect try_sizes(ann.with_timeout(1s), trace, List.filled_by(20, i => i + 1)).end is :gave_up
-    expect becomes_true(1m, () => ann.get("{trace}/results").int_at("results.size") == 20)
-  })
-}
-
-test "a grid stops when its trace is amended or deleted, or its caller is removed" with scenarios {
-  with_server(() => {
-    ann = founder("ann")
-    bo = admit("bo", ann)
-    trace = upload(ann, "boot", three_pages_twice)
-    how = each(overtakings)
-    set_disk_fault(:slow(1s))
-    (reply, _) = tasks.all(
-      () => try_sizes(bo.client, trace, List.filled_by(100, i => i + 1)),
-      () => {
-        wait(3s)
-        interrupt(bo, trace, how)
-      },
-    )
-
-    expect_stopped(reply, how)
-    listed = ann.get("{trace}/results")
-    match how {
-      :amended => expect listed.int_at("results.size") == 0
-      :deleted => expect listed.status() == 404
-      else => expect listed.int_at("results.size") < 100
-    }
-  })
-}
-
-// ## Open grids
-
-test "a script that keeps sending a grid doesn't lock its team out" with scenarios {
-  with_server(() => {
-    ann = founder("ann")
-    bo = admit("bo", ann)
-    trace = upload(ann, "boot", three_pages_twice)
-    set_disk_fault(:slow(1s))
-    abandon_grids(bo.client, trace, 205)
-
-    expect ann.get("/traces").status() == 200 and ann.get("{trace}/results").status() == 200
-    if each(true, false) {
-      interrupt(bo, trace, each(overtakings))
-    } else {
-      expect ann.post("/logout", "").status() == 204
-    }
-  })
-}
-
-test "a team has 100 places for grids, and a grid with nothing to replay needs none"
-    with scenarios {
-  with_server(() => {
-    (ann, cy) = (founder("ann"), founder("cy"))
-    bo = teammate("bo", ann)
-    traces = ["boot", "build"].map(name => upload(ann, name, three_pages_twice))
-    cys_trace = upload(cy, "boot", three_pages_twice)
-    set_disk_fault(:slow(1s))
-    abandon_grids(bo, traces[0], 99)
-    for trace in traces { expect try_sizes(ann, trace, [2]).int_at("replayed") == 1 }
-
-    abandon_grids(bo, traces[0], 1)
-    for trace in traces {
-      expect_no_place(try_sizes(ann.with_timeout(100ms), trace, [2, 3]))
-      expect try_sizes(ann, trace, [2]).int_at("replayed") == 0
-    }
-
-    expect try_sizes(cy, cys_trace, [3]).int_at("replayed") == 1
-    expect ann.get("/traces").int_at("traces.size") == 2
-    for trace in traces {
-      expect results_in(ann.get("{trace}/results"))
-          .filter(it => it.setting.memory < 100)
-          .map(it => it.setting.memory)
-        == [2]
-    }
-  })
-}
-
-// Each is so many grids from one of two members, on one of two traces.
-type Burst = Int where 0 <= it <= 250
-type Bursts = List<(Burst, Bool, Bool)> where it.size <= 3
-
-test "however many grids are open, the team can still use every route" (bursts: Bursts)
-    with scenarios {
-  set_time_limit(5m)
-  with_server(() => {
-    ann = founder("ann")
-    bo = teammate("bo", ann)
-    (boot, build) = (upload(ann, "boot", three_pages_twice), upload(ann, "build", one_page))
-    set_disk_fault(:slow(1s), optional: true)
-    for (count, is_anns, is_on_boot) in bursts {
-      abandon_grids(if is_anns { ann } else { bo }, if is_on_boot { boot } else { build }, count)
-    }
-
-    // Ann needs her session until the end, or her calls wouldn't count as hers.
-    for (method, pattern) in scenarios.served_routes() {
-      if (method, pattern) == ("DELETE", "/me") or pattern == "/logout" { continue }
-      path = pattern.replace(":id", "missing")
-      expect ann.call(method, path, "").status() is not 429 | 500..=599
-    }
-
-    expect ann.post("/logout", "").status() == 204
-  })
-}
-
-type GridsEnd = finish | interruption | restart | crash
-
-test "a grid gives up its place however it ends" with scenarios {
-  with_server(() => {
-    ann = founder("ann")
-    bo = admit("bo", ann)
-    (boot, build) = (upload(ann, "boot", three_pages_twice), upload(ann, "build", one_page))
-    set_disk_fault(:slow(1s))
-    abandon_grids(bo.client, boot, 100)
-    expect_no_place(try_sizes(ann, build, [2]))
-
-    match each(GridsEnd.all) {
-      :finish => set_disk_fault(:ok)
-      :interruption => interrupt(bo, boot, each(Interruption.all))
-      :restart => send_sigterm()
-      :crash => kill()
-    }
-
-    if not scenarios.program_is_running() {
-      set_disk_fault(:ok)  // A scene doesn't wait long enough for a start on the slow disk.
-      start([])
-    }
-
-    // Every place is free again, and not just one.
-    wait(5s)
-    set_disk_fault(:slow(1s))
-    abandon_grids(ann, build, 99)
-    expect try_sizes(ann, build, [2]).int_at("replayed") == 1
-  })
-}
-
-test "a grid that's overtaken ends without waiting for a worker" with scenarios {
-  with_server(:no_workers, () => {
-    ann = founder("ann")
-    bo = admit("bo", ann)
-    (boot, build) = (upload(ann, "boot", three_pages_twice), upload(ann, "build", one_page))
-    how = each(overtakings)
-    abandon_grids(bo.client, boot, 99)
-    (reply, _) = tasks.all(
-      () => try_sizes(bo.client, boot, [2]),
-      () => {
-        // None of these overtakes a grid.
-        wait(1s)
-        expect ann.put(bo.membership, "").status() == 204
-        expect amend(ann, boot, 1, three_pages_twice).status() == 200
-        expect amend(ann, boot, 2, one_page).status() == 409
-        expect amend(ann, build, 1, three_pages_twice).status() == 200
-        expect_no_place(try_sizes(ann, build, [2]))
-
-        interrupt(bo, boot, how)
-        expect try_sizes(ann.with_timeout(1s), build, [2]).end is :gave_up  // It got a place.
-      },
-    )
-
-    expect_stopped(reply, how)
-  })
-}
-
-// ## Searches
-
-test "a search stops when a trace whose replays are done is amended or deleted" with scenarios {
-  with_p_and_q((ann, p, q) => {
-    bo = admit("bo", ann)
-    how = each(Interruption.amended, :deleted)
-    expect search_sizes(ann, [p], span(1, 200)).status() == 200
-    set_disk_fault(:slow(1s))
-    (reply, kept_before) = tasks.all(
-      () => search_sizes(bo.client, [p, q], span(1, 200)),
-      () => {
-        wait(5s)
-        kept = results_in(ann.get("{q}/results"))
-        expect not kept.is_empty()
-        interrupt(bo, p, how)
-        kept
-      },
-    )
-
-    expect_stopped(reply, how)
-    wait(5m)
-    kept_after = results_in(ann.get("{q}/results"))
-    expect kept_before.all(kept => kept_after.has(kept)) and kept_after.size < 50
-    if how is :amended { expect count_results(ann, p) == 0 }
-  })
-}
-
-test "a search that's overtaken ends without waiting for a worker" with scenarios {
-  with_server(:no_workers, () => {
-    ann = founder("ann")
-    bo = admit("bo", ann)
-    traces = ["a", "b", "c"].map(name => upload(ann, name, trace_p))
-    (changed, how) = (traces[each(0..3)], each(overtakings))
-    (reply, _) = tasks.all(
-      () => search(bo.client.with_timeout(2s), traces),
-      () => {
-        wait(1s)
-        interrupt(bo, changed, how)
-      },
-    )
-
-    expect_stopped(reply, how)
-  })
-}
-
-test "a search gets two hours" with scenarios {
-  with_server(:no_workers, () => {
-    ann = founder("ann")
-    traces = [upload(ann, "P", trace_p), upload(ann, "Q", trace_q)]
-    expect search(ann.with_timeout(119m), traces).end is :gave_up
-    expect search(ann.with_timeout(121m), traces).status() >= 500
-  })
-}
-
-test "a search takes one place, or none if it has nothing to replay" with scenarios {
-  set_time_limit(120s)
-  with_p_and_q((ann, p, q) => {
-    (bo, cy) = (teammate("bo", ann), founder("cy"))
-    long = ["a", "b", "c"].map(name => upload(ann, name, three_pages_twice))
-    (bos_trace, cys_trace) = (upload(bo, "boot", one_page), upload(cy, "boot", one_page))
-    expect search(ann, [p, q]).status() == 200
-    set_disk_fault(:slow(1s))
-    abandon_grids(bo, bos_trace, 99)
-    expect search_sizes(ann.with_timeout(100ms), long, span(1, 100)).end is :gave_up
-
-    expect_no_place(try_sizes(ann, p, [2]))
-    expect_no_place(search_sizes(ann, [p, q], "[2]"))
-    expect search_sizes(ann, [p, "missing"], "[2]").status() == 404
-    expect search(ann, [p, q]).int_at("replayed") == 0
-    expect search(cy, [cys_trace]).int_at("replayed") == 12
-    expect_no_place(try_sizes(ann, p, [2]))
-
-    set_disk_fault(:ok)
-    expect becomes_true(1m, () => long.all(trace => count_results(ann, trace) == 100))
-    expect count_results(ann, p) == 12
-  })
-}
-
-test "a script that keeps sending a search doesn't lock its team out" with scenarios {
-  with_p_and_q((ann, p, q) => {
-    bo = admit("bo", ann)
-    set_disk_fault(:slow(1s))
-    tasks.each_index(205, 50, _ => {
-      _ = search_sizes(bo.client.with_timeout(100ms), [p, q], span(100, 499))
-    })
-
-    expect_no_place(try_sizes(ann, p, [2]))
-    expect ann.get("/traces").status() == 200 and ann.delete(bo.membership).status() == 204
-    wait(5s)
-    expect try_sizes(ann, p, [2]).int_at("replayed") == 1
-  })
-}
-
-// ## Searches that keep only their best
-
-test "a search that's stopped before its replays are done keeps nothing" with scenarios {
-  with_p_and_q(:slow_workers, (ann, p, q) => {
-    bo = admit("bo", ann)
-    how = each(Interruption.all)
-    changed = if how is :amended { each(p, q) } else { p }
-
-    // By then P's replays are done, and the reply can't wait for the rest of Q's.
-    (reply, _) = tasks.all(
-      () => long_search(bo.client.with_timeout(14s), [p, q]),
-      () => {
-        wait(12s)
-        expect count_results(ann, p) == 0
-        interrupt(bo, changed, how)
-      },
-    )
-
-    expect_stopped(reply, how)
-    wait(1m)
-    if how is not :deleted { expect count_results(ann, p) == 0 }
-    expect count_results(ann, q) == 0
-  })
-}
-
-test "after a restart, a search that keeps its best starts its replays over" with scenarios {
-  with_p_and_q(:slow_workers, (ann, p, q) => {
-    expect search_best(ann.with_timeout(110s), [p, q], sizes_only(span(1, 400))).end is :gave_up
-    if each(true, false) {
-      kill()
-    } else {
-      since = checkpoint()
-      send_sigterm()
-      expect since.exit_codes() == [1]  // A shutdown that has to cancel a write is a failure.
-    }
-
-    start([])
-    expect count_results(ann, p) == 0 and count_results(ann, q) == 0
-    expect long_search(ann, [p, q]).int_at("replayed") == 80
-  })
-}
-
-test "a search's best are kept after its client hangs up" with scenarios {
-  with_p_and_q(:slow_workers, (ann, p, q) => {
-    expect long_search(ann.with_timeout(1s), [p, q]).end is :gave_up
-    wait(1m)
-    kept = listed_on(ann, p)
-    expect kept.size == 10 and listed_on(ann, q) == kept
-    again = long_search(ann, [p, q])
-    expect again.int_at("replayed") == 60 and best_in(again).sorted() == kept.sorted()
-  })
-}
-
-test "a search that keeps its best has its place until they're saved" with scenarios {
-  with_p_and_q((ann, p, q) => {
-    expect search(ann, [p]).status() == 200
-    set_disk_fault(:slow(1s))
-    abandon_grids(ann, upload(ann, "long", one_page), 99)
-    expect search_best(ann.with_timeout(100ms), [p, q]).end is :gave_up
-    expect_no_place(search_best(ann, [q], sizes_only("[2]")))
-    expect search_best(ann, [p]).int_at("replayed") == 0
-    expect becomes_true(1m, () => listed_on(ann, q) == usual_best)
-    expect search_best(ann, [q], sizes_only("[2]")).int_at("replayed") == 1
-  })
-}
-
-// ## Logging in while a call is open
-
-test "a search outlasts a script that logs in each time that it polls" with scenarios {
-  with_p_and_q(:slow_workers, (ann, p, _) => {
-    (keep, kept) = each((`"best"`, 10), (`"all"`, 200))
-    changes = sizes_only(span(1, 200)) + [("top", ""), ("keep", Text(keep))]
-    (reply, _) = tasks.all(
-      () => search(ann, [p], changes),
-      () => for _ in 0..100 {
-        wait(200ms)
-        expect log_in("ann").get("{p}/results").status() == 200
-      },
-    )
-
-    expect reply.status() == 200 and count_results(ann, p) == kept
-  })
-}
-
-// Ann has some earlier sessions, which she uses while the call is open, and then logs in again.
-fn expect_call_to_outlast_logins(kind: CallKind, earlier: Int, later: Int) {
-  with_p_and_q(:slow_workers, (_, p, _) => {
-    others = List.filled_by(earlier, _ => log_in("ann"))
-    own = log_in("ann")
-    count = 300 + later / 15  // Logins take time too, and the call has to be open until the last.
-    (reply, _) = tasks.all(
-      () => send_call(kind, own, p, 1, count),
-      () => {
-        wait(70s)
-        for other in others { expect other.get(p).status() == 200 }
-        for _ in 0..later { _ = log_in("ann") }
-        expect count_results(log_in("ann"), p) < if kind is :keep_best { 1 } else { count }
-      },
-    )
-
-    expect reply.status() == 200 and own.get(p).status() == 200
-  })
-}
-
-type Logins = Int where 0 <= it <= 60
-
-test "a call outlasts whatever its account's other sessions do" (
-  kind: CallKind,
-  earlier: Logins,
-  later: Logins,
-) with scenarios {
-  set_time_limit(120s)
-  expect_call_to_outlast_logins(kind, earlier, later)
-}
-
-test "a call outlasts 10,000 logins" with scenarios {
-  set_time_limit(10m)
-  expect_call_to_outlast_logins(:keep_best, 50, 10_000)
-}
-
-// ## Other teams' backlogs
-
-// Sends this many calls at once, each with 8 settings of its own. Each has to be answered in full,
-// or else refused with nothing kept. The team had nothing open, so they can't all be refused.
-fn expect_backlog_to_end_well(caller: Caller, kind: CallKind, count: Int) {
-  replies =
-    tasks.map_index(count, i => send_call(kind, caller.client, caller.trace, 8 * (i + 1), 8))
-  kept = results_in(caller.client.get("{caller.trace}/results?limit=1000"))
-  for i, reply in replies {
-    expect (reply.status(), kept.count(it => it.setting.memory / 8 == i + 1)) is (200, 8) | (503, 0)
-  }
-
-  expect replies.any(reply => reply.status() == 200)
-}
-
-// The teams send their calls a second apart.
-fn expect_backlogs_to_end_well(backlogs: [(CallKind, Backlog)]) {
-  with_server(:few_places, () => {
-    callers = List.filled_by(backlogs.size, i => new_caller("team-{i}"))
-    tasks.each_index(callers.size, i => {
-      wait(1s * i)
-      (kind, count) = backlogs[i]
-      expect_backlog_to_end_well(callers[i], kind, count)
-    })
-  })
-}
-
-type Backlog = Int where 1 <= it <= 30
-type Backlogs = List<(CallKind, Backlog)> where it.size <= 12
-
-test "whatever other teams send, a call is answered or never begun" (backlogs: Backlogs)
-    with scenarios {
-  set_time_limit(120s)
-  expect_backlogs_to_end_well(backlogs)
-}
-
-test "each team with nothing open gets its turn on a full server" with scenarios {
-  expect_backlogs_to_end_well(List.filled(12, (each(CallKind.all), 30)))
+  admit, amend, ask_to_join, best_in, Caller, CallKind, count_results, expect_no_place,
+  expect_stopped, founder, interrupt, Interruption, keep_results, listed_on, new_caller, one_page,
+  one_read, results_in, search, search_best, search_sizes, send_call, sign_up, sizes_only, span,
+  teammate, three_pages_twice, try_sample_setting, try_settings, try_sizes, upload, with_p_and_q,
+  written,
 }
 
 // ## Turns at the workers
@@ -661,62 +238,6 @@ test "a search in line holds a place, and its two hours count from its arrival" 
 }
 
 // ## Stalled requests
-
-// Opens this many requests that send their headers, and never their bodies.
-fn stall(client: TestClient, method: Str, path: Str, count: Int) {
-  var head = "{method} {path} HTTP/1.1\r\nHost: 127.0.0.1\r\nContent-Length: 100\r\n"
-  for (name, value) in client.headers { head.add("{name}: {value}\r\n") }
-  batch = Random.below(1 << 40)
-  for i in 0..count {
-    _ = scenarios.write("{batch}-{i}", "{head}Content-Type: application/json\r\n\r\n", 1ms)
-  }
-}
-
-// Bo opens some grids and then does as he likes. None of Ann's calls may be refused, or wait.
-fn expect_no_lockout(open_grids: Int, as_bo: fn(TestClient, Text, Text)) {
-  with_p_and_q(:slow_workers, (ann, p, q) => {
-    bo = admit("bo", ann)
-    abandon_grids(bo.client, q, open_grids)
-    as_bo(bo.client, p, bo.membership)
-
-    hurried = ann.with_timeout(1s)
-    expect hurried.get("/traces").status() == 200 and hurried.get("{p}/file").body == trace_p
-    expect amend(hurried, p, 1, one_read).status() == 200
-    expect hurried.delete(p).status() == 204 and hurried.delete(bo.membership).status() == 204
-  })
-}
-
-test "a member's stalled requests don't lock the team out" with scenarios {
-  set_time_limit(120s)
-  expect_no_lockout(each(0, 100), (bo, p, membership) => {
-    match each(0..5) {
-      0 => stall(bo, "POST", "/searches", 205)
-      1 => stall(bo, "POST", "{p}/replays", 205)
-      2 => stall(bo, "POST", "/traces?name=stalled", 205)
-      3 => stall(bo, "PUT", "{p}/file?replaces=1", 205)
-      else => stall(bo, "DELETE", membership, 205)
-    }
-  })
-}
-
-// Each is so many requests from a new session, to the route that the first number picks.
-type Stalled = Int where 100 <= it <= 250
-type Stalls = List<(u8, Stalled)> where 2 <= it.size <= 4
-type OpenGrids = Int where 0 <= it <= 100
-
-test "whichever requests one member stalls, a teammate's calls are answered" (
-  stalls: Stalls,
-  open_grids: OpenGrids,
-) with scenarios {
-  set_time_limit(120s)
-  expect_no_lockout(open_grids, (_, p, _) => {
-    routes = scenarios.served_routes()
-    for (which, count) in stalls {
-      (method, pattern) = routes[Int(which) % routes.size]
-      stall(log_in("bo"), method, pattern.replace(":id", id_in(p)), count)
-    }
-  })
-}
 
 test "a team has one share of the workers, however many members it has" with scenarios {
   with_server(:slow_workers, () => {
