@@ -14,8 +14,8 @@ pub type ServerKind =
   | no_workers
   // Replays take time, as replays.fakes describes.
   | slow_workers
-  // It has slow workers too, and a few teams can take all of its shared places.
-  | few_places
+  // It has slow workers too, and only this many places for all teams to share.
+  | few_places(Int)
   // A scene can give a trace results that no replay gave, with PUT /traces/:id/results.
   | fillable
   // Until `deploy`, it's a release in which a stall didn't wake the sweep, and a comment could hide
@@ -37,8 +37,8 @@ fn stand_in_main(kind: ServerKind) -> u8 {
 }
 
 fn run_stand_in(kind: ServerKind) {
-  limits = if kind is :few_places {
-    http.Config { ..http_config, max_long_running: 40, extra_slots: 4 }
+  limits = if kind is :few_places(places) {
+    http.Config { ..http_config, max_long_running: 2 * places, extra_slots: 4 }
   } else {
     http_config
   }
@@ -50,7 +50,7 @@ fn run_stand_in(kind: ServerKind) {
     serve("127.0.0.1", scenarios.port, limits, router => {
       match kind {
         :no_workers => {}
-        :slow_workers | :few_places => replays.add_slow_workers(edit router)
+        :slow_workers | :few_places(_) => replays.add_slow_workers(edit router)
         :real | :fillable | :earlier_release => replays.add_workers(edit router)
       }
 

@@ -3,8 +3,8 @@ import tasks
 import server/scenarios { Reply, TestClient, count_files_containing, start, wait }
 import ../main { with_server }
 import ./helpers {
-  amend, founder, one_page, one_read, results_in, teammate, three_pages_twice, three_reads,
-  try_sample_setting, try_sizes, two_reads, upload,
+  amend, count_results, founder, one_page, one_read, results_in, teammate, three_pages_twice,
+  three_reads, trace_p, trace_q, try_sample_setting, try_sizes, two_reads, upload, with_p_and_q,
 }
 
 // ## Forgetting results
@@ -194,6 +194,28 @@ test "an amendment needs a version, a good file and a trace of its own team's" w
     }
 
     expect ann.get("{trace}/file").body == three_reads and ann.get(trace).int_at("version") == 3
+  })
+}
+
+test "the version that an amendment names has to fit in 63 bits" with scenarios {
+  with_p_and_q((ann, p, _) => {
+    kept = results_in(try_sizes(ann, p, [2, 3]))
+    expect ann.put("{p}/file?replaces=9223372036854775808", trace_q, :text).status() == 400
+    refused = amend(ann, p, 9_223_372_036_854_775_807, trace_q)
+    expect refused.status() == 409 and refused.text_at("error") == "amended"
+    expect results_in(ann.get("{p}/results")) == kept
+  })
+}
+
+test "going back to earlier bytes brings back no version, result or id" with scenarios {
+  with_p_and_q((ann, p, _) => {
+    expect try_sizes(ann, p, [2, 3]).status() == 200
+    expect amend(ann, p, 1, trace_q).status() == 200
+    expect amend(ann, p, 2, trace_p).int_at("version") == 3 and count_results(ann, p) == 0
+
+    expect ann.delete(p).status() == 204
+    again = upload(ann, "P", trace_p)
+    expect again != p and ann.get(again).int_at("version") == 1 and ann.get(p).status() == 404
   })
 }
 

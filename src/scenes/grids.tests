@@ -1,8 +1,10 @@
 // Scenes of trying a grid, and listing its results.
 import tasks
-import server/scenarios { power_loss, start }
+import server/scenarios { Reply, power_loss, start }
 import ../main { with_server }
-import ./helpers { founder, teammate, three_pages_twice, try_sizes, upload }
+import ./helpers {
+  count_results, founder, results_in, teammate, three_pages_twice, try_sizes, upload, with_p_and_q,
+}
 
 test "a replay reports its counts" with scenarios {
   with_server(() => {
@@ -38,6 +40,25 @@ test "each result is worked out once, and kept for the team through a power fail
 
     expect ann.delete(trace).status() == 204
     expect bo.get("{trace}/results").status() == 404 and try_sizes(bo, trace, [2]).status() == 404
+  })
+}
+
+fn sizes_in(page: Reply) -> List<Int> { results_in(page).map(it => Int(it.setting.memory)) }
+
+test "a grid has at most 1,000 settings, and a page 100 results unless it asks for more"
+    with scenarios {
+  with_p_and_q((ann, p, _) => {
+    sizes = List.filled_by(1_001, i => i + 1)
+    expect try_sizes(ann, p, sizes).status() == 400 and count_results(ann, p) == 0
+    expect try_sizes(ann, p, sizes[..101]).int_at("replayed") == 101
+
+    first = ann.get("{p}/results")
+    expect sizes_in(first) == sizes[..100]
+    last = ann.get("{p}/results?from={first.text_at("next")}")
+    expect sizes_in(last) == [101] and last.json_at("next") == "null"
+    whole = ann.get("{p}/results?limit=101")
+    expect sizes_in(whole) == sizes[..101] and whole.json_at("next") == "null"
+    for limit in [0, 1_001] { expect ann.get("{p}/results?limit={limit}").status() == 400 }
   })
 }
 

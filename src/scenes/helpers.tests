@@ -16,6 +16,7 @@ pub const three_pages_twice = "r 1\nr 2\nr 3\nr 1\nr 2\nr 3\n"
 
 // It faults once in any memory, so its results can be told from those of `three_pages_twice`.
 pub const one_page = "r 1\nr 1\n"
+
 pub const one_read = "r 1\n"
 pub const two_reads = "r 1\nr 2\n"
 pub const three_reads = "r 1\nr 2\nr 3\n"

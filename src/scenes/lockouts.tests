@@ -71,14 +71,33 @@ test "however many grids are open, the team can still use every route" (bursts: 
 
 // ## Stalled requests
 
-// Opens this many requests that send their headers, and never their bodies.
-fn stall(client: TestClient, method: Str, path: Str, count: Int) {
+// Opens this many requests that send their headers, and never their bodies. Returns the names of
+// their connections.
+fn stall(client: TestClient, method: Str, path: Str, count: Int) -> ignorable List<Text> {
   var head = "{method} {path} HTTP/1.1\r\nHost: 127.0.0.1\r\nContent-Length: 100\r\n"
   for (name, value) in client.headers { head.add("{name}: {value}\r\n") }
   batch = Random.below(1 << 40)
-  for i in 0..count {
-    _ = scenarios.write("{batch}-{i}", "{head}Content-Type: application/json\r\n\r\n", 1ms)
+  connections = List.filled_by(count, i => "{batch}-{i}")
+  for name in connections {
+    _ = scenarios.write(name, "{head}Content-Type: application/json\r\n\r\n", 1ms)
   }
+
+  connections
+}
+
+test "an account has 200 calls among its sessions, and a teammate has their own" with scenarios {
+  with_server(() => {
+    ann = founder("ann")
+    (first, second) = (teammate("bo", ann), log_in("bo"))
+    var stalled = stall(first, "POST", "/searches", 199)
+    expect second.get("/traces").status() == 200
+
+    stalled += stall(first, "POST", "/searches", 1)
+    expect second.get("/traces").status() == 429 and ann.get("/traces").status() == 200
+
+    for connection in stalled { scenarios.close(connection) }
+    expect second.get("/traces").status() == 200
+  })
 }
 
 // Bo opens some grids and then does as he likes. None of Ann's calls may be refused, or wait.

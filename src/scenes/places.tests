@@ -5,8 +5,8 @@ import ../main { with_server }
 import ./helpers {
   abandon_grids, admit, Caller, CallKind, count_results, expect_no_place, founder, interrupt,
   Interruption, listed_on, new_caller, one_page, results_in, search, search_best, search_sizes,
-  send_call, sizes_only, span, teammate, three_pages_twice, try_sizes, upload, usual_best,
-  with_p_and_q,
+  send_call, sizes_only, span, teammate, three_pages_twice, try_sample_setting, try_sizes, upload,
+  usual_best, with_p_and_q,
 }
 
 // ## A team's places
@@ -127,7 +127,7 @@ fn expect_backlog_to_end_well(caller: Caller, kind: CallKind, count: Int) {
 
 // The teams send their calls a second apart.
 fn expect_backlogs_to_end_well(backlogs: [(CallKind, Backlog)]) {
-  with_server(:few_places, () => {
+  with_server(:few_places(20), () => {
     callers = List.filled_by(backlogs.size, i => new_caller("team-{i}"))
     tasks.each_index(callers.size, i => {
       wait(1s * i)
@@ -145,4 +145,23 @@ test "whatever other teams send, a call is answered or never begun" (backlogs: B
 
 test "each team with nothing open gets its turn on a full server" with scenarios {
   expect_backlogs_to_end_well(List.filled(12, (each(CallKind.all), 30)))
+}
+
+test "a full server refuses only a grid that has replays to do, and nothing else against it"
+    with scenarios {
+  with_p_and_q(:few_places(120), (ann, p, q) => {
+    kept = results_in(try_sample_setting(ann, p))
+    (cy, di) = (new_caller("cy"), new_caller("di"))
+    abandon_grids(cy.client, cy.trace, 100)
+    abandon_grids(di.client, di.trace, 20)
+    abandon_grids(ann, q, 1)
+
+    refused = try_sizes(ann, p, [2])
+    expect refused.status() == 503 and refused.text_at("error") == "busy"
+    answered = try_sample_setting(ann, p)
+    expect answered.status() == 200 and answered.int_at("replayed") == 0
+    expect try_sizes(ann, "/traces/missing", [2]).status() == 404
+    expect results_in(ann.get("{p}/results")) == kept
+    expect_no_place(try_sizes(cy.client, cy.trace, [2]))
+  })
 }

@@ -33,6 +33,27 @@ test "an engineer is in a team from being admitted until being removed" with sce
   })
 }
 
+test "a request to join stands in the way of another team until it's withdrawn or removed"
+    with scenarios {
+  with_server(() => {
+    (ann, wu) = (founder("ann"), sign_up("wu"))
+    _ = teammate("bo", ann)
+    expect wu.delete("/me/team").status() == 404
+
+    membership = ask_to_join(wu, ann)
+    refused = wu.post("/teams", "")
+    expect refused.status() == 409 and refused.text_at("error") == "has_team"
+    expect wu.delete("/me/team").status() == 204
+    expect ann.put(membership, "").status() == 404
+
+    _ = ask_to_join(wu, ann)
+    expect ann.get("/team").int_at("members.size") == 3
+    expect ann.delete(membership).status() == 204
+    expect ann.get("/team").int_at("members.size") == 2
+    expect wu.post("/teams", "").status() == 201
+  })
+}
+
 test "a team ends with its last member, which frees those who were waiting" with scenarios {
   with_server(() => {
     (ann, wu) = (founder("ann"), sign_up("wu"))

@@ -2,7 +2,7 @@
 import server/scenarios { power_loss, start }
 import ../main { with_server }
 import ./helpers {
-  amend, founder, results_in, sign_up, teammate, three_reads, try_sample_setting, upload,
+  amend, founder, results_in, sign_up, teammate, three_reads, trace_p, try_sample_setting, upload,
 }
 
 test "a trace outlasts a power failure, and is shared with the team until it's deleted"
@@ -33,6 +33,21 @@ test "a name belongs to one trace in each team" with scenarios {
     _ = upload(founder("bo"), "boot", "r 2")
     expect ann.post("/traces?name=boot", "r 1", :text).status() == 200
     expect ann.post("/traces?name=boot", "r 2", :text).text_at("error") == "name_taken"
+  })
+}
+
+test "a name has at most 200 bytes, and isn't blank" with scenarios {
+  with_server(() => {
+    ann = founder("ann")
+    for name in ["a".repeat(200), "é".repeat(100)] {
+      _ = upload(ann, name.percent_encode(), trace_p)
+    }
+
+    for name in ["a".repeat(201), "é".repeat(101), "  ", ""] {
+      expect ann.post("/traces?name={name.percent_encode()}", trace_p, :text).status() == 400
+    }
+
+    expect ann.get("/traces").int_at("traces.size") == 2
   })
 }
 
