@@ -62,10 +62,19 @@ fn upload(api: web.Client, name: Str, contents: Str) -> Text {
   api.post("/traces?name={name}", :bytes("text/plain", contents.bytes)).parse_json<Created>().id
 }
 
-// Tries `count` memory sizes, starting at `first`.
+// A grid of `count` memory sizes, starting at `first`.
+fn grid_of(first: Int, count: Int) -> Text {
+  json.encode(Grid { settings: List.filled_by(count, i => Setting { memory: first + i }) })
+}
+
 fn try_sizes(api: web.Client, trace: Str, first: Int, count: Int) -> Results {
-  grid = Grid { settings: List.filled_by(count, i => Setting { memory: first + i }) }
-  api.post_json<Results>("/traces/{trace}/replays", json.encode(grid))
+  api.post_json<Results>("/traces/{trace}/replays", grid_of(first, count))
+}
+
+// Like `try_sizes`, for a grid that may be refused or stopped.
+fn status_of_grid(api: web.Client, trace: Str, first: Int, count: Int) -> Int? {
+  request = web.Request { method: "POST", body: :json(grid_of(first, count)) }
+  try api.send("/traces/{trace}/replays", request).status()
 }
 
 fn kept_results(api: web.Client, trace: Str) -> Int {
@@ -102,14 +111,30 @@ fn check_largest_trace(api: web.Client) -> Text {
   trace
 }
 
+fn check_too_large_trace() {
+  api = new_team(["t0"])[0]
+  trace = upload(api, "P", trace_p)
+  _ = try_sizes(api, trace, 5, 1)
+  listed = api.request("/traces", web.Request {}).text()
+  contents = trace_p.pad_end(max_trace_bytes + 1)
+  post = web.Request { method: "POST", body: :bytes("text/plain", contents.bytes) }
+  uploaded = api.send("/traces?name=over", post)
+  amended = api.send("/traces/{trace}/file?replaces=1", web.Request { ..post, method: "PUT" })
+  if uploaded.status() != some(413) or amended.status() != some(413) {
+    panic("a file of over 64 MiB wasn't refused")
+  }
+
+  if api.request("/traces", web.Request {}).text() != listed or kept_results(api, trace) != 1 {
+    panic("a refused file changed something")
+  }
+}
+
 fn check_most_results(api: web.Client) {
   trace = upload(api, "small", "r 1\n")
   for grid in 0..10 { _ = try_sizes(api, trace, 10 + grid * 1_000, 1_000) }
-
-  one_more = json.encode(Grid { settings: [Setting { memory: 9 }] })
-  refused =
-    api.send("/traces/{trace}/replays", web.Request { method: "POST", body: :json(one_more) })
-  if refused.status() != some(409) { panic("a trace took more than 10,000 results") }
+  if status_of_grid(api, trace, 9, 1) != some(409) {
+    panic("a trace took more than 10,000 results")
+  }
 
   amend(api, trace, "r 2\n")
 }
@@ -143,11 +168,11 @@ fn check_turns(alone: web.Client) {
 fn check_short_turns() {
   (ann, cy) = (new_team(["s0"])[0], new_team(["s1"])[0])
   (short, long) = (upload(ann, "P", trace_p), upload(cy, "long", distinct_pages(3_000_000)))
-  grid = json.encode(Grid { settings: List.filled_by(1_000, i => Setting { memory: 1_000 + i }) })
   _ = tasks.all(
     () => {
-      reply = cy.send("/traces/{long}/replays", web.Request { method: "POST", body: :json(grid) })
-      if reply.status() != some(409) { panic("the long grid didn't last until its amendment") }
+      if status_of_grid(cy, long, 1_000, 1_000) != some(409) {
+        panic("the long grid didn't last until its amendment")
+      }
     },
     () => {
       while kept_results(cy, long) == 0 { _ = tasks.sleep(10ms) }
@@ -167,12 +192,10 @@ fn check_short_turns() {
 fn check_open_grids() {
   team = new_team(["g0", "g1"])
   trace = upload(team[0], "long", distinct_pages(2_000_000))
-  grid = json.encode(Grid { settings: List.filled_by(1_000, i => Setting { memory: 10 + i }) })
   statuses = tasks.map_index(101, _ => {
-    reply =
-      team[1].send("/traces/{trace}/replays", web.Request { method: "POST", body: :json(grid) })
-    if reply.status() == some(429) { amend(team[0], trace, "r 1\n") }
-    reply.status()
+    status = status_of_grid(team[1], trace, 10, 1_000)
+    if status == some(429) { amend(team[0], trace, "r 1\n") }
+    status
   })
 
   if statuses.count(it => it == some(429)) != 1 or statuses.count(it => it == some(409)) != 100 {
@@ -195,9 +218,7 @@ fn check_backlogs() {
     () => tasks.map_index(teams.size * 100, i => {
       (api, trace) = teams[i / 100]
       _ = tasks.sleep(1ms * i)
-      grid = Grid { settings: List.filled_by(100, at => Setting { memory: 10 + i * 100 + at }) }
-      request = web.Request { method: "POST", body: :json(json.encode(grid)) }
-      api.send("/traces/{trace}/replays", request).status()
+      status_of_grid(api, trace, 10 + i * 100, 100)
     }),
     () => {
       _ = tasks.sleep(6s)
@@ -272,6 +293,7 @@ fn main() {
   var server = start()
   ann = new_team(["ann"])[0]
   largest = check_largest_trace(ann)
+  check_too_large_trace()
   check_most_results(ann)
   check_turns(ann)
   check_short_turns()

@@ -147,8 +147,7 @@ test "each team with nothing open gets its turn on a full server" with scenarios
   expect_backlogs_to_end_well(List.filled(12, (each(CallKind.all), 30)))
 }
 
-test "a full server refuses only a grid that has replays to do, and nothing else against it"
-    with scenarios {
+test "a full server's 503 comes last, and only for a grid that has replays to do" with scenarios {
   with_p_and_q(:few_places(120), (ann, p, q) => {
     kept = results_in(try_sample_setting(ann, p))
     (cy, di) = (new_caller("cy"), new_caller("di"))
