@@ -67,11 +67,11 @@ pub fn other_teams_change_no_trials(
   caller: SignedIn<Text>,
   plans: [Plan],
   held: Held,
-  grid: Grid,
+  settings: [Setting],
 ) -> ProofOnly<Bool> fails nothing {
   claim result
 
-  in_a = answer(() => known_trials(a, access.viewer_for(a, caller), plans, held, grid))
-  in_b = answer(() => known_trials(b, access.viewer_for(b, caller), plans, held, grid))
+  in_a = answer(() => known_trials(a, access.viewer_for(a, caller), plans, held, settings))
+  in_b = answer(() => known_trials(b, access.viewer_for(b, caller), plans, held, settings))
   proof_only(not look_alike(a, b, caller.id) or identical(in_a, in_b))
 }

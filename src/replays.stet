@@ -11,7 +11,7 @@ import ./reclaimer { Setting }
 import ./schedule { Answer, Job, Order, Schedule, Wanted }
 import ./state { database }
 
-pub const worker_count = 4
+const worker_count = 4
 
 pub locked port Queue = Schedule
 

@@ -7,16 +7,16 @@ import tasks
 import server/http { Request, SignedIn }
 import server/rules
 import server/saved_state { Tx }
-import server/slots
 import server/verbs { Verbs }
 import ./access { Viewer }
 import ./candidates { Space, Values }
+import ./open_calls { Plan }
 import ./outcome { are_right, Outcome, Outcomes }
 import ./ranking { Budget, Choice, is_ahead, Measure, qualifies, Trial }
 import ./reclaimer { Counts, Setting }
 import ./replays { Place }
-import ./schedule { Order, TraceVersion }
-import ./state { database, max_results_per_team, max_results_per_trace, row_in, State, Trace }
+import ./schedule { Order }
+import ./state { database, row_in, State, Trace }
 
 pub fn add_routes(edit router: http.Router<Text>) {
   router.read("GET /traces/:id/results", list)
@@ -89,9 +89,6 @@ data Grid is Json { settings: Settings }
 // `replayed` is how many different settings had no result when the request arrived.
 data GridResponse is Json { name: Text, version: Int, replayed: Int, results: List<ResultResponse> }
 
-// The version of a trace that a request began with, and the settings that it had no results for.
-data Plan { team: Text, id: Text, trace: Trace, missing: Frozen<List<Setting>> }
-
 // This doesn't use `database.write`, which would store the response for an idempotency key, and
 // send it again after an amendment. Each result is saved as it's ready, so a retry carries on.
 fn try_grid(caller: SignedIn<Text>, request: Request, id: Str, grid: Grid) -> GridResponse {
@@ -102,11 +99,11 @@ fn try_grid(caller: SignedIn<Text>, request: Request, id: Str, grid: Grid) -> Gr
   }
 
   // A busy server refuses long reads, which is only right for a call that hasn't begun.
-  claim never uses saved_state.Database.read except [read_plans]
+  claim never uses saved_state.Database.read except [open_calls.read_plans]
 
-  plans = read_plans(caller, request, [id], grid, grid.settings.size)
+  plans = open_calls.read_plans(caller, request, [id], grid.settings, grid.settings.size)
   plan = plans[0]
-  carry_out(caller, plans)
+  open_calls.replay_and_save(caller, plans)
   state = database.state()
   grid_response(state, access.viewer_for(state, caller), plan, grid)
 }
@@ -124,141 +121,4 @@ fn grid_response(state: State, viewer: Viewer, plan: Plan, grid: Grid) -> GridRe
   Trace { name, version, .. } = access.trace_at(state, viewer, plan.id, plan.trace.version)
   results = grid.settings.map(setting => kept_result(state, viewer, plan.id, setting))
   GridResponse { name, version, replayed: plan.missing.size, results }
-}
-
-// Planning a large search is a long read, and the library cancels those with 504 if many are
-// waiting.
-const max_plans_at_once = 4
-
-fn read_plans(
-  caller: SignedIn<Text>,
-  request: Request,
-  ids: [Text],
-  grid: Grid,
-  most_kept: Int,
-) -> List<Plan> {
-  claim if succeeds {
-    result.size == ids.size and every i, plan in result { plan.id == ids[i] }
-  }
-
-  slots.run_when_free("plans", () => max_plans_at_once, 30s, () => {
-    database.read(
-      request,
-      state => make_plans(state, access.viewer_for(state, caller), ids, grid, most_kept),
-    )
-  }) else fail replays.busy()
-}
-
-// Plans the same grid on each of these traces, or fails if their results wouldn't fit. The call
-// will keep no more than `most_kept` on each.
-fn make_plans(state: State, viewer: Viewer, ids: [Text], grid: Grid, most_kept: Int) -> List<Plan> {
-  claim if succeeds {
-    result.size == ids.size and every i, plan in result { plan.id == ids[i] }
-  }
-
-  plans = ids.map(id => make_plan(state, viewer, id, grid))
-
-  // `State.rules` enforces these limits. Testing them here refuses a call before any of its work.
-  overfills_trace = plans.any(plan => {
-    state.results.count_under((plan.team, plan.id)) + plan.room_needed(most_kept)
-      > max_results_per_trace
-  })
-
-  room_needed = plans.sum(plan => plan.room_needed(most_kept))
-  if overfills_trace
-      or state.results.count_under(viewer.team()) + room_needed > max_results_per_team {
-    fail error.conflict("there's no room for that many more results", code: "too_many_results")
-  }
-
-  plans
-}
-
-fn Plan.room_needed(self, most_kept: Int) -> Int { min(@missing.size, most_kept) }
-
-fn count_missing(plans: [Plan]) -> Int { plans.sum(plan => plan.missing.size) }
-
-fn make_plan(state: State, viewer: Viewer, id: Str, grid: Grid) -> Plan {
-  // A grid replays just those of its settings that have no result.
-  claim if succeeds {
-    result.id == id and every setting: Setting {
-      result.missing.has(setting)
-        == (grid.settings.has(setting) and state.results.row((viewer.team(), id, setting)) is none)
-    }
-  }
-
-  trace = access.trace(state, viewer, id)
-  team = viewer.team()
-  missing =
-    Set.of(grid.settings).keys().filter(setting => not state.results.has((team, id, setting)))
-  Plan { team, id, trace, missing: Frozen.of(missing) }
-}
-
-// Replays what's missing from one call's plans, and saves each result as it's ready.
-fn carry_out(caller: SignedIn<Text>, plans: [Plan]) {
-  while_open(
-    caller,
-    plans,
-    :at_once,
-    place => for plan in plans {
-      tasks.each_index(plan.missing.size, replays.worker_count, at => {
-        outcome = place.wait_for(plan.id, plan.missing[at]) else return
-        database.change(rules.caller(caller), (state, tx) => keep(edit state, tx, outcome))
-      })
-    },
-  )
-}
-
-// Runs `work` in the single place that one call's plans take, unless they have nothing to replay.
-fn while_open(
-  caller: SignedIn<Text>,
-  plans: [Plan],
-  order: Order,
-  work: fn(Place) fails error.Error,
-) {
-  if count_missing(plans) == 0 { return }
-  wanted = plans.map(plan => schedule.Wanted {
-    trace: Frozen.of(TraceVersion { team: plan.team, id: plan.id, version: plan.trace.version }),
-    settings: plan.missing,
-  })
-
-  replays.with_place(
-    plans[0].team,
-    order,
-    wanted,
-    place => until_overtaken(caller, plans, () => work(place)),
-  )
-}
-
-// This ends at once if any of the plans is overtaken, even one that has nothing left to replay.
-// Otherwise the call would keep its place, and its replays their turns, until a worker got to it.
-fn until_overtaken(caller: SignedIn<Text>, plans: [Plan], work: fn() fails error.Error) {
-  tasks.cancel_when(work, () => fail_once_overtaken(caller, plans) catch _ {}) catch failure {
-    // A replay that was canceled doesn't know why.
-    for plan in plans { fail_if_overtaken(database.state(), caller, plan) }
-    fail failure
-  }
-}
-
-// A plan is overtaken when its trace is amended or deleted, or its caller leaves the team.
-fn fail_if_overtaken(state: State, caller: SignedIn<Text>, plan: Plan) {
-  _ = access.trace_at(state, access.viewer_for(state, caller), plan.id, plan.trace.version)
-}
-
-// This returns only if it's canceled.
-fn fail_once_overtaken(caller: SignedIn<Text>, plans: [Plan]) {
-  loop {
-    news = database.watch(state => {
-      for plan in plans { fail_if_overtaken(state, caller, plan) }
-      false
-    })
-
-    if not news.key.wait_until(forever, () => news.is_due()) { return }
-  }
-}
-
-fn keep(edit state: State, tx: Tx, outcome: Outcome) {
-  viewer = access.writer_in(state, tx, outcome.team)
-  current = access.trace_at(state, viewer, outcome.id, outcome.version)
-  if current.file.sha256 != outcome.sha256 { panic("a version of a trace has one file") }
-  state.save_result(outcome)
 }

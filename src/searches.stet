@@ -1,5 +1,5 @@
-// The route that finds the best settings across several traces. It runs one grid on each of them,
-// and ranks the results.
+// The route that finds the best settings across several traces. It's one call (open_calls.stet),
+// which replays its candidates on each trace where they have no result, and then ranks them.
 part of results
 
 type TraceIds = List<Text>
@@ -46,39 +46,39 @@ fn run_search(caller: SignedIn<Text>, request: Request, search: Search) -> Searc
     any search_response(_, _, planned, _, tried, asked) returned response {
       asked == search
         and planned.map(plan => plan.id) == search.traces
-        and (every setting: Setting { tried.settings.has(setting) == search.space().has(setting) })
-        and tried.settings.all_distinct(setting => setting)
+        and (every setting: Setting { tried.has(setting) == search.space().has(setting) })
+        and tried.all_distinct(setting => setting)
         and identical(response, result)
     }
   }
 
   // As in `try_grid`, a busy server can only refuse it before it has begun.
-  claim never uses saved_state.Database.read except [read_plans]
+  claim never uses saved_state.Database.read except [open_calls.read_plans]
 
   // With "best", it only saves through one call of `save_best`, of at most `top` settings.
-  claim never uses State.save_result except [carry_out, save_best]
-  claim if search.keep is :best { carry_out never called }
+  claim never uses State.save_result except [open_calls.replay_and_save, save_best]
+  claim if search.keep is :best { open_calls.replay_and_save never called }
   claim save_best.calls.size <= 1
   claim before save_best(_, _, best) { best.size <= search.top }
 
-  grid = Grid { settings: search.space().candidates() }
-  most_kept = if search.keep is :best { search.top } else { grid.settings.size }
-  plans = read_plans(caller, request, search.traces, grid, most_kept)
+  settings = search.space().candidates()
+  most_kept = if search.keep is :best { search.top } else { settings.size }
+  plans = open_calls.read_plans(caller, request, search.traces, settings, most_kept)
   var held = Held()
   match search.keep {
-    :all => carry_out(caller, plans)
-    :best => while_open(caller, plans, order_for_best(plans), place => {
+    :all => open_calls.replay_and_save(caller, plans)
+    :best => open_calls.while_open(caller, plans, order_for_best(plans), place => {
       place.wait_in_line(() => fail_if_logged_out(caller))
       for plan in plans { held[plan.id] = replay_and_hold(caller, place, plan) }
 
-      best = best_settings(database.state(), caller, plans, held, grid, search)
+      best = best_settings(database.state(), caller, plans, held, settings, search)
       save_best(caller, held, best)
     })
   }
 
   // This has to be one state, so that the versions which the reply names were current together.
   state = database.state()
-  search_response(state, access.viewer_for(state, caller), plans, held, grid, search)
+  search_response(state, access.viewer_for(state, caller), plans, held, settings, search)
 }
 
 const max_replays_out_of_line = 50
@@ -86,7 +86,7 @@ const max_replays_out_of_line = 50
 // A search for the best keeps nothing until it ends, so large ones that shared the workers could
 // all run out of time together.
 fn order_for_best(plans: [Plan]) -> Order {
-  if count_missing(plans) > max_replays_out_of_line { :in_line } else { :at_once }
+  if open_calls.count_missing(plans) > max_replays_out_of_line { :in_line } else { :at_once }
 }
 
 // A change is refused once its caller's session has ended, which is what stops a grid.
@@ -96,7 +96,7 @@ fn fail_if_logged_out(caller: SignedIn<Text>) {
 
 // Replays what's missing from this plan, and saves none of it.
 fn replay_and_hold(caller: SignedIn<Text>, place: Place, plan: Plan) -> Outcomes {
-  replayed = tasks.map(plan.missing, replays.worker_count, setting => {
+  replayed = tasks.map(plan.missing, open_calls.collected_at_once, setting => {
     outcome = try place.wait_for(plan.id, setting)
     fail_if_logged_out(caller)
     some(outcome)
@@ -112,11 +112,11 @@ fn best_settings(
   caller: SignedIn<Text>,
   plans: [Plan],
   held: Held,
-  grid: Grid,
+  settings: [Setting],
   search: Search,
 ) -> List<Setting> {
-  for plan in plans { fail_if_overtaken(state, caller, plan) }
-  trials = known_trials(state, access.viewer_for(state, caller), plans, held, grid)
+  open_calls.check_still_current(state, caller, plans)
+  trials = known_trials(state, access.viewer_for(state, caller), plans, held, settings)
   ranking.choose(trials, search.budget, search.minimize, search.top).best
     .map(trial => trial.setting)
 }
@@ -130,11 +130,11 @@ fn save_best(caller: SignedIn<Text>, held: Held, best: [Setting]) {
   // Where one of the best isn't held, it has a result already.
   for ids in held.keys().chunks(max_results_per_change / max(best.size, 1)) {
     outcomes = ids.flat_map(id => best.filter_map(setting => held[id].get(setting)))
-    database.change(rules.caller(caller), (state, tx) => keep_each(edit state, tx, outcomes))
+    database.change(rules.caller(caller), (state, tx) => save_outcomes(edit state, tx, outcomes))
   }
 }
 
-fn keep_each(edit state: State, tx: Tx, outcomes: [Outcome]) {
+fn save_outcomes(edit state: State, tx: Tx, outcomes: [Outcome]) {
   for outcome in outcomes {
     // It only adds results, for the current versions of the caller's team's traces.
     invariant every team: Text, id: Text, setting: Setting {
@@ -152,7 +152,7 @@ fn keep_each(edit state: State, tx: Tx, outcomes: [Outcome]) {
           and row_in(added).version == row_in(trace).version)
     }
 
-    keep(edit state, tx, outcome)
+    open_calls.save_outcome(edit state, tx, outcome)
   }
 }
 
@@ -161,7 +161,7 @@ fn search_response(
   viewer: Viewer,
   plans: [Plan],
   held: Held,
-  grid: Grid,
+  settings: [Setting],
   search: Search,
 ) -> SearchResponse {
   spec team = viewer.team()
@@ -193,7 +193,7 @@ fn search_response(
   claim if succeeds
       and state.has_right_counts()
       and (every _, outcomes in held { outcomes.had_right_parts }) {
-    every setting in grid.settings {
+    every setting in settings {
       every i, plan in plans {
         state.traces.row((team, plan.id)) is some(stored)
           and are_right(
@@ -208,26 +208,26 @@ fn search_response(
   // It returns only candidates that are within the budget, and as many as it can, in order.
   claim if succeeds {
     every chosen in result.best {
-      grid.settings.has(chosen.setting) and qualifies(chosen.counts, search.budget)
+      settings.has(chosen.setting) and qualifies(chosen.counts, search.budget)
     }
   }
 
-  claim if succeeds { result.candidates == grid.settings.size }
+  claim if succeeds { result.candidates == settings.size }
   claim if succeeds {
-    result.qualified == grid.settings.count(
+    result.qualified == settings.count(
       setting => qualifies(known_counts(state, team, plans, held, setting), search.budget)
     )
       and result.best.size == min(search.top, result.qualified)
       and result.best.sorted((a, b) => a.is_ahead_of(b, search.minimize))
   }
 
-  claim if succeeds and grid.settings.all_distinct(it => it) {
+  claim if succeeds and settings.all_distinct(it => it) {
     result.best.all_distinct(it => it.setting)
   }
 
   // No qualifying candidate that it leaves out ranks ahead of one that it returns.
   claim if succeeds {
-    every other in grid.settings {
+    every other in settings {
       if qualifies(known_counts(state, team, plans, held, other), search.budget)
           and not result.best.any(it => it.setting == other) {
         every chosen in result.best {
@@ -252,9 +252,9 @@ fn search_response(
     SearchedTrace { id: plan.id, name, version }
   })
 
-  trials = known_trials(state, viewer, plans, held, grid)
+  trials = known_trials(state, viewer, plans, held, settings)
   prove every i, trial in trials {
-    trial.setting == grid.settings[i]
+    trial.setting == settings[i]
       and trial.counts == known_counts(state, team, plans, held, trial.setting)
       and every plan in plans { is_known(state, team, held, plan.id, trial.setting) }
   }
@@ -270,7 +270,7 @@ fn search_response(
     traces,
     candidates: trials.size,
     qualified,
-    replayed: count_missing(plans),
+    replayed: open_calls.count_missing(plans),
     best,
   }
 }
@@ -280,9 +280,9 @@ fn known_trials(
   viewer: Viewer,
   plans: [Plan],
   held: Held,
-  grid: Grid,
+  settings: [Setting],
 ) -> List<Trial> {
-  grid.settings.map(setting => known_trial(state, viewer, plans, held, setting))
+  settings.map(setting => known_trial(state, viewer, plans, held, setting))
 }
 
 fn known_trial(state: State, viewer: Viewer, plans: [Plan], held: Held, setting: Setting) -> Trial {

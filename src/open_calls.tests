@@ -34,10 +34,10 @@ test "a replay is kept only if its trace and its caller's team are still the sam
 
   tx = saved_state.fake_tx("ann", Moment.epoch())
   if status == 200 {
-    keep(edit state, tx, replayed)
+    save_outcome(edit state, tx, replayed)
     expect state.results.all().keys() == [("red", "boot", setting)]
   } else {
-    expect keep(edit state, tx, replayed) fails refusal
+    expect save_outcome(edit state, tx, replayed) fails refusal
       and Int(refusal.status) == status
       and refusal.client_code() == code
     expect state.results.size() == 0
