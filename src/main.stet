@@ -13,10 +13,12 @@ import server/saved_state
 import server/saved_state_disk
 import ./access
 import ./accounts
+import ./grids
 import ./packing
 import ./replays
 import ./results
 import ./schedule
+import ./searches
 import ./state { database }
 import ./teams
 import ./traces
@@ -52,6 +54,8 @@ fn add_routes(edit router: http.Router<Text>) {
   teams.add_routes(edit router)
   traces.add_routes(edit router)
   results.add_routes(edit router)
+  grids.add_routes(edit router)
+  searches.add_routes(edit router)
   router.health("/healthz", () => true)
 }
 

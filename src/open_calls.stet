@@ -14,6 +14,8 @@ import ./replays { Place }
 import ./schedule { Order, TraceVersion }
 import ./state { database, max_results_per_team, max_results_per_trace, State, Trace }
 
+pub const route_options = http.Options { max_body: 1 << 20, time_limit: 2h }
+
 // ## Planning
 
 // The version of a trace that a request began with, and the settings that it had no results for.

@@ -1,5 +1,12 @@
 // Proves that some replies don't depend on other teams' rows. Nothing runs this.
-part of results
+import error
+import server/http { SignedIn }
+import ./access
+import ./grids { Grid, grid_response, GridResponse }
+import ./open_calls { Plan }
+import ./reclaimer { Setting }
+import ./searches { Held, known_trials }
+import ./state { State, Trace }
 
 type Answer<T> = replied(T) | refused(error.Error)
 

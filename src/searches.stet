@@ -1,6 +1,25 @@
 // The route that finds the best settings across several traces. It's one call (open_calls.stet),
 // which replays its candidates on each trace where they have no result, and then ranks them.
-part of results
+import json { Json }
+import tasks
+import server/http { Request, SignedIn }
+import server/rules
+import server/saved_state { Tx }
+import server/verbs { Verbs }
+import ./access { Viewer }
+import ./candidates { Space, Values }
+import ./open_calls { Plan }
+import ./outcome { are_right, Outcome, Outcomes }
+import ./ranking { Budget, Choice, is_ahead, Measure, qualifies, Trial }
+import ./reclaimer { Counts, Setting }
+import ./replays { Place }
+import ./results { is_current, ResultResponse }
+import ./schedule { Order }
+import ./state { database, row_in, State, Trace }
+
+pub fn add_routes(edit router: http.Router<Text>) {
+  router.with(open_calls.route_options, group => group.write("POST /searches", run_search))
+}
 
 type TraceIds = List<Text>
   where 1 <= it.size <= 20 and Set.of(it).size == it.size, "has to list 1 to 20 different ids"
@@ -28,7 +47,7 @@ data Search is Json {
 fn Search.space(self) -> Space { Space { memory: @memory, min: @min, low: @low, high: @high } }
 
 // What a search that keeps only its best has replayed, by trace id. No other call sees these.
-type Held = Map<Text, Outcomes>
+pub type Held = Map<Text, Outcomes>
 
 data SearchedTrace { id: Text, name: Text, version: Int }
 
@@ -52,7 +71,7 @@ fn run_search(caller: SignedIn<Text>, request: Request, search: Search) -> Searc
     }
   }
 
-  // As in `try_grid`, a busy server can only refuse it before it has begun.
+  // As in `grids.try_grid`, a busy server can only refuse it before it has begun.
   claim never uses saved_state.Database.read except [open_calls.read_plans]
 
   // With "best", it only saves through one call of `save_best`, of at most `top` settings.
@@ -275,7 +294,7 @@ fn search_response(
   }
 }
 
-fn known_trials(
+pub fn known_trials(
   state: State,
   viewer: Viewer,
   plans: [Plan],
