@@ -5,7 +5,7 @@ import server/private_rows { Reader }
 import server/saved_state { Tx }
 import ./packing
 import ./reclaimer { Setting }
-import ./state { are_stored, row_in, Result, State, stored_parts_are_right, Trace }
+import ./state { are_stored, row_in, Result, State, stored_parts_are_right, Trace, TraceVersion }
 
 // A current member of a team. Each read or change makes its own, so it can't outlast a membership.
 pub check Viewer { reader: Reader }
@@ -62,40 +62,44 @@ pub fn trace(state: State, viewer: Viewer, id: Str) -> Trace {
   stored.read(viewer.reader) else panic("a trace is stored under the team that owns it")
 }
 
-// Returns the trace, and fails unless it's still at this version.
-pub fn trace_at(state: State, viewer: Viewer, id: Str, version: Int) -> Trace {
-  current = trace(state, viewer, id)
-  if current.version != version {
+// Like `trace`, but names the version that's current.
+pub fn current_version(state: State, viewer: Viewer, id: Str) -> Frozen<TraceVersion> {
+  Trace { version, file, .. } = trace(state, viewer, id)
+  Frozen.of(TraceVersion { team: viewer.team(), id, version, sha256: file.sha256 })
+}
+
+// Returns the viewer's trace with this id, and fails unless it's still at this version.
+pub fn trace_at(state: State, viewer: Viewer, expected: TraceVersion) -> Trace {
+  current = trace(state, viewer, expected.id)
+  if current.version != expected.version {
     fail error.conflict("the trace was amended meanwhile, so ask again", code: "amended")
   }
 
+  // The proofs need this fact, and can't carry it over from the state that `expected` came from.
+  if current.file.sha256 != expected.sha256 { panic("a version of a trace has one file") }
   current
 }
 
 // One version of a trace, as a worker read it.
 pub type Source {
-  pub readonly team: Text,
-  pub readonly id: Text,
-  pub readonly version: Int,
-  pub readonly sha256: Text,
+  pub readonly trace: Frozen<TraceVersion>,
   pub readonly parts: List<List<u8>>,
 
   // Whether `has_right_parts` was true of the state that it was read from. It's true of every state
   // that the store has held, but a proof about one read doesn't know that.
   pub readonly had_right_parts: ProofOnly<Bool>,
 }
-  claim if @had_right_parts { packing.are_from_file(@parts, @sha256) }
+  claim if @had_right_parts { packing.are_from_file(@parts, @trace.sha256) }
 
 // Returns the accesses of this version, which has to be the current one. It's only for the workers,
 // whose replay may be shared by several of the team. Each of those is checked before it's served.
-pub fn packed_parts(state: State, team: Str, id: Str, version: Int) -> Source {
+pub fn packed_parts(state: State, wanted: Frozen<TraceVersion>) -> Source {
   claim if succeeds { result.had_right_parts == state.has_right_parts() }
-  claim if succeeds {
-    result.team == team and result.id == id and result.version == version
-  }
+  claim if succeeds { result.trace == wanted }
 
+  TraceVersion { team, id, .. } = wanted
   viewer = Viewer { reader: private_rows.read_as(team) }
-  sha256 = trace_at(state, viewer, id, version).file.sha256
+  _ = trace_at(state, viewer, wanted)
   var parts = List<List<u8>>()
   while state.parts.get((team, id, parts.size)) is some(stored) {
     parts.push(
@@ -104,7 +108,7 @@ pub fn packed_parts(state: State, team: Str, id: Str, version: Int) -> Source {
   }
 
   proof stored_parts_are_right(state, parts, team, id)
-  Source { team, id, version, sha256, parts, had_right_parts: proof_only(state.has_right_parts()) }
+  Source { trace: wanted, parts, had_right_parts: proof_only(state.has_right_parts()) }
 }
 
 // Returns the result that's kept for this setting. All that are served come from here.

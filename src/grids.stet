@@ -4,9 +4,10 @@ import server/http { Request, SignedIn }
 import server/saved_state
 import server/verbs { Verbs }
 import ./access { Viewer }
-import ./open_calls { Plan }
+import ./open_calls
 import ./reclaimer { Setting }
 import ./results { is_current, kept_result, ResultResponse }
+import ./schedule { Plan }
 import ./state { database, row_in, State, Trace }
 
 pub fn add_routes(edit router: http.Router<Text>) {
@@ -32,7 +33,7 @@ pub data GridResponse is Json {
 fn try_grid(caller: SignedIn<Text>, request: Request, id: Str, grid: Grid) -> GridResponse {
   claim if succeeds {
     any grid_response(_, _, planned, asked) returned response {
-      planned.id == id and asked == grid and identical(response, result)
+      planned.trace.id == id and asked == grid and identical(response, result)
     }
   }
 
@@ -48,15 +49,15 @@ fn try_grid(caller: SignedIn<Text>, request: Request, id: Str, grid: Grid) -> Gr
 
 pub fn grid_response(state: State, viewer: Viewer, plan: Plan, grid: Grid) -> GridResponse {
   claim succeeds
-    == (state.traces.row((viewer.team(), plan.id)) is some(stored)
+    == (state.traces.row((viewer.team(), plan.trace.id)) is some(stored)
       and row_in(stored).version == plan.trace.version)
   claim if succeeds {
-    is_current(state, viewer.team(), plan.id, result.version, result.results)
+    is_current(state, viewer.team(), plan.trace.id, result.version, result.results)
   }
 
   claim if succeeds { result.results.map(item => item.setting) == grid.settings }
 
-  Trace { name, version, .. } = access.trace_at(state, viewer, plan.id, plan.trace.version)
-  results = grid.settings.map(setting => kept_result(state, viewer, plan.id, setting))
+  Trace { name, version, .. } = access.trace_at(state, viewer, plan.trace)
+  results = grid.settings.map(setting => kept_result(state, viewer, plan.trace.id, setting))
   GridResponse { name, version, replayed: plan.missing.size, results }
 }

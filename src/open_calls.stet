@@ -11,15 +11,12 @@ import ./access { Viewer }
 import ./outcome { Outcome }
 import ./reclaimer { Setting }
 import ./replays { Place }
-import ./schedule { Order, TraceVersion }
-import ./state { database, max_results_per_team, max_results_per_trace, State, Trace }
+import ./schedule { Order, Plan }
+import ./state { database, max_results_per_team, max_results_per_trace, State }
 
 pub const route_options = http.Options { max_body: 1 << 20, time_limit: 2h }
 
 // ## Planning
-
-// The version of a trace that a request began with, and the settings that it had no results for.
-pub data Plan { team: Text, id: Text, trace: Trace, missing: Frozen<List<Setting>> }
 
 // Planning a large search is a long read, and the library cancels those with 504 if many are
 // waiting.
@@ -33,7 +30,7 @@ pub fn read_plans(
   most_kept: Int,
 ) -> List<Plan> {
   claim if succeeds {
-    result.size == ids.size and every i, plan in result { plan.id == ids[i] }
+    result.size == ids.size and every i, plan in result { plan.trace.id == ids[i] }
   }
 
   slots.run_when_free("plans", () => max_plans_at_once, 30s, () => {
@@ -54,18 +51,18 @@ fn make_plans(
   most_kept: Int,
 ) -> List<Plan> {
   claim if succeeds {
-    result.size == ids.size and every i, plan in result { plan.id == ids[i] }
+    result.size == ids.size and every i, plan in result { plan.trace.id == ids[i] }
   }
 
   plans = ids.map(id => make_plan(state, viewer, id, settings))
 
   // `State.rules` enforces these limits. Testing them here refuses a call before any of its work.
   overfills_trace = plans.any(plan => {
-    state.results.count_under((plan.team, plan.id)) + plan.room_needed(most_kept)
+    state.results.count_under((plan.trace.team, plan.trace.id)) + room_for(plan, most_kept)
       > max_results_per_trace
   })
 
-  room_needed = plans.sum(plan => plan.room_needed(most_kept))
+  room_needed = plans.sum(plan => room_for(plan, most_kept))
   if overfills_trace
       or state.results.count_under(viewer.team()) + room_needed > max_results_per_team {
     fail error.conflict("there's no room for that many more results", code: "too_many_results")
@@ -74,23 +71,23 @@ fn make_plans(
   plans
 }
 
-fn Plan.room_needed(self, most_kept: Int) -> Int { min(@missing.size, most_kept) }
+fn room_for(plan: Plan, most_kept: Int) -> Int { min(plan.missing.size, most_kept) }
 
 pub fn count_missing(plans: [Plan]) -> Int { plans.sum(plan => plan.missing.size) }
 
 fn make_plan(state: State, viewer: Viewer, id: Str, settings: [Setting]) -> Plan {
   // A call replays just those of its settings that have no result.
   claim if succeeds {
-    result.id == id and every setting: Setting {
+    result.trace.id == id and every setting: Setting {
       result.missing.has(setting)
         == (settings.has(setting) and state.results.row((viewer.team(), id, setting)) is none)
     }
   }
 
-  trace = access.trace(state, viewer, id)
+  trace = access.current_version(state, viewer, id)
   team = viewer.team()
   missing = Set.of(settings).keys().filter(setting => not state.results.has((team, id, setting)))
-  Plan { team, id, trace, missing: Frozen.of(missing) }
+  Plan { trace, missing: Frozen.of(missing) }
 }
 
 // ## While it's open
@@ -103,17 +100,9 @@ pub fn while_open(
   work: fn(Place) fails error.Error,
 ) {
   if count_missing(plans) == 0 { return }
-  wanted = plans.map(plan => schedule.Wanted {
-    trace: Frozen.of(TraceVersion { team: plan.team, id: plan.id, version: plan.trace.version }),
-    settings: plan.missing,
+  replays.with_place(plans[0].trace.team, order, plans, place => {
+    run_until_overtaken(caller, plans, () => work(place))
   })
-
-  replays.with_place(
-    plans[0].team,
-    order,
-    wanted,
-    place => run_until_overtaken(caller, plans, () => work(place)),
-  )
 }
 
 // This ends at once if any of the plans is overtaken, even one that has nothing left to replay.
@@ -143,9 +132,7 @@ fn watch_plans(caller: SignedIn<Text>, plans: [Plan]) {
 // If the call has been overtaken in this state, fails with the answer that it gets.
 pub fn check_still_current(state: State, caller: SignedIn<Text>, plans: [Plan]) {
   viewer = access.viewer_for(state, caller)
-  for plan in plans {
-    _ = access.trace_at(state, viewer, plan.id, plan.trace.version)
-  }
+  for plan in plans { _ = access.trace_at(state, viewer, plan.trace) }
 }
 
 // ## Saving
@@ -160,7 +147,7 @@ pub fn replay_and_save(caller: SignedIn<Text>, plans: [Plan]) {
   while_open(caller, plans, :at_once, place => {
     for plan in plans {
       tasks.each_index(plan.missing.size, collected_at_once, at => {
-        outcome = place.wait_for(plan.id, plan.missing[at]) else return
+        outcome = place.wait_for(plan.trace.id, plan.missing[at]) else return
         database.change(rules.caller(caller), (state, tx) => save_outcome(edit state, tx, outcome))
       })
     }
@@ -169,8 +156,7 @@ pub fn replay_and_save(caller: SignedIn<Text>, plans: [Plan]) {
 
 // Fails, and saves nothing, if the trace or the caller's team has changed since the replay.
 pub fn save_outcome(edit state: State, tx: Tx, outcome: Outcome) {
-  viewer = access.writer_in(state, tx, outcome.team)
-  current = access.trace_at(state, viewer, outcome.id, outcome.version)
-  if current.file.sha256 != outcome.sha256 { panic("a version of a trace has one file") }
+  viewer = access.writer_in(state, tx, outcome.trace.team)
+  _ = access.trace_at(state, viewer, outcome.trace)
   state.save_result(outcome)
 }

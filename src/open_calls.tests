@@ -19,9 +19,10 @@ test "a replay is kept only if its trace and its caller's team are still the sam
 
   var state = empty_state()
   state.memberships.put("ann", Membership { team: "red", is_admitted: true })
-  for team in ["red", "blue"] { save_sample(edit state, team, "boot", "r 1\nw 2") }
+  boot = save_sample(edit state, "red", "boot", "r 1\nw 2")
+  save_sample(edit state, "blue", "boot", "r 1\nw 2")
   setting = Setting { memory: 2, min: 0, low: 0, high: 0 }
-  replayed = outcome.work_out(access.packed_parts(state, "red", "boot", 1), setting)
+  replayed = outcome.work_out(access.packed_parts(state, boot), setting)
   match meanwhile {
     :nothing => {}
     :teammate_saved => state.save_result(replayed)

@@ -5,42 +5,36 @@ import ./access { Source }
 import ./meaning
 import ./packing { is_whole, unpacked }
 import ./reclaimer { Access, Counts, Reclaimer, Setting }
+import ./state { TraceVersion }
 import ./trace_format
 
 // It says what was replayed, so it can't be filed under another trace or setting on its way back
 // from a worker.
 pub type Outcome {
-  pub readonly team: Text,
-  pub readonly id: Text,
-  pub readonly version: Int,
-  pub readonly sha256: Text,
+  pub readonly trace: Frozen<TraceVersion>,
   pub readonly setting: Setting,
   pub readonly counts: Counts,
   pub readonly had_right_parts: ProofOnly<Bool>,  // from its Source
 }
-  claim if @had_right_parts { are_right(@counts, @sha256, @setting) }
+  claim if @had_right_parts { are_right(@counts, @trace.sha256, @setting) }
 
 // Outcomes for one version of a trace. Each open search may hold 20,000, so what they have in
 // common is stored once.
 pub type Outcomes {
-  pub readonly team: Text,
-  pub readonly id: Text,
-  pub readonly version: Int,
-  pub readonly sha256: Text,
+  pub readonly trace: Frozen<TraceVersion>,
   pub readonly counts: Map<Setting, Counts> = Map(),
   pub readonly had_right_parts: ProofOnly<Bool>,  // of them all
 }
   claim if @had_right_parts {
-    every setting, counts in @counts { are_right(counts, @sha256, setting) }
+    every setting, counts in @counts { are_right(counts, @trace.sha256, setting) }
   }
 
-pub fn Outcomes.new(team: Str, id: Str, version: Int, sha256: Str) -> Outcomes {
-  Outcomes { team, id, version, sha256, had_right_parts: proof_only(true) }
+pub fn Outcomes.new(trace: Frozen<TraceVersion>) -> Outcomes {
+  Outcomes { trace, had_right_parts: proof_only(true) }
 }
 
 pub fn Outcomes.add(edit self, outcome: Outcome) {
-  require outcome.team == @team and outcome.id == @id
-  require outcome.version == @version and outcome.sha256 == @sha256
+  require outcome.trace == @trace
   claim @had_right_parts == (old @had_right_parts and outcome.had_right_parts)
 
   @had_right_parts = proof_only(@had_right_parts and outcome.had_right_parts)
@@ -50,8 +44,8 @@ pub fn Outcomes.add(edit self, outcome: Outcome) {
 pub fn Outcomes.get(self, setting: Setting) -> Outcome? {
   claim if result is some(found) { found.had_right_parts == @had_right_parts }
 
-  Outcomes { team, id, version, sha256, had_right_parts, .. } = self
-  Outcome { team, id, version, sha256, setting, counts: try @counts.get(setting), had_right_parts }
+  Outcomes { trace, had_right_parts, .. } = self
+  Outcome { trace, setting, counts: try @counts.get(setting), had_right_parts }
 }
 
 // These are the counts that README.md's reclaimer gives for the file that has this SHA-256.
@@ -67,15 +61,11 @@ pub spec fn are_right(counts: Counts, sha256: Str, setting: Setting) -> Bool {
 
 pub fn work_out(source: Source, setting: Setting) -> Outcome {
   claim if source.had_right_parts { succeeds and result.had_right_parts }
-  claim if succeeds {
-    (result.team, result.id, result.version) == (source.team, source.id, source.version)
-      and result.sha256 == source.sha256
-      and result.setting == setting
-  }
+  claim if succeeds { result.trace == source.trace and result.setting == setting }
 
-  Source { team, id, version, sha256, parts, had_right_parts } = source
+  Source { trace, parts, had_right_parts } = source
   counts = replay(parts, setting)
-  Outcome { team, id, version, sha256, setting, counts, had_right_parts }
+  Outcome { trace, setting, counts, had_right_parts }
 }
 
 fn replay(parts: [List<u8>], setting: Setting) -> Counts {

@@ -3,8 +3,8 @@ import error
 import server/http { SignedIn }
 import ./access
 import ./grids { Grid, grid_response, GridResponse }
-import ./open_calls { Plan }
 import ./reclaimer { Setting }
+import ./schedule { Plan }
 import ./searches { Held, known_trials }
 import ./state { State, Trace }
 

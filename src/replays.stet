@@ -8,7 +8,7 @@ import server/store
 import ./access
 import ./outcome { Outcome }
 import ./reclaimer { Setting }
-import ./schedule { Answer, Job, Order, Schedule, Wanted }
+import ./schedule { Answer, Job, Order, Plan, Schedule }
 import ./state { database }
 
 const worker_count = 4
@@ -36,12 +36,12 @@ fn shared_places() -> slots.Limit {
 // One of a team's places for open grids. No call can wait for a replay without one.
 pub unique type Place { team: Text, key: Notify } cleanup close(team, key)
 
-// Holds a place for as long as `collect` runs, and has the workers replay what's wanted meanwhile.
+// Holds a place for as long as `collect` runs, and has the workers replay what's planned meanwhile.
 // Fails at once if the team or the server has no place free. That's the only time that a call is
 // refused for what else is open.
-pub fn with_place(team: Str, order: Order, wanted: [Wanted], collect: fn(Place) fails error.Error) {
+pub fn with_place(team: Str, order: Order, plans: [Plan], collect: fn(Place) fails error.Error) {
   slots.try_run(places, team, () => {
-    with_shared_or_spare_place(team, () => collect(open(team, order, wanted)))
+    with_shared_or_spare_place(team, () => collect(open(team, order, plans)))
   })
     else fail error.new(
       429,
@@ -60,9 +60,9 @@ pub fn busy() -> error.Error {
   error.unavailable("the server has all the grids that it can take", code: "busy")
 }
 
-fn open(team: Str, order: Order, wanted: [Wanted]) -> Place {
+fn open(team: Str, order: Order, plans: [Plan]) -> Place {
   place = Place { team, key: Notify.new() }
-  Queue.open(team, place.key, order, wanted)
+  Queue.open(team, place.key, order, plans)
   may_have_job.wake_all()
   place
 }
@@ -80,7 +80,7 @@ pub fn Place.wait_in_line(self, check: fn() fails error.Error) {
   }
 }
 
-// Waits for one of the replays that this call wanted, which it can ask for only once. Returns none
+// Waits for one of the replays that this call planned, which it can ask for only once. Returns none
 // if the setting had a result by its turn, since a teammate's grid may have got there first.
 pub fn Place.wait_for(self, id: Str, setting: Setting) -> Outcome? {
   :ok(answer) =
@@ -135,22 +135,15 @@ fn is_kept(job: Job) -> Bool {
 }
 
 fn work(job: Job) -> Outcome {
-  claim if succeeds {
-    result.team == job.trace.team
-      and result.id == job.trace.id
-      and result.version == job.trace.version
-  }
-
+  claim if succeeds { result.trace == job.trace }
   claim if succeeds { result.setting == job.setting }
   claim if succeeds {
-    any access.packed_parts(state, _, _, _) returned _ {
+    any access.packed_parts(state, _) returned _ {
       if state.has_right_parts() { result.had_right_parts }
     }
   }
 
-  source = store.read_state(database.state(), state => {
-    access.packed_parts(state, job.trace.team, job.trace.id, job.trace.version)
-  })
+  source = store.read_state(database.state(), state => access.packed_parts(state, job.trace))
 
   finished = cores.compute(() => outcome.work_out(source, job.setting)) catch damage {
     fail error.other("a stored trace is damaged: {damage}")

@@ -11,12 +11,12 @@ import error
 import tasks { Notify }
 import ./outcome { Outcome }
 import ./reclaimer { Setting }
+import ./state { TraceVersion }
 
-pub data TraceVersion { team: Text, id: Text, version: Int }
-
-// The settings that a call wants replayed on one trace. They're shared with the call's own plan,
-// since thousands of calls may be open, with 20,000 settings each.
-pub data Wanted { trace: Frozen<TraceVersion>, settings: Frozen<List<Setting>> }
+// The version of a trace that a call began with, and the settings that it had no results for. The
+// call and the schedule share them, since thousands of calls may be open, with 20,000 settings
+// each.
+pub data Plan { trace: Frozen<TraceVersion>, missing: Frozen<List<Setting>> }
 
 // A job is one setting, so a team with a large grid gives up its workers after each one.
 pub data Job { setting: Setting, trace: Frozen<TraceVersion> }
@@ -64,25 +64,25 @@ type Call {
   key: Notify,
   order: Order,
   share: Share,
-  waiting: Deque<Wanted>,
+  waiting: Deque<Plan>,
   started: Int = 0,                               // how many of the first's settings
   answers: Map<(Text, Setting), Answer> = Map(),  // by trace id
 }
 
 fn Call.next_job(self) -> Job? {
-  wanted = try @waiting.first()
-  Job { setting: try wanted.settings.get(@started), trace: wanted.trace }
+  plan = try @waiting.first()
+  Job { setting: try plan.missing.get(@started), trace: plan.trace }
 }
 
 fn Call.is_next(self, job: Job) -> Bool {
-  @waiting.first() is some(wanted)
-    and wanted.settings.get(@started) == some(job.setting)
-    and wanted.trace == job.trace
+  @waiting.first() is some(plan)
+    and plan.missing.get(@started) == some(job.setting)
+    and plan.trace == job.trace
 }
 
 fn Call.advance(edit self) {
   @started += 1
-  if @waiting.first()?.settings.size == some(@started) {
+  if @waiting.first()?.missing.size == some(@started) {
     @waiting.pop_front()
     @started = 0
   }
@@ -158,9 +158,9 @@ pub port type Schedule {
 pub fn Schedule.new() -> Schedule { Schedule {} }
 
 // A call's jobs are started in order, and have to be different from one another.
-pub fn Schedule.open(edit self, team_id: Str, key: Notify, order: Order, wanted: [Wanted]) {
+pub fn Schedule.open(edit self, team_id: Str, key: Notify, order: Order, plans: [Plan]) {
   edit team = @teams.get_or_insert(team_id, Team { share: Share { used: @level } })
-  waiting = Deque.of(wanted.filter(one => not one.settings.is_empty()))
+  waiting = Deque.of(plans.filter(plan => not plan.missing.is_empty()))
   team.calls.push(Call { key, order, share: Share { used: team.level }, waiting })
   if order is :in_line { team.line.push(key) }
 }

@@ -1,7 +1,7 @@
 // These run a schedule by hand, with four workers and no clock.
 
 fn jobs_for(team: Str, first: Int, count: Int) -> List<Job> {
-  trace = Frozen.of(TraceVersion { team, id: "P", version: 1 })
+  trace = Frozen.of(TraceVersion { team, id: "P", version: 1, sha256: "" })
   List.filled_by(count, i => {
     Job { setting: Setting { memory: first + i, min: 0, low: 0, high: 0 }, trace }
   })
@@ -41,11 +41,11 @@ fn open_call(
   jobs = jobs_for(team, first, count)
 
   // A call's jobs come in several lists, and some may be empty.
-  wanted = [jobs[..0], jobs[..count / 2], jobs[count / 2..]].map(part => {
-    Wanted { trace: jobs[0].trace, settings: Frozen.of(part.map(job => job.setting)) }
+  plans = [jobs[..0], jobs[..count / 2], jobs[count / 2..]].map(part => {
+    Plan { trace: jobs[0].trace, missing: Frozen.of(part.map(job => job.setting)) }
   })
 
-  schedule.open(team, key, order, wanted)
+  schedule.open(team, key, order, plans)
   key
 }
 

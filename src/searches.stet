@@ -8,13 +8,13 @@ import server/saved_state { Tx }
 import server/verbs { Verbs }
 import ./access { Viewer }
 import ./candidates { Space, Values }
-import ./open_calls { Plan }
+import ./open_calls
 import ./outcome { are_right, Outcome, Outcomes }
 import ./ranking { Budget, Choice, is_ahead, Measure, qualifies, Trial }
 import ./reclaimer { Counts, Setting }
 import ./replays { Place }
 import ./results { is_current, ResultResponse }
-import ./schedule { Order }
+import ./schedule { Order, Plan }
 import ./state { database, row_in, State, Trace }
 
 pub fn add_routes(edit router: http.Router<Text>) {
@@ -64,7 +64,7 @@ fn run_search(caller: SignedIn<Text>, request: Request, search: Search) -> Searc
   claim if succeeds {
     any search_response(_, _, planned, _, tried, asked) returned response {
       asked == search
-        and planned.map(plan => plan.id) == search.traces
+        and planned.map(plan => plan.trace.id) == search.traces
         and (every setting: Setting { tried.has(setting) == search.space().has(setting) })
         and tried.all_distinct(setting => setting)
         and identical(response, result)
@@ -88,7 +88,7 @@ fn run_search(caller: SignedIn<Text>, request: Request, search: Search) -> Searc
     :all => open_calls.replay_and_save(caller, plans)
     :best => open_calls.while_open(caller, plans, order_for_best(plans), place => {
       place.wait_in_line(() => fail_if_logged_out(caller))
-      for plan in plans { held[plan.id] = replay_and_hold(caller, place, plan) }
+      for plan in plans { held[plan.trace.id] = replay_and_hold(caller, place, plan) }
 
       best = best_settings(database.state(), caller, plans, held, settings, search)
       save_best(caller, held, best)
@@ -116,12 +116,12 @@ fn fail_if_logged_out(caller: SignedIn<Text>) {
 // Replays what's missing from this plan, and saves none of it.
 fn replay_and_hold(caller: SignedIn<Text>, place: Place, plan: Plan) -> Outcomes {
   replayed = tasks.map(plan.missing, open_calls.collected_at_once, setting => {
-    outcome = try place.wait_for(plan.id, setting)
+    outcome = try place.wait_for(plan.trace.id, setting)
     fail_if_logged_out(caller)
     some(outcome)
   })
 
-  var held = Outcomes(plan.team, plan.id, plan.trace.version, plan.trace.file.sha256)
+  var held = Outcomes(plan.trace)
   for outcome in replayed { held.add(outcome else continue) }
   held
 }
@@ -185,12 +185,12 @@ fn search_response(
 ) -> SearchResponse {
   spec team = viewer.team()
   claim succeeds == every plan in plans {
-    state.traces.row((team, plan.id)) is some(stored)
+    state.traces.row((team, plan.trace.id)) is some(stored)
       and row_in(stored).version == plan.trace.version
   }
 
   claim if succeeds {
-    result.traces.map(trace => trace.id) == plans.map(plan => plan.id)
+    result.traces.map(trace => trace.id) == plans.map(plan => plan.trace.id)
   }
 
   // Every version and count comes from this one state, even if no candidate qualifies.
@@ -214,7 +214,7 @@ fn search_response(
       and (every _, outcomes in held { outcomes.had_right_parts }) {
     every setting in settings {
       every i, plan in plans {
-        state.traces.row((team, plan.id)) is some(stored)
+        state.traces.row((team, plan.trace.id)) is some(stored)
           and are_right(
             known_counts(state, team, plans, held, setting)[i],
             row_in(stored).file.sha256,
@@ -263,24 +263,24 @@ fn search_response(
   }
 
   traces = plans.map(plan => {
-    Trace { name, version, file, .. } = access.trace_at(state, viewer, plan.id, plan.trace.version)
-    if held.get(plan.id) is some(outcomes) and outcomes.sha256 != file.sha256 {
-      panic("a version of a trace has one file")
+    Trace { name, version, .. } = access.trace_at(state, viewer, plan.trace)
+    if held.get(plan.trace.id) is some(outcomes) and outcomes.trace != plan.trace {
+      panic("a search holds replays of the version that it planned")
     }
 
-    SearchedTrace { id: plan.id, name, version }
+    SearchedTrace { id: plan.trace.id, name, version }
   })
 
   trials = known_trials(state, viewer, plans, held, settings)
   prove every i, trial in trials {
     trial.setting == settings[i]
       and trial.counts == known_counts(state, team, plans, held, trial.setting)
-      and every plan in plans { is_known(state, team, held, plan.id, trial.setting) }
+      and every plan in plans { is_known(state, team, held, plan.trace.id, trial.setting) }
   }
 
   Choice { qualified, best } = ranking.choose(trials, search.budget, search.minimize, search.top)
   if not best.all(
-    trial => plans.all(plan => state.results.has((viewer.team(), plan.id, trial.setting)))
+    trial => plans.all(plan => state.results.has((viewer.team(), plan.trace.id, trial.setting)))
   ) {
     panic("a search's best are saved before it answers")
   }
@@ -305,13 +305,13 @@ pub fn known_trials(
 }
 
 fn known_trial(state: State, viewer: Viewer, plans: [Plan], held: Held, setting: Setting) -> Trial {
-  claim every plan in plans { is_known(state, viewer.team(), held, plan.id, setting) }
+  claim every plan in plans { is_known(state, viewer.team(), held, plan.trace.id, setting) }
   claim result.setting == setting
     and result.counts == known_counts(state, viewer.team(), plans, held, setting)
 
   Trial(setting, plans.map(plan => {
-    access.result_for(state, viewer, plan.id, setting)?.counts
-      else held.get(plan.id)?.counts.get(setting)
+    access.result_for(state, viewer, plan.trace.id, setting)?.counts
+      else held.get(plan.trace.id)?.counts.get(setting)
       else panic("a candidate is held, or has a result that lasts as long as its version")
   }))
 }
@@ -331,9 +331,10 @@ spec fn known_counts(
   setting: Setting,
 ) -> [Counts] {
   plans.map(plan => {
-    if state.results.row((team, plan.id, setting)) is some(stored) {
+    if state.results.row((team, plan.trace.id, setting)) is some(stored) {
       row_in(stored).counts
-    } else if held.get(plan.id) is some(outcomes) and outcomes.counts.get(setting) is some(counts) {
+    } else if held.get(plan.trace.id) is some(outcomes)
+        and outcomes.counts.get(setting) is some(counts) {
       counts
     } else {
       reclaimer.Reclaimer(setting).counts

@@ -3,11 +3,18 @@
 pub fn empty_state() -> State { State {} }
 
 // Saves a trace whose name is its id, with a part for each access.
-pub fn save_sample(edit state: State, team: Str, id: Str, contents: Str, version: Int = 1) {
+pub fn save_sample(
+  edit state: State,
+  team: Str,
+  id: Str,
+  contents: Str,
+  version: Int = 1,
+) -> ignorable Frozen<TraceVersion> {
   packed = packing.pack(contents, 1) catch _ { panic("a sample is a trace") }
   file = attachments.fake_file(contents)
   trace = Trace { name: id, version, file, accesses: packed.accesses, uploaded_at: Moment.epoch() }
   state.save_trace(team, id, trace, packed)
+  Frozen.of(TraceVersion { team, id, version, sha256: packed.sha256 })
 }
 
 // Stores a trace, and leaves its accesses as they were.

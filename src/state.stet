@@ -35,6 +35,10 @@ pub data Trace {
   uploaded_at: Moment,
 }
 
+// Names one version of a trace, and that version's file. It goes with a replay from the call's plan
+// to the saving of its result, and isn't stored.
+pub data TraceVersion { team: Text, id: Text, version: Int, sha256: Text }
+
 pub data TraceIndexes { name: store.Index<(Text, Text)> }
 
 pub TraceIndexes is store.Indexes<(Text, Text), Private<Trace>> {
@@ -122,13 +126,14 @@ pub fn State.remove_trace(edit self, team: Str, id: Str) {
 
 // This is the only way to add a result. If a teammate's grid got there first, that one stays.
 pub fn State.save_result(edit self, outcome: Outcome) {
-  spec key = (outcome.team, outcome.id, outcome.setting)
-  proved require @traces.row((outcome.team, outcome.id)) is some(trace)
-    and row_in(trace).file.sha256 == outcome.sha256
+  spec key = (outcome.trace.team, outcome.trace.id, outcome.setting)
+  proved require @traces.row((outcome.trace.team, outcome.trace.id)) is some(trace)
+    and row_in(trace).file.sha256 == outcome.trace.sha256
   claim @results.row(key) is not none and @results.differs_only_at(old @results, key)
   claim if (old self).has_right_counts() and outcome.had_right_parts { @has_right_counts() }
 
-  Outcome { team, id, version, setting, counts, .. } = outcome
+  TraceVersion { team, id, version, .. } = outcome.trace
+  Outcome { setting, counts, .. } = outcome
   if @results.has((team, id, setting)) { return }
   @results.insert((team, id, setting), Private(team, Result { version, counts }))
 }
