@@ -81,7 +81,7 @@ test "each open call gets each of its answers once, whatever the others do" (ste
     schedule.close(team, key)
   }
 
-  expect schedule.teams.is_empty() and schedule.runs.is_empty()
+  expect schedule.teams.members.is_empty() and schedule.runs.is_empty()
 }
 
 test "calls for the same settings share their replays" {
