@@ -45,7 +45,7 @@ fn run_stand_in(kind: ServerKind) {
 
   options = if kind is :earlier_release { saved_state.Options {} } else { store_options }
   with saved_state.Store = saved_state_disk.open(database, options),
-      replays.Queue = schedule.Schedule() {
+      replays.Schedule = schedule.Schedule() {
     if kind is not :earlier_release { upgrade.forget_outdated_results() }
     serve("127.0.0.1", scenarios.port, limits, router => {
       match kind {

@@ -84,7 +84,7 @@ fn main() {
   // Check the settings first, since opening the data may upgrade it, and that can't be undone.
   http_config.validate(host)
   with saved_state.Store = saved_state_disk.open(database, store_options),
-      replays.Queue = schedule.Schedule() {
+      replays.Schedule = schedule.Schedule() {
     upgrade.forget_outdated_results()
     cores.each(config.core_count(port), _ => serve(host, port, http_config, replays.add_workers))
   }

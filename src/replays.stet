@@ -1,4 +1,5 @@
-// Replays stored traces on a few background workers, at which teams take turns.
+// The two sides of the schedule. Each open call holds a place, of which a team and the server have
+// only so many, and a few background workers replay what those calls have planned.
 import cores
 import error
 import tasks { Notify }
@@ -8,19 +9,19 @@ import server/store
 import ./access
 import ./outcome { Outcome }
 import ./reclaimer { Setting }
-import ./schedule { Answer, Job, Order, Plan, Schedule }
+import ./schedule { Answer, Job, Order, Plan }
 import ./state { database }
 
 const worker_count = 4
 
-pub locked port Queue = Schedule
+pub locked port Schedule = schedule.Schedule
 
 const may_have_job = Notify.new()
 
-// ## Open calls
+// ## Places
 
-// A grid keeps one of its caller's 200 calls until it ends, even if they've hung up. This leaves
-// each member at least half of theirs for everything else.
+// A grid or search keeps one of its account's 200 requests until it ends, even if its caller has
+// hung up. This leaves each member at least half of theirs for everything else.
 const places = slots.Limit { name: "grids", max_per_key: 100 }
 
 // Once the shared places are taken, a team can still have one call open.
@@ -33,7 +34,7 @@ fn shared_places() -> slots.Limit {
   slots.Limit { name: "all grids", max_per_key: capacity.max_long_running / 2 }
 }
 
-// One of a team's places for open grids. No call can wait for a replay without one.
+// One of a team's places for open calls. No call can wait for a replay without one.
 pub unique type Place { team: Text, key: Notify } cleanup close(team, key)
 
 // Holds a place for as long as `collect` runs, and has the workers replay what's planned meanwhile.
@@ -62,19 +63,19 @@ pub fn busy() -> error.Error {
 
 fn open(team: Str, order: Order, plans: [Plan]) -> Place {
   place = Place { team, key: Notify.new() }
-  Queue.open(team, place.key, order, plans)
+  Schedule.open(team, place.key, order, plans)
   may_have_job.wake_all()
   place
 }
 
 fn close(team: Str, key: Notify) {
-  Queue.close(team, key)
+  Schedule.close(team, key)
   may_have_job.wake_all()
 }
 
 // Waits until no older call is ahead of this one, and calls `check` once a second meanwhile.
 pub fn Place.wait_in_line(self, check: fn() fails error.Error) {
-  while not @key.wait_until(1s, () => not Queue.is_behind(@team, @key)) {
+  while not @key.wait_until(1s, () => not Schedule.is_behind(@team, @key)) {
     if not tasks.may_wait() { fail stopped() }
     check()
   }
@@ -84,7 +85,7 @@ pub fn Place.wait_in_line(self, check: fn() fails error.Error) {
 // if the setting had a result by its turn, since a teammate's grid may have got there first.
 pub fn Place.wait_for(self, id: Str, setting: Setting) -> Outcome? {
   :ok(answer) =
-    @key.wait_for_item(() => Queue.collect(@team, @key, id, setting)) else fail stopped()
+    @key.wait_for_item(() => Schedule.collect(@team, @key, id, setting)) else fail stopped()
   may_have_job.wake_all()
   match take answer {
     :replayed(replayed) => replayed
@@ -123,11 +124,11 @@ fn run_workers(replay: concurrent fn(Job) -> Outcome fails error.Error) {
 
 fn next_turn() -> Turn? {
   key = Notify.new()
-  Turn { key, job: try Queue.start(key) }
+  Turn { key, job: try Schedule.start(key) }
 }
 
 fn finish(key: Notify, answer: Answer, took: Duration) {
-  for call in Queue.finish(key, answer, took) { call.wake_all() }
+  for call in Schedule.finish(key, answer, took) { call.wake_all() }
 }
 
 fn is_kept(job: Job) -> Bool {
