@@ -1,4 +1,6 @@
-// The stored data, and the rules that every change to it has to follow.
+// The stored data, and the methods that edit it.
+part state_rules
+
 import server/attachments
 import server/private_rows { Private }
 import server/saved_state { Tx }
@@ -50,18 +52,19 @@ pub TraceIndexes is store.Indexes<(Text, Text), Private<Trace>> {
 // `version` is that of the trace which was replayed.
 pub data Result { version: Int, counts: Counts }
 
+pub type Traces = store.Table<(Text, Text), Private<Trace>, store.InMemory, TraceIndexes>
+pub type Parts = store.Table<(Text, Text, Int), Private<List<u8>>, store.OnDisk>
+
 pub type State {
   // By account id.
   pub memberships: store.Table<Text, Membership, store.InMemory, MembershipIndexes> = store.Table(),
 
   // By team and id.
-  pub readonly traces: store.Table<(Text, Text), Private<Trace>, store.InMemory, TraceIndexes> =
-    store.Table(),
+  pub readonly traces: Traces = store.Table(),
 
   // Each trace's accesses, as packing.stet has them, by team, trace id and position. Replays read
   // these, and the trace's file is only for downloads.
-  pub readonly parts: store.Table<(Text, Text, Int), Private<List<u8>>, store.OnDisk> =
-    store.Table(),
+  pub readonly parts: Parts = store.Table(),
 
   // By team, trace id and setting.
   pub readonly results: store.Table<(Text, Text, Setting), Private<Result>> = store.Table(),
@@ -154,13 +157,12 @@ pub spec fn State.has_only_current_results(self) -> Bool {
   }
 }
 
-type Traces = store.Table<(Text, Text), Private<Trace>, store.InMemory, TraceIndexes>
-type Parts = store.Table<(Text, Text, Int), Private<List<u8>>, store.OnDisk>
-
 // Each trace's stored parts have just the accesses of its current file. This too is true of a new
 // store, and `State.rules` requires every change to keep it so.
 pub spec fn State.has_right_parts(self) -> Bool { parts_match_files(@traces, @parts) }
 
+// This takes the two tables, and not a State, so the prover sees that editing another can't break
+// it.
 spec fn parts_match_files(traces: Traces, parts: Parts) -> Bool {
   opaque
 
@@ -236,146 +238,6 @@ pub proof fn new_state_is_right() {
   claim State {}.has_only_current_results()
     and State {}.has_right_parts()
     and State {}.has_right_counts()
-}
-
-pub State is saved_state.Stored {
-  keeps_members = true
-  keeps_files = true
-
-  fn rules(before: State, after: State, edit tx: Tx) {
-    // A new table won't compile until it's listed here.
-    State { memberships, traces, parts, results, may_have_outdated_results } = after
-    own_team = before.team_of(tx.user_id)
-
-    by_team_or_self = memberships.all_changes(before.memberships, (id, was, now) => {
-      (was is not some(left) or own_team == some(left.team) or id == tx.user_id)
-        and (now is not some(joined)
-          or (own_team == some(joined.team) and was?.team == own_team)
-          or (id == tx.user_id and (not joined.is_admitted or before.team_size(joined.team) == 0)))
-    })
-
-    kept_by_team_or_self =
-      tx.keeps_rule("joining a team takes both a request and a member's consent", by_team_or_self)
-    proved require kept_by_team_or_self
-
-    has_room = memberships.all_new_values(
-      before.memberships,
-      membership => membership.team,
-      team => after.team_size(team) <= max_team_size,
-    )
-    tx.guard_rule("a team has a limited size", has_room, message: "That team is full.")
-
-    // A deleted account can't look after traces, though it may still have its membership.
-    someone_stays = memberships.all_old_rows(before.memberships, left => {
-      not left.is_admitted
-        or traces.count_under(left.team) == 0
-        or memberships
-          .all_with_key(it => it.team, left.team)
-          .to_list()
-          .any(((id, staying)) => { staying.is_admitted and tx.members.get(id) is not none })
-    })
-
-    tx.guard_rule("nobody leaves a team's traces without a member", someone_stays)
-
-    own_traces = traces.all_changes(before.traces, ((team, _), _, now) => {
-      own_team == some(team) and (now is not some(stored) or stored.owner == team)
-    })
-
-    kept_own_traces = tx.keeps_rule("only its team can change a trace", own_traces)
-    proved require kept_own_traces
-
-    few_traces = traces.all_changes(before.traces, ((team, _), _, _) => {
-      traces.count_under(team) <= max_traces_per_team
-    })
-
-    tx.guard_rule(
-      "a team has a limited number of traces",
-      few_traces,
-      message: "Your team has too many traces.",
-    )
-
-    // With the rule above, this also means that only its team can change a part.
-    parts_follow = parts.all_changes(before.parts, ((team, id, _), _, now) => {
-      traces.get((team, id)) != before.traces.get((team, id))
-        and (now is not some(stored) or stored.owner == team)
-    })
-
-    kept_parts_follow =
-      tx.keeps_rule("a trace's accesses change only along with the trace", parts_follow)
-    proved require kept_parts_follow
-
-    own_results = results.all_changes(before.results, ((team, _, setting), _, now) => {
-      is_outdated = before.may_have_outdated_results and setting.relies_on_stall_to_wake()
-      (is_outdated and now is none)
-        or (own_team == some(team) and (now is not some(stored) or stored.owner == team))
-    })
-
-    kept_own_results = tx.keeps_rule(
-      "only its team can change a result, except to forget an outdated one",
-      own_results,
-    )
-    proved require kept_own_results
-
-    results_last = results.all_changes(before.results, ((team, id, setting), was, now) => {
-      is_outdated = before.may_have_outdated_results and setting.relies_on_stall_to_wake()
-      was is none
-        or traces.get((team, id)) != before.traces.get((team, id))
-        or (is_outdated and now is none)
-    })
-
-    kept_results_last = tx.keeps_rule(
-      "a result stays as it is until its trace is amended or deleted, or it's outdated",
-      results_last,
-    )
-    proved require kept_results_last
-
-    only_once = before.may_have_outdated_results or not may_have_outdated_results
-    kept_only_once = tx.keeps_rule("outdated results are forgotten only once", only_once)
-    proved require kept_only_once
-
-    // The next three rules keep every stored result at its trace's current version.
-    saved_for_current = results.all_changes(before.results, ((team, id, _), _, now) => {
-      now is not some(stored)
-        or (traces.get((team, id)) is some(trace) and open(stored).version == open(trace).version)
-    })
-
-    kept_saved_for_current =
-      tx.keeps_rule("a result is saved only for its trace's current version", saved_for_current)
-    proved require kept_saved_for_current
-
-    forgets = traces.all_changes(before.traces, (key, was, _) => {
-      was is none or results.count_under(key) == 0
-    })
-
-    kept_forgets = tx.keeps_rule("amending or deleting a trace forgets its results", forgets)
-    proved require kept_forgets
-
-    counts_up = traces.all_changes(before.traces, (_, was, now) => {
-      was is not some(earlier)
-        or now is not some(later)
-        or open(later).version > open(earlier).version
-    })
-
-    kept_counts_up = tx.keeps_rule("each amendment has a later version", counts_up)
-    proved require kept_counts_up
-
-    few_results = results.all_changes(before.results, ((team, id, _), _, now) => {
-      now is none
-        or (results.count_under((team, id)) <= max_results_per_trace
-          and results.count_under(team) <= max_results_per_team)
-    })
-
-    tx.guard_rule(
-      "a team has a limited number of results",
-      few_results,
-      message: "There's no room for more results.",
-    )
-
-    if not tx.skips_proof {
-      proved require if before.has_only_current_results() { after.has_only_current_results() }
-      proved require if before.has_right_parts() { after.has_right_parts() }
-    }
-  }
 }
 
 // What a row holds, for claims.
