@@ -91,7 +91,8 @@ fn delete(caller: SignedIn<Text>, request: Request, id: Str) -> Response {
 // ## Uploads
 // These don't use idempotency keys. An upload that's sent again is recognized by its contents.
 
-data Upload { file: attachments.File, packed: Frozen<Packed> }
+// A file that has been checked and stored, and the team that it counts against.
+data Upload { team: Text, file: attachments.File, packed: Frozen<Packed> }
 
 data NewTrace is http.Query { name: TraceName }
 
@@ -99,18 +100,9 @@ fn create(caller: SignedIn<Text>, request: Request, new: NewTrace, body: http.Bo
   // An upload never replaces a trace.
   claim before State.save_trace(state, team, id, _, _) { state.traces.row((team, id)) is none }
 
-  (team, packed) = check_upload(caller, request, body)
-  folder = database.upload_folder()
-  attachments.create_many(
-    rules.caller(caller),
-    team,
-    folder,
-    [body.bytes],
-    database,
-    (state, tx, files) => {
-      add_trace(edit state, edit tx, team, new.name, Upload { file: files[0], packed })
-    },
-  )
+  with_upload(caller, request, body, (state, tx, upload) => {
+    add_trace(edit state, edit tx, new.name, upload)
+  })
 }
 
 type Version = Int where it >= 1
@@ -130,18 +122,26 @@ fn amend(
       and row_in(replaced).version == amendment.replaces
   }
 
+  with_upload(caller, request, body, (state, tx, upload) => {
+    describe(id, amend_trace(edit state, tx, id, amendment.replaces, upload))
+  })
+}
+
+// Checks and stores the body, and then makes the change. The file is deleted unless that saves it.
+fn with_upload<T: Copy + Owned>(
+  caller: SignedIn<Text>,
+  request: Request,
+  body: http.Body,
+  change: saved_state.EditWith<State, Upload, T>,
+) -> T {
   (team, packed) = check_upload(caller, request, body)
-  folder = database.upload_folder()
   attachments.create_many(
     rules.caller(caller),
     team,
-    folder,
+    database.upload_folder(),
     [body.bytes],
     database,
-    (state, tx, files) => {
-      upload = Upload { file: files[0], packed }
-      describe(id, amend_trace(edit state, tx, team, id, amendment.replaces, upload))
-    },
+    (state, tx, files) => change(edit state, edit tx, Upload { team, file: files[0], packed }),
   )
 }
 
@@ -183,15 +183,9 @@ fn has_content_range(request: Request) -> Bool {
   range is not none
 }
 
-fn add_trace(
-  edit state: State,
-  edit tx: Tx,
-  team: Str,
-  name: TraceName,
-  upload: Upload,
-) -> Response {
-  viewer = access.writer_in(state, tx, team)
-  if state.traces.find(it => it.name, (team, name)) is some(((_, id), _)) {
+fn add_trace(edit state: State, edit tx: Tx, name: TraceName, upload: Upload) -> Response {
+  viewer = access.writer_in(state, tx, upload.team)
+  if state.traces.find(it => it.name, (upload.team, name)) is some(((_, id), _)) {
     existing = access.trace(state, viewer, id)
     if existing.file.sha256 == upload.file.sha256 {
       return http.json_of(200, describe(id, existing))
@@ -201,28 +195,13 @@ fn add_trace(
   }
 
   id = tx.new_id()
-  if state.traces.has((team, id)) { panic("a new id isn't in use") }
-  trace = Trace {
-    name,
-    version: 1,
-    file: upload.file,
-    accesses: upload.packed.accesses,
-    uploaded_at: tx.now,
-  }
-
-  state.save_trace(team, id, trace, upload.packed)
+  if state.traces.has((upload.team, id)) { panic("a new id isn't in use") }
+  trace = save_upload(edit state, tx, upload, id, name, version: 1)
   http.json_of(201, describe(id, trace))
 }
 
-fn amend_trace(
-  edit state: State,
-  tx: Tx,
-  team: Str,
-  id: Str,
-  replaces: Version,
-  upload: Upload,
-) -> Trace {
-  current = access.trace(state, access.writer_in(state, tx, team), id)
+fn amend_trace(edit state: State, tx: Tx, id: Str, replaces: Version, upload: Upload) -> Trace {
+  current = access.trace(state, access.writer_in(state, tx, upload.team), id)
   if current.file.sha256 == upload.file.sha256 { return current }
   if replaces != current.version {
     fail error.conflict(
@@ -231,14 +210,19 @@ fn amend_trace(
     )
   }
 
-  amended = Trace {
-    name: current.name,
-    version: current.version + 1,
-    file: upload.file,
-    accesses: upload.packed.accesses,
-    uploaded_at: tx.now,
-  }
+  save_upload(edit state, tx, upload, id, current.name, current.version + 1)
+}
 
-  state.save_trace(team, id, amended, upload.packed)
-  amended
+fn save_upload(
+  edit state: State,
+  tx: Tx,
+  upload: Upload,
+  id: Str,
+  name: TraceName,
+  version: Int,
+) -> Trace {
+  Upload { team, file, packed } = upload
+  trace = Trace { name, version, file, accesses: packed.accesses, uploaded_at: tx.now }
+  state.save_trace(team, id, trace, packed)
+  trace
 }
