@@ -1,5 +1,3 @@
-import ./unpacking { unpack }
-
 type PartBytes = Int where 1 <= it <= 40
 
 test "what's packed reads back, wherever the parts end" (accesses: List<Access>, size: PartBytes) {

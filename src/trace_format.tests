@@ -1,5 +1,5 @@
 import ./packing { BadLine }
-import ./unpacking { unpack }
+import ./packing { unpack }
 
 fn accesses_in(contents: [u8]) -> List<Access> { unpack(packing.pack(contents)) }
 
