@@ -137,9 +137,9 @@ pub fn check_still_current(state: State, caller: SignedIn<Text>, plans: [Plan]) 
 
 // ## Saving
 
-// How many of its replays a call collects at once. Each is followed by a change to the store, and
-// changes that are made together share one wait for the disk. The schedule starts the replays, so
-// this doesn't limit how many of them run.
+// How many of its replays a call collects at once. After each it makes a change to the store, to
+// save the result or to check its session, and changes that are made together share one wait for
+// the disk. The schedule starts the replays, so this doesn't limit how many of them run.
 pub const collected_at_once = 4
 
 // Replays what's missing from one call's plans, and saves each result as it's ready.

@@ -155,7 +155,8 @@ fn save_best(caller: SignedIn<Text>, held: Held, best: [Setting]) {
 
 fn save_outcomes(edit state: State, tx: Tx, outcomes: [Outcome]) {
   for outcome in outcomes {
-    // It only adds results, for the current versions of the caller's team's traces.
+    // It only adds results, for the current versions of the caller's team's traces. The prover
+    // needs that spelled out to follow `State.rules` through the loop.
     invariant every team: Text, id: Text, setting: Setting {
       identical(
         state.results.row((team, id, setting)),

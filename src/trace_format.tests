@@ -1,5 +1,4 @@
-import ./packing { BadLine }
-import ./packing { unpack }
+import ./packing { BadLine, unpack }
 
 fn accesses_in(contents: [u8]) -> List<Access> { unpack(packing.pack(contents)) }
 
