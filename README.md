@@ -1,26 +1,33 @@
 # Reclaim What-If Service
 
-An HTTP service for trying memory-reclaim watermarks before you ship them. A team uploads traces of
-page accesses, and asks for grids of settings. The service replays each setting through a simulated
-reclaimer, and keeps the counts until the trace is amended. A search finds the settings that do best
-across several traces.
+This is an HTTP service for engineers who tune how a system reclaims memory, and who want to try their
+settings before they ship them.
 
-## Running it
+You upload a **trace**, which lists the pages of memory that a workload read and wrote. The service
+replays it through a simulated reclaimer under a **setting**, which is a memory size and three
+**watermarks** called min, low and high. A watermark is a number of free pages at which the reclaimer
+starts or stops acting, and a setting needs min ≤ low ≤ high ≤ memory. A replay counts four things:
+
+- A **fault** is an access to a page that isn't in memory.
+- A **refault** is a fault on a page that was evicted recently, and so would have been worth keeping.
+- A **sweep** evicts pages in the background. It wakes when fewer than `low` pages are free, and goes
+  on until `high` are.
+- A **stall** is a fault that would leave fewer than `min` pages free, so that the task has to stop
+  and evict pages itself.
+
+You can ask for a **grid**, which is a list of settings to try on one trace, or for a **search**, which
+finds the settings that do best across several traces. The service keeps the results for your team.
+If a capture proves faulty, you **amend** the trace with a new file, and its results are forgotten.
+
+## Trying it
+
+You need `stet`, `curl` and `jq`. Build the server and start it. It prints "ready" once it's listening.
 
     stet build
     tmp/main
 
-It listens on `HOST` (127.0.0.1) and `PORT` (8080), and keeps everything in the folder `DATA`
-(./data). A trace of the largest size takes up to about 4 seconds for each setting, and up to about
-400 MB, so give the server 2 GB. With that much, several of the largest uploads at once may get 500
-or 503 while such replays run. With less, a large amendment may have to wait behind stalled uploads.
-
-Four replays run at once. A team that's alone gets all four workers, and busy teams share their time
-evenly. A grid or search that's less work in all than one of another team's replays waits for only a
-few of those, however many settings it has.
-
-The service is for a network whose users you trust. Anyone who can reach it may sign up and ask to
-join a team, and its limits on what's stored are for each team, with none on the total.
+### Running a grid
+In a second terminal, sign up, create a team, upload a trace of seven reads, and try one setting:
 
     url=127.0.0.1:8080
     token=$(curl -s $url/join --json '{"name":"ann","password":"a long password"}' | jq -r .token)
@@ -37,7 +44,9 @@ That last call answers:
       "setting":{"memory":5,"min":1,"low":2,"high":4},
       "counts":{"accesses":7,"faults":7,"refaults":1,"stalls":1,"sweeps":1,"peak_resident":4}}]}
 
-Ask again, and `replayed` is 0, since the result was kept. An amendment forgets it:
+### Amending a trace
+If you ask again, `replayed` is 0, since the result was kept. This adds a write to the trace, and then
+lists its results, of which there are now none:
 
     echo 'w 0x1f' >> boot.trace
     api -X PUT "$url/traces/$id/file?replaces=1" --data-binary @boot.trace
@@ -47,15 +56,7 @@ Ask again, and `replayed` is 0, since the result was kept. An amendment forgets 
 `amended` with the current version in its message, and nothing changes. A file with exactly the
 current bytes gets 200 and changes nothing, whichever version it names, so it's safe to retry.
 
-If a trace's file is damaged on disk, its download gets 503, and sending the same bytes doesn't repair
-it. Add a comment to your own copy, amend the trace with that, and run the grids again.
-
-The first start on an earlier release's data forgets its results for settings with min = low < high,
-whose counts may have changed. The server listens only once that's saved, so if the disk is full it
-exits, and carries on at its next start. Going back to the earlier release then takes a backup.
-
-## Searching across traces
-
+### Searching across traces
 Carrying on from above, this finds the setting with the fewest refaults, and then sweeps, among those
 that stall at most 250,000 times per million accesses on each of two traces:
 
@@ -74,42 +75,6 @@ It waits for the replays, and answers:
       "counts":[
         {"accesses":8,"faults":8,"refaults":1,"stalls":2,"sweeps":1,"peak_resident":5},
         {"accesses":10,"faults":4,"refaults":0,"stalls":0,"sweeps":0,"peak_resident":4}]}]}
-
-- **`traces`** lists 1 to 20 different ids.
-- **`memory`, `min`, `low` and `high`** each give 1 to 1,000 values, as a list, or as a range that
-  goes up from `from` by `step` and never passes `to`. The candidates are the combinations that are
-  valid settings, each once. None gets 400 `no_candidates`, and over 1,000 `too_many_candidates`.
-- **`budget`** is optional, and limits any of `faults`, `refaults`, `stalls` and `sweeps` to a whole
-  number from 0 to 1,000,000. A candidate qualifies if count × 1,000,000 ≤ limit × accesses on every
-  trace separately.
-- **`minimize`** lists one or more of those four and `memory`, each once. Qualifying candidates rank
-  by the first, lowest first, and then by the next. A count ranks by its total over the traces.
-  Remaining ties go to the smaller memory, then min, low and high.
-- **`top`** is how many to return, from 1 to 1,000. It's 10 if it's left out.
-- **`keep`** is `"all"` or `"best"`, and says whose results stay. It's `"all"` if it's left out. The
-  reply is the same either way.
-
-The reply's `traces` and `counts` are in the order asked, and `replayed` is how many pairs of trace and
-candidate had no result on arrival. Searches and grids share kept results.
-
-With `"keep":"all"`, every candidate's results are kept, whether or not it qualifies. So the largest
-search takes a fifth of a team's room for results.
-
-With `"keep":"best"`, only the settings in `best` gain results, on each of the traces. The other
-candidates gain none, and are replayed when next asked for, though a result that one already had
-stays. So it needs room on each trace for just `top` results, or as many as are missing there if
-that's fewer. It saves nothing until its replays are done. If it's stopped before then, as by an
-amendment, a restart or its limit of two hours, it starts its replays over when you send it again. If
-you only hang up, it goes on, and its best are kept. While it runs, the largest takes about 4 MB.
-
-A team's `"best"` searches that have more than 50 replays to do on arrival run one at a time, oldest
-first. One that's waiting is open like any other: it holds a place, its two hours count from its
-arrival, and it's stopped in the same ways. Smaller ones, grids, searches that keep all, and other
-teams' calls don't wait for these to end.
-
-Before anything is replayed, a search gets 400 if it's malformed, then 404 for an unknown id, 409
-`too_many_results` if its results wouldn't fit, and 429 or 503 as a grid would. It ends with 409
-`amended` if any of its traces is amended while it runs, or 404 if one is deleted.
 
 ## Routes
 
@@ -137,23 +102,6 @@ carries on if you hang up, and its results are listed as they're ready. If the s
 it again, and only the missing settings are replayed. But a search with `"keep":"best"` lists
 nothing until its replays are done, and starts them over.
 
-A trace may have 64 MiB and 10,000 results. A team may have 1,000 traces, 1 GiB of them, 100,000
-results, and 1,000 members and requests to join. However many members it has, it has 100 places for
-open grids and searches, counting any whose caller has hung up. A further one gets 429
-`too_many_grids` and nothing is replayed for it, unless all of its settings have results, when it's
-answered as usual.
-
-Each account may have 200 calls open at once, counting its grids and searches, and requests that are
-still being sent. Past that it gets 429, and its teammates aren't affected.
-
-All teams together may have about 1,500 grids and searches open for each GB of the server's memory,
-or a seventh of its limit on open files if that's fewer. Past that, each team may still open one, and
-any more get 503 `busy` before anything is replayed for them. Nothing that another team sends ends
-one that has begun, short of filling the server's memory or disk, or using up its two hours.
-
-An account may have 20,000 sessions. A login past that ends the one that was least recently used. A
-grid or search uses its session only as it's sent, and stops with 401 if that session ends.
-
 ## The trace format
 
 Each line is `r PAGE` for a read or `w PAGE` for a write, and the letter may be a capital. A page is
@@ -180,13 +128,126 @@ starts empty, and the resident pages stand in a queue.
 - **Stalls.** A fault that would leave fewer than `min` pages free, or finds none, stalls. The task
   takes steps itself, until taking a page would leave `min` free or nothing is left to evict.
 
+## Searches
+
+A search has these fields:
+
+- **`traces`** lists 1 to 20 different ids.
+- **`memory`, `min`, `low` and `high`** each give 1 to 1,000 values, as a list, or as a range that
+  goes up from `from` by `step` and never passes `to`. The candidates are the combinations that are
+  valid settings, each once. None gets 400 `no_candidates`, and over 1,000 `too_many_candidates`.
+- **`budget`** is optional, and limits any of `faults`, `refaults`, `stalls` and `sweeps` to a whole
+  number from 0 to 1,000,000. A candidate qualifies if count × 1,000,000 ≤ limit × accesses on every
+  trace separately.
+- **`minimize`** lists one or more of those four and `memory`, each once. Qualifying candidates rank
+  by the first, lowest first, and then by the next. A count ranks by its total over the traces.
+  Remaining ties go to the smaller memory, then min, low and high.
+- **`top`** is how many to return, from 1 to 1,000. It's 10 if it's left out.
+- **`keep`** is `"all"` or `"best"`, and says whose results stay. It's `"all"` if it's left out. The
+  reply is the same either way.
+
+The reply's `traces` and `counts` are in the order asked, and `replayed` is how many pairs of trace and
+candidate had no result on arrival. Searches and grids share kept results.
+
+With `"keep":"all"`, every candidate's results are kept, whether or not it qualifies. So the largest
+search takes a fifth of a team's room for results.
+
+With `"keep":"best"`, only the settings in `best` gain results, on each of the traces. The other
+candidates gain none, and are replayed when next asked for, though a result that one already had
+stays. So it needs room on each trace for just `top` results, or as many as are missing there if
+that's fewer. It saves nothing until its replays are done. If it's stopped before then, as by an
+amendment, a restart or its limit of two hours, it starts its replays over when you send it again. If
+you only hang up, it goes on, and its best are kept.
+
+A team's `"best"` searches that have more than 50 replays to do on arrival run one at a time, oldest
+first. One that's waiting is open like any other: it holds a place, its two hours count from its
+arrival, and it's stopped in the same ways. Smaller ones, grids, searches that keep all, and other
+teams' calls don't wait for these to end.
+
+Before anything is replayed, a search gets 400 if it's malformed, then 404 for an unknown id, 409
+`too_many_results` if its results wouldn't fit, and 429 or 503 as a grid would. It ends with 409
+`amended` if any of its traces is amended while it runs, or 404 if one is deleted.
+
+## Limits
+
+A trace may have 64 MiB and 10,000 results. A team may have 1,000 traces, 1 GiB of them, 100,000
+results, and 1,000 members and requests to join. However many members it has, it has 100 places for
+open grids and searches, counting any whose caller has hung up. A further one gets 429
+`too_many_grids` and nothing is replayed for it, unless all of its settings have results, when it's
+answered as usual.
+
+Each account may have 200 calls open at once, counting its grids and searches, and requests that are
+still being sent. Past that it gets 429, and its teammates aren't affected.
+
+An account may have 20,000 sessions. A login past that ends the one that was least recently used. A
+grid or search uses its session only as it's sent, and stops with 401 if that session ends.
+
+Four replays run at once. A team that's alone gets all four workers, and busy teams share their time
+evenly. A grid or search that's less work in all than one of another team's replays waits for only a
+few of those, however many settings it has.
+
+All teams also share the server's own places, whose number [depends on its size](#memory). Once those
+are taken, each team may still have one grid or search open, and any more get 503 `busy` before
+anything is replayed for them. Nothing that another team sends ends one that has begun, short of
+filling the server's memory or disk, or using up its two hours.
+
+## Operating the server
+
+The server listens on `HOST` (127.0.0.1) and `PORT` (8080), and keeps everything in the folder `DATA`
+(./data). `GET /healthz` says whether it's ready.
+
+Run it on a network whose users you trust. Anyone who can reach it may sign up and ask to join a team.
+Its limits on what's stored are for each team, with none on the total, so watch the disk.
+
+### Memory
+Give the server 2 GB. A trace of the largest size takes up to about 4 seconds for each setting, and up
+to about 400 MB. Even with 2 GB, several of the largest uploads at once may get 500 or 503 while such
+replays run, and on a single core so may just one. With less memory, a large amendment may have to
+wait behind stalled uploads.
+
+The server has about 1,500 places for open grids and searches for each GB of its memory, or a seventh
+of its limit on open files if that's fewer. The largest search with `"keep":"best"` takes about 4 MB
+while it runs.
+
+### Backups and damage
+Keep backups, because the server can't repair its store. In a trial with one bit flipped in
+DATA/store, a trace got 500 `damaged` for new grids, amendments and deletion. To make a backup, stop
+the server and copy the whole of `DATA`. To restore one, start the server on that copy.
+
+If only a trace's uploaded file is damaged, its download gets 503. Sending the same bytes gets 200 and
+doesn't repair it. Add a comment to your own copy, amend the trace with that, and run the grids again.
+
+### Upgrading
+The first start on an earlier release's data forgets any results for settings with min = low < high
+that were kept before a stall woke the sweep, since their counts may have changed. They then take up
+no room, and are replayed when next asked for. The server listens only once that's saved, so if the
+disk is full it exits, and carries on at its next start. Going back to the earlier release then takes
+a backup.
+
 ## What's proved, and what isn't
 
-The prover has its own description of the reclaimer, the trace format, and a search's budget and
-ranking. That those match the words above is only tested.
+A test runs the program on some examples, so it can miss a mistake that none of them shows. A proof is
+a piece of reasoning about the code, which a tool called the prover checks, and it covers every input.
+But a proof shows only the statement that was written down, and these proofs trust Stet's library to
+store data, read JSON and sign people in. In short:
+
+- It's proved that a replay's counts are those of the reclaimer, that the resident pages never exceed
+  the memory size, and that refaults never exceed faults, nor faults accesses.
+- It's proved that a search returns the best of its candidates that are within the budget, going by
+  the counts that it has for them.
+- It's proved that an amendment leaves no result of the old version in the store. That you're never
+  served one is proved in separate steps, and only tested from end to end.
+- It's proved that only a team's members can change its traces and results, apart from the upgrade.
+  That other teams learn nothing about them is partly proved, and partly only tested.
+- Fair turns, the limits on open calls, and surviving a crash are only tested.
+
+The rest of this page gives the details. The prover can't read English, so it has its own description
+of the reclaimer, the trace format, and a search's budget and ranking. That those match the words
+above is only tested. To check it all yourself, run `stet prove --thorough`, and then
+`stet test --thorough --scripts`.
 
 ### The reclaimer
-Proved, for every trace and setting:
+This is proved for every trace and setting:
 - A replay takes in every access, in order, and gives exactly the six counts of the reclaimer that's
   described above. The prover's description of it is src/meaning.stet.
 
@@ -222,7 +283,7 @@ steps take a SHA-256 to identify a file. They start from an empty store, so they
 an earlier release saved, such as a file that would now be refused. It's tested that such a trace
 still works.
 
-Also proved:
+These are also proved:
 - After every change, each stored result has its trace's current version number, and any change to
   a trace raises that number. A trace's accesses change only along with the trace.
 - An amendment never replaces a version other than the one that it names, and an upload never
@@ -234,7 +295,7 @@ Also proved:
   search then replays no others is only tested.
 
 ### Searches
-Proved, of every search that's answered, whichever `keep` it has:
+These are proved of every search that's answered, whichever `keep` it has:
 - Its candidates are exactly the valid settings that its lists and ranges give, each once.
 - Every setting that it returns is a candidate, and within the budget on every trace that was asked
   for. No qualifying candidate that it leaves out ranks ahead of one that it returns.
@@ -246,16 +307,18 @@ Proved, of every search that's answered, whichever `keep` it has:
 It's also proved that a search with `"keep":"best"`, answered or not, adds at most `top` results to
 any trace.
 
-Checked on every search, before it answers: its unsaved replays were of the traces' current files,
-and each setting that it returns has a stored result on each trace.
+Before it answers, every search checks that its unsaved replays were of the traces' current files,
+and that each setting that it returns has a stored result on each trace.
 
-Only tested: reading the request; which searches are refused, and how, including the room that they
-need; `replayed`; that the whole reply is the same for either `keep`; that `"best"` saves no setting
-but those it returns, and none if it's stopped during its replays; that skipped combinations take no
-time; and that a search ends promptly when one of its traces changes.
+These are only tested:
+- The request is read correctly, and the right searches are refused in the right way, including for
+  the room that they need.
+- `replayed` is right, and the whole reply is the same for either `keep`.
+- `"best"` saves no setting but those it returns, and none if it's stopped during its replays.
+- Skipped combinations take no time, and a search ends promptly when one of its traces changes.
 
 ### Teams
-Proved:
+These are proved:
 - Only an admitted member of its team can change a trace or a result, or look inside one. This leaves
   out the replay workers, which read a trace for whoever was let in to queue the job, and the ids,
   names and settings that rows are looked up by. Those are only tested.
@@ -265,31 +328,37 @@ Proved:
 - Nobody joins an existing team without asking and being admitted.
 
 ### Other calls
-Only tested: that teams share the workers evenly, and short replays don't wait again and again; that
-large `"best"` searches run in line, and nothing else waits for them; that a call outlasts other
-teams' backlogs, and 10,000 logins; that a full server still gives each team a place; that open grids
-and searches are limited to 100 and give up their places; and that neither they nor one member's
-stalled requests lock a team out.
+These are only tested:
+- Teams share the workers evenly, and short replays don't wait again and again.
+- Large `"best"` searches run in line, and nothing else waits for them.
+- A call outlasts other teams' backlogs, and 10,000 logins.
+- A full server still gives each team a place.
+- A team's open grids and searches are limited to 100, and give up their places. Neither they nor one
+  member's stalled requests lock the team out.
 
 ### The upgrade
 The first start on an earlier release's data forgets the results of outdated settings. That's the one
-exception to results being kept, and to only their team changing them. Proved:
+exception to results being kept, and to only their team changing them. These are proved:
 - It removes no other setting's results, and none at all once it's recorded as done.
 - At those other settings, a fault still wakes a sleeping sweep exactly when it leaves fewer than
   `low` pages free.
 
-Only tested: that the outdated settings are just those with min = low < high, and that all of their
-results are removed before any is served.
+It's only tested that the outdated settings are just those with min = low < high, and that all of
+their results are removed before any is served.
 
 ### The rest
 The proofs about stored data trust the library's store, its files, its JSON and its sign-in.
 
-Checked at run time: each setting has min ≤ low ≤ high ≤ memory, as it's read, and one that doesn't
-gets the whole grid refused. Every change is checked against the quotas, and refused if it would leave
-a team's traces without a member. A trace is saved only if its accesses came from bytes with its
-file's SHA-256, and a result only if the file that was replayed has the current one.
+These are checked as the server runs:
+- Each setting has min ≤ low ≤ high ≤ memory as it's read, and one that doesn't gets the whole grid
+  refused.
+- Every change is within the quotas, and doesn't leave a team's traces without a member.
+- A trace is saved only if its accesses came from bytes with its file's SHA-256, and a result only if
+  the file that was replayed has the current one.
 
-Only tested: that an upload or an amendment saves the file that was sent, and a grid, or a search
-that keeps all, every result that it's missing; that a trace goes only when it's deleted, or with its
-team's last account; that a trace with no accesses is refused; that the pages of results leave none
-out; that results survive crashes and disk faults; and that rosters don't leak between teams.
+These are only tested:
+- An upload or an amendment saves the file that was sent, and one with no accesses is refused.
+- A grid, or a search that keeps all, saves every result that it's missing.
+- A trace goes only when it's deleted, or with its team's last account.
+- The pages of results leave none out, and results survive crashes and disk faults.
+- Rosters don't leak between teams.
